@@ -22,6 +22,8 @@ pub fn divide_exactly(multiple: Integer, factor: Integer) -> Integer {
 
 fn gcd(a: Integer, b: Integer) -> Integer { a.magnitude.gcd(b.magnitude).to_integer() }
 
+pub fn common_multiple(a: Integer, b: Integer) -> Integer { a.mul(divide_exactly(b, gcd(a, b))) }
+
 fn Fraction.reduced(self) -> Fraction {
   common = gcd(@numerator, @denominator)
   Fraction {

@@ -1,4 +1,4 @@
-fn chance(text: Str) -> Chance { read_chance(text) else panic("that's a chance") }
+import ./helpers { chance }
 
 test "chances are read exactly" {
   expect chance("15%").exact() == "3/20"
