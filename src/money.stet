@@ -1,0 +1,28 @@
+// Money in any one currency, to the cent.
+
+pub type Money = Decimal(2)
+
+// A price or a cost. One of these less another always fits in a Money.
+pub type Amount = Money where it >= 0
+
+// Reads "300000" or "300,000.50". Some countries swap the comma and the point, so "450,50" and
+// "300.000" are refused and not guessed at.
+pub fn read_amount(text: Str) -> Amount? {
+  plain = text.replace(",", "")
+  if not plain.bytes.all(byte => byte.is_digit() or byte == '.') { return none }
+  if text != plain and text != plain.with_commas() { return none }
+  if plain.cut('.').1 is some(cents) and cents.size > 2 { return none }
+  Amount.of(try Money.read(plain))
+}
+
+pub fn show(money: Money) -> Text { money.text().with_commas() }
+
+test "amounts are read with or without commas" {
+  expect read_amount(each("1234567.5", "1,234,567.50")) == 1_234_567.50
+  expect read_amount(each("", "-5", "450,50", "300.000", ",300", "1e5", "1".repeat(18))) is none
+  expect show(-123_456.7) == "-123,456.70"
+}
+
+test "an amount that's shown reads back" (amount: Amount) {
+  expect read_amount(show(amount)) == amount
+}
