@@ -1,0 +1,156 @@
+// Reads the agent's description of a sale, whose format README.md gives.
+import ./fraction { Chance }
+import ./money { Amount }
+import ./odds
+import ./sale { Sale, Week }
+
+// `line` is none if the mistake isn't in any one line.
+pub data Mistake { line: Int? = none, message: Text }
+
+type Name = offer | deadline | fallback | chance | cost | closing | collapse | lost | returns
+
+// One line, such as "cost: 450 in weeks 1-4".
+type Entry { line: Int, name: Name, value: Text }
+
+// A value, and the weeks that it applies to.
+type Timed<T> { line: Int, value: T, first: Size, last: Size }
+
+pub fn read_sale(text: Str) -> Sale {
+  entries = read_entries(text)
+  offer = required(entries, :offer, amount)
+  deadline = required(entries, :deadline, week_count)
+  fallback = required(entries, :fallback, amount)
+  closing_weeks = optional(entries, :closing, week_count) else 0
+  collapse_chance = optional(entries, :collapse, chance) else fraction.no_chance()
+  lost_weeks = optional(entries, :lost, week_count) else closing_weeks
+  if closing_weeks > deadline {
+    fail Mistake { message: "closing takes too long for any offer to close by the deadline" }
+  }
+
+  weeks = read_weeks(entries, deadline)
+  Sale { offer, fallback, weeks, closing_weeks, collapse_chance, lost_weeks }
+}
+
+fn read_entries(text: Str) -> List<Entry> {
+  var entries = List<Entry>()
+  for index, whole_line in text.trim_prefix("\u{feff}").lines() {
+    line = index + 1
+    content = whole_line.cut('#').0.lower_ascii()
+    if content.is_blank() { continue }
+    (word, rest) = content.cut(':')
+    (some(name), some(value)) = (Name.from_name(word.trim()), rest) else {
+      names = Name.all.map(known => known.name).join(", ")
+      fail Mistake { line, message: "expected one of these, and a colon: {names}" }
+    }
+
+    entries.push(Entry { line, name, value: value.words().list().join(" ") })
+  }
+
+  entries
+}
+
+fn read_weeks(entries: [Entry], deadline: Size) -> List<Week> {
+  offer_chances = timed(entries, :chance, deadline, offer_chance)
+  costs = timed(entries, :cost, deadline, amount)
+  return_chances = timed(entries, :returns, deadline, chance)
+
+  var weeks = List<Week>(), costs_so_far: Amount = 0
+  for week in 1..=deadline {
+    offers = odds.of<Amount?>(in_week(offer_chances, week).map(item => item.value), none)
+      else fail Mistake { message: "the chances of offers in week {week} total more than 100%" }
+    for cost in in_week(costs, week) {
+      costs_so_far = costs_so_far.checked_add(cost.value)
+        else fail Mistake { line: cost.line, message: "the costs are too large to add up" }
+    }
+
+    return_chance = match in_week(return_chances, week) {
+      [] => fraction.no_chance()
+      [only] => only.value
+      [_, second, ..] => fail Mistake {
+        line: second.line,
+        message: "'returns' is given twice for week {week}",
+      }
+    }
+
+    weeks.push(Week { offers, return_chance, costs_so_far })
+  }
+
+  weeks
+}
+
+fn in_week<T: Copy>(items: [Timed<T>], week: Int) -> List<Timed<T>> {
+  items.filter(item => item.first <= week <= item.last)
+}
+
+fn required<T: Owned>(entries: [Entry], name: Name, parse: fn(Str) -> T fails Mistake) -> T {
+  optional(entries, name, parse) else fail Mistake { message: "there's no '{name}:' line" }
+}
+
+fn optional<T: Owned>(entries: [Entry], name: Name, parse: fn(Str) -> T fails Mistake) -> T? {
+  match entries.filter(entry => entry.name == name) {
+    [] => none
+    [only] => parse(only.value) catch e { fail Mistake { ..e, line: only.line } }
+    [_, second, ..] => fail Mistake { line: second.line, message: "'{name}' is given twice" }
+  }
+}
+
+// Reads all the lines of one name. Each applies to every week, unless it says which.
+fn timed<T: Owned>(
+  entries: [Entry],
+  name: Name,
+  deadline: Size,
+  parse: fn(Str) -> T fails Mistake,
+) -> List<Timed<T>> {
+  var items = List<Timed<T>>()
+  for entry in entries.filter(other => other.name == name) {
+    (what, when) = entry.value.cut_text(" in ")
+    {
+      (first, last) = if when is some(weeks) { week_range(weeks, deadline) } else { (1, deadline) }
+      items.push(Timed { line: entry.line, value: parse(what), first, last })
+    } catch e {
+      fail Mistake { ..e, line: entry.line }
+    }
+  }
+
+  items
+}
+
+fn expected(what: Str, found: Str) -> Mistake {
+  Mistake { message: "expected {what}, but found '{found}'" }
+}
+
+fn amount(text: Str) -> Amount {
+  money.read_amount(text) else fail expected("an amount such as 300,000 or 450.50", text)
+}
+
+fn chance(text: Str) -> Chance {
+  fraction.read_chance(text) else fail expected("a chance up to 100%, such as 15% or 1/3", text)
+}
+
+fn offer_chance(text: Str) -> (Amount?, Chance) {
+  (likelihood, some(price)) =
+    text.cut_text(" of ") else fail expected("a chance and a price, such as 10% of 310,000", text)
+  (amount(price), chance(likelihood))
+}
+
+fn week_count(text: Str) -> Size {
+  if text.cut(' ') is (digits, some("week" | "weeks")) and number(digits) is some(count) {
+    return count
+  }
+
+  fail expected("a time such as 4 weeks", text)
+}
+
+fn week_range(text: Str, deadline: Size) -> (Size, Size) {
+  if text.cut(' ') is ("week" | "weeks", some(range)) {
+    (start, end) = range.cut('-')
+    if number(start) is some(first) and number(end else start) is some(last) {
+      if 1 <= first <= last <= deadline { return (first, last) }
+      fail expected("weeks in order, from 1 to the deadline in week {deadline}", text)
+    }
+  }
+
+  fail expected("weeks such as 'week 3' or 'weeks 1-4'", text)
+}
+
+fn number(digits: Str) -> Size? { Size.of(try digits.trim().parse_digits(10)) }

@@ -1,0 +1,77 @@
+const basics = "offer: 300,000\ndeadline: 3 weeks\nfallback: 250000.50\n"
+
+fn chance_of(week: Week, offer: Amount?) -> Text {
+  week.offers.chance_that(outcome => outcome == offer).exact()
+}
+
+fn complaint(text: Str) -> Text {
+  _ = read_sale(text) catch e { return "{e.line else 0}: {e.message}" }
+  "no complaint"
+}
+
+test "unless the agent says so, nothing costs, collapses or returns" {
+  sale = read_sale(basics)
+  expect sale.offer == 300_000 and sale.fallback == 250_000.50 and sale.deadline() == 3
+  expect sale.closing_weeks == 0 and sale.lost_weeks == 0 and sale.collapse_chance.exact() == "0"
+  for week in sale.weeks {
+    expect chance_of(week, none) == "1"
+    expect week.return_chance.exact() == "0" and week.costs_so_far == 0
+  }
+}
+
+test "lines apply to their own weeks, and add up where they overlap" {
+  sale = read_sale(
+    basics + """
+      cost: 100
+      cost: 50 in week 2
+      chance: 10% of 310,000
+      chance: 1/3 of 310,000 in weeks 2-3
+      chance: 50% of 290,000 in week 3
+      returns: 25% in weeks 1-2
+      """
+  )
+  expect sale.weeks.map(week => "{week.costs_so_far}") == ["100.00", "250.00", "350.00"]
+  expect sale.weeks.map(week => chance_of(week, 310_000)) == ["1/10", "13/30", "13/30"]
+  expect sale.weeks.map(week => chance_of(week, none)) == ["9/10", "17/30", "1/15"]
+  expect sale.weeks.map(week => week.return_chance.exact()) == ["1/4", "1/4", "0"]
+}
+
+test "a collapse loses as many weeks as closing takes, unless the agent says otherwise" {
+  expect read_sale(basics + "closing: 2 weeks").lost_weeks == 2
+  expect read_sale(basics + "closing: 2 weeks\nlost: 1 week").lost_weeks == 1
+}
+
+test "comments, capitals, spacing and a Windows editor make no difference" {
+  sale = read_sale("\u{feff}# Elm Street\r\n\r\n Cost :\t5  IN Weeks 2 - 3 # rates\r\n" + basics)
+  expect sale.weeks[2].costs_so_far == 10
+}
+
+test "a mistake in a line is reported with its number" {
+  (line, message) = each(
+    ("offer: 1", "'offer' is given twice"),
+    ("colapse: 1%", "expected one of these, and a colon: offer, deadline,"),
+    ("cost", "expected one of these, and a colon"),
+    ("cost: -5", "expected an amount such as 300,000 or 450.50, but found '-5'"),
+    ("cost: 90,000,000,000,000,000", "the costs are too large to add up"),
+    ("collapse: 15", "expected a chance up to 100%"),
+    ("collapse: 15% in week 1", "expected a chance up to 100%"),
+    ("chance: 10%", "expected a chance and a price"),
+    ("closing: 2 months", "expected a time such as 4 weeks"),
+    ("lost: 99999999999999999999 weeks", "expected a time such as 4 weeks"),
+    ("cost: 5 in march", "expected weeks such as"),
+    ("cost: 5 in week 0", "expected weeks in order, from 1 to the deadline in week 3"),
+    ("cost: 5 in weeks 2-4", "expected weeks in order"),
+    ("cost: 5 in weeks 3-2", "expected weeks in order"),
+  )
+  expect complaint(basics + line).starts_with("4: {message}")
+}
+
+test "lines that don't fit together are refused" {
+  expect complaint("") == "0: there's no 'offer:' line"
+  expect complaint(basics + "chance: 60% of 1\nchance: 41% of 2 in week 2")
+    == "0: the chances of offers in week 2 total more than 100%"
+  expect complaint(basics + "returns: 1%\nreturns: 2% in week 3")
+    == "5: 'returns' is given twice for week 3"
+  expect complaint(basics + "closing: 4 weeks")
+    == "0: closing takes too long for any offer to close by the deadline"
+}
