@@ -1,0 +1,136 @@
+// Works backward from the deadline, to find what accepting and waiting are worth in each week.
+//
+// A worth is the average of the net proceeds in cents, if every later choice is the best one. All
+// the worths of one week share a denominator, so only their numerators are kept. Waiting is over
+// the week's `scale`. Accepting has one more gamble in it, so it's over `scale` times the
+// denominator of the chance of a collapse, and so is the better of the two.
+import big { Integer }
+import ./fraction { Chance, Fraction }
+import ./money { Amount }
+import ./sale as sales { Sale }
+
+// What's worked out once for each week.
+type Stage {
+  scale: Integer,
+  // The worth of having each of next week's new offers on the table.
+  next_offers: List<Integer>,
+  // Their sum, with each weighted by its chance.
+  next_average: Integer,
+  // The worth of waiting when there's no offer that could return.
+  empty_handed: Integer,
+  // The worth of going back on the market, if a deal that's accepted in this week collapses.
+  restart: Integer,
+}
+
+// The stages run backward, from the last week in which an offer can be accepted.
+pub type Plan { pub readonly sale: Sale, stages: List<Stage> }
+
+pub fn Plan.new(take sale: Sale) -> Plan {
+  var plan = Plan { stages: [last_stage(sale)], sale }
+  for week in reverse 0..plan.sale.last_week() { plan.stages.push(plan.earlier_stage(week)) }
+  plan
+}
+
+pub fn Plan.accepts(self, week: Size, price: Amount) -> Bool {
+  waiting = @waiting(week, price).mul(@sale.collapse_chance.denominator)
+  @accepting(week, price).compare(waiting) >= 0
+}
+
+pub fn Plan.worth_of_accepting(self, week: Size, price: Amount) -> Fraction {
+  denominator = @stage(week).scale.mul(@sale.collapse_chance.denominator)
+  Fraction { numerator: @accepting(week, price), denominator }
+}
+
+pub fn Plan.worth_of_waiting(self, week: Size, refused: Amount) -> Fraction {
+  Fraction { numerator: @waiting(week, refused), denominator: @stage(week).scale }
+}
+
+fn Plan.stage(self, week: Size) -> read Stage { @stages[@sale.last_week() - week] }
+
+fn Plan.accepting(self, week: Size, price: Amount) -> Integer {
+  stage = @stage(week)
+  closed = stage.scale.mul_int(@sale.net_of_deal(week, price).units)
+  gamble(@sale.collapse_chance, stage.restart, closed)
+}
+
+fn Plan.waiting(self, week: Size, refused: Amount) -> Integer {
+  stage = @stage(week)
+  if week == @sale.last_week() { return stage.empty_handed }
+  next = @sale.week_after(week)
+  if next.return_chance.numerator.is_zero() { return stage.empty_handed }
+
+  unbeaten = @best(week + 1, refused)
+  var returned = Integer.from_int(0)
+  for at, offer in next.offers.branches {
+    worth = if sales.higher(refused, offer.outcome) == refused {
+      unbeaten
+    } else {
+      stage.next_offers[at]
+    }
+
+    returned = returned.add(offer.weight.mul(worth))
+  }
+
+  gamble(next.return_chance, returned, stage.next_average)
+}
+
+// The worth of having this offer on the table, and making the better choice about it.
+fn Plan.best(self, week: Size, offer: Amount?) -> Integer {
+  rescale = @sale.collapse_chance.denominator
+  price = offer else return @stage(week).empty_handed.mul(rescale)
+  accepting = @accepting(week, price)
+  waiting = @waiting(week, price).mul(rescale)
+  if accepting.compare(waiting) >= 0 { accepting } else { waiting }
+}
+
+// After the last week's choice, all that's left is the fallback.
+fn last_stage(sale: Sale) -> Stage {
+  fallback = Integer.from_int(sale.net_of_fallback().units)
+  Stage {
+    scale: Integer.from_int(1),
+    next_offers: [],
+    next_average: Integer.from_int(0),
+    empty_handed: fallback,
+    restart: fallback,
+  }
+}
+
+// The plan has to have the stages of all the later weeks.
+fn Plan.earlier_stage(self, week: Size) -> Stage {
+  next = @sale.week_after(week)
+  var next_offers = List<Integer>(), next_average = Integer.from_int(0)
+  for offer in next.offers.branches {
+    worth = @best(week + 1, offer.outcome)
+    next_average = next_average.add(offer.weight.mul(worth))
+    next_offers.push(worth)
+  }
+
+  empty_handed = next.return_chance.denominator.mul(next_average)
+  back = @sale.last_lost_week(week)
+  restart = if back == week {
+    copy empty_handed
+  } else {
+    growth(@sale, week, back).mul(@stage(back).empty_handed)
+  }
+
+  scale = growth(@sale, week, week + 1).mul(@stage(week + 1).scale)
+  Stage { scale, next_offers, next_average, empty_handed, restart }
+}
+
+// How many times larger one week's scale is than a later week's.
+fn growth(sale: Sale, earlier: Size, later: Size) -> Integer {
+  var product = Integer.from_int(1)
+  for week in reverse earlier..later {
+    next = sale.week_after(week)
+    gambles =
+      next.return_chance.denominator.mul(next.offers.total).mul(sale.collapse_chance.denominator)
+    product = gambles.mul(product)
+  }
+
+  product
+}
+
+// The average of two worths, times the chance's denominator.
+fn gamble(chance: Chance, if_so: Integer, if_not: Integer) -> Integer {
+  chance.numerator.mul(if_so).add(chance.denominator.sub(chance.numerator).mul(if_not))
+}
