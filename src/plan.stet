@@ -6,7 +6,7 @@
 // denominator of the chance of a collapse, and so is the better of the two.
 import big { Integer }
 import ./fraction { Chance, Fraction }
-import ./money { Amount }
+import ./money { Amount, Money }
 import ./sale as sales { Sale }
 
 // What's worked out once for each week.
@@ -34,6 +34,19 @@ pub fn Plan.new(take sale: Sale) -> Plan {
 pub fn Plan.accepts(self, week: Size, price: Amount) -> Bool {
   waiting = @waiting(week, price).mul(@sale.collapse_chance.denominator)
   @accepting(week, price).compare(waiting) >= 0
+}
+
+// The lowest price that's accepted in this week. It has to be searched for, since an offer that may
+// return changes what waiting is worth.
+pub fn Plan.threshold(self, week: Size) -> Amount {
+  var low: Amount = 0, high = @sale.top_price()
+  if not @accepts(week, high) { panic("there's nothing to wait for at the top price") }
+  while low < high {
+    middle = Money.units(low.units + (high.units - low.units) / 2)
+    if @accepts(week, middle) { high = middle } else { low = middle + 0.01 }
+  }
+
+  high
 }
 
 pub fn Plan.worth_of_accepting(self, week: Size, price: Amount) -> Fraction {

@@ -36,3 +36,32 @@ test "an offer that may return is safer to refuse" {
   expect plan_for(two_weeks + "returns: 1/3").worths(1, 100) == "10000 or 9000"
   expect plan_for(two_weeks + "returns: 1/3").worths(0, 100) == "10000 or 31000/3"
 }
+
+fn thresholds(description: Str) -> Text {
+  plan = plan_for(description)
+  List.filled_by(plan.sale.last_week() + 1, week => "{plan.threshold(week)}").join(" ")
+}
+
+test "thresholds" {
+  expect thresholds(two_weeks) == "100.00 80.00 40.00"
+
+  // One that falls between two cents is rounded up.
+  expect thresholds("offer: 1; deadline: 1 week; fallback: 0; chance: 1/3 of 100") == "33.34 0.00"
+
+  // If it's free to keep an offer in hand, only the top price is worth taking early.
+  expect thresholds(two_weeks + "returns: 100%") == "120.00 120.00 40.00"
+
+  // It can be worth giving the house away.
+  expect thresholds(two_weeks + "cost: 500") == "0.00 0.00 40.00"
+
+  // If every deal collapses, every choice is a tie.
+  expect thresholds(two_weeks + "collapse: 100%; lost: 1 week") == "0.00 0.00 0.00"
+  expect thresholds("offer: 1; deadline: 0 weeks; fallback: 7") == "7.00"
+}
+
+test "the largest amounts don't overflow" {
+  most = "92233720368547758.07"
+  expect thresholds("offer: 0; deadline: 1 week; fallback: {most}") == "{most} {most}"
+  expect thresholds("offer: 0; deadline: 1 week; fallback: 0; cost: {most}; chance: 1/2 of {most}")
+    == "0.00 0.00"
+}

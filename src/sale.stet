@@ -45,6 +45,18 @@ pub fn Sale.last_lost_week(self, accepted_in: Size) -> Size {
   min(accepted_in + @lost_weeks, @last_week())
 }
 
+// The most that any later offer or the fallback could bring.
+pub fn Sale.top_price(self) -> Amount {
+  var top = @fallback
+  for week in @weeks {
+    for offer in week.offers.branches {
+      if offer.outcome is some(price) { top = max(top, price) }
+    }
+  }
+
+  top
+}
+
 // The offer on the table, when one may have returned and a new one may have come.
 pub fn higher(returned: Amount?, fresh: Amount?) -> Amount? {
   if returned is some(earlier) and fresh is some(later) {
