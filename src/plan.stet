@@ -49,6 +49,11 @@ pub fn Plan.threshold(self, week: Size) -> Amount {
   high
 }
 
+// One for each week, from today to the last in which an offer can be accepted.
+pub fn Plan.thresholds(self) -> List<Amount> {
+  List.filled_by(@sale.last_week() + 1, week => @threshold(week))
+}
+
 pub fn Plan.worth_of_accepting(self, week: Size, price: Amount) -> Fraction {
   denominator = @stage(week).scale.mul(@sale.collapse_chance.denominator)
   Fraction { numerator: @accepting(week, price), denominator }

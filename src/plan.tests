@@ -38,8 +38,7 @@ test "an offer that may return is safer to refuse" {
 }
 
 fn thresholds(description: Str) -> Text {
-  plan = plan_for(description)
-  List.filled_by(plan.sale.last_week() + 1, week => "{plan.threshold(week)}").join(" ")
+  plan_for(description).thresholds().map(price => "{price}").join(" ")
 }
 
 test "thresholds" {
