@@ -1,4 +1,4 @@
-// keep-waiting [FILE]
+// keep-waiting [--exact] [FILE]
 //
 // Reads the description of a sale from the file, or from standard input, and prints the advice.
 import cli
@@ -19,7 +19,10 @@ import ./report
 //   collapse: 15%                         the chance that a deal collapses
 //   lost: 2 weeks                         the time that a collapse loses
 //   returns: 1/4                          the chance that a refused offer is back next week
-data Options { file: cli.FileOrDash? }
+data Options {
+  file: cli.FileOrDash?,
+  exact: Bool,  // list every amount of net proceeds, with its chance as a fraction
+}
 
 Options is cli.Cli { file as "FILE" }
 
@@ -33,7 +36,7 @@ fn main() -> u8 {
     return complain(1, place + mistake.message)
   }
 
-  text = report.write(Plan(sale))
+  text = report.write(Plan(sale), options.exact)
   io.with_stdout(print => print(text)) catch e {
     return complain(3, "the output is incomplete: {e}")
   }

@@ -33,11 +33,26 @@ const small_report = """
       1            40.00
   A later offer can't close by week 2.
 
+  Net proceeds if you accept
+  90.00  75.00%  ##############################
+  20.00  25.00%  ##########
+
+  Net proceeds if you wait
+  100.00  37.50%  ###############
+   20.00  62.50%  #########################
+
   """
 
 test "a whole report, worked out by hand" with scenarios {
   with_tool(() => {
     expect run_command("small") == CommandResult { stdout: small_report }
+  })
+}
+
+test "--exact gives each amount's chance as a fraction" with scenarios {
+  with_tool(() => {
+    output = run_command("--exact small").stdout
+    expect output.ends_with("if you wait\n100.00  37.50%  3/8\n 20.00  62.50%  5/8\n")
   })
 }
 

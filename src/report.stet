@@ -5,9 +5,10 @@ import ./fraction { Chance, Fraction, percent }
 import ./money { Amount, Money, show }
 import ./odds { Odds }
 import ./plan as plans { Plan }
+import ./proceeds
 import ./sale as sales { Sale }
 
-pub fn write(plan: Plan) -> Text {
+pub fn write(plan: Plan, is_exact: Bool = false) -> Text {
   sale = plan.sale
   thresholds = plan.thresholds()
   accepted = forecast.endings(sale, thresholds, :accept)
@@ -17,6 +18,8 @@ pub fn write(plan: Plan) -> Text {
     comparison(plan, accepted, refused),
     exact_odds(sale, accepted, refused),
     threshold_table(sale, thresholds),
+    "Net proceeds if you accept\n" + distribution(accepted, is_exact),
+    "Net proceeds if you wait\n" + distribution(refused, is_exact),
   ]
 
   sections.join("\n")
@@ -84,4 +87,9 @@ fn threshold_table(sale: Sale, thresholds: [Amount]) -> Text {
   }
 
   text
+}
+
+fn distribution(endings: Odds<Ending>, is_exact: Bool) -> Text {
+  nets = endings.map(ending => ending.net)
+  if is_exact { proceeds.listing(nets) } else { proceeds.chart(nets) }
 }

@@ -1,0 +1,21 @@
+#!/bin/sh
+# Runs sales that are far longer than real ones, whose fractions have hundreds of digits.
+set -eu
+
+# Takes the number of weeks, and the chance that a refused offer returns.
+check() {
+  printf 'offer: 300,000\nfallback: 250,000\ndeadline: %s weeks\nreturns: %s\n' "$1" "$2" > in
+  printf 'cost: 437.19\nclosing: 6 weeks\ncollapse: 17%%\nlost: 3 weeks\n' >> in
+  for step in $(seq 20); do echo "chance: 1.3% of $((280000 + step * 2500))" >> in; done
+
+  "$PROGRAM" in > out
+  grep -Eq "^ +$(($1 - 6)) +250,000.00$" out
+  [ "$(sed '1,/if you wait/d' out | wc -l)" -le 20 ]
+
+  # The fallback is the lowest amount, and is all but impossible.
+  "$PROGRAM" --exact in > out
+  tail -n 1 out | grep -Eq '<0.01% +[0-9]{100,}/[0-9]{100,}$'
+}
+
+check 520 0%
+check 156 33%
