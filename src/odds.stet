@@ -53,6 +53,8 @@ pub fn Odds.after<T: Key + Plain, E>(
   affects: fn(T) -> Bool,
   change: fn(T, E) -> T,
 ) -> Odds<T> {
+  claim result.total.value() == @total.value() * event.total.value()
+
   var tally = Tally<T> {}
   for at, before in @branches {
     invariant weight_of(tally.branches) == weight_of(@branches[..at]) * event.total.value()
@@ -75,8 +77,15 @@ pub fn Odds.after<T: Key + Plain, E>(
 }
 
 pub fn Odds.map<T, U: Key + Plain>(self, change: fn(T) -> U) -> Odds<U> {
+  claim result.total == @total
+
   var tally = Tally<U> {}
-  for branch in @branches { tally.add(change(branch.outcome), branch.weight) }
+  for at, branch in @branches {
+    invariant weight_of(tally.branches) == weight_of(@branches[..at])
+
+    tally.add(change(branch.outcome), branch.weight)
+  }
+
   Odds { branches: take tally.branches, total: @total }
 }
 

@@ -1,13 +1,12 @@
 // Works backward from the deadline, to find what accepting and waiting are worth in each week.
 //
-// A worth is the average of the net proceeds in cents, if every later choice is the best one. All
-// the worths of one week share a denominator, so only their numerators are kept. Waiting is over
-// the week's `scale`. Accepting has one more gamble in it, so it's over `scale` times the
-// denominator of the chance of a collapse, and so is the better of the two.
+// All the worths of one week share a denominator, so only their numerators are kept. worth.stet
+// defines them.
 import big { Integer }
 import ./fraction { Chance, Fraction }
 import ./money { Amount, Money }
 import ./sale as sales { Sale }
+import ./worth as defined
 
 // What's worked out once for each week.
 type Stage {
@@ -24,6 +23,27 @@ type Stage {
 
 // The stages run backward, from the last week in which an offer can be accepted.
 pub type Plan { pub readonly sale: Sale, stages: List<Stage> }
+  claim every at, stage in @stages { is_right(@sale, defined.last_week(@sale) - at, stage) }
+
+spec fn is_right(sale: Sale, week: Int, stage: Stage) -> Bool {
+  last = defined.last_week(sale)
+  back = min(week + sale.lost_weeks, last)
+  0 <= week <= last
+    and stage.scale.value() == defined.scale(sale, week)
+    and stage.empty_handed.value() == defined.waiting(sale, week, none)
+    and stage.restart.value()
+      == defined.growth(sale, week, back) * defined.waiting(sale, back, none)
+    and if week < last {
+      offers = sale.weeks[week].offers.branches
+      stage.next_average.value() == defined.facing(sale, week + 1, none, offers.size)
+        and stage.next_offers.size == offers.size
+        and every at, worth in stage.next_offers {
+          worth.value() == defined.best(sale, week + 1, offers[at].outcome)
+        }
+    } else {
+      true
+    }
+}
 
 pub fn Plan.new(take sale: Sale) -> Plan {
   var plan = Plan { stages: [last_stage(sale)], sale }
@@ -32,6 +52,8 @@ pub fn Plan.new(take sale: Sale) -> Plan {
 }
 
 pub fn Plan.accepts(self, week: Size, price: Amount) -> Bool {
+  claim result == defined.is_worth_accepting(@sale, week, price)
+
   waiting = @waiting(week, price).mul(@sale.collapse_chance.denominator)
   @accepting(week, price).compare(waiting) >= 0
 }
@@ -63,15 +85,23 @@ pub fn Plan.worth_of_waiting(self, week: Size, refused: Amount) -> Fraction {
   Fraction { numerator: @waiting(week, refused), denominator: @stage(week).scale }
 }
 
-fn Plan.stage(self, week: Size) -> read Stage { @stages[@sale.last_week() - week] }
+fn Plan.stage(self, week: Size) -> read Stage {
+  claim is_right(@sale, week, result)
+
+  @stages[@sale.last_week() - week]
+}
 
 fn Plan.accepting(self, week: Size, price: Amount) -> Integer {
+  claim result.value() == defined.accepting(@sale, week, price)
+
   stage = @stage(week)
   closed = stage.scale.mul_int(@sale.net_of_deal(week, price).units)
   gamble(@sale.collapse_chance, stage.restart, closed)
 }
 
 fn Plan.waiting(self, week: Size, refused: Amount) -> Integer {
+  claim result.value() == defined.waiting(@sale, week, refused)
+
   stage = @stage(week)
   if week == @sale.last_week() { return stage.empty_handed }
   next = @sale.week_after(week)
@@ -80,6 +110,8 @@ fn Plan.waiting(self, week: Size, refused: Amount) -> Integer {
   unbeaten = @best(week + 1, refused)
   var returned = Integer.from_int(0)
   for at, offer in next.offers.branches {
+    invariant returned.value() == defined.facing(@sale, week + 1, refused, at)
+
     worth = if sales.higher(refused, offer.outcome) == refused {
       unbeaten
     } else {
@@ -94,6 +126,8 @@ fn Plan.waiting(self, week: Size, refused: Amount) -> Integer {
 
 // The worth of having this offer on the table, and making the better choice about it.
 fn Plan.best(self, week: Size, offer: Amount?) -> Integer {
+  claim result.value() == defined.best(@sale, week, offer)
+
   rescale = @sale.collapse_chance.denominator
   price = offer else return @stage(week).empty_handed.mul(rescale)
   accepting = @accepting(week, price)
@@ -103,6 +137,8 @@ fn Plan.best(self, week: Size, offer: Amount?) -> Integer {
 
 // After the last week's choice, all that's left is the fallback.
 fn last_stage(sale: Sale) -> Stage {
+  claim is_right(sale, defined.last_week(sale), result)
+
   fallback = Integer.from_int(sale.net_of_fallback().units)
   Stage {
     scale: Integer.from_int(1),
@@ -115,9 +151,18 @@ fn last_stage(sale: Sale) -> Stage {
 
 // The plan has to have the stages of all the later weeks.
 fn Plan.earlier_stage(self, week: Size) -> Stage {
+  require week < @sale.last_week()
+  claim is_right(@sale, week, result)
+
   next = @sale.week_after(week)
   var next_offers = List<Integer>(), next_average = Integer.from_int(0)
-  for offer in next.offers.branches {
+  for at, offer in next.offers.branches {
+    invariant next_average.value() == defined.facing(@sale, week + 1, none, at)
+    invariant next_offers.size == at
+    invariant every done, known in next_offers {
+      known.value() == defined.best(@sale, week + 1, next.offers.branches[done].outcome)
+    }
+
     worth = @best(week + 1, offer.outcome)
     next_average = next_average.add(offer.weight.mul(worth))
     next_offers.push(worth)
@@ -137,8 +182,12 @@ fn Plan.earlier_stage(self, week: Size) -> Stage {
 
 // How many times larger one week's scale is than a later week's.
 fn growth(sale: Sale, earlier: Size, later: Size) -> Integer {
+  claim result.value() == defined.growth(sale, earlier, later)
+
   var product = Integer.from_int(1)
   for week in reverse earlier..later {
+    invariant product.value() == defined.growth(sale, week, later)
+
     next = sale.week_after(week)
     gambles =
       next.return_chance.denominator.mul(next.offers.total).mul(sale.collapse_chance.denominator)
@@ -150,5 +199,7 @@ fn growth(sale: Sale, earlier: Size, later: Size) -> Integer {
 
 // The average of two worths, times the chance's denominator.
 fn gamble(chance: Chance, if_so: Integer, if_not: Integer) -> Integer {
+  claim result.value() == defined.gamble(chance, if_so.value(), if_not.value())
+
   chance.numerator.mul(if_so).add(chance.denominator.sub(chance.numerator).mul(if_not))
 }
