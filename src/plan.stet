@@ -3,6 +3,7 @@
 // All the worths of one week share a denominator, so only their numerators are kept. worth.stet
 // defines them.
 import big { Integer }
+import ./consequences
 import ./fraction { Chance, Fraction }
 import ./money { Amount, Money }
 import ./sale as sales { Sale }
@@ -61,11 +62,27 @@ pub fn Plan.accepts(self, week: Size, price: Amount) -> Bool {
 // The lowest price that's accepted in this week. It has to be searched for, since an offer that may
 // return changes what waiting is worth.
 pub fn Plan.threshold(self, week: Size) -> Amount {
+  claim every price: Amount {
+    defined.is_worth_accepting(@sale, week, price) == (price >= result)
+  }
+
   var low: Amount = 0, high = @sale.top_price()
   if not @accepts(week, high) { panic("there's nothing to wait for at the top price") }
   while low < high {
+    invariant low <= high and defined.is_worth_accepting(@sale, week, high)
+    invariant low == 0 or not defined.is_worth_accepting(@sale, week, low - 0.01)
+
     middle = Money.units(low.units + (high.units - low.units) / 2)
     if @accepts(week, middle) { high = middle } else { low = middle + 0.01 }
+  }
+
+  prove every price: Amount {
+    defined.is_worth_accepting(@sale, week, price) == (price >= high)
+  } by {
+    consequences.higher_offers_are_accepted_too(@sale, week, high, price)
+    if low > 0 {
+      consequences.higher_offers_are_accepted_too(@sale, week, price, low - 0.01)
+    }
   }
 
   high

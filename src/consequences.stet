@@ -1,0 +1,90 @@
+// What follows from the definitions in worth.stet. None of this runs.
+import ./money { Amount }
+import ./odds { weight_of }
+import ./sale as sales { Sale }
+import ./worth {
+  accepting, best, facing, hits, is_worth_accepting, last_week, misses, on_the_table, out_of, scale,
+  waiting,
+}
+
+// This isn't obvious when offers can return, since a higher offer then makes waiting better too.
+// But a cent more only counts if the deal closes, so waiting never gains more from it than
+// accepting does.
+pub proof fn higher_offers_are_accepted_too(sale: Sale, week: Int, low: Amount, high: Amount) {
+  claim if low <= high and is_worth_accepting(sale, week, low) {
+    is_worth_accepting(sale, week, high)
+  }
+
+  if low <= high {
+    accepting_gains(sale, week, low, high)
+    waiting_gains_no_more(sale, week, low, high)
+  }
+}
+
+// How much more accepting is worth at the higher price.
+spec fn gain(sale: Sale, week: Int, low: Amount, high: Amount) -> Int {
+  misses(sale.collapse_chance) * scale(sale, week) * (high.units - low.units)
+}
+
+proof fn accepting_gains(sale: Sale, week: Int, low: Amount, high: Amount) {
+  claim accepting(sale, week, high) - accepting(sale, week, low) == gain(sale, week, low, high)
+}
+
+proof fn waiting_gains_no_more(sale: Sale, week: Int, low: Amount, high: Amount) {
+  require low <= high
+  decreases (max(last_week(sale) - week, 0), 0)
+  claim out_of(sale.collapse_chance) * (waiting(sale, week, high) - waiting(sale, week, low))
+    <= gain(sale, week, low, high)
+
+  if 0 <= week < last_week(sale) {
+    next = sale.weeks[week]
+    count = next.offers.branches.size
+    facing_gains_no_more(sale, week + 1, low, high, count)
+    rise = facing(sale, week + 1, high, count) - facing(sale, week + 1, low, count)
+    most = next.offers.total.value() * gain(sale, week + 1, low, high)
+    prove rise <= most
+    prove most >= 0
+    prove waiting(sale, week, high) - waiting(sale, week, low) == hits(next.return_chance) * rise
+    scaling_keeps_order(hits(next.return_chance), rise, most)
+    scaling_keeps_order(most, hits(next.return_chance), out_of(next.return_chance))
+    scaling_keeps_order(
+      out_of(sale.collapse_chance),
+      hits(next.return_chance) * rise,
+      out_of(next.return_chance) * most,
+    )
+    prove gain(sale, week, low, high)
+      == out_of(sale.collapse_chance) * (out_of(next.return_chance) * most)
+  }
+}
+
+proof fn facing_gains_no_more(sale: Sale, week: Int, low: Amount, high: Amount, count: Int) {
+  require low <= high, 1 <= week <= last_week(sale)
+  require 0 <= count <= sale.weeks[week - 1].offers.branches.size
+  decreases (max(last_week(sale) - week, 0), 1 + count)
+  claim facing(sale, week, high, count) - facing(sale, week, low, count)
+    <= weight_of(sale.weeks[week - 1].offers.branches[..count]) * gain(sale, week, low, high)
+
+  if count > 0 {
+    facing_gains_no_more(sale, week, low, high, count - 1)
+    offers = sale.weeks[week - 1].offers.branches
+    offer = offers[count - 1]
+    lower: Amount = on_the_table(low, offer.outcome) else low
+    higher: Amount = on_the_table(high, offer.outcome) else high
+    accepting_gains(sale, week, lower, higher)
+    waiting_gains_no_more(sale, week, lower, higher)
+    scaling_keeps_order(
+      misses(sale.collapse_chance) * scale(sale, week),
+      higher.units - lower.units,
+      high.units - low.units,
+    )
+    rise = best(sale, week, higher) - best(sale, week, lower)
+    prove rise <= gain(sale, week, lower, higher)
+    scaling_keeps_order(offer.weight.value(), rise, gain(sale, week, low, high))
+    prove weight_of(offers[..count]) == weight_of(offers[..count - 1]) + offer.weight.value()
+  }
+}
+
+proof fn scaling_keeps_order(factor: Int, small: Int, large: Int) {
+  require factor >= 0, small <= large
+  claim factor * small <= factor * large
+}
