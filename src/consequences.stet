@@ -7,6 +7,13 @@ import ./worth {
   waiting,
 }
 
+// Unless the agent gives it a chance of returning, a refused offer is as good as no offer.
+pub proof fn refused_offers_are_gone(sale: Sale, week: Int, refused: Amount) {
+  claim if sale.weeks.get(week) is some(next) and hits(next.return_chance) == 0 {
+    waiting(sale, week, refused) == waiting(sale, week, none)
+  }
+}
+
 // This isn't obvious when offers can return, since a higher offer then makes waiting better too.
 // But a cent more only counts if the deal closes, so waiting never gains more from it than
 // accepting does.
@@ -80,6 +87,53 @@ proof fn facing_gains_no_more(sale: Sale, week: Int, low: Amount, high: Amount, 
     rise = best(sale, week, higher) - best(sale, week, lower)
     prove rise <= gain(sale, week, lower, higher)
     scaling_keeps_order(offer.weight.value(), rise, gain(sale, week, low, high))
+    prove weight_of(offers[..count]) == weight_of(offers[..count - 1]) + offer.weight.value()
+  }
+}
+
+// Whichever choice is advised, it's worth no less than sitting still until the fallback.
+pub proof fn advice_is_no_worse_than_fallback(sale: Sale, week: Int, offer: Amount?) {
+  require 0 <= week <= last_week(sale)
+  decreases (last_week(sale) - week, 0)
+  claim best(sale, week, offer) >= sitting_still(sale, week)
+
+  if week < last_week(sale) {
+    next = sale.weeks[week]
+    count = next.offers.branches.size
+    facing_is_no_worse_than_fallback(sale, week + 1, offer, count)
+    facing_is_no_worse_than_fallback(sale, week + 1, none, count)
+    least = next.offers.total.value() * sitting_still(sale, week + 1)
+    scaling_keeps_order(hits(next.return_chance), least, facing(sale, week + 1, offer, count))
+    scaling_keeps_order(misses(next.return_chance), least, facing(sale, week + 1, none, count))
+    scaling_keeps_order(
+      out_of(sale.collapse_chance),
+      out_of(next.return_chance) * least,
+      waiting(sale, week, offer),
+    )
+    prove sitting_still(sale, week)
+      == out_of(sale.collapse_chance) * (out_of(next.return_chance) * least)
+  }
+}
+
+// What the fallback nets, over the same denominator as `best`.
+pub spec fn sitting_still(sale: Sale, week: Int) -> Int {
+  net = sale.fallback.units - worth.costs_by(sale, sale.weeks.size)
+  out_of(sale.collapse_chance) * scale(sale, week) * net
+}
+
+proof fn facing_is_no_worse_than_fallback(sale: Sale, week: Int, returned: Amount?, count: Int) {
+  require 1 <= week <= last_week(sale), 0 <= count <= sale.weeks[week - 1].offers.branches.size
+  decreases (last_week(sale) - week, 1 + count)
+  claim facing(sale, week, returned, count)
+    >= weight_of(sale.weeks[week - 1].offers.branches[..count]) * sitting_still(sale, week)
+
+  if count > 0 {
+    facing_is_no_worse_than_fallback(sale, week, returned, count - 1)
+    offers = sale.weeks[week - 1].offers.branches
+    offer = offers[count - 1]
+    highest = on_the_table(returned, offer.outcome)
+    advice_is_no_worse_than_fallback(sale, week, highest)
+    scaling_keeps_order(offer.weight.value(), sitting_still(sale, week), best(sale, week, highest))
     prove weight_of(offers[..count]) == weight_of(offers[..count - 1]) + offer.weight.value()
   }
 }
