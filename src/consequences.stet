@@ -22,10 +22,7 @@ pub proof fn higher_offers_are_accepted_too(sale: Sale, week: Int, low: Amount, 
     is_worth_accepting(sale, week, high)
   }
 
-  if low <= high {
-    accepting_gains(sale, week, low, high)
-    waiting_gains_no_more(sale, week, low, high)
-  }
+  if low <= high { waiting_gains_no_more(sale, week, low, high) }
 }
 
 // How much more accepting is worth at the higher price.
@@ -50,15 +47,8 @@ proof fn waiting_gains_no_more(sale: Sale, week: Int, low: Amount, high: Amount)
     rise = facing(sale, week + 1, high, count) - facing(sale, week + 1, low, count)
     most = next.offers.total.value() * gain(sale, week + 1, low, high)
     prove rise <= most
-    prove most >= 0
     prove waiting(sale, week, high) - waiting(sale, week, low) == hits(next.return_chance) * rise
-    scaling_keeps_order(hits(next.return_chance), rise, most)
     scaling_keeps_order(most, hits(next.return_chance), out_of(next.return_chance))
-    scaling_keeps_order(
-      out_of(sale.collapse_chance),
-      hits(next.return_chance) * rise,
-      out_of(next.return_chance) * most,
-    )
     prove gain(sale, week, low, high)
       == out_of(sale.collapse_chance) * (out_of(next.return_chance) * most)
   }
@@ -87,7 +77,6 @@ proof fn facing_gains_no_more(sale: Sale, week: Int, low: Amount, high: Amount, 
     rise = best(sale, week, higher) - best(sale, week, lower)
     prove rise <= gain(sale, week, lower, higher)
     scaling_keeps_order(offer.weight.value(), rise, gain(sale, week, low, high))
-    prove weight_of(offers[..count]) == weight_of(offers[..count - 1]) + offer.weight.value()
   }
 }
 
@@ -101,6 +90,8 @@ pub proof fn advice_is_no_worse_than_fallback(sale: Sale, week: Int, offer: Amou
     next = sale.weeks[week]
     count = next.offers.branches.size
     facing_is_no_worse_than_fallback(sale, week + 1, offer, count)
+
+    // The same goes for a week in which the offer doesn't return.
     facing_is_no_worse_than_fallback(sale, week + 1, none, count)
     least = next.offers.total.value() * sitting_still(sale, week + 1)
     scaling_keeps_order(hits(next.return_chance), least, facing(sale, week + 1, offer, count))
@@ -110,8 +101,6 @@ pub proof fn advice_is_no_worse_than_fallback(sale: Sale, week: Int, offer: Amou
       out_of(next.return_chance) * least,
       waiting(sale, week, offer),
     )
-    prove sitting_still(sale, week)
-      == out_of(sale.collapse_chance) * (out_of(next.return_chance) * least)
   }
 }
 
@@ -133,8 +122,6 @@ proof fn facing_is_no_worse_than_fallback(sale: Sale, week: Int, returned: Amoun
     offer = offers[count - 1]
     highest = on_the_table(returned, offer.outcome)
     advice_is_no_worse_than_fallback(sale, week, highest)
-    scaling_keeps_order(offer.weight.value(), sitting_still(sale, week), best(sale, week, highest))
-    prove weight_of(offers[..count]) == weight_of(offers[..count - 1]) + offer.weight.value()
   }
 }
 

@@ -70,6 +70,8 @@ pub fn Plan.threshold(self, week: Size) -> Amount {
   if not @accepts(week, high) { panic("there's nothing to wait for at the top price") }
   while low < high {
     invariant low <= high and defined.is_worth_accepting(@sale, week, high)
+
+    // The price just below `low` isn't worth accepting, so no lower one is.
     invariant low == 0 or not defined.is_worth_accepting(@sale, week, low - 0.01)
 
     middle = Money.units(low.units + (high.units - low.units) / 2)
@@ -80,6 +82,8 @@ pub fn Plan.threshold(self, week: Size) -> Amount {
     defined.is_worth_accepting(@sale, week, price) == (price >= high)
   } by {
     consequences.higher_offers_are_accepted_too(@sale, week, high, price)
+
+    // If a lower price were worth accepting, the one just below `low` would be too.
     if low > 0 {
       consequences.higher_offers_are_accepted_too(@sale, week, price, low - 0.01)
     }
@@ -179,9 +183,6 @@ fn Plan.earlier_stage(self, week: Size) -> Stage {
   for at, offer in next.offers.branches {
     invariant next_average.value() == defined.facing(@sale, week + 1, none, at)
     invariant next_offers.size == at
-    invariant every done, known in next_offers {
-      known.value() == defined.best(@sale, week + 1, next.offers.branches[done].outcome)
-    }
 
     worth = @best(week + 1, offer.outcome)
     next_average = next_average.add(offer.weight.mul(worth))
