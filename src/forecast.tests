@@ -34,3 +34,20 @@ test "a buyer whose deal collapsed doesn't return" {
 test "no offer is accepted too late to close" {
   expect listed(two_weeks + "closing: 2 weeks", :wait) == "40.00: 1"
 }
+
+// This sale is far too long for the model in model.tests.
+test "over a year, the endings average exactly what the plan says that the choice is worth" {
+  plan = plan_for(
+    "offer: 300,000; deadline: 52 weeks; fallback: 250,000; closing: 6 weeks; collapse: 1/7;"
+      + "chance: 3% of 330,000 in weeks 10-20; chance: 1/9 of 305,000; chance: 20% of 280,000;"
+      + "cost: 437.19; cost: 9,000 in week 30; lost: {each(0, 3, 60)} weeks;"
+      + "returns: {each(0, 35, 100)}%"
+  )
+  (today, worth) = each(
+    (Choice.accept, plan.worth_of_accepting(0, 300_000)),
+    (Choice.wait, plan.worth_of_waiting(0, 300_000)),
+  )
+  all = endings(plan.sale, plan.thresholds(), today)
+  expect all.average(ending => ending.net.units).exact() == worth.exact()
+  expect all.chance_that(_ => true).exact() == "1"
+}
