@@ -76,7 +76,7 @@ starts.
 
 ## What's only tested
 - That each final outcome has the right chance, which includes that no refused offer comes back
-  unless it may. Sales of up to eight weeks are compared with a model that plays out every future.
-  Over a year, the outcomes have to average exactly the proved worth.
-- Reading the description, and turning the results into the report: its words, averages, summed
-  chances, rounding and charts.
+  unless it may. Sales with up to four weeks of offers are compared with a model that plays out
+  every future. Over a year, the outcomes have to average exactly the proved worth.
+- Reading the description, which includes adding up each week's costs and chances.
+- Turning the results into the report: its words, averages, summed chances, rounding and charts.
