@@ -1,9 +1,12 @@
 // These tests run the real main on a simulated machine.
 import tasks
-import server/scenarios { CommandResult, run_command, start_command }
+import server/scenarios { CommandResult, run_command, start_command, write_file }
 import ./helpers { two_weeks }
 
 const elm_street: [u8] = embed "../examples/elm-street.txt"
+
+// Its figures were checked against a separate calculation, so don't just paste in a new report.
+const elm_street_report: [u8] = embed "golden/elm-street.txt"
 
 fn with_tool(scene: fn()) {
   small = (two_weeks + "cost: 10; closing: 1 week; collapse: 25%").replace(";", "\n")
@@ -46,6 +49,13 @@ const small_report = """
 test "a whole report, worked out by hand" with scenarios {
   with_tool(() => {
     expect run_command("small") == CommandResult { stdout: small_report }
+  })
+}
+
+test "a whole report, with a real house's figures" with scenarios {
+  with_tool(() => {
+    write_file("elm", elm_street)
+    expect run_command("elm") == CommandResult { stdout: elm_street_report.utf8_lossy() }
   })
 }
 

@@ -3,6 +3,7 @@
 import ./forecast
 import ./helpers { plan_for }
 import ./money { Money }
+import ./report
 
 type Sixths = Int where 0 <= it <= 6
 type FewSixths = Int where 0 <= it <= 3
@@ -88,6 +89,10 @@ fn SmallSale.is_worth_accepting(self, week: Int, price: Int) -> Bool {
   worth(@accept(week, price)) >= worth(@wait(week, price))
 }
 
+fn parts_where(futures: [Future], holds: fn(Future) -> Bool) -> Int {
+  futures.filter(holds).sum(future => future.parts)
+}
+
 fn exact(parts: Int) -> Text {
   common = parts.gcd(whole)
   if common == whole { "{parts / whole}" } else { "{parts / common}/{whole / common}" }
@@ -123,4 +128,73 @@ test "the endings are the model's" (sale: SmallSale, today: forecast.Choice) {
     expect endings.chance_that(ending => (ending.net.units, ending.is_sold) == key).exact()
       == exact(parts)
   }
+}
+
+// Divides by `whole`, and rounds a half away from zero.
+fn nearest(parts: Int) -> Int { parts.sign() * ((parts.abs() + whole / 2) / whole) }
+
+fn two_places(hundredths: Int) -> Text {
+  sign = if hundredths < 0 { "-" } else { "" }
+  "{sign}{hundredths.abs() / 100}.{(hundredths.abs() % 100).zero_pad(2)}"
+}
+
+fn percent(parts: Int) -> Text {
+  if 0 < parts * 20_000 < whole { return "<0.01%" }
+  if 0 < (whole - parts) * 20_000 <= whole { return ">99.99%" }
+  "{two_places(nearest(parts * 10_000))}%"
+}
+
+fn listing(futures: [Future]) -> Text {
+  nets = Set.of(futures.map(future => future.net)).keys().sorted().reversed()
+  rows = nets.map(net => {
+    parts = parts_where(futures, future => future.net == net)
+    "{two_places(net)} {percent(parts)} {exact(parts)}"
+  })
+
+  rows.join("\n")
+}
+
+// The lines of the report, without their padding. The thresholds have a test of their own, above.
+fn SmallSale.report(self, thresholds: [Int]) -> List<Text> {
+  accepted = @accept(0, @offer)
+  refused = @wait(0, @offer)
+  today = @offer - @paid_by(@closing)
+  deadline = @deadline()
+  verdict = if worth(accepted) >= worth(refused) { "ACCEPT" } else { "KEEP WAITING" }
+  sold = [accepted, refused].map(futures => parts_where(futures, future => future.is_sold))
+  worse = [accepted, refused].map(futures => parts_where(futures, future => future.net < today))
+  same = [accepted, refused].map(futures => parts_where(futures, future => future.net == today))
+  better = [accepted, refused].map(futures => parts_where(futures, future => future.net > today))
+  var text = """
+    {verdict}: today's offer is {two_places(@offer)}, and the lowest worth accepting is {two_places(thresholds[0])}.
+    If today's offer closes, it nets {two_places(today)}. The fallback nets {two_places(@fallback - @paid_by(deadline))}.
+    Accept Wait
+    Average net proceeds {two_places(nearest(worth(accepted)))} {two_places(nearest(worth(refused)))}
+    Sells by week {deadline} {percent(sold[0])} {percent(sold[1])}
+    Ends worse than today's offer {percent(worse[0])} {percent(worse[1])}
+    Ends the same {percent(same[0])} {percent(same[1])}
+    Ends better {percent(better[0])} {percent(better[1])}
+    Exact odds
+    Accepting sells by week {deadline} {exact(sold[0])}
+    Refusing sells by week {deadline} {exact(sold[1])}
+    Refusing ends worse {exact(worse[1])}
+    Week Accept at least
+    today {two_places(thresholds[0])}
+
+    """
+  for week in 1..=@open_weeks { text += "{week} {two_places(thresholds[week])}\n" }
+  if @closing > 0 { text += "A later offer can't close by week {deadline}.\n" }
+  text += "Net proceeds if you accept\n{listing(accepted)}\n"
+  text += "Net proceeds if you wait\n{listing(refused)}\n"
+  unpadded(text)
+}
+
+fn unpadded(text: Str) -> List<Text> {
+  text.lines().filter(line => not line.is_blank()).map(line => line.words().list().join(" "))
+}
+
+test "every figure in the report is the model's" (sale: SmallSale) {
+  plan = plan_for(sale.description())
+  expect unpadded(report.write(plan, is_exact: true))
+    == sale.report(plan.thresholds().map(price => price.units))
 }
