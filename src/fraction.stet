@@ -25,6 +25,9 @@ fn gcd(a: Integer, b: Integer) -> Integer { a.magnitude.gcd(b.magnitude).to_inte
 pub fn common_multiple(a: Integer, b: Integer) -> Integer { a.mul(divide_exactly(b, gcd(a, b))) }
 
 fn Fraction.reduced(self) -> Fraction {
+  claim result.numerator.value() * @denominator.value()
+    == @numerator.value() * result.denominator.value()
+
   common = gcd(@numerator, @denominator)
   Fraction {
     numerator: divide_exactly(@numerator, common),
@@ -38,8 +41,15 @@ pub fn Fraction.exact(self) -> Text {
   if denominator.to_int() == 1 { "{numerator}" } else { "{numerator}/{denominator}" }
 }
 
+// Whether no whole number is closer to `numerator / denominator`.
+pub spec fn is_nearest(rounded: Int, numerator: Int, denominator: Int) -> Bool {
+  -denominator <= 2 * (rounded * denominator - numerator) <= denominator
+}
+
 // Returns the whole number that's nearest to this fraction of `whole`.
 pub fn Fraction.rounded_share(self, whole: Int) -> Int {
+  claim is_nearest(result, @numerator.value() * whole, @denominator.value())
+
   nearest = @numerator.mul_int(whole).div_rounded(@denominator, :half_up)
     else panic("a denominator isn't zero")
   nearest.to_int() else panic("only chances and averages of amounts are rounded")
@@ -47,9 +57,17 @@ pub fn Fraction.rounded_share(self, whole: Int) -> Int {
 
 // Rounds to two places, but never makes an uncertain thing look certain or impossible.
 pub fn percent(chance: Chance) -> Text {
+  claim (result == "0.00%") == (chance.numerator.value() == 0)
+  claim (result == "100.00%") == (chance.numerator.value() == chance.denominator.value())
+
+  proof chance.numerator.equals_by_value(chance.denominator)
   hundredths = chance.rounded_share(10_000)
   if hundredths == 0 and not chance.numerator.is_zero() { return "<0.01%" }
   if hundredths == 10_000 and chance.numerator != chance.denominator { return ">99.99%" }
+  prove 0 <= hundredths <= 10_000
+  prove (hundredths == 10_000) == (chance.numerator.value() == chance.denominator.value())
+  prove decimal(100) == "100".bytes by { unfold decimal(100) 3 }
+  prove zero_padded(0, 2) == "00".bytes
   "{hundredths / 100}.{(hundredths % 100).zero_pad(2)}%"
 }
 

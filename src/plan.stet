@@ -101,11 +101,18 @@ pub fn Plan.thresholds(self) -> List<Amount> {
 }
 
 pub fn Plan.worth_of_accepting(self, week: Size, price: Amount) -> Fraction {
+  claim result.numerator.value() == defined.accepting(@sale, week, price)
+  claim result.denominator.value()
+    == defined.scale(@sale, week) * defined.out_of(@sale.collapse_chance)
+
   denominator = @stage(week).scale.mul(@sale.collapse_chance.denominator)
   Fraction { numerator: @accepting(week, price), denominator }
 }
 
 pub fn Plan.worth_of_waiting(self, week: Size, refused: Amount) -> Fraction {
+  claim result.numerator.value() == defined.waiting(@sale, week, refused)
+  claim result.denominator.value() == defined.scale(@sale, week)
+
   Fraction { numerator: @waiting(week, refused), denominator: @stage(week).scale }
 }
 
