@@ -71,9 +71,6 @@ weeks. For every sale, once it's been read:
 - The recommended choice is never worth less than sitting still until the fallback.
 - The chances of the final outcomes total exactly one, and each is above zero.
 
-Each run checks that the highest price is worth accepting, which is where the search for a threshold
-starts.
-
 ## What's only tested
 - That each final outcome has the right chance, which includes that no refused offer comes back
   unless it may. Sales with up to four weeks of offers are compared with a model that plays out

@@ -26,11 +26,11 @@ pub proof fn higher_offers_are_accepted_too(sale: Sale, week: Int, low: Amount, 
 }
 
 // How much more accepting is worth at the higher price.
-spec fn gain(sale: Sale, week: Int, low: Amount, high: Amount) -> Int {
+pub spec fn gain(sale: Sale, week: Int, low: Amount, high: Amount) -> Int {
   misses(sale.collapse_chance) * scale(sale, week) * (high.units - low.units)
 }
 
-proof fn accepting_gains(sale: Sale, week: Int, low: Amount, high: Amount) {
+pub proof fn accepting_gains(sale: Sale, week: Int, low: Amount, high: Amount) {
   claim accepting(sale, week, high) - accepting(sale, week, low) == gain(sale, week, low, high)
 }
 
@@ -125,7 +125,7 @@ proof fn facing_is_no_worse_than_fallback(sale: Sale, week: Int, returned: Amoun
   }
 }
 
-proof fn scaling_keeps_order(factor: Int, small: Int, large: Int) {
+pub proof fn scaling_keeps_order(factor: Int, small: Int, large: Int) {
   require factor >= 0, small <= large
   claim factor * small <= factor * large
 }

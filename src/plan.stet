@@ -7,6 +7,7 @@ import ./consequences
 import ./fraction { Chance, Fraction }
 import ./money { Amount, Money }
 import ./sale as sales { Sale }
+import ./top_price
 import ./worth as defined
 
 // What's worked out once for each week.
@@ -62,12 +63,13 @@ pub fn Plan.accepts(self, week: Size, price: Amount) -> Bool {
 // The lowest price that's accepted in this week. It has to be searched for, since an offer that may
 // return changes what waiting is worth.
 pub fn Plan.threshold(self, week: Size) -> Amount {
+  require week <= @sale.last_week()
   claim every price: Amount {
     defined.is_worth_accepting(@sale, week, price) == (price >= result)
   }
 
   var low: Amount = 0, high = @sale.top_price()
-  if not @accepts(week, high) { panic("there's nothing to wait for at the top price") }
+  proof top_price.is_always_worth_accepting(@sale, week, high)
   while low < high {
     invariant low <= high and defined.is_worth_accepting(@sale, week, high)
 

@@ -64,3 +64,12 @@ test "the largest amounts don't overflow" {
   expect thresholds("offer: 0; deadline: 1 week; fallback: 0; cost: {most}; chance: 1/2 of {most}")
     == "0.00 0.00"
 }
+
+test "the top price is worth accepting, even if it only comes once and the fallback is close" {
+  extra =
+    each("", "collapse: 99%; lost: 9 weeks", "returns: 100%; cost: 7 in week 2; collapse: 1/2")
+  plan =
+    plan_for("offer: 1; deadline: 3 weeks; fallback: 49.99; chance: 100% of 50 in week 3;" + extra)
+  expect plan.sale.top_price() == 50
+  for week in 0..=3 { expect plan.accepts(week, 50) }
+}

@@ -12,11 +12,17 @@ pub data Week {
   costs_so_far: Amount,
 }
 
+pub type Weeks = List<Week> where costs_never_fall(it)
+
+pub fn costs_never_fall(weeks: [Week]) -> Bool {
+  every at in 1..weeks.size { weeks[at - 1].costs_so_far <= weeks[at].costs_so_far }
+}
+
 pub data Sale {
   offer: Amount,
   fallback: Amount,
   // Week 1 comes first.
-  weeks: List<Week>,
+  weeks: Weeks,
   closing_weeks: Size,
   collapse_chance: Chance,
   lost_weeks: Size,
@@ -45,8 +51,16 @@ pub fn Sale.last_lost_week(self, accepted_in: Size) -> Size {
   min(accepted_in + @lost_weeks, @last_week())
 }
 
+pub spec fn nothing_beats(sale: Sale, top: Amount) -> Bool {
+  sale.fallback <= top and every week in sale.weeks {
+    every offer in week.offers.branches { (offer.outcome else top) <= top }
+  }
+}
+
 // The most that any later offer or the fallback could bring.
 pub fn Sale.top_price(self) -> Amount {
+  claim nothing_beats(self, result)
+
   var top = @fallback
   for week in @weeks {
     for offer in week.offers.branches {

@@ -87,4 +87,4 @@ pub spec fn costs_by(sale: Sale, week: Int) -> Int {
 }
 
 pub spec fn last_week(sale: Sale) -> Int { sale.weeks.size - sale.closing_weeks }
-spec fn weeks_left(sale: Sale, week: Int) -> Int { max(last_week(sale) - week, 0) }
+pub spec fn weeks_left(sale: Sale, week: Int) -> Int { max(last_week(sale) - week, 0) }

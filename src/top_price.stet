@@ -1,0 +1,219 @@
+// Why a price that nothing can beat is always worth accepting, so that the search for a threshold
+// can start there. None of this runs.
+//
+// Waiting can at best lead to accepting that price later. That's never worth more than accepting it
+// now, since costs only grow, and a later collapse leaves fewer weeks to find another buyer.
+import ./consequences { scaling_keeps_order }
+import ./fraction { Chance }
+import ./money { Amount }
+import ./odds { weight_of }
+import ./sale as sales { Sale, nothing_beats }
+import ./worth {
+  accepting, best, costs_by, facing, gamble, growth, hits, is_worth_accepting, last_week, misses,
+  on_the_table, out_of, scale, waiting,
+}
+
+pub proof fn is_always_worth_accepting(sale: Sale, week: Int, top: Amount) {
+  require nothing_beats(sale, top), 0 <= week <= last_week(sale)
+  claim is_worth_accepting(sale, week, top)
+
+  nothing_is_better(sale, week, top, top)
+}
+
+spec fn is_no_higher(low: Amount?, high: Amount?) -> Bool {
+  price = low else return true
+  high is some(other) and price <= other
+}
+
+proof fn nothing_is_better(sale: Sale, week: Int, offer: Amount?, top: Amount) {
+  require nothing_beats(sale, top), 0 <= week <= last_week(sale), is_no_higher(offer, top)
+  decreases (last_week(sale) - week, 0)
+  claim best(sale, week, offer) <= accepting(sale, week, top)
+
+  collapse = sale.collapse_chance
+  if offer is some(price) { more_is_better_to_accept(sale, week, price, top) }
+  if week < last_week(sale) {
+    next = sale.weeks[week]
+    count = next.offers.branches.size
+    facing_is_no_better(sale, week + 1, offer, top, count)
+    facing_is_no_better(sale, week + 1, none, top, count)
+    most = next.offers.total.value() * accepting(sale, week + 1, top)
+    scaling_keeps_order(hits(next.return_chance), facing(sale, week + 1, offer, count), most)
+    scaling_keeps_order(misses(next.return_chance), facing(sale, week + 1, none, count), most)
+    scaling_keeps_order(
+      out_of(collapse),
+      waiting(sale, week, offer),
+      out_of(next.return_chance) * most,
+    )
+    sooner_is_better_to_accept(sale, week, top)
+    prove growth(sale, week, week + 1)
+      == out_of(next.return_chance) * next.offers.total.value() * out_of(collapse)
+    prove out_of(collapse) * waiting(sale, week, offer) <= accepting(sale, week, top)
+  } else {
+    scaling_keeps_order(misses(collapse), sale.fallback.units, top.units)
+    prove out_of(collapse) * waiting(sale, week, offer) <= accepting(sale, week, top)
+  }
+}
+
+proof fn facing_is_no_better(sale: Sale, week: Int, returned: Amount?, top: Amount, count: Int) {
+  require nothing_beats(sale, top), 1 <= week <= last_week(sale), is_no_higher(returned, top)
+  require 0 <= count <= sale.weeks[week - 1].offers.branches.size
+  decreases (last_week(sale) - week, 1 + count)
+  claim facing(sale, week, returned, count)
+    <= weight_of(sale.weeks[week - 1].offers.branches[..count]) * accepting(sale, week, top)
+
+  if count > 0 {
+    facing_is_no_better(sale, week, returned, top, count - 1)
+    offer = sale.weeks[week - 1].offers.branches[count - 1]
+    highest = on_the_table(returned, offer.outcome)
+    nothing_is_better(sale, week, highest, top)
+    scaling_keeps_order(offer.weight.value(), best(sale, week, highest), accepting(sale, week, top))
+  }
+}
+
+proof fn more_is_better_to_accept(sale: Sale, week: Int, low: Amount, high: Amount) {
+  require low <= high
+  claim accepting(sale, week, low) <= accepting(sale, week, high)
+
+  consequences.accepting_gains(sale, week, low, high)
+  scaling_keeps_order(misses(sale.collapse_chance) * scale(sale, week), low.units, high.units)
+}
+
+proof fn sooner_is_better_to_accept(sale: Sale, week: Int, price: Amount) {
+  require 0 <= week < last_week(sale)
+  claim growth(sale, week, week + 1) * accepting(sale, week + 1, price)
+    <= accepting(sale, week, price)
+
+  step = growth(sale, week, week + 1)
+  net = price.units - costs_by(sale, week + sale.closing_weeks)
+  later_net = price.units - costs_by(sale, week + 1 + sale.closing_weeks)
+  prove later_net <= net
+  growth_splits(sale, week, week + 1, last_week(sale))
+  scaling_keeps_order(scale(sale, week), later_net, net)
+  sooner_is_better_to_restart(sale, week)
+  gambles_keep_order(
+    sale.collapse_chance,
+    step,
+    (restarting(sale, week + 1), scale(sale, week + 1) * later_net),
+    (restarting(sale, week), scale(sale, week) * net),
+  )
+}
+
+proof fn gambles_keep_order(chance: Chance, step: Int, later: (Int, Int), now: (Int, Int)) {
+  require step * later.0 <= now.0, step * later.1 <= now.1
+  claim step * gamble(chance, later.0, later.1) <= gamble(chance, now.0, now.1)
+
+  scaling_keeps_order(hits(chance), step * later.0, now.0)
+  scaling_keeps_order(misses(chance), step * later.1, now.1)
+}
+
+// What's left if a deal that's accepted in this week collapses.
+spec fn restarting(sale: Sale, week: Int) -> Int {
+  back = min(week + sale.lost_weeks, last_week(sale))
+  growth(sale, week, back) * waiting(sale, back, none)
+}
+
+proof fn sooner_is_better_to_restart(sale: Sale, week: Int) {
+  require 0 <= week < last_week(sale)
+  claim growth(sale, week, week + 1) * restarting(sale, week + 1) <= restarting(sale, week)
+
+  back = week + sale.lost_weeks
+  if back < last_week(sale) {
+    growth_splits(sale, week, week + 1, back + 1)
+    growth_splits(sale, week, back, back + 1)
+    more_weeks_are_better(sale, back)
+    scaling_keeps_order(
+      growth(sale, week, back),
+      growth(sale, back, back + 1) * waiting(sale, back + 1, none),
+      waiting(sale, back, none),
+    )
+  } else {
+    growth_splits(sale, week, week + 1, last_week(sale))
+  }
+}
+
+proof fn growth_splits(sale: Sale, first: Int, middle: Int, last: Int) {
+  require 0 <= first <= middle <= last <= sale.weeks.size
+  decreases middle - first
+  claim growth(sale, first, last) == growth(sale, first, middle) * growth(sale, middle, last)
+
+  if first < middle { growth_splits(sale, first + 1, middle, last) }
+}
+
+// The owner could always refuse whatever the extra week brings.
+proof fn more_weeks_are_better(sale: Sale, week: Int) {
+  require 0 <= week < last_week(sale)
+  claim growth(sale, week, week + 1) * waiting(sale, week + 1, none) <= waiting(sale, week, none)
+
+  next = sale.weeks[week]
+  count = next.offers.branches.size
+  facing_is_no_worse_than_none(sale, week + 1, count)
+  scaling_keeps_order(
+    out_of(next.return_chance),
+    next.offers.total.value() * best(sale, week + 1, none),
+    facing(sale, week + 1, none, count),
+  )
+  prove growth(sale, week, week + 1)
+    == out_of(next.return_chance) * next.offers.total.value() * out_of(sale.collapse_chance)
+}
+
+proof fn facing_is_no_worse_than_none(sale: Sale, week: Int, count: Int) {
+  require 1 <= week <= last_week(sale), 0 <= count <= sale.weeks[week - 1].offers.branches.size
+  decreases count
+  claim weight_of(sale.weeks[week - 1].offers.branches[..count]) * best(sale, week, none)
+    <= facing(sale, week, none, count)
+
+  if count > 0 {
+    facing_is_no_worse_than_none(sale, week, count - 1)
+    offer = sale.weeks[week - 1].offers.branches[count - 1]
+    more_is_better_to_have(sale, week, none, offer.outcome)
+    scaling_keeps_order(
+      offer.weight.value(),
+      best(sale, week, none),
+      best(sale, week, offer.outcome),
+    )
+  }
+}
+
+proof fn more_is_better_to_have(sale: Sale, week: Int, low: Amount?, high: Amount?) {
+  require is_no_higher(low, high), 0 <= week <= last_week(sale)
+  decreases (last_week(sale) - week, 0)
+  claim best(sale, week, low) <= best(sale, week, high)
+
+  if low is some(lower) and high is some(higher) {
+    more_is_better_to_accept(sale, week, lower, higher)
+  }
+
+  if week < last_week(sale) {
+    next = sale.weeks[week]
+    count = next.offers.branches.size
+    more_is_better_to_face(sale, week + 1, low, high, count)
+    scaling_keeps_order(
+      hits(next.return_chance),
+      facing(sale, week + 1, low, count),
+      facing(sale, week + 1, high, count),
+    )
+  }
+
+  scaling_keeps_order(
+    out_of(sale.collapse_chance),
+    waiting(sale, week, low),
+    waiting(sale, week, high),
+  )
+}
+
+proof fn more_is_better_to_face(sale: Sale, week: Int, low: Amount?, high: Amount?, count: Int) {
+  require is_no_higher(low, high), 1 <= week <= last_week(sale)
+  require 0 <= count <= sale.weeks[week - 1].offers.branches.size
+  decreases (last_week(sale) - week, 1 + count)
+  claim facing(sale, week, low, count) <= facing(sale, week, high, count)
+
+  if count > 0 {
+    more_is_better_to_face(sale, week, low, high, count - 1)
+    offer = sale.weeks[week - 1].offers.branches[count - 1]
+    lower = on_the_table(low, offer.outcome)
+    higher = on_the_table(high, offer.outcome)
+    more_is_better_to_have(sale, week, lower, higher)
+    scaling_keeps_order(offer.weight.value(), best(sale, week, lower), best(sale, week, higher))
+  }
+}
