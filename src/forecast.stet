@@ -51,7 +51,7 @@ fn after_new_offers(positions: Odds<Position>, offers: Odds<Amount?>) -> Odds<Po
     offers,
     position => position is :on_market(_),
     (position, fresh) => {
-      :on_market(returned) = position else panic("offers only come to a house on the market")
+      :on_market(returned) = position else return position
       :on_market(sales.higher(returned, fresh))
     },
   )
@@ -67,7 +67,7 @@ fn after_choice(
     odds.whether(sale.collapse_chance),
     position => position is :on_market(some(price)) and price >= threshold,
     (position, collapses) => {
-      :on_market(some(price)) = position else panic("only an offer can be accepted")
+      :on_market(some(price)) = position else return position
       if collapses {
         :off_market(sale.last_lost_week(week))
       } else {

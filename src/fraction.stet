@@ -14,6 +14,9 @@ pub fn no_chance() -> Chance {
 // Divides by a number that's known to be a factor.
 pub fn divide_exactly(multiple: Integer, factor: Integer) -> Integer {
   claim result.value() * factor.value() == multiple.value()
+  claim factor.value() != 0
+  claim result.value() == multiple.value() / factor.value()
+    and multiple.value() % factor.value() == 0
 
   division = multiple.div_rem_floor(factor) else panic("a factor isn't zero")
   if not division.remainder.is_zero() { panic("a factor leaves no remainder") }

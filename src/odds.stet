@@ -9,17 +9,59 @@ pub spec fn weight_of<T>(branches: [Branch<T>]) -> Int {
   branches.sum(branch => branch.weight.value())
 }
 
+// The average of some measure of the outcomes, as a numerator.
+pub spec fn weighted<T>(branches: [Branch<T>], measure: fn(T) -> Int) -> Int {
+  branches.sum(branch => branch.weight.value() * measure(branch.outcome))
+}
+
+// The chance of one outcome, as a numerator.
+pub spec fn weight_for<T: Key>(branches: [Branch<T>], outcome: T) -> Int {
+  weighted(branches, other => one_if(other == outcome))
+}
+
+// As a measure, this averages to the chance that something holds.
+pub spec fn one_if(holds: Bool) -> Int {
+  if holds { 1 } else { 0 }
+}
+
+pub spec fn are_distinct<T: Key>(branches: [Branch<T>]) -> Bool {
+  every first, one in branches {
+    every second, other in branches { first == second or one.outcome != other.outcome }
+  }
+}
+
 pub type Odds<T> { pub readonly branches: List<Branch<T>>, pub readonly total: Integer }
   // The chances total exactly one, and each is above zero.
   claim weight_of(@branches) == @total.value() and @total.value() > 0
   claim every branch in @branches { branch.weight.value() > 0 }
 
 pub fn certain<T: Key>(take outcome: T) -> Odds<T> {
+  claim result.branches.size == 1 and result.branches[0].outcome == old outcome
+  claim result.total.value() == 1
+
   Odds { branches: [Branch { outcome, weight: Integer.from_int(1) }], total: Integer.from_int(1) }
+}
+
+// The sum of the chances that are listed for one outcome, as a numerator over `total`.
+pub spec fn given_to<T: Key>(chances: [(T, Chance)], outcome: T, total: Int) -> Int {
+  chances.sum(((listed, chance)) => {
+    chance.numerator.value() * (total / chance.denominator.value()) * one_if(listed == outcome)
+  })
 }
 
 // Gives `otherwise` whatever chance is left. Returns none if the chances total more than one.
 pub fn of<T: Key + Plain>(chances: [(T, Chance)], otherwise: T) -> Odds<T>? {
+  claim if result is some(made) {
+    every (_, chance) in chances { made.total.value() % chance.denominator.value() == 0 }
+  }
+
+  claim if result is some(made) {
+    every outcome: T {
+      outcome == otherwise
+        or weight_for(made.branches, outcome) == given_to(chances, outcome, made.total.value())
+    }
+  }
+
   var total = Integer.from_int(1)
   for (_, chance) in chances {
     invariant total.value() > 0
@@ -28,8 +70,12 @@ pub fn of<T: Key + Plain>(chances: [(T, Chance)], otherwise: T) -> Odds<T>? {
   }
 
   var tally = Tally<T> {}, left = copy total
-  for (outcome, chance) in chances {
+  for at, (outcome, chance) in chances {
     invariant weight_of(tally.branches) + left.value() == total.value()
+    invariant every (_, done) in chances[..at] { total.value() % done.denominator.value() == 0 }
+    invariant every other: T {
+      weight_for(tally.branches, other) == given_to(chances[..at], other, total.value())
+    }
 
     weight = chance.numerator.mul(fraction.divide_exactly(total, chance.denominator))
     left = left.sub(weight)
@@ -43,7 +89,29 @@ pub fn of<T: Key + Plain>(chances: [(T, Chance)], otherwise: T) -> Odds<T>? {
 
 // The odds of whether something happens.
 pub fn whether(chance: Chance) -> Odds<Bool> {
-  of([(true, chance)], false) else panic("a chance is at most one")
+  claim result.total == chance.denominator
+  claim weight_for(result.branches, true) == chance.numerator.value()
+  claim weight_for(result.branches, false) == chance.denominator.value() - chance.numerator.value()
+
+  var tally = Tally<Bool> {}
+  tally.add(true, chance.numerator)
+  tally.add(false, chance.denominator.sub(chance.numerator))
+  Odds { branches: take tally.branches, total: chance.denominator }
+}
+
+// The average of a measure after an event, starting from one outcome. It's over the event's total.
+pub spec fn average_after<T, E>(
+  before: T,
+  event: Odds<E>,
+  affects: fn(T) -> Bool,
+  change: fn(T, E) -> T,
+  measure: fn(T) -> Int,
+) -> Int {
+  if affects(before) {
+    weighted(event.branches, happened => measure(change(before, happened)))
+  } else {
+    event.total.value() * measure(before)
+  }
 }
 
 // The odds after an independent event, which changes each outcome that it `affects`.
@@ -54,20 +122,40 @@ pub fn Odds.after<T: Key + Plain, E>(
   change: fn(T, E) -> T,
 ) -> Odds<T> {
   claim result.total.value() == @total.value() * event.total.value()
+  claim every outcome: T {
+    weight_for(result.branches, outcome) == weighted(
+      @branches,
+      before => average_after(before, event, affects, change, other => one_if(other == outcome)),
+    )
+  }
 
   var tally = Tally<T> {}
   for at, before in @branches {
     invariant weight_of(tally.branches) == weight_of(@branches[..at]) * event.total.value()
+    invariant every outcome: T {
+      weight_for(tally.branches, outcome) == weighted(
+        @branches[..at],
+        start => average_after(start, event, affects, change, other => one_if(other == outcome)),
+      )
+    }
 
     if not affects(before.outcome) {
       tally.add(before.outcome, before.weight.mul(event.total))
       continue
     }
 
-    spec earlier = weight_of(tally.branches)
+    spec earlier = tally.branches
     for done, next in event.branches {
       invariant weight_of(tally.branches)
-        == earlier + before.weight.value() * weight_of(event.branches[..done])
+        == weight_of(earlier) + before.weight.value() * weight_of(event.branches[..done])
+      invariant every outcome: T {
+        weight_for(tally.branches, outcome)
+          == weight_for(earlier, outcome)
+            + before.weight.value() * weighted(
+              event.branches[..done],
+              happened => one_if(change(before.outcome, happened) == outcome),
+            )
+      }
 
       tally.add(change(before.outcome, next.outcome), before.weight.mul(next.weight))
     }
@@ -78,10 +166,19 @@ pub fn Odds.after<T: Key + Plain, E>(
 
 pub fn Odds.map<T, U: Key + Plain>(self, change: fn(T) -> U) -> Odds<U> {
   claim result.total == @total
+  claim are_distinct(result.branches)
+  claim every outcome: U {
+    weight_for(result.branches, outcome)
+      == weighted(@branches, before => one_if(change(before) == outcome))
+  }
 
   var tally = Tally<U> {}
   for at, branch in @branches {
     invariant weight_of(tally.branches) == weight_of(@branches[..at])
+    invariant every outcome: U {
+      weight_for(tally.branches, outcome)
+        == weighted(@branches[..at], before => one_if(change(before) == outcome))
+    }
 
     tally.add(change(branch.outcome), branch.weight)
   }
@@ -90,12 +187,19 @@ pub fn Odds.map<T, U: Key + Plain>(self, change: fn(T) -> U) -> Odds<U> {
 }
 
 pub fn Odds.chance_that<T>(self, holds: fn(T) -> Bool) -> Chance {
+  claim result.numerator.value() == weighted(@branches, outcome => one_if(holds(outcome)))
+  claim result.denominator == @total
+
   @average(outcome => if holds(outcome) { 1 } else { 0 })
 }
 
 pub fn Odds.average<T>(self, measure: fn(T) -> Int) -> Fraction {
+  claim result.numerator.value() == weighted(@branches, measure) and result.denominator == @total
+
   var sum = Integer.from_int(0)
-  for branch in @branches {
+  for at, branch in @branches {
+    invariant sum.value() == weighted(@branches[..at], measure)
+
     sum = sum.add(branch.weight.mul_int(measure(branch.outcome)))
   }
 
@@ -105,10 +209,16 @@ pub fn Odds.average<T>(self, measure: fn(T) -> Int) -> Fraction {
 // Collects weights, with one branch for each outcome that can happen.
 type Tally<T: Key> { branches: List<Branch<T>> = [], positions: Map<T, Size> = Map() }
   claim every branch in @branches { branch.weight.value() > 0 }
+  claim every outcome, at in @positions { at < @branches.size and @branches[at].outcome == outcome }
+  claim every at, branch in @branches { @positions.get(branch.outcome) == at }
 
 fn Tally.add<T: Key + Plain>(edit self, outcome: T, take weight: Integer) {
   proved require weight.value() >= 0
   claim weight_of(@branches) == weight_of(old @branches) + (old weight).value()
+  claim every other: T {
+    weight_for(@branches, other)
+      == weight_for(old @branches, other) + (old weight).value() * one_if(outcome == other)
+  }
 
   if weight.is_zero() { return }
   if @positions.get(outcome) is some(at) {
