@@ -1,8 +1,14 @@
 // Works forward from today's choice, to find the chance of every way that the sale can end.
+// following.stet defines those chances, and prospects.stet has the proof.
+import ./averages
+import ./following { Course, Measure }
 import ./fraction { Chance }
 import ./money { Amount, Money }
-import ./odds { Odds }
+import ./odds { Odds, weight_for, weighted }
 import ./sale as sales { Sale }
+import ./worth { growth, hits, last_week, misses, out_of, scale }
+
+part prospects
 
 pub type Choice = accept | wait
 
@@ -15,20 +21,26 @@ type Position = on_market(offer: Amount?) | off_market(last_lost_week: Size) | s
 // The owner makes this choice today, and follows the thresholds from week 1 on.
 pub fn endings(sale: Sale, thresholds: [Amount], today: Choice) -> Odds<Ending> {
   require thresholds.size == sale.last_week() + 1
+  claim following.are_odds_of(result, sale, thresholds, today)
 
   var positions = odds.certain(Position.on_market(sale.offer))
+  spec start = positions
   if today is :accept { positions = after_choice(sale, positions, 0, sale.offer) }
+  proof starts_on_course(sale, thresholds, today, start, positions)
   for week in 0..sale.last_week() {
+    invariant is_on_course(sale, thresholds, today, week, positions)
+
     next = sale.week_after(week)
-    positions = after_returns(positions, week, next.return_chance)
-    positions = after_new_offers(positions, next.offers)
-    positions = after_choice(sale, positions, week + 1, thresholds[week + 1])
+    returned = after_returns(positions, week, next.return_chance)
+    offered = after_new_offers(returned, next.offers)
+    chosen = after_choice(sale, offered, week + 1, thresholds[week + 1])
+    proof stays_on_course(sale, thresholds, today, week, positions, returned, offered, chosen)
+    positions = chosen
   }
 
-  positions.map(position => match position {
-    :sold(net) => Ending { net, is_sold: true }
-    :on_market(_) | :off_market(_) => Ending { net: sale.net_of_fallback(), is_sold: false }
-  })
+  all = positions.map(position => position.ending(sale))
+  proof ends_on_course(sale, thresholds, today, positions, all)
+  all
 }
 
 // Ends a week. Any offer that's still on the table has been refused, and is gone unless it returns.
@@ -36,13 +48,7 @@ fn after_returns(positions: Odds<Position>, week: Size, return_chance: Chance) -
   positions.after(
     odds.whether(return_chance),
     position => position is not :sold(_),
-    (position, does_return) => {
-      match position {
-        :on_market(_) if not does_return => :on_market(none)
-        :off_market(last_lost_week) if last_lost_week == week => :on_market(none)
-        else => position
-      }
-    },
+    (position, does_return) => position.in_next_week(week, does_return),
   )
 }
 
@@ -50,10 +56,7 @@ fn after_new_offers(positions: Odds<Position>, offers: Odds<Amount?>) -> Odds<Po
   positions.after(
     offers,
     position => position is :on_market(_),
-    (position, fresh) => {
-      :on_market(returned) = position else return position
-      :on_market(sales.higher(returned, fresh))
-    },
+    (position, fresh) => position.with_offer(fresh),
   )
 }
 
@@ -65,14 +68,39 @@ fn after_choice(
 ) -> Odds<Position> {
   positions.after(
     odds.whether(sale.collapse_chance),
-    position => position is :on_market(some(price)) and price >= threshold,
-    (position, collapses) => {
-      :on_market(some(price)) = position else return position
-      if collapses {
-        :off_market(sale.last_lost_week(week))
-      } else {
-        :sold(sale.net_of_deal(week, price))
-      }
-    },
+    position => position.reaches(threshold),
+    (position, collapses) => position.with_deal(sale, week, collapses),
   )
+}
+
+fn Position.in_next_week(self, week: Size, does_return: Bool) -> Position {
+  match self {
+    :on_market(_) if not does_return => :on_market(none)
+    :off_market(last_lost_week) if last_lost_week == week => :on_market(none)
+    else => self
+  }
+}
+
+fn Position.with_offer(self, fresh: Amount?) -> Position {
+  if self is :on_market(returned) { :on_market(sales.higher(returned, fresh)) } else { self }
+}
+
+fn Position.reaches(self, threshold: Amount) -> Bool {
+  self is :on_market(some(price)) and price >= threshold
+}
+
+fn Position.with_deal(self, sale: Sale, week: Size, collapses: Bool) -> Position {
+  :on_market(some(price)) = self else return self
+  if collapses {
+    :off_market(sale.last_lost_week(week))
+  } else {
+    :sold(sale.net_of_deal(week, price))
+  }
+}
+
+fn Position.ending(self, sale: Sale) -> Ending {
+  match self {
+    :sold(net) => Ending { net, is_sold: true }
+    :on_market(_) | :off_market(_) => Ending { net: sale.net_of_fallback(), is_sold: false }
+  }
 }

@@ -1,0 +1,97 @@
+// Defines the odds of following some thresholds, for the claims in forecast.stet. None of it runs.
+//
+// It works backward, as worth.stet does and over the same denominators. But the owner goes by the
+// thresholds, whether or not they're the best ones, and it can average any measure of the ending.
+import ./forecast { Choice, Ending }
+import ./money { Amount }
+import ./odds { Odds, one_if, weighted }
+import ./sale as sales { Sale }
+import ./worth { costs_by, gamble, growth, last_week, on_the_table, out_of, scale, weeks_left }
+
+// `chance_of` is 1 for that ending and 0 for the rest, so its average is that ending's chance.
+pub type Measure = net_proceeds | chance_of(Ending)
+
+pub spec fn score(measure: Measure, net: Int, is_sold: Bool) -> Int {
+  match measure {
+    :net_proceeds => net
+    :chance_of(ending) => one_if(ending.net.units == net and ending.is_sold == is_sold)
+  }
+}
+
+pub spec fn average_of(endings: Odds<Ending>, measure: Measure) -> Int {
+  weighted(endings.branches, ending => score(measure, ending.net.units, ending.is_sold))
+}
+
+// Whether these are the odds of making this choice today, and following the thresholds after that.
+pub spec fn are_odds_of(
+  endings: Odds<Ending>,
+  sale: Sale,
+  thresholds: [Amount],
+  today: Choice,
+) -> Bool {
+  endings.total.value() == denominator(sale, today) and every measure: Measure {
+    average_of(endings, measure) == Course { sale, thresholds, measure }.choosing(today)
+  }
+}
+
+pub spec fn denominator(sale: Sale, today: Choice) -> Int {
+  match today {
+    :accept => scale(sale, 0) * out_of(sale.collapse_chance)
+    :wait => scale(sale, 0)
+  }
+}
+
+// Each of its methods gives the measure's average, from some point in the sale on.
+pub spec data Course { sale: Sale, thresholds: [Amount], measure: Measure }
+
+pub spec fn Course.choosing(self, today: Choice) -> Int {
+  match today {
+    :accept => @accepting(0, @sale.offer)
+    :wait => @waiting(0, @sale.offer)
+  }
+}
+
+// The deal closes, or it collapses and the owner sits out the lost weeks with no offer in hand.
+pub spec fn Course.accepting(self, week: Int, price: Amount) -> Int {
+  decreases (weeks_left(@sale, week), 1)
+
+  net = price.units - costs_by(@sale, week + @sale.closing_weeks)
+  back = max(week, min(week + @sale.lost_weeks, last_week(@sale)))
+  collapsed = growth(@sale, week, back) * @waiting(back, none)
+  gamble(@sale.collapse_chance, collapsed, scale(@sale, week) * score(@measure, net, true))
+}
+
+// The owner goes on to the next week, where the refused offer may return, or takes the fallback.
+pub spec fn Course.waiting(self, week: Int, refused: Amount?) -> Int {
+  decreases (weeks_left(@sale, week), 0)
+
+  if not (0 <= week < last_week(@sale)) { return @falling_back() }
+  next = @sale.weeks[week]
+  count = next.offers.branches.size
+  gamble(next.return_chance, @facing(week + 1, refused, count), @facing(week + 1, none, count))
+}
+
+pub spec fn Course.falling_back(self) -> Int {
+  score(@measure, @sale.fallback.units - costs_by(@sale, @sale.weeks.size), false)
+}
+
+// Adds up the first `count` of a week's possible new offers, each weighted by its chance.
+pub spec fn Course.facing(self, week: Int, returned: Amount?, count: Int) -> Int {
+  decreases (weeks_left(@sale, week), 3 + max(count, 0))
+
+  current = @sale.weeks.get(week - 1) else return 0
+  offer = current.offers.branches.get(count - 1) else return 0
+  @facing(week, returned, count - 1)
+    + offer.weight.value() * @deciding(week, on_the_table(returned, offer.outcome))
+}
+
+// The offer on the table is accepted if it reaches the week's threshold.
+pub spec fn Course.deciding(self, week: Int, offer: Amount?) -> Int {
+  decreases (weeks_left(@sale, week), 2)
+
+  if offer is some(price) and @thresholds.get(week) is some(threshold) and price >= threshold {
+    @accepting(week, price)
+  } else {
+    out_of(@sale.collapse_chance) * @waiting(week, offer)
+  }
+}

@@ -1,0 +1,315 @@
+// The proof that the forward pass gives the odds that following.stet defines. None of this runs.
+//
+// A position's prospects are the average of a measure over the endings that it leads to. Each event
+// leaves the prospects the same on average, so at the end they're still those of today's choice.
+part of forecast
+
+// The prospects just after this week's choice.
+spec fn prospects(course: Course, week: Int, position: Position) -> Int {
+  sale = course.sale
+  match position {
+    :on_market(refused) => course.waiting(week, refused)
+    :off_market(back) if week <= back <= last_week(sale) =>
+      growth(sale, week, back) * course.waiting(back, none)
+    :off_market(_) => scale(sale, week) * course.falling_back()
+    :sold(net) => scale(sale, week) * following.score(course.measure, net.units, true)
+  }
+}
+
+spec fn before_choice(course: Course, week: Int, threshold: Amount, position: Position) -> Int {
+  if position is :on_market(some(price)) and price >= threshold {
+    course.accepting(week, price)
+  } else {
+    out_of(course.sale.collapse_chance) * prospects(course, week, position)
+  }
+}
+
+spec fn before_offers(course: Course, week: Int, position: Position) -> Int {
+  current = course.sale.weeks.get(week - 1) else return 0
+  offers = current.offers
+  if position is :on_market(returned) {
+    course.facing(week, returned, offers.branches.size)
+  } else {
+    offers.total.value() * (out_of(course.sale.collapse_chance) * prospects(course, week, position))
+  }
+}
+
+spec fn average_prospects(course: Course, week: Int, positions: Odds<Position>) -> Int {
+  weighted(positions.branches, position => prospects(course, week, position))
+}
+
+spec fn is_on_course(
+  sale: Sale,
+  thresholds: [Amount],
+  today: Choice,
+  week: Int,
+  positions: Odds<Position>,
+) -> Bool {
+  positions.total.value() * scale(sale, week) == following.denominator(sale, today)
+    and every measure: Measure {
+      course = Course { sale, thresholds, measure }
+      average_prospects(course, week, positions) == course.choosing(today)
+    }
+}
+
+proof fn starts_on_course(
+  sale: Sale,
+  thresholds: [Amount],
+  today: Choice,
+  start: Odds<Position>,
+  positions: Odds<Position>,
+) {
+  require start.branches.size == 1, start.total.value() == 1
+  require start.branches[0].outcome == :on_market(sale.offer)
+  require positions
+    == if today is :accept { after_choice(sale, start, 0, sale.offer) } else { start }
+  claim is_on_course(sale, thresholds, today, 0, positions)
+
+  prove every measure: Measure {
+    course = Course { sale, thresholds, measure }
+    average_prospects(course, 0, positions) == course.choosing(today)
+  } by {
+    if today is :accept {
+      choice_keeps_prospects(Course { sale, thresholds, measure }, 0, sale.offer, start, positions)
+    }
+  }
+}
+
+proof fn stays_on_course(
+  sale: Sale,
+  thresholds: [Amount],
+  today: Choice,
+  week: Size,
+  positions: Odds<Position>,
+  returned: Odds<Position>,
+  offered: Odds<Position>,
+  chosen: Odds<Position>,
+) {
+  require week < last_week(sale), thresholds.size == last_week(sale) + 1
+  require is_on_course(sale, thresholds, today, week, positions)
+  require returned == after_returns(positions, week, sale.weeks[week].return_chance)
+  require offered == after_new_offers(returned, sale.weeks[week].offers)
+  require chosen == after_choice(sale, offered, week + 1, thresholds[week + 1])
+  claim is_on_course(sale, thresholds, today, week + 1, chosen)
+
+  next = sale.weeks[week]
+  prove returned.total.value() == positions.total.value() * out_of(next.return_chance)
+  prove offered.total.value() == returned.total.value() * next.offers.total.value()
+  prove chosen.total.value() == offered.total.value() * out_of(sale.collapse_chance)
+  prove chosen.total.value() * scale(sale, week + 1) == positions.total.value() * scale(sale, week)
+  prove every measure: Measure {
+    course = Course { sale, thresholds, measure }
+    average_prospects(course, week + 1, chosen) == course.choosing(today)
+  } by {
+    course = Course { sale, thresholds, measure }
+    returns_keep_prospects(course, week, positions, returned)
+    offers_keep_prospects(course, week + 1, thresholds[week + 1], returned, offered)
+    choice_keeps_prospects(course, week + 1, thresholds[week + 1], offered, chosen)
+  }
+}
+
+proof fn ends_on_course(
+  sale: Sale,
+  thresholds: [Amount],
+  today: Choice,
+  positions: Odds<Position>,
+  all: Odds<Ending>,
+) {
+  require is_on_course(sale, thresholds, today, last_week(sale), positions)
+  require all.total == positions.total
+  require every ending: Ending {
+    weight_for(all.branches, ending)
+      == weighted(positions.branches, position => odds.one_if(position.ending(sale) == ending))
+  }
+
+  claim following.are_odds_of(all, sale, thresholds, today)
+
+  prove every measure: Measure {
+    following.average_of(all, measure) == Course { sale, thresholds, measure }.choosing(today)
+  } by {
+    averages.after_map(
+      positions,
+      all,
+      position => position.ending(sale),
+      ending => following.score(measure, ending.net.units, ending.is_sold),
+    )
+    prove every position: Position {
+      ending = position.ending(sale)
+      prospects(Course { sale, thresholds, measure }, last_week(sale), position)
+        == following.score(measure, ending.net.units, ending.is_sold)
+    }
+  }
+}
+
+proof fn returns_keep_prospects(
+  course: Course,
+  week: Size,
+  before: Odds<Position>,
+  after: Odds<Position>,
+) {
+  require week < last_week(course.sale)
+  require after == after_returns(before, week, course.sale.weeks[week].return_chance)
+  claim weighted(after.branches, position => before_offers(course, week + 1, position))
+    == average_prospects(course, week, before)
+
+  event = odds.whether(course.sale.weeks[week].return_chance)
+  averages.after_event(
+    before,
+    after,
+    event,
+    position => position is not :sold(_),
+    (position, does_return) => position.in_next_week(week, does_return),
+    position => before_offers(course, week + 1, position),
+  )
+  prove every start: Position {
+    prospects(course, week, start) == odds.average_after(
+      start,
+      event,
+      position => position is not :sold(_),
+      (position, does_return) => position.in_next_week(week, does_return),
+      position => before_offers(course, week + 1, position),
+    )
+  } by {
+    if start is :sold(_) {
+      week_changes_only_scale(course, week, start)
+    } else {
+      return_keeps_prospects(course, week, event, start)
+    }
+  }
+}
+
+proof fn return_keeps_prospects(course: Course, week: Size, event: Odds<Bool>, start: Position) {
+  require week < last_week(course.sale)
+  require weight_for(event.branches, true) == hits(course.sale.weeks[week].return_chance)
+  require weight_for(event.branches, false) == misses(course.sale.weeks[week].return_chance)
+  claim prospects(course, week, start) == weighted(
+    event.branches,
+    does_return => before_offers(course, week + 1, start.in_next_week(week, does_return)),
+  )
+
+  averages.of_yes_or_no(
+    event.branches,
+    does_return => before_offers(course, week + 1, start.in_next_week(week, does_return)),
+  )
+  if start is not :on_market(_) and start != :off_market(week) {
+    week_changes_only_scale(course, week, start)
+  }
+}
+
+proof fn week_changes_only_scale(course: Course, week: Size, position: Position) {
+  require week < last_week(course.sale),
+    position is not :on_market(_),
+    position != :off_market(week)
+  claim prospects(course, week, position)
+    == out_of(course.sale.weeks[week].return_chance) * before_offers(course, week + 1, position)
+}
+
+proof fn offers_keep_prospects(
+  course: Course,
+  week: Size,
+  threshold: Amount,
+  before: Odds<Position>,
+  after: Odds<Position>,
+) {
+  require 1 <= week <= last_week(course.sale), course.thresholds.get(week) == threshold
+  require after == after_new_offers(before, course.sale.weeks[week - 1].offers)
+  claim weighted(after.branches, position => before_choice(course, week, threshold, position))
+    == weighted(before.branches, position => before_offers(course, week, position))
+
+  offers = course.sale.weeks[week - 1].offers
+  averages.after_event(
+    before,
+    after,
+    offers,
+    position => position is :on_market(_),
+    (position, fresh) => position.with_offer(fresh),
+    position => before_choice(course, week, threshold, position),
+  )
+  prove every start: Position {
+    before_offers(course, week, start) == odds.average_after(
+      start,
+      offers,
+      position => position is :on_market(_),
+      (position, fresh) => position.with_offer(fresh),
+      position => before_choice(course, week, threshold, position),
+    )
+  } by {
+    if start is :on_market(_) {
+      facing_is_an_average(course, week, threshold, start, offers.branches.size)
+    }
+  }
+}
+
+proof fn facing_is_an_average(
+  course: Course,
+  week: Int,
+  threshold: Amount,
+  start: Position,
+  count: Int,
+) {
+  require 1 <= week <= course.sale.weeks.size, course.thresholds.get(week) == threshold
+  require 0 <= count <= course.sale.weeks[week - 1].offers.branches.size
+  decreases count
+  claim if start is :on_market(returned) {
+    course.facing(week, returned, count) == weighted(
+      course.sale.weeks[week - 1].offers.branches[..count],
+      fresh => before_choice(course, week, threshold, start.with_offer(fresh)),
+    )
+  }
+
+  if count > 0 {
+    facing_is_an_average(course, week, threshold, start, count - 1)
+  }
+}
+
+proof fn choice_keeps_prospects(
+  course: Course,
+  week: Size,
+  threshold: Amount,
+  before: Odds<Position>,
+  after: Odds<Position>,
+) {
+  require week <= last_week(course.sale)
+  require after == after_choice(course.sale, before, week, threshold)
+  claim average_prospects(course, week, after)
+    == weighted(before.branches, position => before_choice(course, week, threshold, position))
+
+  sale = course.sale
+  event = odds.whether(sale.collapse_chance)
+  averages.after_event(
+    before,
+    after,
+    event,
+    position => position.reaches(threshold),
+    (position, collapses) => position.with_deal(sale, week, collapses),
+    position => prospects(course, week, position),
+  )
+  prove every start: Position {
+    before_choice(course, week, threshold, start) == odds.average_after(
+      start,
+      event,
+      position => position.reaches(threshold),
+      (position, collapses) => position.with_deal(sale, week, collapses),
+      position => prospects(course, week, position),
+    )
+  } by {
+    deal_keeps_prospects(course, week, event, start)
+  }
+}
+
+proof fn deal_keeps_prospects(course: Course, week: Size, event: Odds<Bool>, start: Position) {
+  require week <= last_week(course.sale)
+  require weight_for(event.branches, true) == hits(course.sale.collapse_chance)
+  require weight_for(event.branches, false) == misses(course.sale.collapse_chance)
+  claim if start is :on_market(some(price)) {
+    course.accepting(week, price) == weighted(
+      event.branches,
+      collapses => prospects(course, week, start.with_deal(course.sale, week, collapses)),
+    )
+  }
+
+  averages.of_yes_or_no(
+    event.branches,
+    collapses => prospects(course, week, start.with_deal(course.sale, week, collapses)),
+  )
+}
