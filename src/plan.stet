@@ -96,8 +96,7 @@ pub fn Plan.threshold(self, week: Size) -> Amount {
 
 // One for each week, from today to the last in which an offer can be accepted.
 pub fn Plan.thresholds(self) -> List<Amount> {
-  claim result.size == defined.last_week(@sale) + 1
-  claim every week, price in result { price == @threshold(week) }
+  claim defined.are_thresholds(@sale, result)
 
   List.filled_by(@sale.last_week() + 1, week => @threshold(week))
 }

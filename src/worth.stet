@@ -11,6 +11,15 @@ pub spec fn is_worth_accepting(sale: Sale, week: Int, price: Amount) -> Bool {
   accepting(sale, week, price) >= out_of(sale.collapse_chance) * waiting(sale, week, price)
 }
 
+// Whether there's one for each week, which divides the offers worth accepting from the rest.
+pub spec fn are_thresholds(sale: Sale, thresholds: [Amount]) -> Bool {
+  thresholds.size == last_week(sale) + 1 and every week, threshold in thresholds {
+    every price: Amount {
+      is_worth_accepting(sale, week, price) == (price >= threshold)
+    }
+  }
+}
+
 // The deal closes, or it collapses and the owner sits out the lost weeks with no offer in hand.
 pub spec fn accepting(sale: Sale, week: Int, price: Amount) -> Int {
   decreases (weeks_left(sale, week), 1)
