@@ -44,9 +44,26 @@ pub fn Fraction.exact(self) -> Text {
   if denominator.to_int() == 1 { "{numerator}" } else { "{numerator}/{denominator}" }
 }
 
-// Whether no whole number is closer to `numerator / denominator`.
+// Whether no whole number is closer to `numerator / denominator`. A half goes away from zero.
 pub spec fn is_nearest(rounded: Int, numerator: Int, denominator: Int) -> Bool {
-  -denominator <= 2 * (rounded * denominator - numerator) <= denominator
+  twice_error = 2 * (rounded * denominator - numerator)
+  -denominator < (if numerator < 0 { -twice_error } else { twice_error }) <= denominator
+}
+
+// Each pair is a rounded fraction and its numerator. The first's denominator is `factor` times the
+// second's.
+pub proof fn rounding_keeps_order(
+  first: (Int, Int),
+  second: (Int, Int),
+  denominator: Int,
+  factor: Int,
+) {
+  require denominator > 0, factor > 0
+  require is_nearest(first.0, first.1, denominator * factor),
+    is_nearest(second.0, second.1, denominator)
+  claim if first.1 >= factor * second.1 { first.0 >= second.0 } else { first.0 <= second.0 }
+
+  prove is_nearest(second.0, factor * second.1, denominator * factor)
 }
 
 // Returns the whole number that's nearest to this fraction of `whole`.

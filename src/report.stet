@@ -1,75 +1,64 @@
 // Lays out what the owner is told.
 import unicode
-import ./forecast { Ending }
-import ./fraction { Chance, Fraction, percent }
-import ./money { Amount, Money, show }
-import ./odds { Odds }
+import ./figures { Figures, Outlook }
+import ./fraction { percent }
+import ./money { Amount, show }
 import ./plan as plans { Plan }
 import ./proceeds
 import ./sale as sales { Sale }
 
 pub fn write(plan: Plan, is_exact: Bool = false) -> Text {
   sale = plan.sale
-  thresholds = plan.thresholds()
-  accepted = forecast.endings(sale, thresholds, :accept)
-  refused = forecast.endings(sale, thresholds, :wait)
+  figures = Figures(plan)
   sections = [
-    advice(plan, thresholds[0]),
-    comparison(plan, accepted, refused),
-    exact_odds(sale, accepted, refused),
-    threshold_table(sale, thresholds),
-    "Net proceeds if you accept\n" + distribution(accepted, is_exact),
-    "Net proceeds if you wait\n" + distribution(refused, is_exact),
+    advice(sale, figures),
+    comparison(sale, figures),
+    exact_odds(sale, figures),
+    threshold_table(sale, figures.thresholds),
+    "Net proceeds if you accept\n" + distribution(figures.accepted, is_exact),
+    "Net proceeds if you wait\n" + distribution(figures.refused, is_exact),
   ]
 
   sections.join("\n")
 }
 
-fn advice(plan: Plan, threshold: Amount) -> Text {
-  offer = plan.sale.offer
-  verdict = if plan.accepts(0, offer) { "ACCEPT" } else { "KEEP WAITING" }
-  "{verdict}: today's offer is {show(offer)}, and the lowest worth accepting is {show(threshold)}.\n"
+fn advice(sale: Sale, figures: Figures) -> Text {
+  verdict = match figures.advice {
+    :accept => "ACCEPT"
+    :wait => "KEEP WAITING"
+  }
+
+  "{verdict}: today's offer is {show(sale.offer)}, "
+    + "and the lowest worth accepting is {show(figures.thresholds[0])}.\n"
 }
 
-// What today's offer nets if it closes. An ending is worse or better by comparison with this.
-fn benchmark(sale: Sale) -> Money { sale.net_of_deal(0, sale.offer) }
-
-fn chance_of_selling(endings: Odds<Ending>) -> Chance {
-  endings.chance_that(ending => ending.is_sold)
-}
-
-fn chance_of_worse(sale: Sale, endings: Odds<Ending>) -> Chance {
-  endings.chance_that(ending => ending.net < benchmark(sale))
-}
-
-fn comparison(plan: Plan, accepted: Odds<Ending>, refused: Odds<Ending>) -> Text {
-  sale = plan.sale
-  left = summary(sale, plan.worth_of_accepting(0, sale.offer), accepted)
-  right = summary(sale, plan.worth_of_waiting(0, sale.offer), refused)
+fn comparison(sale: Sale, figures: Figures) -> Text {
+  left = summary(sale, figures.accepted)
+  right = summary(sale, figures.refused)
   var rows: List<List<Text>> = [["", "Accept", "Wait"]]
   for at, (label, figure) in left { rows.push([label, figure, right[at].1]) }
 
-  "If today's offer closes, it nets {show(benchmark(sale))}. "
-    + "The fallback nets {show(sale.net_of_fallback())}.\n\n"
+  "If today's offer closes, it nets {show(figures.benchmark)}. "
+    + "The fallback nets {show(figures.fallback_net)}.\n\n"
     + unicode.format_table(rows, [:left, :right, :right])
 }
 
 // The labelled figures for one of today's two choices.
-fn summary(sale: Sale, worth: Fraction, endings: Odds<Ending>) -> List<(Text, Text)> {
+fn summary(sale: Sale, outlook: Outlook) -> List<(Text, Text)> {
   [
-    ("Average net proceeds", show(Money.units(worth.rounded_share(1)))),
-    ("Sells by week {sale.deadline()}", percent(chance_of_selling(endings))),
-    ("Ends worse than today's offer", percent(chance_of_worse(sale, endings))),
-    ("Ends the same", percent(endings.chance_that(ending => ending.net == benchmark(sale)))),
-    ("Ends better", percent(endings.chance_that(ending => ending.net > benchmark(sale)))),
+    ("Average net proceeds", show(outlook.average)),
+    ("Sells by week {sale.deadline()}", percent(outlook.sells)),
+    ("Ends worse than today's offer", percent(outlook.worse)),
+    ("Ends the same", percent(outlook.same)),
+    ("Ends better", percent(outlook.better)),
   ]
 }
 
-fn exact_odds(sale: Sale, accepted: Odds<Ending>, refused: Odds<Ending>) -> Text {
+fn exact_odds(sale: Sale, figures: Figures) -> Text {
   rows: List<List<Text>> = [
-    ["Accepting sells by week {sale.deadline()}", chance_of_selling(accepted).exact()],
-    ["Refusing sells by week {sale.deadline()}", chance_of_selling(refused).exact()],
-    ["Refusing ends worse", chance_of_worse(sale, refused).exact()],
+    ["Accepting sells by week {sale.deadline()}", figures.accepted.sells.exact()],
+    ["Refusing sells by week {sale.deadline()}", figures.refused.sells.exact()],
+    ["Refusing ends worse", figures.refused.worse.exact()],
   ]
 
   "Exact odds\n" + unicode.format_table(rows, [])
@@ -89,7 +78,6 @@ fn threshold_table(sale: Sale, thresholds: [Amount]) -> Text {
   text
 }
 
-fn distribution(endings: Odds<Ending>, is_exact: Bool) -> Text {
-  nets = endings.map(ending => ending.net)
-  if is_exact { proceeds.listing(nets) } else { proceeds.chart(nets) }
+fn distribution(outlook: Outlook, is_exact: Bool) -> Text {
+  if is_exact { proceeds.listing(outlook.nets) } else { proceeds.chart(outlook.nets) }
 }

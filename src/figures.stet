@@ -1,0 +1,125 @@
+// Works out every figure that the owner is told, so that all that's left is to lay them out.
+import ./assurances
+import ./following
+import ./forecast { Choice, Ending }
+import ./fraction { Chance, is_nearest }
+import ./money { Amount, Money }
+import ./odds { Odds, one_if, weight_for, weighted }
+import ./plan as plans { Plan }
+import ./sale as sales { Sale }
+import ./worth
+
+pub data Figures {
+  advice: Choice,
+  // Today's comes first.
+  thresholds: List<Amount>,
+  // What today's offer nets if it closes. An ending is worse or better by comparison with this.
+  benchmark: Money,
+  fallback_net: Money,
+  accepted: Outlook,
+  refused: Outlook,
+}
+
+// What comes of one of today's two choices.
+pub data Outlook {
+  endings: Odds<Ending>,
+  average: Money,
+  sells: Chance,
+  worse: Chance,
+  same: Chance,
+  better: Chance,
+  nets: Odds<Money>,
+}
+
+pub fn Figures.new(plan: Plan) -> Figures {
+  claim (result.advice is :accept) == worth.is_worth_accepting(plan.sale, 0, plan.sale.offer)
+  claim worth.are_thresholds(plan.sale, result.thresholds)
+  claim result.benchmark.units == net_of_todays_offer(plan.sale)
+  claim result.fallback_net.units
+    == plan.sale.fallback.units - worth.costs_by(plan.sale, plan.sale.weeks.size)
+  claim is_outlook(result.accepted, plan.sale, result.thresholds, :accept)
+  claim is_outlook(result.refused, plan.sale, result.thresholds, :wait)
+
+  // The advice never contradicts the figures that are printed beside it.
+  claim (result.advice is :accept) == (plan.sale.offer >= result.thresholds[0])
+  claim match result.advice {
+    :accept => result.accepted.average >= result.refused.average
+    :wait => result.accepted.average <= result.refused.average
+  }
+
+  sale = plan.sale
+  thresholds = plan.thresholds()
+  benchmark = sale.net_of_deal(0, sale.offer)
+  accepted = outlook(plan, thresholds, benchmark, :accept)
+  refused = outlook(plan, thresholds, benchmark, :wait)
+  proof fraction.rounding_keeps_order(
+    (accepted.average.units, worth.accepting(sale, 0, sale.offer)),
+    (refused.average.units, worth.waiting(sale, 0, sale.offer)),
+    worth.scale(sale, 0),
+    worth.out_of(sale.collapse_chance),
+  )
+  Figures {
+    advice: if plan.accepts(0, sale.offer) { :accept } else { :wait },
+    thresholds,
+    benchmark,
+    fallback_net: sale.net_of_fallback(),
+    accepted,
+    refused,
+  }
+}
+
+pub spec fn net_of_todays_offer(sale: Sale) -> Int {
+  sale.offer.units - worth.costs_by(sale, sale.closing_weeks)
+}
+
+pub spec fn is_outlook(outlook: Outlook, sale: Sale, thresholds: [Amount], today: Choice) -> Bool {
+  endings = outlook.endings
+  benchmark = net_of_todays_offer(sale)
+  following.are_odds_of(endings, sale, thresholds, today)
+    and is_nearest(
+      outlook.average.units,
+      following.average_of(endings, :net_proceeds),
+      endings.total.value(),
+    )
+    and is_chance(outlook.sells, endings, ending => ending.is_sold)
+    and is_chance(outlook.worse, endings, ending => ending.net.units < benchmark)
+    and is_chance(outlook.same, endings, ending => ending.net.units == benchmark)
+    and is_chance(outlook.better, endings, ending => ending.net.units > benchmark)
+    and is_distribution(outlook.nets, endings)
+}
+
+pub spec fn is_chance(chance: Chance, endings: Odds<Ending>, holds: fn(Ending) -> Bool) -> Bool {
+  chance.numerator.value() == weighted(endings.branches, ending => one_if(holds(ending)))
+    and chance.denominator == endings.total
+}
+
+// Whether each amount comes just once, with the chance of all the endings that net it.
+pub spec fn is_distribution(nets: Odds<Money>, endings: Odds<Ending>) -> Bool {
+  nets.total == endings.total and odds.are_distinct(nets.branches) and every net: Money {
+    weight_for(nets.branches, net)
+      == weighted(endings.branches, ending => one_if(ending.net == net))
+  }
+}
+
+fn outlook(plan: Plan, thresholds: [Amount], benchmark: Money, today: Choice) -> Outlook {
+  proved require worth.are_thresholds(plan.sale, thresholds)
+  proved require benchmark.units == net_of_todays_offer(plan.sale)
+  claim is_outlook(result, plan.sale, thresholds, today)
+
+  endings = forecast.endings(plan.sale, thresholds, today)
+  average = match today {
+    :accept => plan.worth_of_accepting(0, plan.sale.offer)
+    :wait => plan.worth_of_waiting(0, plan.sale.offer)
+  }
+
+  proof assurances.endings_average_the_worth(endings, plan.sale, thresholds, today)
+  Outlook {
+    average: Money.units(average.rounded_share(1)),
+    sells: endings.chance_that(ending => ending.is_sold),
+    worse: endings.chance_that(ending => ending.net < benchmark),
+    same: endings.chance_that(ending => ending.net == benchmark),
+    better: endings.chance_that(ending => ending.net > benchmark),
+    nets: endings.map(ending => ending.net),
+    endings,
+  }
+}
