@@ -75,3 +75,66 @@ test "lines that don't fit together are refused" {
   expect complaint(basics + "closing: 4 weeks")
     == "0: closing takes too long for any offer to close by the deadline"
 }
+
+type OneOfFour = Int where 1 <= it <= 4
+type Twelfths = Int where 0 <= it <= 7
+type Subject = cost(u16) | offer(price: OneOfFour, chance: Twelfths) | returns(Twelfths)
+data Line { subject: Subject, weeks: (OneOfFour, OneOfFour)? }
+type Lines = List<Line> where it.size <= 6
+
+fn Line.covers(self, week: Int) -> Bool {
+  (one, other) = @weeks else return true
+  min(one, other) <= week <= max(one, other)
+}
+
+fn Line.written(self) -> Text {
+  what = match @subject {
+    :cost(amount) => "cost: {amount}"
+    :offer(price, twelfths) => "chance: {twelfths}/12 of {price}"
+    :returns(twelfths) => "returns: {twelfths}/12"
+  }
+
+  (one, other) = @weeks else return what
+  "{what} in weeks {min(one, other)}-{max(one, other)}"
+}
+
+fn is_twelfths(found: Chance, twelfths: Int) -> Bool {
+  found.numerator.mul_int(12) == found.denominator.mul_int(twelfths)
+}
+
+test "any lines are added up week by week, and refused only if they clash" (lines: Lines) {
+  text = "offer: 1\nfallback: 1\ndeadline: 4 weeks\n" + lines.map(line => line.written()).join("\n")
+  weeks =
+    [1, 2, 3, 4].map(week => lines.filter(line => line.covers(week)).map(line => line.subject))
+  clashes = weeks.any(subjects => {
+    subjects.count(subject => subject is :returns(_)) > 1
+      or subjects.sum(subject => if subject is :offer(_, twelfths) { twelfths } else { 0 }) > 12
+  })
+
+  if clashes {
+    expect read_sale(text) fails Mistake { .. }
+    return
+  }
+
+  sale = read_sale(text)
+  var paid = 0
+  for at, subjects in weeks {
+    var by_price = [0; 5], returns = 0
+    for subject in subjects {
+      match subject {
+        :cost(amount) => paid += amount
+        :offer(price, twelfths) => by_price[price] += twelfths
+        :returns(twelfths) => returns = twelfths
+      }
+    }
+
+    week = sale.weeks[at]
+    expect week.costs_so_far.units == paid * 100
+    expect is_twelfths(week.return_chance, returns)
+    expect is_twelfths(week.offers.chance_that(offer => offer is none), 12 - by_price.sum())
+    for price in 1..=4 {
+      found = week.offers.chance_that(offer => offer?.units == price * 100)
+      expect is_twelfths(found, by_price[price])
+    }
+  }
+}
