@@ -37,6 +37,8 @@ proof fn waiting_is_best(course: Course, week: Int, refused: Amount?) {
   if week < last_week(course.sale) {
     count = course.sale.weeks[week].offers.branches.size
     facing_is_best(course, week + 1, refused, count)
+
+    // The same goes for a week in which the offer doesn't return.
     facing_is_best(course, week + 1, none, count)
   }
 }
@@ -63,8 +65,6 @@ proof fn facing_is_best(course: Course, week: Int, returned: Amount?, count: Int
       accepting_is_best(course, week, price)
       prove worth.is_worth_accepting(course.sale, week, price) == (price >= course.thresholds[week])
     }
-
-    prove course.deciding(week, offer) == worth.best(course.sale, week, offer)
   }
 }
 
@@ -136,6 +136,8 @@ proof fn facing_never_ends_so(course: Course, week: Int, count: Int) {
   if count > 0 {
     facing_never_ends_so(course, week, count - 1)
     offer = course.sale.weeks[week - 1].offers.branches[count - 1].outcome
+
+    // Neither refusing the offer nor a collapse can lead to the ending.
     waiting_never_ends_so(course, week, offer)
     waiting_never_ends_so(course, min(week + course.sale.lost_weeks, last_week(course.sale)), none)
     prove course.deciding(week, offer) == 0

@@ -46,12 +46,6 @@ pub proof fn after_map<T, U: Key>(
     == weighted(before.branches, start => measure(change(start)))
 
   ways = ways_from(before.branches, 1, change)
-  prove every outcome: U {
-    weight_for(after.branches, outcome) == sum_of(ways, other => one_if(other == outcome))
-  } by {
-    ways_from_add_up(before.branches, 1, change, other => one_if(other == outcome))
-  }
-
   merging_keeps_averages(after.branches, ways, measure)
   ways_from_add_up(before.branches, 1, change, measure)
 }
@@ -64,8 +58,6 @@ pub proof fn of_yes_or_no(branches: [Branch<Bool>], measure: fn(Bool) -> Int) {
     earlier = branches[..branches.size - 1]
     of_yes_or_no(earlier, measure)
     weighs_last(branches, measure)
-    weighs_last(branches, outcome => one_if(outcome == true))
-    weighs_last(branches, outcome => one_if(outcome == false))
   }
 }
 
@@ -145,7 +137,6 @@ proof fn ways_on_add_up<T, E>(
       == branch.weight.value()
         * weighted(event.branches, happened => measure(change(branch.outcome, happened)))
   } else {
-    prove ways.size == 1
     prove sum_of(ways, measure) == ways[0].weight * measure(branch.outcome)
   }
 }
@@ -164,8 +155,6 @@ proof fn ways_after_add_up<T, E>(
     earlier = branches[..branches.size - 1]
     ways_after_add_up(earlier, event, affects, change, measure)
     ways_on_add_up(last, event, affects, change, measure)
-    prove ways_after(branches, event, affects, change)
-      == ways_after(earlier, event, affects, change) + ways_on(last, event, affects, change)
   }
 }
 
@@ -181,10 +170,6 @@ proof fn merging_keeps_averages<T: Key>(
   claim weighted(branches, measure) == sum_of(ways, measure)
 
   difference = ways + ways_from(branches, -1, outcome => outcome)
-  prove every outcome: T { sum_of(difference, other => one_if(other == outcome)) == 0 } by {
-    ways_from_add_up(branches, -1, same => same, other => one_if(other == outcome))
-  }
-
   ways_cancel(difference, measure)
   ways_from_add_up(branches, -1, outcome => outcome, measure)
 }
@@ -197,10 +182,6 @@ proof fn ways_cancel<T: Key>(ways: [Way<T>], measure: fn(T) -> Int) {
 
   if ways.first() is some(first) {
     rest = ways.filter(way => way.outcome != first.outcome)
-    prove every outcome: T { sum_of(rest, other => one_if(other == outcome)) == 0 } by {
-      taking_out(ways, first.outcome, other => one_if(other == outcome))
-    }
-
     ways_cancel(rest, measure)
     taking_out(ways, first.outcome, measure)
   }

@@ -26,11 +26,11 @@ pub proof fn higher_offers_are_accepted_too(sale: Sale, week: Int, low: Amount, 
 }
 
 // How much more accepting is worth at the higher price.
-pub spec fn gain(sale: Sale, week: Int, low: Amount, high: Amount) -> Int {
+spec fn gain(sale: Sale, week: Int, low: Amount, high: Amount) -> Int {
   misses(sale.collapse_chance) * scale(sale, week) * (high.units - low.units)
 }
 
-pub proof fn accepting_gains(sale: Sale, week: Int, low: Amount, high: Amount) {
+proof fn accepting_gains(sale: Sale, week: Int, low: Amount, high: Amount) {
   claim accepting(sale, week, high) - accepting(sale, week, low) == gain(sale, week, low, high)
 }
 
@@ -75,7 +75,6 @@ proof fn facing_gains_no_more(sale: Sale, week: Int, low: Amount, high: Amount, 
       high.units - low.units,
     )
     rise = best(sale, week, higher) - best(sale, week, lower)
-    prove rise <= gain(sale, week, lower, higher)
     scaling_keeps_order(offer.weight.value(), rise, gain(sale, week, low, high))
   }
 }

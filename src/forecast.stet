@@ -28,6 +28,7 @@ pub fn endings(sale: Sale, thresholds: [Amount], today: Choice) -> Odds<Ending> 
   if today is :accept { positions = after_choice(sale, positions, 0, sale.offer) }
   proof starts_on_course(sale, thresholds, today, start, positions)
   for week in 0..sale.last_week() {
+    // On average, the positions so far lead to the endings that following.stet defines.
     invariant is_on_course(sale, thresholds, today, week, positions)
 
     next = sale.week_after(week)

@@ -62,8 +62,6 @@ pub proof fn rounding_keeps_order(
   require is_nearest(first.0, first.1, denominator * factor),
     is_nearest(second.0, second.1, denominator)
   claim if first.1 >= factor * second.1 { first.0 >= second.0 } else { first.0 <= second.0 }
-
-  prove is_nearest(second.0, factor * second.1, denominator * factor)
 }
 
 // Returns the whole number that's nearest to this fraction of `whole`.
@@ -84,10 +82,7 @@ pub fn percent(chance: Chance) -> Text {
   hundredths = chance.rounded_share(10_000)
   if hundredths == 0 and not chance.numerator.is_zero() { return "<0.01%" }
   if hundredths == 10_000 and chance.numerator != chance.denominator { return ">99.99%" }
-  prove 0 <= hundredths <= 10_000
-  prove (hundredths == 10_000) == (chance.numerator.value() == chance.denominator.value())
-  prove decimal(100) == "100".bytes by { unfold decimal(100) 3 }
-  prove zero_padded(0, 2) == "00".bytes
+  prove decimal(100) == "100".bytes
   "{hundredths / 100}.{(hundredths % 100).zero_pad(2)}%"
 }
 

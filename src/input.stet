@@ -57,15 +57,12 @@ fn read_weeks(entries: [Entry], deadline: Size) -> List<Week> {
   return_chances = timed(entries, :returns, deadline, chance)
 
   var weeks = List<Week>(), costs_so_far: Amount = 0
-  for week in 1..deadline + 1 {
-    invariant weeks.size == week - 1 and sale.costs_never_fall(weeks)
+  for week in 1..=deadline {
     invariant if weeks.last() is some(latest) { latest.costs_so_far <= costs_so_far }
 
     offers = odds.of<Amount?>(in_week(offer_chances, week).map(item => item.value), none)
       else fail Mistake { message: "the chances of offers in week {week} total more than 100%" }
     for cost in in_week(costs, week) {
-      invariant if weeks.last() is some(latest) { latest.costs_so_far <= costs_so_far }
-
       costs_so_far = costs_so_far.checked_add(cost.value)
         else fail Mistake { line: cost.line, message: "the costs are too large to add up" }
     }

@@ -197,9 +197,7 @@ pub fn Odds.average<T>(self, measure: fn(T) -> Int) -> Fraction {
   claim result.numerator.value() == weighted(@branches, measure) and result.denominator == @total
 
   var sum = Integer.from_int(0)
-  for at, branch in @branches {
-    invariant sum.value() == weighted(@branches[..at], measure)
-
+  for branch in @branches {
     sum = sum.add(branch.weight.mul_int(measure(branch.outcome)))
   }
 

@@ -71,6 +71,7 @@ pub fn Plan.threshold(self, week: Size) -> Amount {
   var low: Amount = 0, high = @sale.top_price()
   proof top_price.is_always_worth_accepting(@sale, week, high)
   while low < high {
+    // The threshold is at most `high`.
     invariant low <= high and defined.is_worth_accepting(@sale, week, high)
 
     // The price just below `low` isn't worth accepting, so no lower one is.

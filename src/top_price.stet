@@ -35,6 +35,8 @@ proof fn nothing_is_better(sale: Sale, week: Int, offer: Amount?, top: Amount) {
   if week < last_week(sale) {
     next = sale.weeks[week]
     count = next.offers.branches.size
+
+    // Next week brings nothing better, whether or not this offer returns.
     facing_is_no_better(sale, week + 1, offer, top, count)
     facing_is_no_better(sale, week + 1, none, top, count)
     most = next.offers.total.value() * accepting(sale, week + 1, top)
@@ -46,12 +48,8 @@ proof fn nothing_is_better(sale: Sale, week: Int, offer: Amount?, top: Amount) {
       out_of(next.return_chance) * most,
     )
     sooner_is_better_to_accept(sale, week, top)
-    prove growth(sale, week, week + 1)
-      == out_of(next.return_chance) * next.offers.total.value() * out_of(collapse)
-    prove out_of(collapse) * waiting(sale, week, offer) <= accepting(sale, week, top)
   } else {
     scaling_keeps_order(misses(collapse), sale.fallback.units, top.units)
-    prove out_of(collapse) * waiting(sale, week, offer) <= accepting(sale, week, top)
   }
 }
 
@@ -67,16 +65,12 @@ proof fn facing_is_no_better(sale: Sale, week: Int, returned: Amount?, top: Amou
     offer = sale.weeks[week - 1].offers.branches[count - 1]
     highest = on_the_table(returned, offer.outcome)
     nothing_is_better(sale, week, highest, top)
-    scaling_keeps_order(offer.weight.value(), best(sale, week, highest), accepting(sale, week, top))
   }
 }
 
 proof fn more_is_better_to_accept(sale: Sale, week: Int, low: Amount, high: Amount) {
   require low <= high
   claim accepting(sale, week, low) <= accepting(sale, week, high)
-
-  consequences.accepting_gains(sale, week, low, high)
-  scaling_keeps_order(misses(sale.collapse_chance) * scale(sale, week), low.units, high.units)
 }
 
 proof fn sooner_is_better_to_accept(sale: Sale, week: Int, price: Amount) {
@@ -89,7 +83,6 @@ proof fn sooner_is_better_to_accept(sale: Sale, week: Int, price: Amount) {
   later_net = price.units - costs_by(sale, week + 1 + sale.closing_weeks)
   prove later_net <= net
   growth_splits(sale, week, week + 1, last_week(sale))
-  scaling_keeps_order(scale(sale, week), later_net, net)
   sooner_is_better_to_restart(sale, week)
   gambles_keep_order(
     sale.collapse_chance,
@@ -102,9 +95,6 @@ proof fn sooner_is_better_to_accept(sale: Sale, week: Int, price: Amount) {
 proof fn gambles_keep_order(chance: Chance, step: Int, later: (Int, Int), now: (Int, Int)) {
   require step * later.0 <= now.0, step * later.1 <= now.1
   claim step * gamble(chance, later.0, later.1) <= gamble(chance, now.0, now.1)
-
-  scaling_keeps_order(hits(chance), step * later.0, now.0)
-  scaling_keeps_order(misses(chance), step * later.1, now.1)
 }
 
 // What's left if a deal that's accepted in this week collapses.
@@ -127,8 +117,6 @@ proof fn sooner_is_better_to_restart(sale: Sale, week: Int) {
       growth(sale, back, back + 1) * waiting(sale, back + 1, none),
       waiting(sale, back, none),
     )
-  } else {
-    growth_splits(sale, week, week + 1, last_week(sale))
   }
 }
 
@@ -167,11 +155,6 @@ proof fn facing_is_no_worse_than_none(sale: Sale, week: Int, count: Int) {
     facing_is_no_worse_than_none(sale, week, count - 1)
     offer = sale.weeks[week - 1].offers.branches[count - 1]
     more_is_better_to_have(sale, week, none, offer.outcome)
-    scaling_keeps_order(
-      offer.weight.value(),
-      best(sale, week, none),
-      best(sale, week, offer.outcome),
-    )
   }
 }
 
@@ -188,11 +171,6 @@ proof fn more_is_better_to_have(sale: Sale, week: Int, low: Amount?, high: Amoun
     next = sale.weeks[week]
     count = next.offers.branches.size
     more_is_better_to_face(sale, week + 1, low, high, count)
-    scaling_keeps_order(
-      hits(next.return_chance),
-      facing(sale, week + 1, low, count),
-      facing(sale, week + 1, high, count),
-    )
   }
 
   scaling_keeps_order(
@@ -214,6 +192,5 @@ proof fn more_is_better_to_face(sale: Sale, week: Int, low: Amount?, high: Amoun
     lower = on_the_table(low, offer.outcome)
     higher = on_the_table(high, offer.outcome)
     more_is_better_to_have(sale, week, lower, higher)
-    scaling_keeps_order(offer.weight.value(), best(sale, week, lower), best(sale, week, higher))
   }
 }
