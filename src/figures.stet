@@ -22,7 +22,8 @@ pub data Figures {
 
 // What comes of one of today's two choices.
 pub data Outlook {
-  endings: Odds<Ending>,
+  // What the figures are claimed to be true of. It would take as much memory again to keep.
+  endings: ProofOnly<Odds<Ending>>,
   average: Money,
   sells: Chance,
   worse: Chance,
@@ -120,6 +121,6 @@ fn outlook(plan: Plan, thresholds: [Amount], benchmark: Money, today: Choice) ->
     same: endings.chance_that(ending => ending.net == benchmark),
     better: endings.chance_that(ending => ending.net > benchmark),
     nets: endings.map(ending => ending.net),
-    endings,
+    endings: proof_only(endings),
   }
 }
