@@ -22,6 +22,11 @@ printf 'offer: 99\ndeadline: 2 weeks\nfallback: 40\nchance: 1/2 of 120\n' > in
 expect_exit 0 "$PROGRAM" in
 expect_text out "KEEP WAITING: today's offer is 99.00, and the lowest worth accepting is 100.00."
 
+if [ -c /dev/full ]; then
+  expect_exit 3 sh -c '"$PROGRAM" in > /dev/full'
+  expect_text err 'the output is incomplete'
+fi
+
 echo 'chance: 51% of 130' >> in
 expect_exit 1 "$PROGRAM" < in
 expect_text err 'total more than 100%'
