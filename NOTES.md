@@ -27,8 +27,8 @@
 ## Other rules that a user would notice
 - "Worth" is the average of the net proceeds, with no interest and no allowance for dislike of risk.
 - A threshold is a whole number of cents, and 0.00 means that any offer is worth accepting.
-- Printed averages and percentages are rounded to the nearest, so a column of percentages may not
-  total exactly 100%. The fractions do.
+- Printed averages and percentages are rounded to the nearest, with a half going away from zero. So
+  a column of percentages may not total exactly 100%. The fractions do.
 - A chart has at most 20 rows. If there are more amounts, those that are close share a row.
 - A collapse may lose more weeks than closing takes, to allow for relisting.
 - A sale is refused as a mistake if not even today's offer could close by the deadline.

@@ -63,17 +63,48 @@ With 20 prices, a deadline of two years takes under a second. Ten years take abo
 a minute if offers can return. There's no limit, so one of centuries runs out of time or memory.
 
 ## What's proved
-src/worth.stet defines what accepting and waiting are worth, counting costs, collapses and lost
-weeks. For every sale, once it's been read:
+The proofs start from a sale that's been read, and end at the report's figures, before they're
+turned into text (src/figures.stet). They rest on two definitions. src/worth.stet says what
+accepting and waiting are worth, counting costs, collapses and lost weeks. src/following.stet says
+what the odds are of following a list of thresholds.
+
+The advice:
 - An offer is recommended exactly when accepting is worth at least as much as waiting.
-- Every offer at or above a week's threshold is worth accepting, and none below it is.
-- A refused offer adds nothing to the worth of waiting, unless it's given a chance of returning.
+- Every offer at or above a week's threshold is worth accepting, and none below it is. A price that
+  no later offer or fallback beats is always worth accepting, so every week has a threshold.
 - The recommended choice is never worth less than sitting still until the fallback.
-- The chances of the final outcomes total exactly one, and each is above zero.
+- The advice agrees with today's threshold, and never has the lower of the two rounded averages.
+
+The odds:
+- Each final outcome has the chance that comes of making today's choice, and then following the
+  thresholds in the report. These chances total exactly one, and each is above zero.
+- The chances of selling in time, of ending worse, the same or better, and of each amount of net
+  proceeds are the exact sums of those outcomes' chances.
+- Each average is that of the same outcomes, to the nearest cent. Before it's rounded, it's exactly
+  what that choice is worth.
+- A chance is written as 0.00% exactly when it's zero, and as 100.00% exactly when it's one.
+
+Refused offers:
+- A refused offer changes neither the worth of waiting nor any outcome's chance, unless it's given a
+  chance of returning in the next week.
+- If no offer can return, every sale that can come of waiting is of a new offer, which reached the
+  threshold of its own week and closes by the deadline.
+
+The proofs are about runs that finish. They don't rule out a crash, or running out of time or
+memory.
+
+## What's checked as it runs
+Reducing a fraction, and putting a week's chances over one denominator, use a library's greatest
+common divisor, which isn't proved. Each division by it is checked to leave no remainder. Given
+that, neither step changes a chance's value.
 
 ## What's only tested
-- That each final outcome has the right chance, which includes that no refused offer comes back
-  unless it may. Sales with up to four weeks of offers are compared with a model that plays out
-  every future. Over a year, the outcomes have to average exactly the proved worth.
-- Reading the description, which includes adding up each week's costs and chances.
-- Turning the results into the report: its words, averages, summed chances, rounding and charts.
+- That the two definitions are what the spec means. Sales with up to four weeks of offers are
+  compared with a separate model that plays out every future, and others are worked out by hand.
+- Reading the description, which includes finding each week's lines, adding up its costs, and
+  refusing chances that total more than one. Generated lines are compared with a plain sum.
+- Turning the figures into text: the words, which figure goes in which row, the digits of amounts
+  and percentages, fractions being in their lowest terms, and the rows of the charts. Whole
+  `--exact` reports are compared with the model's, and the example's report with
+  src/golden/elm-street.txt.
+- The options and the exit codes.
