@@ -70,8 +70,8 @@ what the odds are of following a list of thresholds.
 
 The advice:
 - An offer is recommended exactly when accepting is worth at least as much as waiting.
-- Every offer at or above a week's threshold is worth accepting, and none below it is. A price that
-  no later offer or fallback beats is always worth accepting, so every week has a threshold.
+- Every offer at or above a week's threshold is worth accepting, and none below it is. The highest of
+  all the new offers' prices and the fallback is always worth accepting, so every week has one.
 - The recommended choice is never worth less than sitting still until the fallback.
 - The advice agrees with today's threshold, and never has the lower of the two rounded averages.
 
@@ -87,8 +87,8 @@ The odds:
 Refused offers:
 - A refused offer changes neither the worth of waiting nor any outcome's chance, unless it's given a
   chance of returning in the next week.
-- If no offer can return, every sale that can come of waiting is of a new offer, which reached the
-  threshold of its own week and closes by the deadline.
+- If no offer can return, every sale that can come of waiting today is of a new offer, which reached
+  the threshold of its own week and closes by the deadline.
 
 The proofs are about runs that finish. They don't rule out a crash, or running out of time or
 memory.
