@@ -23,6 +23,10 @@ test "amounts are read with or without commas" {
   expect show(-123_456.7) == "-123,456.70"
 }
 
+test "a half that's written with a decimal comma isn't read as five hundred" {
+  expect read_amount("0,500") is none
+}
+
 test "an amount that's shown reads back" (amount: Amount) {
   expect read_amount(show(amount)) == amount
 }
