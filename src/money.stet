@@ -30,3 +30,20 @@ test "a half that's written with a decimal comma isn't read as five hundred" {
 test "an amount that's shown reads back" (amount: Amount) {
   expect read_amount(show(amount)) == amount
 }
+
+test "a comma is read only where it separates the thousands of the number" {
+  // Tries every run of zeros, fives and commas that's no longer than "5,000,000".
+  var wholes: List<Text> = [""]
+  for _ in 0..9 {
+    wholes = wholes.flat_map(start => ["0", "5", ","].map(next => start + next))
+    for whole in wholes {
+      number = whole.replace(",", "").to_int() else continue
+      if whole.has(',') and whole != number.with_commas() {
+        expect read_amount(whole) is none and read_amount("{whole}.25") is none
+      } else {
+        expect read_amount(whole)?.units == number * 100
+        expect read_amount("{whole}.25")?.units == number * 100 + 25
+      }
+    }
+  }
+}
