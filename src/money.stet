@@ -5,12 +5,12 @@ pub type Money = Decimal(2)
 // A price or a cost. One of these less another always fits in a Money.
 pub type Amount = Money where it >= 0
 
-// Reads "300000" or "300,000.50". Some countries swap the comma and the point, so "450,50" and
-// "300.000" are refused and not guessed at.
+// Reads "300000" or "300,000.50". Some countries swap the comma and the point, so "450,50", "0,500"
+// and "300.000" are refused and not guessed at.
 pub fn read_amount(text: Str) -> Amount? {
   plain = text.replace(",", "")
   if not plain.bytes.all(byte => byte.is_digit() or byte == '.') { return none }
-  if text != plain and text != plain.with_commas() { return none }
+  if text.has(',') and (text.starts_with("0") or text != plain.with_commas()) { return none }
   if plain.cut('.').1 is some(cents) and cents.size > 2 { return none }
   Amount.of(try Money.read(plain))
 }
