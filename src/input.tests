@@ -46,6 +46,12 @@ test "comments, capitals, spacing and a Windows editor make no difference" {
   expect sale.weeks[2].costs_so_far == 10
 }
 
+test "a comment doesn't swallow the line below it" {
+  line_break = each("\r", "\u{2028}")
+  sale = read_sale(basics + "cost: 5 # rates{line_break}collapse: 50%")
+  expect sale.collapse_chance.exact() == "1/2"
+}
+
 test "a mistake in a line is reported with its number" {
   (line, message) = each(
     ("offer: 1", "'offer' is given twice"),
