@@ -144,3 +144,32 @@ test "any lines are added up week by week, and refused only if they clash" (line
     }
   }
 }
+
+// These are all the line breaks that Unicode has.
+table LineBreak       | written: Str {
+  line_feed           | "\n"
+  windows             | "\r\n"
+  carriage_return     | "\r"
+  vertical_tab        | "\u{b}"
+  form_feed           | "\u{c}"
+  next_line           | "\u{85}"
+  line_separator      | "\u{2028}"
+  paragraph_separator | "\u{2029}"
+}
+
+data Layout { cost: u8?, has_comment: Bool, end: LineBreak }
+
+test "every line is read, under its own number, however the lines end" (layouts: List<Layout>) {
+  var text = "", entries = List<Entry>()
+  for index, layout in layouts {
+    if layout.cost is some(cost) {
+      text += "cost: {cost}"
+      entries.push(Entry { line: index + 1, name: :cost, value: "{cost}" })
+    }
+
+    text += if layout.has_comment { "# cost: £9…" } else { " " }
+    text += layout.end.written
+  }
+
+  expect read_entries(text) == entries
+}
