@@ -31,4 +31,6 @@
   a column of percentages may not total exactly 100%. The fractions do.
 - A chart has at most 20 rows. If there are more amounts, those that are close share a row.
 - A collapse may lose more weeks than closing takes, to allow for relisting.
+- A line, and so a comment, ends at any of Unicode's line breaks, even a lone carriage return.
+- A comma in an amount can only separate thousands, so `450,50` and `0,500` are refused.
 - A sale is refused as a mistake if not even today's offer could close by the deadline.

@@ -1,4 +1,5 @@
 // Reads the agent's description of a sale, whose format README.md gives.
+import unicode
 import ./fraction { Chance }
 import ./money { Amount }
 import ./odds
@@ -33,7 +34,7 @@ pub fn read_sale(text: Str) -> Sale {
 
 fn read_entries(text: Str) -> List<Entry> {
   var entries = List<Entry>()
-  for index, whole_line in text.trim_prefix("\u{feff}").lines() {
+  for index, whole_line in lines_of(text.trim_prefix("\u{feff}")) {
     line = index + 1
     content = whole_line.cut('#').0.lower_ascii()
     if content.is_blank() { continue }
@@ -47,6 +48,17 @@ fn read_entries(text: Str) -> List<Entry> {
   }
 
   entries
+}
+
+// Splits at anything that an editor may show as a line break, so that a comment ends where it seems
+// to. `Str.lines` only knows LF and CR LF.
+fn lines_of(text: Str) -> List<Text> {
+  unix_text = text.replace("\r\n", "\n")
+  unicode.split_where(unix_text, is_line_break).map(line => copy line)
+}
+
+fn is_line_break(char: Char) -> Bool {
+  char is '\n' | '\r' | '\u{b}' | '\u{c}' | '\u{85}' | '\u{2028}' | '\u{2029}'
 }
 
 fn read_weeks(entries: [Entry], deadline: Size) -> List<Week> {
