@@ -82,6 +82,13 @@ test "lines that don't fit together are refused" {
     == "0: closing takes too long for any offer to close by the deadline"
 }
 
+test "a deadline may be ten years away, and a mistyped one is refused" {
+  sale = "offer: 1\nfallback: 1\ndeadline: "
+  expect read_sale(sale + "520 weeks").deadline() == 520
+  expect complaint(sale + "{each(712, 521, 2027, 300_000, 20_270_401)} weeks")
+    == "3: the deadline can't be more than 520 weeks away"
+}
+
 type OneOfFour = Int where 1 <= it <= 4
 type Twelfths = Int where 0 <= it <= 7
 type Subject = cost(u16) | offer(price: OneOfFour, chance: Twelfths) | returns(Twelfths)
