@@ -17,6 +17,9 @@ type Entry { line: Int, name: Name, value: Text }
 type Timed<T> { line: Int, value: T, first: Size, last: Size }
 
 pub fn read_sale(text: Str) -> Sale {
+  // The deadline sets how much memory a plan needs, and how deep its recursion goes.
+  claim if succeeds { result.deadline() <= 520 }
+
   entries = read_entries(text)
   offer = required(entries, :offer, amount)
   deadline = required(entries, :deadline, week_count)
