@@ -12,6 +12,9 @@
 - **Can several offers come in one week?** A week's chances are those of its best new offer, so they
   can't total more than one.
 - **Do net proceeds allow for commission or tax?** No, since the spec names only carrying costs.
+- **How far off can the deadline be?** At most 520 weeks. The spec gives no limit, but without one a
+  year or a price that's typed in its place uses up the machine's time or memory. `max_deadline` in
+  src/input.stet sets it. If offers can return, 520 weeks take about six times as long as 260.
 
 ## Rules that must always hold
 1. I'm told to accept an offer exactly when accepting is worth at least as much as waiting, counting

@@ -42,7 +42,7 @@ Today is week 0. The first three lines below are required, and `#` begins a comm
 | Line | Meaning | If it's left out |
 |-|-|-|
 | `offer: 300,000` | Today's offer | |
-| `deadline: 12 weeks` | When a sale has to have closed | |
+| `deadline: 12 weeks` | When a sale has to have closed, at most 520 weeks away | |
 | `fallback: 270,000` | A certain sale at the deadline, if there's been no other | |
 | `chance: 10% of 310,000` | The chance that this is a week's best new offer | No offers come |
 | `cost: 450` | Paid each week from week 1 to the week that a sale closes | Nothing |
@@ -59,8 +59,8 @@ net of any commission.
 It exits with 1 for a mistake in the description, 2 for a wrong option or an unreadable file, and 3
 if the output was lost.
 
-With 20 prices, a deadline of two years takes under a second. Ten years take about a second, or half
-a minute if offers can return. There's no limit, so one of centuries runs out of time or memory.
+With 20 prices, a deadline of two years takes under a second. The longest, 520 weeks, takes about a
+second, or half a minute if offers can return. Chances with many digits take longer.
 
 ## What's proved
 The proofs start from a sale that's been read, and end at the report's figures, before they're

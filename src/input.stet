@@ -8,6 +8,11 @@ import ./sale { Sale, Week }
 // `line` is none if the mistake isn't in any one line.
 pub data Mistake { line: Int? = none, message: Text }
 
+// The spec gives no limit, but the work grows far faster than the weeks do. See NOTES.md.
+const max_deadline = 520
+
+type Deadline = Int where 0 <= it <= max_deadline
+
 type Name = offer | deadline | fallback | chance | cost | closing | collapse | lost | returns
 
 // One line, such as "cost: 450 in weeks 1-4".
@@ -22,7 +27,7 @@ pub fn read_sale(text: Str) -> Sale {
 
   entries = read_entries(text)
   offer = required(entries, :offer, amount)
-  deadline = required(entries, :deadline, week_count)
+  deadline = required(entries, :deadline, weeks_to_deadline)
   fallback = required(entries, :fallback, amount)
   closing_weeks = optional(entries, :closing, week_count) else 0
   collapse_chance = optional(entries, :collapse, chance) else fraction.no_chance()
@@ -158,6 +163,11 @@ fn week_count(text: Str) -> Size {
   }
 
   fail expected("a time such as 4 weeks", text)
+}
+
+fn weeks_to_deadline(text: Str) -> Deadline {
+  Deadline.of(week_count(text))
+    else fail Mistake { message: "the deadline can't be more than {max_deadline} weeks away" }
 }
 
 fn week_range(text: Str, deadline: Size) -> (Size, Size) {

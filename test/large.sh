@@ -19,3 +19,9 @@ check() {
 
 check 520 0%
 check 156 33%
+
+# An offer that stays open until the longest deadline makes the deepest recursion.
+printf 'offer: 5\nfallback: 1\ndeadline: 520 weeks\nreturns: 100%%\n' > in
+echo 'chance: 1/2 of 9 in week 520' >> in
+"$PROGRAM" in > out
+grep -Eq '^Average net proceeds +5.00 +7.00$' out
