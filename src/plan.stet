@@ -48,6 +48,10 @@ spec fn is_right(sale: Sale, week: Int, stage: Stage) -> Bool {
 }
 
 pub fn Plan.new(take sale: Sale) -> Plan {
+  // Every other claim about a plan is in terms of its own copy of the sale.
+  claim result.sale == old sale
+  claim result.stages.size == defined.last_week(result.sale) + 1
+
   var plan = Plan { stages: [last_stage(sale)], sale }
   for week in reverse 0..plan.sale.last_week() { plan.stages.push(plan.earlier_stage(week)) }
   plan
