@@ -9,6 +9,16 @@ test "chances are read exactly" {
   expect chance("0.00000000000000000001%").exact() == "1/10000000000000000000000"
 }
 
+type Thousandths = Int where 0 <= it <= 100_000
+
+test "a percentage is read exactly, whatever zeros it ends with" (thousandths: Thousandths) {
+  number = "{thousandths / 1000}.{(thousandths % 1000).zero_pad(3)}"
+  for written in [number.without_trailing_zeros(), number, number + "00"] {
+    found = chance("{written}%")
+    expect found.numerator.mul_int(100_000) == found.denominator.mul_int(thousandths)
+  }
+}
+
 test "what isn't a chance is refused" {
   text = each("", "%", ".%", "1", "0.5", "100.01%", "-1%", "4/3", "0/0", "1/", "1/2/3", "1.2.3%")
   expect read_chance(text) is none

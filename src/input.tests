@@ -180,3 +180,24 @@ test "every line is read, under its own number, however the lines end" (layouts:
 
   expect read_entries(text) == entries
 }
+
+data Terms { offer: Amount, fallback: Amount, closing: Deadline, deadline: Deadline, lost: Size }
+
+test "a sale has the terms that were written, however large" (terms: Terms) {
+  text = """
+    offer: {terms.offer}
+    fallback: {terms.fallback}
+    closing: {terms.closing} weeks
+    deadline: {terms.deadline} weeks
+    lost: {terms.lost} weeks
+    """
+  if terms.closing > terms.deadline {
+    expect complaint(text) == "0: closing takes too long for any offer to close by the deadline"
+    return
+  }
+
+  sale = read_sale(text)
+  expect sale.offer == terms.offer and sale.fallback == terms.fallback
+  expect sale.closing_weeks == terms.closing and sale.lost_weeks == terms.lost
+  expect sale.deadline() == terms.deadline
+}
