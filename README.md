@@ -37,7 +37,8 @@ chart of the net proceeds for each choice. `--exact` lists every amount instead,
 a fraction.
 
 ## Describing a sale
-Today is week 0. The first three lines below are required, and `#` begins a comment.
+A description is plain text in ASCII or UTF-8. Today is week 0. The first three lines below are
+required, and `#` begins a comment.
 
 | Line | Meaning | If it's left out |
 |-|-|-|
@@ -57,13 +58,13 @@ overlap. So `returns: 100% in weeks 1-2` keeps the best offer open for two more 
 net of any commission.
 
 It exits with 1 for a mistake in the description, 2 for a wrong option or an unreadable file, and 3
-if the output was lost.
+if the report couldn't be written. A closed pipe, as with `| head`, ends it quietly with 141.
 
 With 20 prices, a deadline of two years takes under a second. The longest, 520 weeks, takes about a
 second, or half a minute if offers can return. Chances with many digits take longer.
 
 ## What's proved
-The proofs start from a sale that's been read, and end at the report's figures, before they're
+Most proofs start from a sale that's been read, and end at the report's figures, before they're
 turned into text (src/figures.stet). They rest on two definitions. src/worth.stet says what
 accepting and waiting are worth, counting costs, collapses and lost weeks. src/following.stet says
 what the odds are of following a list of thresholds.
@@ -90,6 +91,9 @@ Refused offers:
 - If no offer can return, every sale that can come of waiting today is of a new offer, which reached
   the threshold of its own week and closes by the deadline.
 
+The description:
+- No sale is read whose deadline is more than 520 weeks away.
+
 The proofs are about runs that finish. They don't rule out a crash, or running out of time or
 memory.
 
@@ -102,7 +106,8 @@ that, neither step changes a chance's value.
 - That the two definitions are what the spec means. Sales with up to four weeks of offers are
   compared with a separate model that plays out every future, and others are worked out by hand.
 - Reading the description, which includes finding each week's lines, adding up its costs, and
-  refusing chances that total more than one. Generated lines are compared with a plain sum.
+  refusing chances that total more than one. Generated lines are compared with a plain sum, and
+  generated amounts, percentages, times and line breaks with what was written.
 - Turning the figures into text: the words, which figure goes in which row, the digits of amounts
   and percentages, fractions being in their lowest terms, and the rows of the charts. Whole
   `--exact` reports are compared with the model's, and the example's report with

@@ -18,7 +18,7 @@ import ./report
 //   closing: 4 weeks                      from accepting to closing
 //   collapse: 15%                         the chance that a deal collapses
 //   lost: 2 weeks                         the time that a collapse loses
-//   returns: 1/4                          the chance that a refused offer is back next week
+//   returns: 1/4                          the chance that last week's refused offer is back
 data Options {
   file: cli.FileOrDash?,
   exact: Bool,  // list every amount of net proceeds, with its chance as a fraction
@@ -30,7 +30,7 @@ fn main() -> u8 {
   options = cli.read<Options>("keep-waiting") catch e { return cli.report(e) }
   bytes = io.reader_or_stdin(options.file?.path()).read_all() catch e { return complain(2, "{e}") }
 
-  // Only a comment can rightly hold anything but ASCII, so the encoding doesn't matter.
+  // Only a comment can rightly hold anything but ASCII, so bytes that aren't UTF-8 don't matter.
   sale = input.read_sale(bytes.utf8_lossy()) catch mistake {
     place = if mistake.line is some(line) { "line {line}: " } else { "" }
     return complain(1, place + mistake.message)
