@@ -4,8 +4,8 @@ import ./following { Course, are_odds_of, average_of }
 import ./forecast { Choice, Ending }
 import ./money { Amount }
 import ./odds { Odds, weight_for }
-import ./sale as sales { Sale }
-import ./worth { are_thresholds, costs_by, hits, last_week, on_the_table }
+import ./sale as sales { Offer, Sale }
+import ./worth { are_thresholds, hits, last_lost_week, last_week, net_of_deal, on_the_table, terms }
 
 // Following the plan's thresholds nets, on average, exactly what the plan says a choice is worth.
 pub proof fn endings_average_the_worth(
@@ -29,7 +29,7 @@ spec fn is_best(course: Course) -> Bool {
   course.measure is :net_proceeds and are_thresholds(course.sale, course.thresholds)
 }
 
-proof fn waiting_is_best(course: Course, week: Int, refused: Amount?) {
+proof fn waiting_is_best(course: Course, week: Int, refused: Offer?) {
   require is_best(course), 0 <= week <= last_week(course.sale)
   decreases (last_week(course.sale) - week, 0)
   claim course.waiting(week, refused) == worth.waiting(course.sale, week, refused)
@@ -43,15 +43,16 @@ proof fn waiting_is_best(course: Course, week: Int, refused: Amount?) {
   }
 }
 
-proof fn accepting_is_best(course: Course, week: Int, price: Amount) {
+proof fn accepting_is_best(course: Course, week: Int, offer: Offer) {
   require is_best(course), 0 <= week <= last_week(course.sale)
   decreases (last_week(course.sale) - week, 1)
-  claim course.accepting(week, price) == worth.accepting(course.sale, week, price)
+  claim course.accepting(week, offer) == worth.accepting(course.sale, week, offer)
 
-  waiting_is_best(course, min(week + course.sale.lost_weeks, last_week(course.sale)), none)
+  back = last_lost_week(course.sale, week, terms(course.sale, offer).lost_weeks)
+  waiting_is_best(course, back, none)
 }
 
-proof fn facing_is_best(course: Course, week: Int, returned: Amount?, count: Int) {
+proof fn facing_is_best(course: Course, week: Int, returned: Offer?, count: Int) {
   require is_best(course), 1 <= week <= last_week(course.sale)
   require 0 <= count <= course.sale.weeks[week - 1].offers.branches.size
   decreases (last_week(course.sale) - week, 2 + count)
@@ -61,15 +62,12 @@ proof fn facing_is_best(course: Course, week: Int, returned: Amount?, count: Int
     facing_is_best(course, week, returned, count - 1)
     offer = on_the_table(returned, course.sale.weeks[week - 1].offers.branches[count - 1].outcome)
     waiting_is_best(course, week, offer)
-    if offer is some(price) {
-      accepting_is_best(course, week, price)
-      prove worth.is_worth_accepting(course.sale, week, price) == (price >= course.thresholds[week])
-    }
+    if offer is some(held) { accepting_is_best(course, week, held) }
   }
 }
 
 // Unless the agent gives it a chance of returning, a refused offer changes no ending's chance.
-pub proof fn refused_offers_change_no_odds(course: Course, week: Int, refused: Amount) {
+pub proof fn refused_offers_change_no_odds(course: Course, week: Int, refused: Offer) {
   claim if course.sale.weeks.get(week) is some(next) and hits(next.return_chance) == 0 {
     course.waiting(week, refused) == course.waiting(week, none)
   }
@@ -100,12 +98,12 @@ pub spec fn nothing_returns(sale: Sale) -> Bool {
 
 pub spec fn is_of_new_offer(sale: Sale, thresholds: [Amount], ending: Ending) -> Bool {
   any before, next in sale.weeks {
-    closed = before + 1 + sale.closing_weeks
-    closed <= sale.weeks.size and any offer in next.offers.branches {
-      offer.outcome is some(price)
+    any branch in next.offers.branches {
+      branch.outcome is some(offer)
+        and before + 1 + terms(sale, offer).closing_weeks <= sale.weeks.size
         and thresholds.get(before + 1) is some(threshold)
-        and price >= threshold
-        and ending.net.units == price.units - costs_by(sale, closed)
+        and offer.price >= threshold
+        and ending.net.units == net_of_deal(sale, before + 1, offer)
     }
   }
 }
@@ -117,7 +115,7 @@ spec fn is_impossible(course: Course) -> Bool {
     and not is_of_new_offer(course.sale, course.thresholds, ending)
 }
 
-proof fn waiting_never_ends_so(course: Course, week: Int, refused: Amount?) {
+proof fn waiting_never_ends_so(course: Course, week: Int, refused: Offer?) {
   require is_impossible(course), 0 <= week <= last_week(course.sale)
   decreases (last_week(course.sale) - week, 0)
   claim course.waiting(week, refused) == 0
@@ -139,7 +137,11 @@ proof fn facing_never_ends_so(course: Course, week: Int, count: Int) {
 
     // Neither refusing the offer nor a collapse can lead to the ending.
     waiting_never_ends_so(course, week, offer)
-    waiting_never_ends_so(course, min(week + course.sale.lost_weeks, last_week(course.sale)), none)
+    if offer is some(held) {
+      back = last_lost_week(course.sale, week, terms(course.sale, held).lost_weeks)
+      waiting_never_ends_so(course, back, none)
+    }
+
     prove course.deciding(week, offer) == 0
   }
 }

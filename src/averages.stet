@@ -1,6 +1,7 @@
 // odds.stet claims the chance of each outcome. These lemmas go from there to the average of any
 // measure of the outcomes, which is what a proof about several events needs. None of this runs.
-import ./odds { Branch, Odds, average_after, one_if, weight_for, weighted }
+import ./fraction { Chance }
+import ./odds { Branch, Odds, average_after, average_after_gamble, one_if, weight_for, weighted }
 
 pub proof fn after_event<T: Key, E>(
   before: Odds<T>,
@@ -29,6 +30,25 @@ pub proof fn after_event<T: Key, E>(
 
   merging_keeps_averages(after.branches, ways, measure)
   ways_after_add_up(before.branches, event, affects, change, measure)
+}
+
+pub proof fn after_gambles<T: Key>(
+  before: Odds<T>,
+  after: Odds<T>,
+  total: Int,
+  chance_of: fn(T) -> Chance?,
+  change: fn(T, Bool) -> T,
+  measure: fn(T) -> Int,
+) {
+  require every outcome: T {
+    weight_for(after.branches, outcome) == weighted(before.branches, start => {
+      average_after_gamble(start, total, chance_of, change, end => one_if(end == outcome))
+    })
+  }
+
+  claim weighted(after.branches, measure) == weighted(before.branches, start => {
+    average_after_gamble(start, total, chance_of, change, measure)
+  })
 }
 
 pub proof fn after_map<T, U: Key>(

@@ -1,14 +1,14 @@
 // What follows from the definitions in worth.stet. None of this runs.
 import ./money { Amount }
 import ./odds { weight_of }
-import ./sale as sales { Sale }
+import ./sale as sales { Offer, Sale }
 import ./worth {
-  accepting, best, facing, hits, is_worth_accepting, last_week, misses, on_the_table, out_of, scale,
-  waiting,
+  accepting, best, collapse_total, facing, hits, is_worth_accepting, last_week, misses,
+  on_the_table, out_of, scale, terms, waiting,
 }
 
 // Unless the agent gives it a chance of returning, a refused offer is as good as no offer.
-pub proof fn refused_offers_are_gone(sale: Sale, week: Int, refused: Amount) {
+pub proof fn refused_offers_are_gone(sale: Sale, week: Int, refused: Offer) {
   claim if sale.weeks.get(week) is some(next) and hits(next.return_chance) == 0 {
     waiting(sale, week, refused) == waiting(sale, week, none)
   }
@@ -17,27 +17,40 @@ pub proof fn refused_offers_are_gone(sale: Sale, week: Int, refused: Amount) {
 // This isn't obvious when offers can return, since a higher offer then makes waiting better too.
 // But a cent more only counts if the deal closes, so waiting never gains more from it than
 // accepting does.
-pub proof fn higher_offers_are_accepted_too(sale: Sale, week: Int, low: Amount, high: Amount) {
-  claim if low <= high and is_worth_accepting(sale, week, low) {
-    is_worth_accepting(sale, week, high)
+pub proof fn higher_offers_are_accepted_too(
+  sale: Sale,
+  week: Int,
+  buyer: Size,
+  low: Amount,
+  high: Amount,
+) {
+  claim if low <= high and is_worth_accepting(sale, week, Offer { price: low, buyer }) {
+    is_worth_accepting(sale, week, Offer { price: high, buyer })
   }
 
-  if low <= high { waiting_gains_no_more(sale, week, low, high) }
+  if low <= high {
+    waiting_gains_no_more(sale, week, Offer { price: low, buyer }, Offer { price: high, buyer })
+  }
+}
+
+spec fn is_a_raise(low: Offer, high: Offer) -> Bool {
+  low.buyer == high.buyer and low.price <= high.price
 }
 
 // How much more accepting is worth at the higher price.
-spec fn gain(sale: Sale, week: Int, low: Amount, high: Amount) -> Int {
-  misses(sale.collapse_chance) * scale(sale, week) * (high.units - low.units)
+spec fn gain(sale: Sale, week: Int, low: Offer, high: Offer) -> Int {
+  misses(terms(sale, low).collapse_chance) * scale(sale, week)
+    * (high.price.units - low.price.units)
 }
 
-proof fn accepting_gains(sale: Sale, week: Int, low: Amount, high: Amount) {
+proof fn accepting_gains(sale: Sale, week: Int, low: Offer, high: Offer) {
   claim accepting(sale, week, high) - accepting(sale, week, low) == gain(sale, week, low, high)
 }
 
-proof fn waiting_gains_no_more(sale: Sale, week: Int, low: Amount, high: Amount) {
-  require low <= high
+proof fn waiting_gains_no_more(sale: Sale, week: Int, low: Offer, high: Offer) {
+  require is_a_raise(low, high)
   decreases (max(last_week(sale) - week, 0), 0)
-  claim out_of(sale.collapse_chance) * (waiting(sale, week, high) - waiting(sale, week, low))
+  claim collapse_total(sale) * (waiting(sale, week, high) - waiting(sale, week, low))
     <= gain(sale, week, low, high)
 
   if 0 <= week < last_week(sale) {
@@ -49,13 +62,12 @@ proof fn waiting_gains_no_more(sale: Sale, week: Int, low: Amount, high: Amount)
     prove rise <= most
     prove waiting(sale, week, high) - waiting(sale, week, low) == hits(next.return_chance) * rise
     scaling_keeps_order(most, hits(next.return_chance), out_of(next.return_chance))
-    prove gain(sale, week, low, high)
-      == out_of(sale.collapse_chance) * (out_of(next.return_chance) * most)
+    prove gain(sale, week, low, high) == collapse_total(sale) * (out_of(next.return_chance) * most)
   }
 }
 
-proof fn facing_gains_no_more(sale: Sale, week: Int, low: Amount, high: Amount, count: Int) {
-  require low <= high, 1 <= week <= last_week(sale)
+proof fn facing_gains_no_more(sale: Sale, week: Int, low: Offer, high: Offer, count: Int) {
+  require is_a_raise(low, high), 1 <= week <= last_week(sale)
   require 0 <= count <= sale.weeks[week - 1].offers.branches.size
   decreases (max(last_week(sale) - week, 0), 1 + count)
   claim facing(sale, week, high, count) - facing(sale, week, low, count)
@@ -65,14 +77,14 @@ proof fn facing_gains_no_more(sale: Sale, week: Int, low: Amount, high: Amount, 
     facing_gains_no_more(sale, week, low, high, count - 1)
     offers = sale.weeks[week - 1].offers.branches
     offer = offers[count - 1]
-    lower: Amount = on_the_table(low, offer.outcome) else low
-    higher: Amount = on_the_table(high, offer.outcome) else high
+    lower: Offer = on_the_table(low, offer.outcome) else low
+    higher: Offer = on_the_table(high, offer.outcome) else high
     accepting_gains(sale, week, lower, higher)
     waiting_gains_no_more(sale, week, lower, higher)
     scaling_keeps_order(
-      misses(sale.collapse_chance) * scale(sale, week),
-      higher.units - lower.units,
-      high.units - low.units,
+      misses(terms(sale, low).collapse_chance) * scale(sale, week),
+      higher.price.units - lower.price.units,
+      high.price.units - low.price.units,
     )
     rise = best(sale, week, higher) - best(sale, week, lower)
     scaling_keeps_order(offer.weight.value(), rise, gain(sale, week, low, high))
@@ -80,7 +92,7 @@ proof fn facing_gains_no_more(sale: Sale, week: Int, low: Amount, high: Amount, 
 }
 
 // Whichever choice is advised, it's worth no less than sitting still until the fallback.
-pub proof fn advice_is_no_worse_than_fallback(sale: Sale, week: Int, offer: Amount?) {
+pub proof fn advice_is_no_worse_than_fallback(sale: Sale, week: Int, offer: Offer?) {
   require 0 <= week <= last_week(sale)
   decreases (last_week(sale) - week, 0)
   claim best(sale, week, offer) >= sitting_still(sale, week)
@@ -96,7 +108,7 @@ pub proof fn advice_is_no_worse_than_fallback(sale: Sale, week: Int, offer: Amou
     scaling_keeps_order(hits(next.return_chance), least, facing(sale, week + 1, offer, count))
     scaling_keeps_order(misses(next.return_chance), least, facing(sale, week + 1, none, count))
     scaling_keeps_order(
-      out_of(sale.collapse_chance),
+      collapse_total(sale),
       out_of(next.return_chance) * least,
       waiting(sale, week, offer),
     )
@@ -106,10 +118,10 @@ pub proof fn advice_is_no_worse_than_fallback(sale: Sale, week: Int, offer: Amou
 // What the fallback nets, over the same denominator as `best`.
 pub spec fn sitting_still(sale: Sale, week: Int) -> Int {
   net = sale.fallback.units - worth.costs_by(sale, sale.weeks.size)
-  out_of(sale.collapse_chance) * scale(sale, week) * net
+  collapse_total(sale) * scale(sale, week) * net
 }
 
-proof fn facing_is_no_worse_than_fallback(sale: Sale, week: Int, returned: Amount?, count: Int) {
+proof fn facing_is_no_worse_than_fallback(sale: Sale, week: Int, returned: Offer?, count: Int) {
   require 1 <= week <= last_week(sale), 0 <= count <= sale.weeks[week - 1].offers.branches.size
   decreases (last_week(sale) - week, 1 + count)
   claim facing(sale, week, returned, count)

@@ -6,7 +6,7 @@ import ./fraction { Chance, is_nearest }
 import ./money { Amount, Money }
 import ./odds { Odds, one_if, weight_for, weighted }
 import ./plan as plans { Plan }
-import ./sale as sales { Sale }
+import ./sale as sales { Offer, Sale }
 import ./worth
 
 pub data Figures {
@@ -42,7 +42,7 @@ pub fn Figures.new(plan: Plan) -> Figures {
   claim is_outlook(result.refused, plan.sale, result.thresholds, :wait)
 
   // The advice never contradicts the figures that are printed beside it.
-  claim (result.advice is :accept) == (plan.sale.offer >= result.thresholds[0])
+  claim (result.advice is :accept) == (plan.sale.offer.price >= result.thresholds[0])
   claim match result.advice {
     :accept => result.accepted.average >= result.refused.average
     :wait => result.accepted.average <= result.refused.average
@@ -57,7 +57,7 @@ pub fn Figures.new(plan: Plan) -> Figures {
     (accepted.average.units, worth.accepting(sale, 0, sale.offer)),
     (refused.average.units, worth.waiting(sale, 0, sale.offer)),
     worth.scale(sale, 0),
-    worth.out_of(sale.collapse_chance),
+    worth.collapse_total(sale),
   )
   Figures {
     advice: if plan.accepts(0, sale.offer) { :accept } else { :wait },
@@ -69,9 +69,7 @@ pub fn Figures.new(plan: Plan) -> Figures {
   }
 }
 
-pub spec fn net_of_todays_offer(sale: Sale) -> Int {
-  sale.offer.units - worth.costs_by(sale, sale.closing_weeks)
-}
+pub spec fn net_of_todays_offer(sale: Sale) -> Int { worth.net_of_deal(sale, 0, sale.offer) }
 
 pub spec fn is_outlook(outlook: Outlook, sale: Sale, thresholds: [Amount], today: Choice) -> Bool {
   endings = outlook.endings

@@ -5,8 +5,11 @@
 import ./forecast { Choice, Ending }
 import ./money { Amount }
 import ./odds { Odds, one_if, weighted }
-import ./sale as sales { Sale }
-import ./worth { costs_by, gamble, growth, last_week, on_the_table, out_of, scale, weeks_left }
+import ./sale as sales { Offer, Sale }
+import ./worth {
+  costs_by, gamble, growth, last_week, on_the_table, collapse_total, last_lost_week, net_of_deal,
+  scale, terms, weeks_left,
+}
 
 // `chance_of` is 1 for that ending and 0 for the rest, so its average is that ending's chance.
 pub type Measure = net_proceeds | chance_of(Ending)
@@ -36,7 +39,7 @@ pub spec fn are_odds_of(
 
 pub spec fn denominator(sale: Sale, today: Choice) -> Int {
   match today {
-    :accept => scale(sale, 0) * out_of(sale.collapse_chance)
+    :accept => scale(sale, 0) * collapse_total(sale)
     :wait => scale(sale, 0)
   }
 }
@@ -52,17 +55,18 @@ pub spec fn Course.choosing(self, today: Choice) -> Int {
 }
 
 // The deal closes, or it collapses and the owner sits out the lost weeks with no offer in hand.
-pub spec fn Course.accepting(self, week: Int, price: Amount) -> Int {
+pub spec fn Course.accepting(self, week: Int, offer: Offer) -> Int {
   decreases (weeks_left(@sale, week), 1)
 
-  net = price.units - costs_by(@sale, week + @sale.closing_weeks)
-  back = max(week, min(week + @sale.lost_weeks, last_week(@sale)))
+  buyer = terms(@sale, offer)
+  net = net_of_deal(@sale, week, offer)
+  back = last_lost_week(@sale, week, buyer.lost_weeks)
   collapsed = growth(@sale, week, back) * @waiting(back, none)
-  gamble(@sale.collapse_chance, collapsed, scale(@sale, week) * score(@measure, net, true))
+  gamble(buyer.collapse_chance, collapsed, scale(@sale, week) * score(@measure, net, true))
 }
 
 // The owner goes on to the next week, where the refused offer may return, or takes the fallback.
-pub spec fn Course.waiting(self, week: Int, refused: Amount?) -> Int {
+pub spec fn Course.waiting(self, week: Int, refused: Offer?) -> Int {
   decreases (weeks_left(@sale, week), 0)
 
   if not (0 <= week < last_week(@sale)) { return @falling_back() }
@@ -76,7 +80,7 @@ pub spec fn Course.falling_back(self) -> Int {
 }
 
 // Adds up the first `count` of a week's possible new offers, each weighted by its chance.
-pub spec fn Course.facing(self, week: Int, returned: Amount?, count: Int) -> Int {
+pub spec fn Course.facing(self, week: Int, returned: Offer?, count: Int) -> Int {
   decreases (weeks_left(@sale, week), 3 + max(count, 0))
 
   current = @sale.weeks.get(week - 1) else return 0
@@ -86,12 +90,12 @@ pub spec fn Course.facing(self, week: Int, returned: Amount?, count: Int) -> Int
 }
 
 // The offer on the table is accepted if it reaches the week's threshold.
-pub spec fn Course.deciding(self, week: Int, offer: Amount?) -> Int {
+pub spec fn Course.deciding(self, week: Int, offer: Offer?) -> Int {
   decreases (weeks_left(@sale, week), 2)
 
-  if offer is some(price) and @thresholds.get(week) is some(threshold) and price >= threshold {
-    @accepting(week, price)
+  if offer is some(held) and @thresholds.get(week) is some(threshold) and held.price >= threshold {
+    @accepting(week, held)
   } else {
-    out_of(@sale.collapse_chance) * @waiting(week, offer)
+    collapse_total(@sale) * @waiting(week, offer)
   }
 }

@@ -5,8 +5,8 @@ import ./following { Course, Measure }
 import ./fraction { Chance }
 import ./money { Amount, Money }
 import ./odds { Odds, weight_for, weighted }
-import ./sale as sales { Sale }
-import ./worth { growth, hits, last_week, misses, out_of, scale }
+import ./sale as sales { Offer, Sale }
+import ./worth { collapse_total, growth, hits, last_week, misses, out_of, scale, terms }
 
 part prospects
 
@@ -16,7 +16,7 @@ pub type Choice = accept | wait
 pub data Ending { net: Money, is_sold: Bool }
 
 // Where the owner stands.
-type Position = on_market(offer: Amount?) | off_market(last_lost_week: Size) | sold(net: Money)
+type Position = on_market(offer: Offer?) | off_market(last_lost_week: Size) | sold(net: Money)
 
 // The owner makes this choice today, and follows the thresholds from week 1 on.
 pub fn endings(sale: Sale, thresholds: [Amount], today: Choice) -> Odds<Ending> {
@@ -25,7 +25,10 @@ pub fn endings(sale: Sale, thresholds: [Amount], today: Choice) -> Odds<Ending> 
 
   var positions = odds.certain(Position.on_market(sale.offer))
   spec start = positions
-  if today is :accept { positions = after_choice(sale, positions, 0, sale.offer) }
+  if today is :accept {
+    positions = after_choice(sale, positions, 0, sale.offer.price)
+  }
+
   proof starts_on_course(sale, thresholds, today, start, positions)
   for week in 0..sale.last_week() {
     // On average, the positions so far lead to the endings that following.stet defines.
@@ -53,7 +56,7 @@ fn after_returns(positions: Odds<Position>, week: Size, return_chance: Chance) -
   )
 }
 
-fn after_new_offers(positions: Odds<Position>, offers: Odds<Amount?>) -> Odds<Position> {
+fn after_new_offers(positions: Odds<Position>, offers: Odds<Offer?>) -> Odds<Position> {
   positions.after(
     offers,
     position => position is :on_market(_),
@@ -67,9 +70,9 @@ fn after_choice(
   week: Size,
   threshold: Amount,
 ) -> Odds<Position> {
-  positions.after(
-    odds.whether(sale.collapse_chance),
-    position => position.reaches(threshold),
+  positions.after_gambles(
+    sale.collapse_total,
+    position => position.risk(sale, threshold),
     (position, collapses) => position.with_deal(sale, week, collapses),
   )
 }
@@ -82,20 +85,22 @@ fn Position.in_next_week(self, week: Size, does_return: Bool) -> Position {
   }
 }
 
-fn Position.with_offer(self, fresh: Amount?) -> Position {
+fn Position.with_offer(self, fresh: Offer?) -> Position {
   if self is :on_market(returned) { :on_market(sales.higher(returned, fresh)) } else { self }
 }
 
-fn Position.reaches(self, threshold: Amount) -> Bool {
-  self is :on_market(some(price)) and price >= threshold
+// The chance of a collapse, or none if no offer is accepted.
+fn Position.risk(self, sale: Sale, threshold: Amount) -> Chance? {
+  :on_market(some(offer)) = self else return none
+  if offer.price >= threshold { sale.buyer_of(offer).collapse_chance } else { none }
 }
 
 fn Position.with_deal(self, sale: Sale, week: Size, collapses: Bool) -> Position {
-  :on_market(some(price)) = self else return self
+  :on_market(some(offer)) = self else return self
   if collapses {
-    :off_market(sale.last_lost_week(week))
+    :off_market(sale.last_lost_week(week, sale.buyer_of(offer)))
   } else {
-    :sold(sale.net_of_deal(week, price))
+    :sold(sale.net_of_deal(week, offer))
   }
 }
 

@@ -1,4 +1,4 @@
-import ./helpers { plan_for, two_weeks }
+import ./helpers { plan_for, two_weeks, usual }
 
 fn listed(description: Str, today: Choice) -> Text {
   plan = plan_for(description)
@@ -44,8 +44,8 @@ test "over a year, the endings average exactly what the plan says that the choic
       + "returns: {each(0, 35, 100)}%"
   )
   (today, worth) = each(
-    (Choice.accept, plan.worth_of_accepting(0, 300_000)),
-    (Choice.wait, plan.worth_of_waiting(0, 300_000)),
+    (Choice.accept, plan.worth_of_accepting(0, usual(300_000))),
+    (Choice.wait, plan.worth_of_waiting(0, usual(300_000))),
   )
   all = endings(plan.sale, plan.thresholds(), today)
   expect all.average(ending => ending.net.units).exact() == worth.exact()

@@ -27,6 +27,19 @@ fn gcd(a: Integer, b: Integer) -> Integer { a.magnitude.gcd(b.magnitude).to_inte
 
 pub fn common_multiple(a: Integer, b: Integer) -> Integer { a.mul(divide_exactly(b, gcd(a, b))) }
 
+// The same chance, over a multiple of its denominator.
+pub fn over(chance: Chance, denominator: Integer) -> Chance {
+  claim result.denominator == denominator and are_equal(result, chance)
+
+  factor = divide_exactly(denominator, chance.denominator)
+  Fraction { numerator: chance.numerator.mul(factor), denominator }
+}
+
+pub spec fn are_equal(one: Fraction, other: Fraction) -> Bool {
+  one.numerator.value() * other.denominator.value()
+    == other.numerator.value() * one.denominator.value()
+}
+
 fn Fraction.reduced(self) -> Fraction {
   claim result.numerator.value() * @denominator.value()
     == @numerator.value() * result.denominator.value()

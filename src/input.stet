@@ -3,7 +3,7 @@ import unicode
 import ./fraction { Chance }
 import ./money { Amount }
 import ./odds
-import ./sale { Sale, Week }
+import ./sale { Buyer, Offer, Sale, Week }
 
 // `line` is none if the mistake isn't in any one line.
 pub data Mistake { line: Int? = none, message: Text }
@@ -26,7 +26,7 @@ pub fn read_sale(text: Str) -> Sale {
   claim if succeeds { result.deadline() <= 520 }
 
   entries = read_entries(text)
-  offer = required(entries, :offer, amount)
+  offer = required(entries, :offer, read_offer)
   deadline = required(entries, :deadline, weeks_to_deadline)
   fallback = required(entries, :fallback, amount)
   closing_weeks = optional(entries, :closing, week_count) else 0
@@ -37,7 +37,8 @@ pub fn read_sale(text: Str) -> Sale {
   }
 
   weeks = read_weeks(entries, deadline)
-  Sale { offer, fallback, weeks, closing_weeks, collapse_chance, lost_weeks }
+  usual = Buyer { name: "usual", closing_weeks, collapse_chance, lost_weeks }
+  Sale(offer, fallback, weeks, [usual])
 }
 
 fn read_entries(text: Str) -> List<Entry> {
@@ -80,7 +81,7 @@ fn read_weeks(entries: [Entry], deadline: Size) -> List<Week> {
   for week in 1..=deadline {
     invariant if weeks.last() is some(latest) { latest.costs_so_far <= costs_so_far }
 
-    offers = odds.of<Amount?>(in_week(offer_chances, week).map(item => item.value), none)
+    offers = odds.of<Offer?>(in_week(offer_chances, week).map(item => item.value), none)
       else fail Mistake { message: "the chances of offers in week {week} total more than 100%" }
     for cost in in_week(costs, week) {
       costs_so_far = costs_so_far.checked_add(cost.value)
@@ -151,10 +152,12 @@ fn chance(text: Str) -> Chance {
   fraction.read_chance(text) else fail expected("a chance up to 100%, such as 15% or 1/3", text)
 }
 
-fn offer_chance(text: Str) -> (Amount?, Chance) {
+fn read_offer(text: Str) -> Offer { Offer { price: amount(text), buyer: sale.usual } }
+
+fn offer_chance(text: Str) -> (Offer?, Chance) {
   (likelihood, some(price)) =
     text.cut_text(" of ") else fail expected("a chance and a price, such as 10% of 310,000", text)
-  (amount(price), chance(likelihood))
+  (read_offer(price), chance(likelihood))
 }
 
 fn week_count(text: Str) -> Size {

@@ -1,7 +1,7 @@
 const basics = "offer: 300,000\ndeadline: 3 weeks\nfallback: 250000.50\n"
 
 fn chance_of(week: Week, offer: Amount?) -> Text {
-  week.offers.chance_that(outcome => outcome == offer).exact()
+  week.offers.chance_that(outcome => outcome?.price == offer).exact()
 }
 
 fn complaint(text: Str) -> Text {
@@ -11,8 +11,10 @@ fn complaint(text: Str) -> Text {
 
 test "unless the agent says so, nothing costs, collapses or returns" {
   sale = read_sale(basics)
-  expect sale.offer == 300_000 and sale.fallback == 250_000.50 and sale.deadline() == 3
-  expect sale.closing_weeks == 0 and sale.lost_weeks == 0 and sale.collapse_chance.exact() == "0"
+  expect sale.offer.price == 300_000 and sale.fallback == 250_000.50 and sale.deadline() == 3
+  expect sale.buyers[0].closing_weeks == 0
+    and sale.buyers[0].lost_weeks == 0
+    and sale.buyers[0].collapse_chance.exact() == "0"
   for week in sale.weeks {
     expect chance_of(week, none) == "1"
     expect week.return_chance.exact() == "0" and week.costs_so_far == 0
@@ -37,8 +39,8 @@ test "lines apply to their own weeks, and add up where they overlap" {
 }
 
 test "a collapse loses as many weeks as closing takes, unless the agent says otherwise" {
-  expect read_sale(basics + "closing: 2 weeks").lost_weeks == 2
-  expect read_sale(basics + "closing: 2 weeks\nlost: 1 week").lost_weeks == 1
+  expect read_sale(basics + "closing: 2 weeks").buyers[0].lost_weeks == 2
+  expect read_sale(basics + "closing: 2 weeks\nlost: 1 week").buyers[0].lost_weeks == 1
 }
 
 test "comments, capitals, spacing and a Windows editor make no difference" {
@@ -49,7 +51,7 @@ test "comments, capitals, spacing and a Windows editor make no difference" {
 test "a comment doesn't swallow the line below it" {
   line_break = each("\r", "\u{2028}")
   sale = read_sale(basics + "cost: 5 # rates{line_break}collapse: 50%")
-  expect sale.collapse_chance.exact() == "1/2"
+  expect sale.buyers[0].collapse_chance.exact() == "1/2"
 }
 
 test "a mistake in a line is reported with its number" {
@@ -146,7 +148,7 @@ test "any lines are added up week by week, and refused only if they clash" (line
     expect is_twelfths(week.return_chance, returns)
     expect is_twelfths(week.offers.chance_that(offer => offer is none), 12 - by_price.sum())
     for price in 1..=4 {
-      found = week.offers.chance_that(offer => offer?.units == price * 100)
+      found = week.offers.chance_that(offer => offer?.price.units == price * 100)
       expect is_twelfths(found, by_price[price])
     }
   }
@@ -197,7 +199,7 @@ test "a sale has the terms that were written, however large" (terms: Terms) {
   }
 
   sale = read_sale(text)
-  expect sale.offer == terms.offer and sale.fallback == terms.fallback
-  expect sale.closing_weeks == terms.closing and sale.lost_weeks == terms.lost
+  expect sale.offer.price == terms.offer and sale.fallback == terms.fallback
+  expect sale.buyers[0].closing_weeks == terms.closing and sale.buyers[0].lost_weeks == terms.lost
   expect sale.deadline() == terms.deadline
 }

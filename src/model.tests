@@ -107,7 +107,7 @@ test "the worths and the thresholds are the model's" (sale: SmallSale) {
     expect plan.worth_of_accepting(week, offer).exact()
       == exact(worth(sale.accept(week, sale.offer)))
     expect plan.worth_of_waiting(week, offer).exact() == exact(worth(sale.wait(week, sale.offer)))
-    expect sale.is_worth_accepting(week, sale.offer) == (offer >= threshold)
+    expect sale.is_worth_accepting(week, sale.offer) == (offer.price >= threshold)
     expect sale.is_worth_accepting(week, threshold.units)
     expect threshold == 0 or not sale.is_worth_accepting(week, threshold.units - 1)
   }

@@ -164,6 +164,59 @@ pub fn Odds.after<T: Key + Plain, E>(
   Odds { branches: take tally.branches, total: @total.mul(event.total) }
 }
 
+// The average of a measure after one outcome's own gamble, if it has one. It's over `total`.
+pub spec fn average_after_gamble<T>(
+  before: T,
+  total: Int,
+  chance_of: fn(T) -> Chance?,
+  change: fn(T, Bool) -> T,
+  measure: fn(T) -> Int,
+) -> Int {
+  chance = chance_of(before) else return total * measure(before)
+  chance.numerator.value() * measure(change(before, true))
+    + (total - chance.numerator.value()) * measure(change(before, false))
+}
+
+// The odds after something whose chance depends on the outcome so far. Each chance is over `total`,
+// and an outcome that has none is left alone.
+pub fn Odds.after_gambles<T: Key + Plain>(
+  self,
+  total: Integer,
+  chance_of: fn(T) -> Chance?,
+  change: fn(T, Bool) -> T,
+) -> Odds<T> {
+  proved require total.value() > 0
+  proved require every before: T {
+    if chance_of(before) is some(chance) { chance.denominator.value() == total.value() }
+  }
+
+  claim result.total.value() == @total.value() * total.value()
+  claim every outcome: T {
+    weight_for(result.branches, outcome) == weighted(@branches, before => {
+      average_after_gamble(before, total.value(), chance_of, change, end => one_if(end == outcome))
+    })
+  }
+
+  var tally = Tally<T> {}
+  for at, before in @branches {
+    invariant weight_of(tally.branches) == weight_of(@branches[..at]) * total.value()
+    invariant every outcome: T {
+      weight_for(tally.branches, outcome) == weighted(@branches[..at], start => {
+        average_after_gamble(start, total.value(), chance_of, change, end => one_if(end == outcome))
+      })
+    }
+
+    if chance_of(before.outcome) is some(chance) {
+      tally.add(change(before.outcome, true), before.weight.mul(chance.numerator))
+      tally.add(change(before.outcome, false), before.weight.mul(total.sub(chance.numerator)))
+    } else {
+      tally.add(before.outcome, before.weight.mul(total))
+    }
+  }
+
+  Odds { branches: take tally.branches, total: @total.mul(total) }
+}
+
 pub fn Odds.map<T, U: Key + Plain>(self, change: fn(T) -> U) -> Odds<U> {
   claim result.total == @total
   claim are_distinct(result.branches)

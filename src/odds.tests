@@ -36,3 +36,13 @@ test "an event leaves alone the outcomes that it doesn't affect" {
     == ["1/24", "1/6", "1/8"]
   expect certain(3).chance_that(n => n == 3).exact() == "1"
 }
+
+test "each outcome takes its own gamble, if it has one" {
+  scores = die().after_gambles(
+    Integer.from_int(4),
+    face => if face <= 4 { chance("{face}/4") } else { none },
+    (face, is_lost) => if is_lost { 0 } else { face },
+  )
+  expect [0, 1, 3, 4, 5].map(n => scores.chance_that(score => score == n).exact())
+    == ["5/12", "1/8", "1/24", "0", "1/6"]
+}

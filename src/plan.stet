@@ -6,7 +6,7 @@ import big { Integer }
 import ./consequences
 import ./fraction { Chance, Fraction }
 import ./money { Amount, Money }
-import ./sale as sales { Sale }
+import ./sale as sales { Offer, Sale }
 import ./top_price
 import ./worth as defined
 
@@ -19,8 +19,8 @@ type Stage {
   next_average: Integer,
   // The worth of waiting when there's no offer that could return.
   empty_handed: Integer,
-  // The worth of going back on the market, if a deal that's accepted in this week collapses.
-  restart: Integer,
+  // For each buyer, the worth of going back on the market if this week's deal with them collapses.
+  restarts: List<Integer>,
 }
 
 // The stages run backward, from the last week in which an offer can be accepted.
@@ -29,12 +29,13 @@ pub type Plan { pub readonly sale: Sale, stages: List<Stage> }
 
 spec fn is_right(sale: Sale, week: Int, stage: Stage) -> Bool {
   last = defined.last_week(sale)
-  back = min(week + sale.lost_weeks, last)
   0 <= week <= last
     and stage.scale.value() == defined.scale(sale, week)
     and stage.empty_handed.value() == defined.waiting(sale, week, none)
-    and stage.restart.value()
-      == defined.growth(sale, week, back) * defined.waiting(sale, back, none)
+    and stage.restarts.size == sale.buyers.size
+    and every at, restart in stage.restarts {
+      restart.value() == defined.restarting(sale, week, sale.buyers[at].lost_weeks)
+    }
     and if week < last {
       offers = sale.weeks[week].offers.branches
       stage.next_average.value() == defined.facing(sale, week + 1, none, offers.size)
@@ -57,42 +58,43 @@ pub fn Plan.new(take sale: Sale) -> Plan {
   plan
 }
 
-pub fn Plan.accepts(self, week: Size, price: Amount) -> Bool {
-  claim result == defined.is_worth_accepting(@sale, week, price)
+pub fn Plan.accepts(self, week: Size, offer: Offer) -> Bool {
+  claim result == defined.is_worth_accepting(@sale, week, offer)
 
-  waiting = @waiting(week, price).mul(@sale.collapse_chance.denominator)
-  @accepting(week, price).compare(waiting) >= 0
+  waiting = @waiting(week, offer).mul(@sale.collapse_total)
+  @accepting(week, offer).compare(waiting) >= 0
 }
 
 // The lowest price that's accepted in this week. It has to be searched for, since an offer that may
 // return changes what waiting is worth.
-pub fn Plan.threshold(self, week: Size) -> Amount {
+pub fn Plan.threshold(self, week: Size, buyer: Size) -> Amount {
   require week <= @sale.last_week()
   claim every price: Amount {
-    defined.is_worth_accepting(@sale, week, price) == (price >= result)
+    defined.is_worth_accepting(@sale, week, Offer { price, buyer }) == (price >= result)
   }
 
   var low: Amount = 0, high = @sale.top_price()
-  proof top_price.is_always_worth_accepting(@sale, week, high)
+  proof top_price.is_always_worth_accepting(@sale, week, Offer { price: high, buyer })
   while low < high {
     // The threshold is at most `high`.
-    invariant low <= high and defined.is_worth_accepting(@sale, week, high)
+    invariant low <= high and defined.is_worth_accepting(@sale, week, Offer { price: high, buyer })
 
     // The price just below `low` isn't worth accepting, so no lower one is.
-    invariant low == 0 or not defined.is_worth_accepting(@sale, week, low - 0.01)
+    invariant low == 0
+      or not defined.is_worth_accepting(@sale, week, Offer { price: low - 0.01, buyer })
 
     middle = Money.units(low.units + (high.units - low.units) / 2)
-    if @accepts(week, middle) { high = middle } else { low = middle + 0.01 }
+    if @accepts(week, Offer { price: middle, buyer }) { high = middle } else { low = middle + 0.01 }
   }
 
   prove every price: Amount {
-    defined.is_worth_accepting(@sale, week, price) == (price >= high)
+    defined.is_worth_accepting(@sale, week, Offer { price, buyer }) == (price >= high)
   } by {
-    consequences.higher_offers_are_accepted_too(@sale, week, high, price)
+    consequences.higher_offers_are_accepted_too(@sale, week, buyer, high, price)
 
     // If a lower price were worth accepting, the one just below `low` would be too.
     if low > 0 {
-      consequences.higher_offers_are_accepted_too(@sale, week, price, low - 0.01)
+      consequences.higher_offers_are_accepted_too(@sale, week, buyer, price, low - 0.01)
     }
   }
 
@@ -103,19 +105,18 @@ pub fn Plan.threshold(self, week: Size) -> Amount {
 pub fn Plan.thresholds(self) -> List<Amount> {
   claim defined.are_thresholds(@sale, result)
 
-  List.filled_by(@sale.last_week() + 1, week => @threshold(week))
+  List.filled_by(@sale.last_week() + 1, week => @threshold(week, sales.usual))
 }
 
-pub fn Plan.worth_of_accepting(self, week: Size, price: Amount) -> Fraction {
-  claim result.numerator.value() == defined.accepting(@sale, week, price)
-  claim result.denominator.value()
-    == defined.scale(@sale, week) * defined.out_of(@sale.collapse_chance)
+pub fn Plan.worth_of_accepting(self, week: Size, offer: Offer) -> Fraction {
+  claim result.numerator.value() == defined.accepting(@sale, week, offer)
+  claim result.denominator.value() == defined.scale(@sale, week) * defined.collapse_total(@sale)
 
-  denominator = @stage(week).scale.mul(@sale.collapse_chance.denominator)
-  Fraction { numerator: @accepting(week, price), denominator }
+  denominator = @stage(week).scale.mul(@sale.collapse_total)
+  Fraction { numerator: @accepting(week, offer), denominator }
 }
 
-pub fn Plan.worth_of_waiting(self, week: Size, refused: Amount) -> Fraction {
+pub fn Plan.worth_of_waiting(self, week: Size, refused: Offer) -> Fraction {
   claim result.numerator.value() == defined.waiting(@sale, week, refused)
   claim result.denominator.value() == defined.scale(@sale, week)
 
@@ -128,15 +129,15 @@ fn Plan.stage(self, week: Size) -> read Stage {
   @stages[@sale.last_week() - week]
 }
 
-fn Plan.accepting(self, week: Size, price: Amount) -> Integer {
-  claim result.value() == defined.accepting(@sale, week, price)
+fn Plan.accepting(self, week: Size, offer: Offer) -> Integer {
+  claim result.value() == defined.accepting(@sale, week, offer)
 
   stage = @stage(week)
-  closed = stage.scale.mul_int(@sale.net_of_deal(week, price).units)
-  gamble(@sale.collapse_chance, stage.restart, closed)
+  closed = stage.scale.mul_int(@sale.net_of_deal(week, offer).units)
+  gamble(@sale.buyer_of(offer).collapse_chance, stage.restarts[offer.buyer], closed)
 }
 
-fn Plan.waiting(self, week: Size, refused: Amount) -> Integer {
+fn Plan.waiting(self, week: Size, refused: Offer) -> Integer {
   claim result.value() == defined.waiting(@sale, week, refused)
 
   stage = @stage(week)
@@ -162,13 +163,13 @@ fn Plan.waiting(self, week: Size, refused: Amount) -> Integer {
 }
 
 // The worth of having this offer on the table, and making the better choice about it.
-fn Plan.best(self, week: Size, offer: Amount?) -> Integer {
+fn Plan.best(self, week: Size, offer: Offer?) -> Integer {
   claim result.value() == defined.best(@sale, week, offer)
 
-  rescale = @sale.collapse_chance.denominator
-  price = offer else return @stage(week).empty_handed.mul(rescale)
-  accepting = @accepting(week, price)
-  waiting = @waiting(week, price).mul(rescale)
+  rescale = @sale.collapse_total
+  held = offer else return @stage(week).empty_handed.mul(rescale)
+  accepting = @accepting(week, held)
+  waiting = @waiting(week, held).mul(rescale)
   if accepting.compare(waiting) >= 0 { accepting } else { waiting }
 }
 
@@ -182,7 +183,7 @@ fn last_stage(sale: Sale) -> Stage {
     next_offers: [],
     next_average: Integer.from_int(0),
     empty_handed: fallback,
-    restart: fallback,
+    restarts: List.filled(sale.buyers.size, fallback),
   }
 }
 
@@ -203,15 +204,20 @@ fn Plan.earlier_stage(self, week: Size) -> Stage {
   }
 
   empty_handed = next.return_chance.denominator.mul(next_average)
-  back = @sale.last_lost_week(week)
-  restart = if back == week {
-    copy empty_handed
-  } else {
-    growth(@sale, week, back).mul(@stage(back).empty_handed)
+  var restarts = List<Integer>()
+  for buyer in @sale.buyers {
+    back = @sale.last_lost_week(week, buyer)
+    restarts.push(
+      if back == week {
+        copy empty_handed
+      } else {
+        growth(@sale, week, back).mul(@stage(back).empty_handed)
+      }
+    )
   }
 
   scale = growth(@sale, week, week + 1).mul(@stage(week + 1).scale)
-  Stage { scale, next_offers, next_average, empty_handed, restart }
+  Stage { scale, next_offers, next_average, empty_handed, restarts }
 }
 
 // How many times larger one week's scale is than a later week's.
@@ -223,8 +229,7 @@ fn growth(sale: Sale, earlier: Size, later: Size) -> Integer {
     invariant product.value() == defined.growth(sale, week, later)
 
     next = sale.week_after(week)
-    gambles =
-      next.return_chance.denominator.mul(next.offers.total).mul(sale.collapse_chance.denominator)
+    gambles = next.return_chance.denominator.mul(next.offers.total).mul(sale.collapse_total)
     product = gambles.mul(product)
   }
 

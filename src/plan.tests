@@ -1,8 +1,9 @@
-import ./helpers { plan_for, two_weeks }
+import ./helpers { plan_for, two_weeks, usual }
 
 // The worths of accepting and of waiting, in cents.
 fn Plan.worths(self, week: Size, price: Amount) -> Text {
-  "{@worth_of_accepting(week, price).exact()} or {@worth_of_waiting(week, price).exact()}"
+  offer = usual(price)
+  "{@worth_of_accepting(week, offer).exact()} or {@worth_of_waiting(week, offer).exact()}"
 }
 
 test "waiting is worth less as the deadline nears, and a tie is accepted" {
@@ -10,7 +11,7 @@ test "waiting is worth less as the deadline nears, and a tie is accepted" {
   expect plan.worths(2, 100) == "10000 or 4000"
   expect plan.worths(1, 100) == "10000 or 8000"
   expect plan.worths(0, 100) == "10000 or 10000"
-  expect plan.accepts(0, 100) and not plan.accepts(0, 99.99)
+  expect plan.accepts(0, usual(100)) and not plan.accepts(0, usual(99.99))
 }
 
 test "costs are paid while waiting and while closing" {
@@ -71,5 +72,5 @@ test "the top price is worth accepting, even if it only comes once and the fallb
   plan =
     plan_for("offer: 1; deadline: 3 weeks; fallback: 49.99; chance: 100% of 50 in week 3;" + extra)
   expect plan.sale.top_price() == 50
-  for week in 0..=3 { expect plan.accepts(week, 50) }
+  for week in 0..=3 { expect plan.accepts(week, usual(50)) }
 }

@@ -17,10 +17,10 @@ spec fn prospects(course: Course, week: Int, position: Position) -> Int {
 }
 
 spec fn before_choice(course: Course, week: Int, threshold: Amount, position: Position) -> Int {
-  if position is :on_market(some(price)) and price >= threshold {
-    course.accepting(week, price)
+  if position is :on_market(some(offer)) and offer.price >= threshold {
+    course.accepting(week, offer)
   } else {
-    out_of(course.sale.collapse_chance) * prospects(course, week, position)
+    collapse_total(course.sale) * prospects(course, week, position)
   }
 }
 
@@ -30,7 +30,7 @@ spec fn before_offers(course: Course, week: Int, position: Position) -> Int {
   if position is :on_market(returned) {
     course.facing(week, returned, offers.branches.size)
   } else {
-    offers.total.value() * (out_of(course.sale.collapse_chance) * prospects(course, week, position))
+    offers.total.value() * (collapse_total(course.sale) * prospects(course, week, position))
   }
 }
 
@@ -62,7 +62,7 @@ proof fn starts_on_course(
   require start.branches.size == 1, start.total.value() == 1
   require start.branches[0].outcome == :on_market(sale.offer)
   require positions
-    == if today is :accept { after_choice(sale, start, 0, sale.offer) } else { start }
+    == if today is :accept { after_choice(sale, start, 0, sale.offer.price) } else { start }
   claim is_on_course(sale, thresholds, today, 0, positions)
 
   prove every measure: Measure {
@@ -70,7 +70,13 @@ proof fn starts_on_course(
     average_prospects(course, 0, positions) == course.choosing(today)
   } by {
     if today is :accept {
-      choice_keeps_prospects(Course { sale, thresholds, measure }, 0, sale.offer, start, positions)
+      choice_keeps_prospects(
+        Course { sale, thresholds, measure },
+        0,
+        sale.offer.price,
+        start,
+        positions,
+      )
     }
   }
 }
@@ -95,7 +101,7 @@ proof fn stays_on_course(
   next = sale.weeks[week]
   prove returned.total.value() == positions.total.value() * out_of(next.return_chance)
   prove offered.total.value() == returned.total.value() * next.offers.total.value()
-  prove chosen.total.value() == offered.total.value() * out_of(sale.collapse_chance)
+  prove chosen.total.value() == offered.total.value() * collapse_total(sale)
   prove chosen.total.value() * scale(sale, week + 1) == positions.total.value() * scale(sale, week)
   prove every measure: Measure {
     course = Course { sale, thresholds, measure }
@@ -275,41 +281,21 @@ proof fn choice_keeps_prospects(
     == weighted(before.branches, position => before_choice(course, week, threshold, position))
 
   sale = course.sale
-  event = odds.whether(sale.collapse_chance)
-  averages.after_event(
+  averages.after_gambles(
     before,
     after,
-    event,
-    position => position.reaches(threshold),
+    collapse_total(sale),
+    position => position.risk(sale, threshold),
     (position, collapses) => position.with_deal(sale, week, collapses),
     position => prospects(course, week, position),
   )
   prove every start: Position {
-    before_choice(course, week, threshold, start) == odds.average_after(
+    before_choice(course, week, threshold, start) == odds.average_after_gamble(
       start,
-      event,
-      position => position.reaches(threshold),
+      collapse_total(sale),
+      position => position.risk(sale, threshold),
       (position, collapses) => position.with_deal(sale, week, collapses),
       position => prospects(course, week, position),
     )
-  } by {
-    deal_keeps_prospects(course, week, event, start)
   }
-}
-
-proof fn deal_keeps_prospects(course: Course, week: Size, event: Odds<Bool>, start: Position) {
-  require week <= last_week(course.sale)
-  require weight_for(event.branches, true) == hits(course.sale.collapse_chance)
-  require weight_for(event.branches, false) == misses(course.sale.collapse_chance)
-  claim if start is :on_market(some(price)) {
-    course.accepting(week, price) == weighted(
-      event.branches,
-      collapses => prospects(course, week, start.with_deal(course.sale, week, collapses)),
-    )
-  }
-
-  averages.of_yes_or_no(
-    event.branches,
-    collapses => prospects(course, week, start.with_deal(course.sale, week, collapses)),
-  )
 }

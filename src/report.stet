@@ -28,7 +28,7 @@ fn advice(sale: Sale, figures: Figures) -> Text {
     :wait => "KEEP WAITING"
   }
 
-  "{verdict}: today's offer is {show(sale.offer)}, "
+  "{verdict}: today's offer is {show(sale.offer.price)}, "
     + "and the lowest worth accepting is {show(figures.thresholds[0])}.\n"
 }
 

@@ -1,11 +1,20 @@
 // What the agent knows about one sale. Today is week 0, and the deadline is the last week.
+import big { Integer }
 import ./fraction { Chance }
 import ./money { Amount, Money }
 import ./odds { Odds }
 
+pub data Buyer { name: Text, closing_weeks: Size, collapse_chance: Chance, lost_weeks: Size }
+
+// `buyer` is a position in the sale's list of buyers.
+pub data Offer { price: Amount, buyer: Size }
+
+// The position of the buyer whose offers name nobody.
+pub const usual = 0
+
 pub data Week {
   // The best new offer of the week, or none.
-  offers: Odds<Amount?>,
+  offers: Odds<Offer?>,
   // The chance that an offer that was refused the week before is there again.
   return_chance: Chance,
   // The carrying costs from week 1 up to and including this one.
@@ -18,42 +27,78 @@ pub fn costs_never_fall(weeks: [Week]) -> Bool {
   every at in 1..weeks.size { weeks[at - 1].costs_so_far <= weeks[at].costs_so_far }
 }
 
-pub data Sale {
-  offer: Amount,
-  fallback: Amount,
+pub type Sale {
+  pub readonly offer: Offer,
+  pub readonly fallback: Amount,
   // Week 1 comes first.
-  weeks: Weeks,
-  closing_weeks: Size,
-  collapse_chance: Chance,
-  lost_weeks: Size,
-} where closing_weeks <= weeks.size
+  pub readonly weeks: Weeks,
+  pub readonly buyers: List<Buyer>,
+  pub readonly shortest_closing: Size,
+  // Every buyer's chance of a collapse is over this, so that their deals' worths can be compared.
+  pub readonly collapse_total: Integer,
+}
+  claim @buyers.size > 0 and @shortest_closing <= @weeks.size and @collapse_total.value() > 0
+  claim every buyer in @buyers {
+    buyer.closing_weeks >= @shortest_closing
+      and buyer.collapse_chance.denominator.value() == @collapse_total.value()
+  }
+
+pub fn Sale.new(offer: Offer, fallback: Amount, take weeks: Weeks, buyers: [Buyer]) -> Sale {
+  require offer.buyer < buyers.size and buyers[offer.buyer].closing_weeks <= weeks.size
+  claim result.offer == offer and result.fallback == fallback and result.weeks == old weeks
+  claim any buyer in buyers { buyer.closing_weeks == result.shortest_closing }
+  claim result.buyers.size == buyers.size and every at, buyer in result.buyers {
+    buyer == Buyer { ..buyers[at], collapse_chance: buyer.collapse_chance }
+      and fraction.are_equal(buyer.collapse_chance, buyers[at].collapse_chance)
+  }
+
+  var collapse_total = Integer.from_int(1)
+  for buyer in buyers {
+    collapse_total = fraction.common_multiple(collapse_total, buyer.collapse_chance.denominator)
+  }
+
+  quickest = buyers.min_by(buyer => buyer.closing_weeks) else panic("an offer has a buyer")
+  Sale {
+    offer,
+    fallback,
+    weeks,
+    buyers: buyers.map(buyer => Buyer {
+      ..buyer,
+      collapse_chance: fraction.over(buyer.collapse_chance, collapse_total),
+    }),
+    shortest_closing: quickest.closing_weeks,
+    collapse_total,
+  }
+}
 
 pub fn Sale.deadline(self) -> Size { @weeks.size }
 
-// The last week in which an offer can be accepted and still close by the deadline.
-pub fn Sale.last_week(self) -> Size { @deadline() - @closing_weeks }
+// The last week in which some buyer can be accepted and still close by the deadline.
+pub fn Sale.last_week(self) -> Size { @deadline() - @shortest_closing }
 
 pub fn Sale.week_after(self, week: Size) -> read Week { @weeks[week] }
+
+pub fn Sale.buyer_of(self, offer: Offer) -> read Buyer { @buyers[offer.buyer] }
 
 // What the owner keeps from a sale that closes in this week.
 fn Sale.net(self, week: Size, price: Amount) -> Money {
   if week == 0 { price } else { price - @weeks[week - 1].costs_so_far }
 }
 
-pub fn Sale.net_of_deal(self, accepted_in: Size, price: Amount) -> Money {
-  @net(accepted_in + @closing_weeks, price)
+pub fn Sale.net_of_deal(self, accepted_in: Size, offer: Offer) -> Money {
+  @net(accepted_in + @buyer_of(offer).closing_weeks, offer.price)
 }
 
 pub fn Sale.net_of_fallback(self) -> Money { @net(@deadline(), @fallback) }
 
 // The last week whose offers the owner misses, if a deal collapses.
-pub fn Sale.last_lost_week(self, accepted_in: Size) -> Size {
-  min(accepted_in + @lost_weeks, @last_week())
+pub fn Sale.last_lost_week(self, accepted_in: Size, buyer: Buyer) -> Size {
+  min(accepted_in + buyer.lost_weeks, @last_week())
 }
 
 pub spec fn nothing_beats(sale: Sale, top: Amount) -> Bool {
   sale.fallback <= top and every week in sale.weeks {
-    every offer in week.offers.branches { (offer.outcome else top) <= top }
+    every offer in week.offers.branches { (offer.outcome?.price else top) <= top }
   }
 }
 
@@ -64,7 +109,7 @@ pub fn Sale.top_price(self) -> Amount {
   var top = @fallback
   for week in @weeks {
     for offer in week.offers.branches {
-      if offer.outcome is some(price) { top = max(top, price) }
+      if offer.outcome is some(fresh) { top = max(top, fresh.price) }
     }
   }
 
@@ -72,9 +117,9 @@ pub fn Sale.top_price(self) -> Amount {
 }
 
 // The offer on the table, when one may have returned and a new one may have come.
-pub fn higher(returned: Amount?, fresh: Amount?) -> Amount? {
+pub fn higher(returned: Offer?, fresh: Offer?) -> Offer? {
   if returned is some(earlier) and fresh is some(later) {
-    max(earlier, later)
+    if later.price > earlier.price { later } else { earlier }
   } else {
     returned else fresh
   }

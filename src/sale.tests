@@ -1,25 +1,41 @@
+import ./helpers { chance }
+
 fn quiet_week(costs_so_far: Amount) -> Week {
-  Week { offers: odds.certain<Amount?>(none), return_chance: fraction.no_chance(), costs_so_far }
+  Week { offers: odds.certain<Offer?>(none), return_chance: fraction.no_chance(), costs_so_far }
 }
 
-test "costs run until a sale closes" {
-  sale = Sale {
-    offer: 100,
-    fallback: 5,
-    weeks: [quiet_week(1), quiet_week(3), quiet_week(7), quiet_week(8)],
-    closing_weeks: 1,
-    collapse_chance: fraction.no_chance(),
-    lost_weeks: 2,
-  }
+fn two_buyers() -> Sale {
+  buyers = [
+    Buyer { name: "usual", closing_weeks: 1, collapse_chance: chance("1/4"), lost_weeks: 2 },
+    Buyer { name: "cash", closing_weeks: 0, collapse_chance: chance("1/6"), lost_weeks: 0 },
+  ]
 
-  expect sale.last_week() == 3
-  expect sale.net_of_deal(0, 100) == 99 and sale.net_of_deal(3, 100) == 92
-  expect Sale { ..sale, closing_weeks: 0 }.net_of_deal(0, 100) == 100
+  Sale(helpers.usual(100), 5, [quiet_week(1), quiet_week(3), quiet_week(7), quiet_week(8)], buyers)
+}
+
+test "costs run until a sale closes, on its own buyer's terms" {
+  sale = two_buyers()
+  expect sale.net_of_deal(0, helpers.usual(100)) == 99
+  expect sale.net_of_deal(3, helpers.usual(100)) == 92
+  expect sale.net_of_deal(0, Offer { price: 100, buyer: 1 }) == 100
   expect sale.net_of_fallback() == -3
-  expect sale.last_lost_week(0) == 2 and sale.last_lost_week(3) == 3
+}
+
+test "the quickest buyer sets the last week" {
+  sale = two_buyers()
+  slow = Sale(sale.offer, sale.fallback, sale.weeks, sale.buyers[..1])
+  expect sale.last_week() == 4 and slow.last_week() == 3
+  expect [0, 3].map(week => slow.last_lost_week(week, slow.buyers[0])) == [2, 3]
+  expect sale.buyers.map(buyer => sale.last_lost_week(3, buyer)) == [4, 3]
+}
+
+test "the buyers' chances of a collapse are put over one denominator" {
+  chances = two_buyers().buyers.map(buyer => buyer.collapse_chance)
+  expect chances.map(risk => "{risk.numerator}/{risk.denominator}") == ["3/12", "2/12"]
 }
 
 test "the higher offer is the one on the table" {
-  expect higher(5, 7) == 7 and higher(7, 5) == 7
-  expect higher(5, none) == 5 and higher(none, 5) == 5 and higher(none, none) is none
+  (low, high) = (helpers.usual(5), helpers.usual(7))
+  expect higher(low, high) == high and higher(high, low) == high
+  expect higher(low, none) == low and higher(none, low) == low and higher(none, none) is none
 }

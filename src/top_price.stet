@@ -5,33 +5,32 @@
 // now, since costs only grow, and a later collapse leaves fewer weeks to find another buyer.
 import ./consequences { scaling_keeps_order }
 import ./fraction { Chance }
-import ./money { Amount }
 import ./odds { weight_of }
-import ./sale as sales { Sale, nothing_beats }
+import ./sale as sales { Offer, Sale, nothing_beats }
 import ./worth {
-  accepting, best, costs_by, facing, gamble, growth, hits, is_worth_accepting, last_week, misses,
-  on_the_table, out_of, scale, waiting,
+  accepting, best, collapse_total, net_of_deal, restarting, terms, facing, gamble, growth, hits,
+  is_worth_accepting, last_week, misses, on_the_table, out_of, scale, waiting,
 }
 
-pub proof fn is_always_worth_accepting(sale: Sale, week: Int, top: Amount) {
-  require nothing_beats(sale, top), 0 <= week <= last_week(sale)
+pub proof fn is_always_worth_accepting(sale: Sale, week: Int, top: Offer) {
+  require nothing_beats(sale, top.price), 0 <= week <= last_week(sale)
   claim is_worth_accepting(sale, week, top)
 
   nothing_is_better(sale, week, top, top)
 }
 
-spec fn is_no_higher(low: Amount?, high: Amount?) -> Bool {
-  price = low else return true
-  high is some(other) and price <= other
+spec fn is_no_higher(low: Offer?, high: Offer?) -> Bool {
+  offer = low else return true
+  high is some(other) and offer.buyer == other.buyer and offer.price <= other.price
 }
 
-proof fn nothing_is_better(sale: Sale, week: Int, offer: Amount?, top: Amount) {
-  require nothing_beats(sale, top), 0 <= week <= last_week(sale), is_no_higher(offer, top)
+proof fn nothing_is_better(sale: Sale, week: Int, offer: Offer?, top: Offer) {
+  require nothing_beats(sale, top.price), 0 <= week <= last_week(sale), is_no_higher(offer, top)
   decreases (last_week(sale) - week, 0)
   claim best(sale, week, offer) <= accepting(sale, week, top)
 
-  collapse = sale.collapse_chance
-  if offer is some(price) { more_is_better_to_accept(sale, week, price, top) }
+  collapse = terms(sale, top).collapse_chance
+  if offer is some(held) { more_is_better_to_accept(sale, week, held, top) }
   if week < last_week(sale) {
     next = sale.weeks[week]
     count = next.offers.branches.size
@@ -49,12 +48,12 @@ proof fn nothing_is_better(sale: Sale, week: Int, offer: Amount?, top: Amount) {
     )
     sooner_is_better_to_accept(sale, week, top)
   } else {
-    scaling_keeps_order(misses(collapse), sale.fallback.units, top.units)
+    scaling_keeps_order(misses(collapse), sale.fallback.units, top.price.units)
   }
 }
 
-proof fn facing_is_no_better(sale: Sale, week: Int, returned: Amount?, top: Amount, count: Int) {
-  require nothing_beats(sale, top), 1 <= week <= last_week(sale), is_no_higher(returned, top)
+proof fn facing_is_no_better(sale: Sale, week: Int, returned: Offer?, top: Offer, count: Int) {
+  require nothing_beats(sale, top.price), 1 <= week <= last_week(sale), is_no_higher(returned, top)
   require 0 <= count <= sale.weeks[week - 1].offers.branches.size
   decreases (last_week(sale) - week, 1 + count)
   claim facing(sale, week, returned, count)
@@ -68,27 +67,28 @@ proof fn facing_is_no_better(sale: Sale, week: Int, returned: Amount?, top: Amou
   }
 }
 
-proof fn more_is_better_to_accept(sale: Sale, week: Int, low: Amount, high: Amount) {
-  require low <= high
+proof fn more_is_better_to_accept(sale: Sale, week: Int, low: Offer, high: Offer) {
+  require is_no_higher(low, high)
   claim accepting(sale, week, low) <= accepting(sale, week, high)
 }
 
-proof fn sooner_is_better_to_accept(sale: Sale, week: Int, price: Amount) {
+proof fn sooner_is_better_to_accept(sale: Sale, week: Int, offer: Offer) {
   require 0 <= week < last_week(sale)
-  claim growth(sale, week, week + 1) * accepting(sale, week + 1, price)
-    <= accepting(sale, week, price)
+  claim growth(sale, week, week + 1) * accepting(sale, week + 1, offer)
+    <= accepting(sale, week, offer)
 
+  lost_weeks = terms(sale, offer).lost_weeks
   step = growth(sale, week, week + 1)
-  net = price.units - costs_by(sale, week + sale.closing_weeks)
-  later_net = price.units - costs_by(sale, week + 1 + sale.closing_weeks)
+  net = net_of_deal(sale, week, offer)
+  later_net = net_of_deal(sale, week + 1, offer)
   prove later_net <= net
   growth_splits(sale, week, week + 1, last_week(sale))
-  sooner_is_better_to_restart(sale, week)
+  sooner_is_better_to_restart(sale, week, lost_weeks)
   gambles_keep_order(
-    sale.collapse_chance,
+    terms(sale, offer).collapse_chance,
     step,
-    (restarting(sale, week + 1), scale(sale, week + 1) * later_net),
-    (restarting(sale, week), scale(sale, week) * net),
+    (restarting(sale, week + 1, lost_weeks), scale(sale, week + 1) * later_net),
+    (restarting(sale, week, lost_weeks), scale(sale, week) * net),
   )
 }
 
@@ -97,17 +97,12 @@ proof fn gambles_keep_order(chance: Chance, step: Int, later: (Int, Int), now: (
   claim step * gamble(chance, later.0, later.1) <= gamble(chance, now.0, now.1)
 }
 
-// What's left if a deal that's accepted in this week collapses.
-spec fn restarting(sale: Sale, week: Int) -> Int {
-  back = min(week + sale.lost_weeks, last_week(sale))
-  growth(sale, week, back) * waiting(sale, back, none)
-}
-
-proof fn sooner_is_better_to_restart(sale: Sale, week: Int) {
+proof fn sooner_is_better_to_restart(sale: Sale, week: Int, lost_weeks: Size) {
   require 0 <= week < last_week(sale)
-  claim growth(sale, week, week + 1) * restarting(sale, week + 1) <= restarting(sale, week)
+  claim growth(sale, week, week + 1) * restarting(sale, week + 1, lost_weeks)
+    <= restarting(sale, week, lost_weeks)
 
-  back = week + sale.lost_weeks
+  back = week + lost_weeks
   if back < last_week(sale) {
     growth_splits(sale, week, week + 1, back + 1)
     growth_splits(sale, week, back, back + 1)
@@ -142,7 +137,7 @@ proof fn more_weeks_are_better(sale: Sale, week: Int) {
     facing(sale, week + 1, none, count),
   )
   prove growth(sale, week, week + 1)
-    == out_of(next.return_chance) * next.offers.total.value() * out_of(sale.collapse_chance)
+    == out_of(next.return_chance) * next.offers.total.value() * collapse_total(sale)
 }
 
 proof fn facing_is_no_worse_than_none(sale: Sale, week: Int, count: Int) {
@@ -158,7 +153,7 @@ proof fn facing_is_no_worse_than_none(sale: Sale, week: Int, count: Int) {
   }
 }
 
-proof fn more_is_better_to_have(sale: Sale, week: Int, low: Amount?, high: Amount?) {
+proof fn more_is_better_to_have(sale: Sale, week: Int, low: Offer?, high: Offer?) {
   require is_no_higher(low, high), 0 <= week <= last_week(sale)
   decreases (last_week(sale) - week, 0)
   claim best(sale, week, low) <= best(sale, week, high)
@@ -173,14 +168,10 @@ proof fn more_is_better_to_have(sale: Sale, week: Int, low: Amount?, high: Amoun
     more_is_better_to_face(sale, week + 1, low, high, count)
   }
 
-  scaling_keeps_order(
-    out_of(sale.collapse_chance),
-    waiting(sale, week, low),
-    waiting(sale, week, high),
-  )
+  scaling_keeps_order(collapse_total(sale), waiting(sale, week, low), waiting(sale, week, high))
 }
 
-proof fn more_is_better_to_face(sale: Sale, week: Int, low: Amount?, high: Amount?, count: Int) {
+proof fn more_is_better_to_face(sale: Sale, week: Int, low: Offer?, high: Offer?, count: Int) {
   require is_no_higher(low, high), 1 <= week <= last_week(sale)
   require 0 <= count <= sale.weeks[week - 1].offers.branches.size
   decreases (last_week(sale) - week, 1 + count)

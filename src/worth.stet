@@ -2,36 +2,43 @@
 //
 // A worth is the average of the net proceeds in cents, if every later choice is the best one. Each
 // is given as a numerator. Waiting is over `scale(sale, week)`. Accepting has one more gamble in
-// it, so it's over that times the denominator of the chance of a collapse, and so is `best`.
+// it, so it's over that times `collapse_total(sale)`, and so is `best`.
 import ./fraction { Chance }
 import ./money { Amount }
-import ./sale as sales { Sale }
+import ./sale as sales { Buyer, Offer, Sale }
 
-pub spec fn is_worth_accepting(sale: Sale, week: Int, price: Amount) -> Bool {
-  accepting(sale, week, price) >= out_of(sale.collapse_chance) * waiting(sale, week, price)
+pub spec fn is_worth_accepting(sale: Sale, week: Int, offer: Offer) -> Bool {
+  accepting(sale, week, offer) >= collapse_total(sale) * waiting(sale, week, offer)
 }
 
 // Whether there's one for each week, which divides the offers worth accepting from the rest.
 pub spec fn are_thresholds(sale: Sale, thresholds: [Amount]) -> Bool {
   thresholds.size == last_week(sale) + 1 and every week, threshold in thresholds {
     every price: Amount {
-      is_worth_accepting(sale, week, price) == (price >= threshold)
+      is_worth_accepting(sale, week, Offer { price, buyer: sales.usual }) == (price >= threshold)
     }
   }
 }
 
 // The deal closes, or it collapses and the owner sits out the lost weeks with no offer in hand.
-pub spec fn accepting(sale: Sale, week: Int, price: Amount) -> Int {
+pub spec fn accepting(sale: Sale, week: Int, offer: Offer) -> Int {
+  decreases (weeks_left(sale, week), 2)
+
+  buyer = terms(sale, offer)
+  closed = scale(sale, week) * net_of_deal(sale, week, offer)
+  gamble(buyer.collapse_chance, restarting(sale, week, buyer.lost_weeks), closed)
+}
+
+// What's left if a deal that's accepted in this week collapses.
+pub spec fn restarting(sale: Sale, week: Int, lost_weeks: Int) -> Int {
   decreases (weeks_left(sale, week), 1)
 
-  closed = scale(sale, week) * (price.units - costs_by(sale, week + sale.closing_weeks))
-  back = max(week, min(week + sale.lost_weeks, last_week(sale)))
-  collapsed = growth(sale, week, back) * waiting(sale, back, none)
-  gamble(sale.collapse_chance, collapsed, closed)
+  back = last_lost_week(sale, week, lost_weeks)
+  growth(sale, week, back) * waiting(sale, back, none)
 }
 
 // The owner goes on to the next week, where the refused offer may return, or takes the fallback.
-pub spec fn waiting(sale: Sale, week: Int, refused: Amount?) -> Int {
+pub spec fn waiting(sale: Sale, week: Int, refused: Offer?) -> Int {
   decreases (weeks_left(sale, week), 0)
 
   if not (0 <= week < last_week(sale)) {
@@ -48,8 +55,8 @@ pub spec fn waiting(sale: Sale, week: Int, refused: Amount?) -> Int {
 }
 
 // Adds up the first `count` of a week's possible new offers, each weighted by its chance.
-pub spec fn facing(sale: Sale, week: Int, returned: Amount?, count: Int) -> Int {
-  decreases (weeks_left(sale, week), 3 + max(count, 0))
+pub spec fn facing(sale: Sale, week: Int, returned: Offer?, count: Int) -> Int {
+  decreases (weeks_left(sale, week), 4 + max(count, 0))
 
   current = sale.weeks.get(week - 1) else return 0
   offer = current.offers.branches.get(count - 1) else return 0
@@ -58,16 +65,16 @@ pub spec fn facing(sale: Sale, week: Int, returned: Amount?, count: Int) -> Int 
 }
 
 // The better choice about the offer on the table.
-pub spec fn best(sale: Sale, week: Int, offer: Amount?) -> Int {
-  decreases (weeks_left(sale, week), 2)
+pub spec fn best(sale: Sale, week: Int, offer: Offer?) -> Int {
+  decreases (weeks_left(sale, week), 3)
 
-  refusing = out_of(sale.collapse_chance) * waiting(sale, week, offer)
-  if offer is some(price) { max(accepting(sale, week, price), refusing) } else { refusing }
+  refusing = collapse_total(sale) * waiting(sale, week, offer)
+  if offer is some(held) { max(accepting(sale, week, held), refusing) } else { refusing }
 }
 
-pub spec fn on_the_table(returned: Amount?, fresh: Amount?) -> Amount? {
+pub spec fn on_the_table(returned: Offer?, fresh: Offer?) -> Offer? {
   earlier = returned else return fresh
-  if fresh is some(later) and later > earlier { fresh } else { returned }
+  if fresh is some(later) and later.price > earlier.price { fresh } else { returned }
 }
 
 pub spec fn scale(sale: Sale, week: Int) -> Int { growth(sale, week, last_week(sale)) }
@@ -79,7 +86,7 @@ pub spec fn growth(sale: Sale, earlier: Int, later: Int) -> Int {
 
   if not (0 <= earlier < min(later, sale.weeks.size)) { return 1 }
   next = sale.weeks[earlier]
-  out_of(next.return_chance) * next.offers.total.value() * out_of(sale.collapse_chance)
+  out_of(next.return_chance) * next.offers.total.value() * collapse_total(sale)
     * growth(sale, earlier + 1, later)
 }
 
@@ -91,9 +98,27 @@ pub spec fn hits(chance: Chance) -> Int { chance.numerator.value() }
 pub spec fn misses(chance: Chance) -> Int { out_of(chance) - hits(chance) }
 pub spec fn out_of(chance: Chance) -> Int { chance.denominator.value() }
 
+pub spec fn collapse_total(sale: Sale) -> Int { sale.collapse_total.value() }
+
+// A definition has to cover an offer from a buyer who isn't listed, though the reader refuses one.
+pub spec fn terms(sale: Sale, offer: Offer) -> Buyer {
+  claim out_of(result.collapse_chance) == collapse_total(sale)
+  claim result.closing_weeks >= sale.shortest_closing
+
+  sale.buyers[if offer.buyer < sale.buyers.size { offer.buyer } else { sales.usual }]
+}
+
+pub spec fn net_of_deal(sale: Sale, week: Int, offer: Offer) -> Int {
+  offer.price.units - costs_by(sale, week + terms(sale, offer).closing_weeks)
+}
+
+pub spec fn last_lost_week(sale: Sale, week: Int, lost_weeks: Int) -> Int {
+  max(week, min(week + lost_weeks, last_week(sale)))
+}
+
 pub spec fn costs_by(sale: Sale, week: Int) -> Int {
   if 1 <= week <= sale.weeks.size { sale.weeks[week - 1].costs_so_far.units } else { 0 }
 }
 
-pub spec fn last_week(sale: Sale) -> Int { sale.weeks.size - sale.closing_weeks }
+pub spec fn last_week(sale: Sale) -> Int { sale.weeks.size - sale.shortest_closing }
 pub spec fn weeks_left(sale: Sale, week: Int) -> Int { max(last_week(sale) - week, 0) }
