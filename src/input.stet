@@ -11,9 +11,22 @@ pub data Mistake { line: Int? = none, message: Text }
 // The spec gives no limit, but the work grows far faster than the weeks do. See NOTES.md.
 const max_deadline = 520
 
+// The buyer whom the `closing:`, `collapse:` and `lost:` lines describe.
+const usual_name: Text = "usual"
+
 type Deadline = Int where 0 <= it <= max_deadline
 
-type Name = offer | deadline | fallback | chance | cost | closing | collapse | lost | returns
+type Name =
+  | offer
+  | deadline
+  | fallback
+  | chance
+  | cost
+  | closing
+  | collapse
+  | lost
+  | returns
+  | buyer
 
 // One line, such as "cost: 450 in weeks 1-4".
 type Entry { line: Int, name: Name, value: Text }
@@ -26,19 +39,22 @@ pub fn read_sale(text: Str) -> Sale {
   claim if succeeds { result.deadline() <= 520 }
 
   entries = read_entries(text)
-  offer = required(entries, :offer, read_offer)
+  described = read_buyers(entries)
+  names: List<Text> = [usual_name] + described.map(buyer => buyer.name)
+  offer = required(entries, :offer, value => read_offer(value, names))
   deadline = required(entries, :deadline, weeks_to_deadline)
   fallback = required(entries, :fallback, amount)
   closing_weeks = optional(entries, :closing, week_count) else 0
   collapse_chance = optional(entries, :collapse, chance) else fraction.no_chance()
   lost_weeks = optional(entries, :lost, week_count) else closing_weeks
-  if closing_weeks > deadline {
-    fail Mistake { message: "closing takes too long for any offer to close by the deadline" }
+  buyers = [Buyer { name: usual_name, closing_weeks, collapse_chance, lost_weeks }] + described
+  if buyers[offer.buyer].closing_weeks > deadline {
+    // A quicker buyer's offer might still come, and close in time.
+    which = if described.is_empty() { "any offer" } else { "any of today's offers" }
+    fail Mistake { message: "closing takes too long for {which} to close by the deadline" }
   }
 
-  weeks = read_weeks(entries, deadline)
-  usual = Buyer { name: "usual", closing_weeks, collapse_chance, lost_weeks }
-  Sale(offer, fallback, weeks, [usual])
+  Sale(offer, fallback, read_weeks(entries, deadline, names), buyers)
 }
 
 fn read_entries(text: Str) -> List<Entry> {
@@ -70,10 +86,25 @@ fn is_line_break(char: Char) -> Bool {
   char is '\n' | '\r' | '\u{b}' | '\u{c}' | '\u{85}' | '\u{2028}' | '\u{2029}'
 }
 
-fn read_weeks(entries: [Entry], deadline: Size) -> List<Week> {
+// The buyers who have a `buyer:` line.
+fn read_buyers(entries: [Entry]) -> List<Buyer> {
+  var buyers = List<Buyer>()
+  for entry in entries.filter(other => other.name == :buyer) {
+    buyer = entry.parsed(read_buyer)
+    if buyer.name == usual_name or buyers.any(earlier => earlier.name == buyer.name) {
+      fail Mistake { line: entry.line, message: "the buyer '{buyer.name}' is described twice" }
+    }
+
+    buyers.push(buyer)
+  }
+
+  buyers
+}
+
+fn read_weeks(entries: [Entry], deadline: Size, names: [Text]) -> List<Week> {
   claim if succeeds { result.size == deadline and sale.costs_never_fall(result) }
 
-  offer_chances = timed(entries, :chance, deadline, offer_chance)
+  offer_chances = timed(entries, :chance, deadline, value => offer_chance(value, names))
   costs = timed(entries, :cost, deadline, amount)
   return_chances = timed(entries, :returns, deadline, chance)
 
@@ -114,9 +145,13 @@ fn required<T: Owned>(entries: [Entry], name: Name, parse: fn(Str) -> T fails Mi
 fn optional<T: Owned>(entries: [Entry], name: Name, parse: fn(Str) -> T fails Mistake) -> T? {
   match entries.filter(entry => entry.name == name) {
     [] => none
-    [only] => parse(only.value) catch e { fail Mistake { ..e, line: only.line } }
+    [only] => only.parsed(parse)
     [_, second, ..] => fail Mistake { line: second.line, message: "'{name}' is given twice" }
   }
+}
+
+fn Entry.parsed<T: Owned>(self, parse: fn(Str) -> T fails Mistake) -> T {
+  parse(@value) catch e { fail Mistake { ..e, line: @line } }
 }
 
 // Reads all the lines of one name. Each applies to every week, unless it says which.
@@ -128,7 +163,7 @@ fn timed<T: Owned>(
 ) -> List<Timed<T>> {
   var items = List<Timed<T>>()
   for entry in entries.filter(other => other.name == name) {
-    (what, when) = entry.value.cut_text(" in ")
+    (what, when) = cut_weeks(entry.value)
     {
       (first, last) = if when is some(weeks) { week_range(weeks, deadline) } else { (1, deadline) }
       items.push(Timed { line: entry.line, value: parse(what), first, last })
@@ -138,6 +173,11 @@ fn timed<T: Owned>(
   }
 
   items
+}
+
+// Cuts at the "in" before a line's weeks. A buyer may be called "in" too.
+fn cut_weeks(value: Str) -> (Str, Str?) {
+  if value.contains(" from in in ") { value.cut_last_text(" in ") } else { value.cut_text(" in ") }
 }
 
 fn expected(what: Str, found: Str) -> Mistake {
@@ -152,12 +192,40 @@ fn chance(text: Str) -> Chance {
   fraction.read_chance(text) else fail expected("a chance up to 100%, such as 15% or 1/3", text)
 }
 
-fn read_offer(text: Str) -> Offer { Offer { price: amount(text), buyer: sale.usual } }
+fn read_buyer(text: Str) -> Buyer {
+  parts = text.split(',').map(part => part.trim())
+  if not (3 <= parts.size <= 4) {
+    fail expected("a buyer such as 'cash, closing 2 weeks, collapse 3%, lost 1 week'", text)
+  }
 
-fn offer_chance(text: Str) -> (Offer?, Chance) {
+  name = parts[0]
+  if name.is_empty() or not name.bytes.all(byte => byte is 'a'..='z') {
+    fail expected("a name that's one word of the letters a to z", name)
+  }
+
+  closing_weeks = week_count(term(parts[1], :closing))
+  collapse_chance = chance(term(parts[2], :collapse))
+  lost_weeks = if parts.size == 4 { week_count(term(parts[3], :lost)) } else { closing_weeks }
+  Buyer { name, closing_weeks, collapse_chance, lost_weeks }
+}
+
+// The "2 weeks" of "closing 2 weeks".
+fn term(text: Str, name: Name) -> Str {
+  text.strip_prefix("{name} ") else fail expected("'{name}' and its value", text)
+}
+
+fn read_offer(text: Str, names: [Text]) -> Offer {
+  (price, named) = text.cut_text(" from ")
+  name = named else usual_name
+  buyer = names.find_where(listed => listed == name)
+    else fail Mistake { message: "no 'buyer:' line describes '{name}'" }
+  Offer { price: amount(price), buyer }
+}
+
+fn offer_chance(text: Str, names: [Text]) -> (Offer?, Chance) {
   (likelihood, some(price)) =
     text.cut_text(" of ") else fail expected("a chance and a price, such as 10% of 310,000", text)
-  (read_offer(price), chance(likelihood))
+  (read_offer(price, names), chance(likelihood))
 }
 
 fn week_count(text: Str) -> Size {

@@ -203,3 +203,72 @@ test "a sale has the terms that were written, however large" (terms: Terms) {
   expect sale.buyers[0].closing_weeks == terms.closing and sale.buyers[0].lost_weeks == terms.lost
   expect sale.deadline() == terms.deadline
 }
+
+const cash = "buyer: cash, closing 2 weeks, collapse 3%\n"
+
+fn listed(sale: Sale) -> List<Text> {
+  sale.buyers.map(buyer => {
+    "{buyer.name} {buyer.closing_weeks} {buyer.collapse_chance.exact()} {buyer.lost_weeks}"
+  })
+}
+
+test "buyers are listed after the usual one, and lose their own closing time unless it's given" {
+  chain = "BUYER: Chain ,Closing 9 weeks,  collapse 1/3, lost 1 week\n"
+  sale = read_sale(chain + basics + cash + "closing: 3 weeks\ncollapse: 25%\nlost: 5 weeks")
+  expect listed(sale) == ["usual 3 1/4 5", "chain 9 1/3 1", "cash 2 3/100 2"]
+}
+
+test "a price may name a buyer who's described later, by any word" {
+  name = each("cash", "in", "of", "from", "week", "closing")
+  sale = read_sale("""
+    offer: 5 from {name.upper_ascii()}
+    deadline: 2 weeks
+    fallback: 1
+    chance: 1/2 of 7 from {name} in week 2
+    chance: 1/4 of 7 from {name}
+    chance: 1/8 of 7 from usual
+    chance: 1/8 of 7 in week 1
+    buyer: {name}, closing 1 week, collapse 0%
+    """)
+  expect sale.offer == Offer { price: 5, buyer: 1 }
+  for buyer, chances in ["1/4 1/8", "1/4 3/4"] {
+    offer = Offer { price: 7, buyer }
+    found = sale.weeks.map(week => week.offers.chance_that(fresh => fresh == offer).exact())
+    expect found.join(" ") == chances
+  }
+}
+
+test "a mistake about a buyer is reported with its line" {
+  terms = "closing 1 week, collapse 1%"
+  (line, message) = each(
+    ("chance: 0% of 1 from Csah in week 1", "no 'buyer:' line describes 'csah'"),
+    ("buyer: CASH, {terms}", "the buyer 'cash' is described twice"),
+    ("buyer: usual, {terms}", "the buyer 'usual' is described twice"),
+    ("buyer: mr smith, {terms}", "expected a name that's one word of the letters a to z"),
+    ("buyer: b2, {terms}", "expected a name"),
+    ("buyer: josé, {terms}", "expected a name"),
+    ("buyer: , {terms}", "expected a name"),
+    ("buyer: b, closing 1 week", "expected a buyer such as"),
+    ("buyer: b, {terms}, lost 1 week, lost 1 week", "expected a buyer such as"),
+    ("buyer: b, collapse 1%, closing 1 week", "expected 'closing' and its value"),
+    ("buyer: b, closing 1 week, lost 1 week", "expected 'collapse' and its value"),
+    ("buyer: b, {terms},", "expected 'lost' and its value"),
+    ("buyer: b, closing 1 week, collapse 2,5%", "expected a chance"),
+    ("chance: 1% of 1 from", "expected an amount"),
+    ("chance: 1% of 1 from in week 1", "expected an amount"),
+    ("cost: 5 from cash", "expected an amount"),
+  )
+  expect complaint(basics + cash + line).starts_with("5: {message}")
+}
+
+test "a week's chances total at most 100% over all buyers" {
+  expect complaint(basics + cash + "chance: 60% of 1\nchance: 41% of 1 from cash in week 2")
+    == "0: the chances of offers in week 2 total more than 100%"
+}
+
+test "closing too late is a mistake only for today's buyer" {
+  sale = cash + "fallback: 1\noffer: 2 from cash\n"
+  expect complaint(sale + "deadline: 2 weeks\nclosing: 3 weeks") == "no complaint"
+  expect complaint(sale + "deadline: 1 week")
+    == "0: closing takes too long for any of today's offers to close by the deadline"
+}
