@@ -2,16 +2,15 @@
 // None of this runs.
 import ./following { Course, are_odds_of, average_of }
 import ./forecast { Choice, Ending }
-import ./money { Amount }
 import ./odds { Odds, weight_for }
-import ./sale as sales { Offer, Sale }
+import ./sale as sales { Offer, Sale, Thresholds }
 import ./worth { are_thresholds, hits, last_lost_week, last_week, net_of_deal, on_the_table, terms }
 
 // Following the plan's thresholds nets, on average, exactly what the plan says a choice is worth.
 pub proof fn endings_average_the_worth(
   endings: Odds<Ending>,
   sale: Sale,
-  thresholds: [Amount],
+  thresholds: [Thresholds],
   today: Choice,
 ) {
   require are_odds_of(endings, sale, thresholds, today), are_thresholds(sale, thresholds)
@@ -78,7 +77,7 @@ pub proof fn refused_offers_change_no_odds(course: Course, week: Int, refused: O
 pub proof fn only_new_offers_are_sold(
   endings: Odds<Ending>,
   sale: Sale,
-  thresholds: [Amount],
+  thresholds: [Thresholds],
   ending: Ending,
 ) {
   require are_odds_of(endings, sale, thresholds, :wait), nothing_returns(sale)
@@ -96,13 +95,13 @@ pub spec fn nothing_returns(sale: Sale) -> Bool {
   every week in sale.weeks { hits(week.return_chance) == 0 }
 }
 
-pub spec fn is_of_new_offer(sale: Sale, thresholds: [Amount], ending: Ending) -> Bool {
+pub spec fn is_of_new_offer(sale: Sale, thresholds: [Thresholds], ending: Ending) -> Bool {
   any before, next in sale.weeks {
     any branch in next.offers.branches {
       branch.outcome is some(offer)
         and before + 1 + terms(sale, offer).closing_weeks <= sale.weeks.size
-        and thresholds.get(before + 1) is some(threshold)
-        and offer.price >= threshold
+        and thresholds.get(before + 1) is some(row)
+        and following.reaches(sale, before + 1, offer, row)
         and ending.net.units == net_of_deal(sale, before + 1, offer)
     }
   }

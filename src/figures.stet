@@ -6,13 +6,13 @@ import ./fraction { Chance, is_nearest }
 import ./money { Amount, Money }
 import ./odds { Odds, one_if, weight_for, weighted }
 import ./plan as plans { Plan }
-import ./sale as sales { Offer, Sale }
+import ./sale as sales { Offer, Sale, Thresholds }
 import ./worth
 
 pub data Figures {
   advice: Choice,
   // Today's comes first.
-  thresholds: List<Amount>,
+  thresholds: List<Thresholds>,
   // What today's offer nets if it closes. An ending is worse or better by comparison with this.
   benchmark: Money,
   fallback_net: Money,
@@ -42,7 +42,8 @@ pub fn Figures.new(plan: Plan) -> Figures {
   claim is_outlook(result.refused, plan.sale, result.thresholds, :wait)
 
   // The advice never contradicts the figures that are printed beside it.
-  claim (result.advice is :accept) == (plan.sale.offer.price >= result.thresholds[0])
+  claim (result.advice is :accept)
+    == following.reaches(plan.sale, 0, plan.sale.offer, result.thresholds[0])
   claim match result.advice {
     :accept => result.accepted.average >= result.refused.average
     :wait => result.accepted.average <= result.refused.average
@@ -71,7 +72,12 @@ pub fn Figures.new(plan: Plan) -> Figures {
 
 pub spec fn net_of_todays_offer(sale: Sale) -> Int { worth.net_of_deal(sale, 0, sale.offer) }
 
-pub spec fn is_outlook(outlook: Outlook, sale: Sale, thresholds: [Amount], today: Choice) -> Bool {
+pub spec fn is_outlook(
+  outlook: Outlook,
+  sale: Sale,
+  thresholds: [Thresholds],
+  today: Choice,
+) -> Bool {
   endings = outlook.endings
   benchmark = net_of_todays_offer(sale)
   following.are_odds_of(endings, sale, thresholds, today)
@@ -100,7 +106,7 @@ pub spec fn is_distribution(nets: Odds<Money>, endings: Odds<Ending>) -> Bool {
   }
 }
 
-fn outlook(plan: Plan, thresholds: [Amount], benchmark: Money, today: Choice) -> Outlook {
+fn outlook(plan: Plan, thresholds: [Thresholds], benchmark: Money, today: Choice) -> Outlook {
   proved require worth.are_thresholds(plan.sale, thresholds)
   proved require benchmark.units == net_of_todays_offer(plan.sale)
   claim is_outlook(result, plan.sale, thresholds, today)

@@ -3,9 +3,8 @@
 // It works backward, as worth.stet does and over the same denominators. But the owner goes by the
 // thresholds, whether or not they're the best ones, and it can average any measure of the ending.
 import ./forecast { Choice, Ending }
-import ./money { Amount }
 import ./odds { Odds, one_if, weighted }
-import ./sale as sales { Offer, Sale }
+import ./sale as sales { Offer, Sale, Thresholds }
 import ./worth {
   costs_by, gamble, growth, last_week, on_the_table, collapse_total, last_lost_week, net_of_deal,
   scale, terms, weeks_left,
@@ -29,7 +28,7 @@ pub spec fn average_of(endings: Odds<Ending>, measure: Measure) -> Int {
 pub spec fn are_odds_of(
   endings: Odds<Ending>,
   sale: Sale,
-  thresholds: [Amount],
+  thresholds: [Thresholds],
   today: Choice,
 ) -> Bool {
   endings.total.value() == denominator(sale, today) and every measure: Measure {
@@ -45,7 +44,7 @@ pub spec fn denominator(sale: Sale, today: Choice) -> Int {
 }
 
 // Each of its methods gives the measure's average, from some point in the sale on.
-pub spec data Course { sale: Sale, thresholds: [Amount], measure: Measure }
+pub spec data Course { sale: Sale, thresholds: [Thresholds], measure: Measure }
 
 pub spec fn Course.choosing(self, today: Choice) -> Int {
   match today {
@@ -89,13 +88,22 @@ pub spec fn Course.facing(self, week: Int, returned: Offer?, count: Int) -> Int 
     + offer.weight.value() * @deciding(week, on_the_table(returned, offer.outcome))
 }
 
-// The offer on the table is accepted if it reaches the week's threshold.
+// The offer on the table is accepted if it reaches its buyer's threshold for the week.
 pub spec fn Course.deciding(self, week: Int, offer: Offer?) -> Int {
   decreases (weeks_left(@sale, week), 2)
 
-  if offer is some(held) and @thresholds.get(week) is some(threshold) and held.price >= threshold {
+  if offer is some(held)
+      and @thresholds.get(week) is some(row)
+      and reaches(@sale, week, held, row) {
     @accepting(week, held)
   } else {
     collapse_total(@sale) * @waiting(week, offer)
   }
+}
+
+pub spec fn reaches(sale: Sale, week: Int, offer: Offer, row: Thresholds) -> Bool {
+  worth.is_in_time(sale, week, offer)
+    and offer.buyer < row.size
+    and row[offer.buyer] is some(lowest)
+    and offer.price >= lowest
 }

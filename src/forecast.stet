@@ -5,7 +5,7 @@ import ./following { Course, Measure }
 import ./fraction { Chance }
 import ./money { Amount, Money }
 import ./odds { Odds, weight_for, weighted }
-import ./sale as sales { Offer, Sale }
+import ./sale as sales { Offer, Sale, Thresholds }
 import ./worth { collapse_total, growth, hits, last_week, misses, out_of, scale, terms }
 
 part prospects
@@ -19,17 +19,16 @@ pub data Ending { net: Money, is_sold: Bool }
 type Position = on_market(offer: Offer?) | off_market(last_lost_week: Size) | sold(net: Money)
 
 // The owner makes this choice today, and follows the thresholds from week 1 on.
-pub fn endings(sale: Sale, thresholds: [Amount], today: Choice) -> Odds<Ending> {
+pub fn endings(sale: Sale, thresholds: [Thresholds], today: Choice) -> Odds<Ending> {
   require thresholds.size == sale.last_week() + 1
+  require every row in thresholds { row.size == sale.buyers.size }
   claim following.are_odds_of(result, sale, thresholds, today)
 
   var positions = odds.certain(Position.on_market(sale.offer))
   spec start = positions
-  if today is :accept {
-    positions = after_choice(sale, positions, 0, sale.offer.price)
-  }
-
-  proof starts_on_course(sale, thresholds, today, start, positions)
+  any_price: Thresholds = List.filled(sale.buyers.size, some(0))
+  if today is :accept { positions = after_choice(sale, positions, 0, any_price) }
+  proof starts_on_course(sale, thresholds, today, any_price, start, positions)
   for week in 0..sale.last_week() {
     // On average, the positions so far lead to the endings that following.stet defines.
     invariant is_on_course(sale, thresholds, today, week, positions)
@@ -68,11 +67,11 @@ fn after_choice(
   sale: Sale,
   positions: Odds<Position>,
   week: Size,
-  threshold: Amount,
+  row: Thresholds,
 ) -> Odds<Position> {
   positions.after_gambles(
     sale.collapse_total,
-    position => position.risk(sale, threshold),
+    position => position.risk(sale, week, row),
     (position, collapses) => position.with_deal(sale, week, collapses),
   )
 }
@@ -90,8 +89,10 @@ fn Position.with_offer(self, fresh: Offer?) -> Position {
 }
 
 // The chance of a collapse, or none if no offer is accepted.
-fn Position.risk(self, sale: Sale, threshold: Amount) -> Chance? {
+fn Position.risk(self, sale: Sale, week: Size, row: Thresholds) -> Chance? {
   :on_market(some(offer)) = self else return none
+  if not sale.is_in_time(week, offer) { return none }
+  threshold = try row[offer.buyer]
   if offer.price >= threshold { sale.buyer_of(offer).collapse_chance } else { none }
 }
 

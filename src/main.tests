@@ -106,3 +106,70 @@ test "damaged input is refused or answered" (position: u16, new_byte: u8?) {
     report.write(Plan(sale)).size
   })
 }
+
+fn expect_result(arguments: Str, description: Str, expected: CommandResult) {
+  with_tool(() => {
+    expect run_command(arguments, input: description) == expected
+  })
+}
+
+test "each buyer has a column of thresholds" with scenarios {
+  description = """
+    offer: 305,000
+    deadline: 4 weeks
+    fallback: 200,000
+    closing: 3 weeks
+    collapse: 50%
+    Buyer: Cash, closing 1 week, collapse 0%
+    chance: 50% of 300,000 from cash in weeks 2-4
+    cost: 1,000
+    """
+  stdout = """
+    KEEP WAITING: today's offer is 305,000.00 from usual, and the lowest worth accepting is 350,000.00.
+
+    If today's offer closes, it nets 302,000.00. The fallback nets 196,000.00.
+
+                                       Accept        Wait
+    Average net proceeds           249,000.00  271,500.00
+    Sells by week 4                    50.00%      75.00%
+    Ends worse than today's offer      50.00%     100.00%
+    Ends the same                      50.00%       0.00%
+    Ends better                         0.00%       0.00%
+
+    Exact odds
+    Accepting sells by week 4  1/2
+    Refusing sells by week 4   3/4
+    Refusing ends worse        1
+
+    Accept at least
+     Week       usual        cash
+    today  350,000.00  272,500.00
+        1  351,000.00  273,500.00
+        2           -  249,000.00
+        3           -  200,000.00
+    A later offer can't close by week 4.
+
+    Net proceeds if you accept
+    302,000.00  50.00%  1/2
+    196,000.00  50.00%  1/2
+
+    Net proceeds if you wait
+    297,000.00  50.00%  1/2
+    296,000.00  25.00%  1/4
+    196,000.00  25.00%  1/4
+
+    """
+  expect_result("--exact", description, CommandResult { stdout })
+}
+
+test "a misspelled buyer is named" with scenarios {
+  description = """
+    offer: 300,000
+    deadline: 4 weeks
+    fallback: 250,000
+    buyer: cash, closing 1 week, collapse 0%
+    chance: 10% of 310,000 from csah
+    """
+  stderr = "keep-waiting: line 5: no 'buyer:' line describes 'csah'\n"
+  expect_result("", description, CommandResult { exit_code: 1, stderr })
+}

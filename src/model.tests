@@ -100,7 +100,7 @@ fn exact(parts: Int) -> Text {
 
 test "the worths and the thresholds are the model's" (sale: SmallSale) {
   plan = plan_for(sale.description())
-  thresholds = plan.thresholds()
+  thresholds = plan.thresholds().map(row => row[0] else panic("a lone buyer has a threshold"))
   expect thresholds.size == sale.open_weeks + 1
   for week, threshold in thresholds {
     offer = plan.sale.offer
@@ -196,5 +196,5 @@ fn unpadded(text: Str) -> List<Text> {
 test "every figure in the report is the model's" (sale: SmallSale) {
   plan = plan_for(sale.description())
   expect unpadded(report.write(plan, is_exact: true))
-    == sale.report(plan.thresholds().map(price => price.units))
+    == sale.report(plan.thresholds().filter_map(row => row[0]?.units))
 }

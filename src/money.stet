@@ -5,6 +5,8 @@ pub type Money = Decimal(2)
 // A price or a cost. One of these less another always fits in a Money.
 pub type Amount = Money where it >= 0
 
+pub const max_amount: Amount = Money.units(Int.max_value())
+
 // Reads "300000" or "300,000.50". Some countries swap the comma and the point, so "450,50", "0,500"
 // and "300.000" are refused and not guessed at.
 pub fn read_amount(text: Str) -> Amount? {

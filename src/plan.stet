@@ -6,7 +6,7 @@ import big { Integer }
 import ./consequences
 import ./fraction { Chance, Fraction }
 import ./money { Amount, Money }
-import ./sale as sales { Offer, Sale }
+import ./sale as sales { Offer, Sale, Thresholds }
 import ./top_price
 import ./worth as defined
 
@@ -61,20 +61,18 @@ pub fn Plan.new(take sale: Sale) -> Plan {
 pub fn Plan.accepts(self, week: Size, offer: Offer) -> Bool {
   claim result == defined.is_worth_accepting(@sale, week, offer)
 
+  if not @sale.is_in_time(week, offer) { return false }
   waiting = @waiting(week, offer).mul(@sale.collapse_total)
   @accepting(week, offer).compare(waiting) >= 0
 }
 
-// The lowest price that's accepted in this week. It has to be searched for, since an offer that may
-// return changes what waiting is worth.
-pub fn Plan.threshold(self, week: Size, buyer: Size) -> Amount {
+// The lowest price that's accepted from this buyer in this week. It has to be searched for, since
+// an offer that may return changes what waiting is worth.
+pub fn Plan.threshold(self, week: Size, buyer: Size) -> Amount? {
   require week <= @sale.last_week()
-  claim every price: Amount {
-    defined.is_worth_accepting(@sale, week, Offer { price, buyer }) == (price >= result)
-  }
+  claim defined.is_threshold(@sale, week, buyer, result)
 
-  var low: Amount = 0, high = @sale.top_price()
-  proof top_price.is_always_worth_accepting(@sale, week, Offer { price: high, buyer })
+  var low: Amount = 0, high = try @acceptable_price(week, buyer)
   while low < high {
     // The threshold is at most `high`.
     invariant low <= high and defined.is_worth_accepting(@sale, week, Offer { price: high, buyer })
@@ -101,11 +99,31 @@ pub fn Plan.threshold(self, week: Size, buyer: Size) -> Amount {
   high
 }
 
-// One for each week, from today to the last in which an offer can be accepted.
-pub fn Plan.thresholds(self) -> List<Amount> {
+// Some price that's accepted, if any is. A slow or risky buyer may have to beat every other price,
+// and by any amount.
+fn Plan.acceptable_price(self, week: Size, buyer: Size) -> Amount? {
+  claim if result is some(price) {
+    defined.is_worth_accepting(@sale, week, Offer { price, buyer })
+  } else {
+    defined.is_threshold(@sale, week, buyer, none)
+  }
+
+  var price = max(@sale.top_price(), 0.01)
+  while not @accepts(week, Offer { price, buyer }) {
+    if price == money.max_amount { return none }
+    price = price.checked_add(price) else money.max_amount
+  }
+
+  price
+}
+
+// A row for each week, from today to the last in which an offer can be accepted.
+pub fn Plan.thresholds(self) -> List<Thresholds> {
   claim defined.are_thresholds(@sale, result)
 
-  List.filled_by(@sale.last_week() + 1, week => @threshold(week, sales.usual))
+  List.filled_by(@sale.last_week() + 1, week => {
+    List.filled_by(@sale.buyers.size, buyer => @threshold(week, buyer))
+  })
 }
 
 pub fn Plan.worth_of_accepting(self, week: Size, offer: Offer) -> Fraction {
@@ -168,8 +186,9 @@ fn Plan.best(self, week: Size, offer: Offer?) -> Integer {
 
   rescale = @sale.collapse_total
   held = offer else return @stage(week).empty_handed.mul(rescale)
-  accepting = @accepting(week, held)
   waiting = @waiting(week, held).mul(rescale)
+  if not @sale.is_in_time(week, held) { return waiting }
+  accepting = @accepting(week, held)
   if accepting.compare(waiting) >= 0 { accepting } else { waiting }
 }
 

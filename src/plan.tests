@@ -38,8 +38,11 @@ test "an offer that may return is safer to refuse" {
   expect plan_for(two_weeks + "returns: 1/3").worths(0, 100) == "10000 or 31000/3"
 }
 
-fn thresholds(description: Str) -> Text {
-  plan_for(description).thresholds().map(price => "{price}").join(" ")
+fn thresholds(description: Str, buyer: Size = 0) -> Text {
+  plan_for(description)
+    .thresholds()
+    .map(row => if row[buyer] is some(price) { "{price}" } else { "-" })
+    .join(" ")
 }
 
 test "thresholds" {
@@ -73,4 +76,28 @@ test "the top price is worth accepting, even if it only comes once and the fallb
     plan_for("offer: 1; deadline: 3 weeks; fallback: 49.99; chance: 100% of 50 in week 3;" + extra)
   expect plan.sale.top_price() == 50
   for week in 0..=3 { expect plan.accepts(week, usual(50)) }
+}
+
+test "a quick buyer can be accepted when it's too late for a slow one" {
+  sale = two_weeks + "closing: 1 week; buyer: cash, closing 0 weeks, collapse 0%"
+  expect thresholds(sale) == "80.00 40.00 -"
+  expect thresholds(sale, buyer: 1) == "80.00 40.00 40.00"
+  expect thresholds(two_weeks + "buyer: chain, closing 3 weeks, collapse 0%", buyer: 1) == "- - -"
+}
+
+test "a risky buyer's threshold may be above every price, or there may be none" {
+  // A collapse leaves the fallback of 40, and waiting is worth 100 today and 80 in week 1.
+  (collapse, expected) = each(
+    ("50%", "160.00 120.00 40.00"),
+    ("99.9999%", "60000040.00 40000040.00 40.00"),
+    ("1999999999999999/2000000000000000", "- 80000000000000040.00 40.00"),
+    ("100%", "- - 0.00"),
+  )
+  sale = two_weeks + "buyer: risky, closing 0 weeks, collapse {collapse}, lost 2 weeks"
+  expect thresholds(sale, buyer: 1) == expected
+}
+
+test "a slow buyer has to make up for the costs, even if nobody else would pay anything" {
+  sale = "offer: 0; deadline: 3 weeks; fallback: 0; chance: 100% of 0; cost: 5;"
+  expect thresholds(sale + "buyer: slow, closing 3 weeks, collapse 0%", buyer: 1) == "10.00 - - -"
 }

@@ -16,8 +16,8 @@ spec fn prospects(course: Course, week: Int, position: Position) -> Int {
   }
 }
 
-spec fn before_choice(course: Course, week: Int, threshold: Amount, position: Position) -> Int {
-  if position is :on_market(some(offer)) and offer.price >= threshold {
+spec fn before_choice(course: Course, week: Int, row: Thresholds, position: Position) -> Int {
+  if position is :on_market(some(offer)) and following.reaches(course.sale, week, offer, row) {
     course.accepting(week, offer)
   } else {
     collapse_total(course.sale) * prospects(course, week, position)
@@ -40,7 +40,7 @@ spec fn average_prospects(course: Course, week: Int, positions: Odds<Position>) 
 
 spec fn is_on_course(
   sale: Sale,
-  thresholds: [Amount],
+  thresholds: [Thresholds],
   today: Choice,
   week: Int,
   positions: Odds<Position>,
@@ -54,15 +54,16 @@ spec fn is_on_course(
 
 proof fn starts_on_course(
   sale: Sale,
-  thresholds: [Amount],
+  thresholds: [Thresholds],
   today: Choice,
+  any_price: Thresholds,
   start: Odds<Position>,
   positions: Odds<Position>,
 ) {
   require start.branches.size == 1, start.total.value() == 1
   require start.branches[0].outcome == :on_market(sale.offer)
   require positions
-    == if today is :accept { after_choice(sale, start, 0, sale.offer.price) } else { start }
+    == if today is :accept { after_choice(sale, start, 0, any_price) } else { start }
   claim is_on_course(sale, thresholds, today, 0, positions)
 
   prove every measure: Measure {
@@ -70,20 +71,14 @@ proof fn starts_on_course(
     average_prospects(course, 0, positions) == course.choosing(today)
   } by {
     if today is :accept {
-      choice_keeps_prospects(
-        Course { sale, thresholds, measure },
-        0,
-        sale.offer.price,
-        start,
-        positions,
-      )
+      choice_keeps_prospects(Course { sale, thresholds, measure }, 0, any_price, start, positions)
     }
   }
 }
 
 proof fn stays_on_course(
   sale: Sale,
-  thresholds: [Amount],
+  thresholds: [Thresholds],
   today: Choice,
   week: Size,
   positions: Odds<Position>,
@@ -116,7 +111,7 @@ proof fn stays_on_course(
 
 proof fn ends_on_course(
   sale: Sale,
-  thresholds: [Amount],
+  thresholds: [Thresholds],
   today: Choice,
   positions: Odds<Position>,
   all: Odds<Ending>,
@@ -213,13 +208,13 @@ proof fn week_changes_only_scale(course: Course, week: Size, position: Position)
 proof fn offers_keep_prospects(
   course: Course,
   week: Size,
-  threshold: Amount,
+  row: Thresholds,
   before: Odds<Position>,
   after: Odds<Position>,
 ) {
-  require 1 <= week <= last_week(course.sale), course.thresholds.get(week) == threshold
+  require 1 <= week <= last_week(course.sale), course.thresholds.get(week) == row
   require after == after_new_offers(before, course.sale.weeks[week - 1].offers)
-  claim weighted(after.branches, position => before_choice(course, week, threshold, position))
+  claim weighted(after.branches, position => before_choice(course, week, row, position))
     == weighted(before.branches, position => before_offers(course, week, position))
 
   offers = course.sale.weeks[week - 1].offers
@@ -229,7 +224,7 @@ proof fn offers_keep_prospects(
     offers,
     position => position is :on_market(_),
     (position, fresh) => position.with_offer(fresh),
-    position => before_choice(course, week, threshold, position),
+    position => before_choice(course, week, row, position),
   )
   prove every start: Position {
     before_offers(course, week, start) == odds.average_after(
@@ -237,11 +232,11 @@ proof fn offers_keep_prospects(
       offers,
       position => position is :on_market(_),
       (position, fresh) => position.with_offer(fresh),
-      position => before_choice(course, week, threshold, position),
+      position => before_choice(course, week, row, position),
     )
   } by {
     if start is :on_market(_) {
-      facing_is_an_average(course, week, threshold, start, offers.branches.size)
+      facing_is_an_average(course, week, row, start, offers.branches.size)
     }
   }
 }
@@ -249,51 +244,49 @@ proof fn offers_keep_prospects(
 proof fn facing_is_an_average(
   course: Course,
   week: Int,
-  threshold: Amount,
+  row: Thresholds,
   start: Position,
   count: Int,
 ) {
-  require 1 <= week <= course.sale.weeks.size, course.thresholds.get(week) == threshold
+  require 1 <= week <= course.sale.weeks.size, course.thresholds.get(week) == row
   require 0 <= count <= course.sale.weeks[week - 1].offers.branches.size
   decreases count
   claim if start is :on_market(returned) {
     course.facing(week, returned, count) == weighted(
       course.sale.weeks[week - 1].offers.branches[..count],
-      fresh => before_choice(course, week, threshold, start.with_offer(fresh)),
+      fresh => before_choice(course, week, row, start.with_offer(fresh)),
     )
   }
 
-  if count > 0 {
-    facing_is_an_average(course, week, threshold, start, count - 1)
-  }
+  if count > 0 { facing_is_an_average(course, week, row, start, count - 1) }
 }
 
 proof fn choice_keeps_prospects(
   course: Course,
   week: Size,
-  threshold: Amount,
+  row: Thresholds,
   before: Odds<Position>,
   after: Odds<Position>,
 ) {
   require week <= last_week(course.sale)
-  require after == after_choice(course.sale, before, week, threshold)
+  require after == after_choice(course.sale, before, week, row)
   claim average_prospects(course, week, after)
-    == weighted(before.branches, position => before_choice(course, week, threshold, position))
+    == weighted(before.branches, position => before_choice(course, week, row, position))
 
   sale = course.sale
   averages.after_gambles(
     before,
     after,
     collapse_total(sale),
-    position => position.risk(sale, threshold),
+    position => position.risk(sale, week, row),
     (position, collapses) => position.with_deal(sale, week, collapses),
     position => prospects(course, week, position),
   )
   prove every start: Position {
-    before_choice(course, week, threshold, start) == odds.average_after_gamble(
+    before_choice(course, week, row, start) == odds.average_after_gamble(
       start,
       collapse_total(sale),
-      position => position.risk(sale, threshold),
+      position => position.risk(sale, week, row),
       (position, collapses) => position.with_deal(sale, week, collapses),
       position => prospects(course, week, position),
     )

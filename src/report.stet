@@ -5,7 +5,7 @@ import ./fraction { percent }
 import ./money { Amount, show }
 import ./plan as plans { Plan }
 import ./proceeds
-import ./sale as sales { Sale }
+import ./sale as sales { Sale, Thresholds }
 
 pub fn write(plan: Plan, is_exact: Bool = false) -> Text {
   sale = plan.sale
@@ -28,9 +28,18 @@ fn advice(sale: Sale, figures: Figures) -> Text {
     :wait => "KEEP WAITING"
   }
 
-  "{verdict}: today's offer is {show(sale.offer.price)}, "
-    + "and the lowest worth accepting is {show(figures.thresholds[0])}.\n"
+  offer = sale.offer
+  from = if names_buyers(sale) { " from {sale.buyer_of(offer).name}" } else { "" }
+  lowest = match figures.thresholds[0][offer.buyer] {
+    some(price) => "the lowest worth accepting is {show(price)}"
+    none => "no price is worth accepting"
+  }
+
+  "{verdict}: today's offer is {show(offer.price)}{from}, and {lowest}.\n"
 }
+
+// The usual buyer is only named if there's another.
+fn names_buyers(sale: Sale) -> Bool { sale.buyers.size > 1 }
 
 fn comparison(sale: Sale, figures: Figures) -> Text {
   left = summary(sale, figures.accepted)
@@ -64,13 +73,19 @@ fn exact_odds(sale: Sale, figures: Figures) -> Text {
   "Exact odds\n" + unicode.format_table(rows, [])
 }
 
-fn threshold_table(sale: Sale, thresholds: [Amount]) -> Text {
-  var rows: List<List<Text>> = [["Week", "Accept at least"]]
-  for week, threshold in thresholds {
-    rows.push([if week == 0 { "today" } else { "{week}" }, show(threshold)])
+fn threshold_table(sale: Sale, thresholds: [Thresholds]) -> Text {
+  title: Text = "Accept at least"
+  headings = if names_buyers(sale) { sale.buyers.map(buyer => copy buyer.name) } else { [title] }
+  var rows: List<List<Text>> = [["Week"] + headings]
+  for week, row in thresholds {
+    label = if week == 0 { "today" } else { "{week}" }
+    rows.push(
+      [label] + row.map(threshold => if threshold is some(price) { show(price) } else { "-" })
+    )
   }
 
-  var text = unicode.format_table(rows, [:right, :right])
+  var text = if names_buyers(sale) { "{title}\n" } else { "" }
+  text += unicode.format_table(rows, List.filled(rows[0].size, unicode.Align.right))
   if sale.last_week() < sale.deadline() {
     text += "A later offer can't close by week {sale.deadline()}.\n"
   }

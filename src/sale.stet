@@ -12,6 +12,9 @@ pub data Offer { price: Amount, buyer: Size }
 // The position of the buyer whose offers name nobody.
 pub const usual = 0
 
+// One week's lowest price worth accepting from each buyer, or none if no price is.
+pub type Thresholds = List<Amount?>
+
 pub data Week {
   // The best new offer of the week, or none.
   offers: Odds<Offer?>,
@@ -79,6 +82,10 @@ pub fn Sale.last_week(self) -> Size { @deadline() - @shortest_closing }
 pub fn Sale.week_after(self, week: Size) -> read Week { @weeks[week] }
 
 pub fn Sale.buyer_of(self, offer: Offer) -> read Buyer { @buyers[offer.buyer] }
+
+pub fn Sale.is_in_time(self, week: Size, offer: Offer) -> Bool {
+  @buyers.get(offer.buyer) is some(buyer) and week + buyer.closing_weeks <= @deadline()
+}
 
 // What the owner keeps from a sale that closes in this week.
 fn Sale.net(self, week: Size, price: Amount) -> Money {

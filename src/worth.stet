@@ -5,18 +5,30 @@
 // it, so it's over that times `collapse_total(sale)`, and so is `best`.
 import ./fraction { Chance }
 import ./money { Amount }
-import ./sale as sales { Buyer, Offer, Sale }
+import ./sale as sales { Buyer, Offer, Sale, Thresholds }
 
 pub spec fn is_worth_accepting(sale: Sale, week: Int, offer: Offer) -> Bool {
-  accepting(sale, week, offer) >= collapse_total(sale) * waiting(sale, week, offer)
+  is_in_time(sale, week, offer)
+    and accepting(sale, week, offer) >= collapse_total(sale) * waiting(sale, week, offer)
 }
 
-// Whether there's one for each week, which divides the offers worth accepting from the rest.
-pub spec fn are_thresholds(sale: Sale, thresholds: [Amount]) -> Bool {
-  thresholds.size == last_week(sale) + 1 and every week, threshold in thresholds {
-    every price: Amount {
-      is_worth_accepting(sale, week, Offer { price, buyer: sales.usual }) == (price >= threshold)
-    }
+pub spec fn is_in_time(sale: Sale, week: Int, offer: Offer) -> Bool {
+  offer.buyer < sale.buyers.size and week + terms(sale, offer).closing_weeks <= sale.weeks.size
+}
+
+// Whether there's one for each week and buyer.
+pub spec fn are_thresholds(sale: Sale, thresholds: [Thresholds]) -> Bool {
+  thresholds.size == last_week(sale) + 1 and every week, row in thresholds {
+    row.size == sale.buyers.size
+      and every buyer, threshold in row { is_threshold(sale, week, buyer, threshold) }
+  }
+}
+
+// Whether it divides this buyer's offers that are worth accepting from the rest.
+pub spec fn is_threshold(sale: Sale, week: Int, buyer: Size, threshold: Amount?) -> Bool {
+  every price: Amount {
+    is_worth_accepting(sale, week, Offer { price, buyer })
+      == (threshold is some(lowest) and price >= lowest)
   }
 }
 
@@ -69,7 +81,11 @@ pub spec fn best(sale: Sale, week: Int, offer: Offer?) -> Int {
   decreases (weeks_left(sale, week), 3)
 
   refusing = collapse_total(sale) * waiting(sale, week, offer)
-  if offer is some(held) { max(accepting(sale, week, held), refusing) } else { refusing }
+  if offer is some(held) and is_in_time(sale, week, held) {
+    max(accepting(sale, week, held), refusing)
+  } else {
+    refusing
+  }
 }
 
 pub spec fn on_the_table(returned: Offer?, fresh: Offer?) -> Offer? {
