@@ -59,7 +59,12 @@ proof fn facing_is_best(course: Course, week: Int, returned: Offer?, count: Int)
 
   if count > 0 {
     facing_is_best(course, week, returned, count - 1)
-    offer = on_the_table(returned, course.sale.weeks[week - 1].offers.branches[count - 1].outcome)
+    offer = on_the_table(
+      course.sale,
+      week,
+      returned,
+      course.sale.weeks[week - 1].offers.branches[count - 1].outcome,
+    )
     waiting_is_best(course, week, offer)
     if offer is some(held) { accepting_is_best(course, week, held) }
   }

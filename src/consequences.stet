@@ -77,8 +77,8 @@ proof fn facing_gains_no_more(sale: Sale, week: Int, low: Offer, high: Offer, co
     facing_gains_no_more(sale, week, low, high, count - 1)
     offers = sale.weeks[week - 1].offers.branches
     offer = offers[count - 1]
-    lower: Offer = on_the_table(low, offer.outcome) else low
-    higher: Offer = on_the_table(high, offer.outcome) else high
+    lower: Offer = on_the_table(sale, week, low, offer.outcome) else low
+    higher: Offer = on_the_table(sale, week, high, offer.outcome) else high
     accepting_gains(sale, week, lower, higher)
     waiting_gains_no_more(sale, week, lower, higher)
     scaling_keeps_order(
@@ -131,7 +131,7 @@ proof fn facing_is_no_worse_than_fallback(sale: Sale, week: Int, returned: Offer
     facing_is_no_worse_than_fallback(sale, week, returned, count - 1)
     offers = sale.weeks[week - 1].offers.branches
     offer = offers[count - 1]
-    highest = on_the_table(returned, offer.outcome)
+    highest = on_the_table(sale, week, returned, offer.outcome)
     advice_is_no_worse_than_fallback(sale, week, highest)
   }
 }

@@ -111,7 +111,7 @@ fn outlook(plan: Plan, thresholds: [Thresholds], benchmark: Money, today: Choice
   proved require benchmark.units == net_of_todays_offer(plan.sale)
   claim is_outlook(result, plan.sale, thresholds, today)
 
-  endings = forecast.endings(plan.sale, thresholds, today)
+  endings = forecast.endings(plan, thresholds, today)
   average = match today {
     :accept => plan.worth_of_accepting(0, plan.sale.offer)
     :wait => plan.worth_of_waiting(0, plan.sale.offer)

@@ -85,7 +85,7 @@ pub spec fn Course.facing(self, week: Int, returned: Offer?, count: Int) -> Int 
   current = @sale.weeks.get(week - 1) else return 0
   offer = current.offers.branches.get(count - 1) else return 0
   @facing(week, returned, count - 1)
-    + offer.weight.value() * @deciding(week, on_the_table(returned, offer.outcome))
+    + offer.weight.value() * @deciding(week, on_the_table(@sale, week, returned, offer.outcome))
 }
 
 // The offer on the table is accepted if it reaches its buyer's threshold for the week.

@@ -5,6 +5,7 @@ import ./following { Course, Measure }
 import ./fraction { Chance }
 import ./money { Amount, Money }
 import ./odds { Odds, weight_for, weighted }
+import ./plan as plans { Plan }
 import ./sale as sales { Offer, Sale, Thresholds }
 import ./worth { collapse_total, growth, hits, last_week, misses, out_of, scale, terms }
 
@@ -19,11 +20,12 @@ pub data Ending { net: Money, is_sold: Bool }
 type Position = on_market(offer: Offer?) | off_market(last_lost_week: Size) | sold(net: Money)
 
 // The owner makes this choice today, and follows the thresholds from week 1 on.
-pub fn endings(sale: Sale, thresholds: [Thresholds], today: Choice) -> Odds<Ending> {
-  require thresholds.size == sale.last_week() + 1
-  require every row in thresholds { row.size == sale.buyers.size }
-  claim following.are_odds_of(result, sale, thresholds, today)
+pub fn endings(plan: Plan, thresholds: [Thresholds], today: Choice) -> Odds<Ending> {
+  require thresholds.size == plan.sale.last_week() + 1
+  require every row in thresholds { row.size == plan.sale.buyers.size }
+  claim following.are_odds_of(result, plan.sale, thresholds, today)
 
+  sale = plan.sale
   var positions = odds.certain(Position.on_market(sale.offer))
   spec start = positions
   any_price: Thresholds = List.filled(sale.buyers.size, some(0))
@@ -35,9 +37,9 @@ pub fn endings(sale: Sale, thresholds: [Thresholds], today: Choice) -> Odds<Endi
 
     next = sale.week_after(week)
     returned = after_returns(positions, week, next.return_chance)
-    offered = after_new_offers(returned, next.offers)
+    offered = after_new_offers(plan, returned, week + 1, next.offers)
     chosen = after_choice(sale, offered, week + 1, thresholds[week + 1])
-    proof stays_on_course(sale, thresholds, today, week, positions, returned, offered, chosen)
+    proof stays_on_course(plan, sale, thresholds, today, week, positions, returned, offered, chosen)
     positions = chosen
   }
 
@@ -55,11 +57,16 @@ fn after_returns(positions: Odds<Position>, week: Size, return_chance: Chance) -
   )
 }
 
-fn after_new_offers(positions: Odds<Position>, offers: Odds<Offer?>) -> Odds<Position> {
+fn after_new_offers(
+  plan: Plan,
+  positions: Odds<Position>,
+  week: Size,
+  offers: Odds<Offer?>,
+) -> Odds<Position> {
   positions.after(
     offers,
     position => position is :on_market(_),
-    (position, fresh) => position.with_offer(fresh),
+    (position, fresh) => position.with_offer(plan, week, fresh),
   )
 }
 
@@ -84,8 +91,9 @@ fn Position.in_next_week(self, week: Size, does_return: Bool) -> Position {
   }
 }
 
-fn Position.with_offer(self, fresh: Offer?) -> Position {
-  if self is :on_market(returned) { :on_market(sales.higher(returned, fresh)) } else { self }
+fn Position.with_offer(self, plan: Plan, week: Size, fresh: Offer?) -> Position {
+  :on_market(returned) = self else return self
+  :on_market(plan.on_the_table(week, returned, fresh))
 }
 
 // The chance of a collapse, or none if no offer is accepted.

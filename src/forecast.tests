@@ -2,7 +2,7 @@ import ./helpers { plan_for, two_weeks, usual }
 
 fn listed(description: Str, today: Choice) -> Text {
   plan = plan_for(description)
-  all = endings(plan.sale, plan.thresholds(), today)
+  all = endings(plan, plan.thresholds(), today)
   all.branches
     .sorted_by(branch => branch.outcome.net)
     .map(branch => {
@@ -35,6 +35,19 @@ test "no offer is accepted too late to close" {
   expect listed(two_weeks + "closing: 2 weeks", :wait) == "40.00: 1"
 }
 
+test "a returned offer isn't displaced by a higher one that's worth less" {
+  sale = "offer: 100; deadline: 1 week; fallback: 40; returns: 100%;"
+    + "buyer: risky, closing 0 weeks, collapse 1/2;"
+    + "chance: 1/2 of 150 from risky; chance: 1/4 of 170 from risky"
+  expect listed(sale, :wait) == "40.00: 1/8, 100.00: 3/4, 170.00: 1/8"
+}
+
+test "a slow buyer's offer isn't accepted too late, though a quick one's is" {
+  sale = "closing: 2 weeks; returns: 100%; buyer: cash, closing 0 weeks, collapse 0%;"
+    + "chance: 1/4 of 50 from cash in week 2"
+  expect listed(two_weeks + sale, :wait) == "40.00: 3/4, 50.00: 1/4"
+}
+
 // This sale is far too long for the model in model.tests.
 test "over a year, the endings average exactly what the plan says that the choice is worth" {
   plan = plan_for(
@@ -47,7 +60,7 @@ test "over a year, the endings average exactly what the plan says that the choic
     (Choice.accept, plan.worth_of_accepting(0, usual(300_000))),
     (Choice.wait, plan.worth_of_waiting(0, usual(300_000))),
   )
-  all = endings(plan.sale, plan.thresholds(), today)
+  all = endings(plan, plan.thresholds(), today)
   expect all.average(ending => ending.net.units).exact() == worth.exact()
   expect all.chance_that(_ => true).exact() == "1"
 }

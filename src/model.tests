@@ -115,7 +115,7 @@ test "the worths and the thresholds are the model's" (sale: SmallSale) {
 
 test "the endings are the model's" (sale: SmallSale, today: forecast.Choice) {
   plan = plan_for(sale.description())
-  endings = forecast.endings(plan.sale, plan.thresholds(), today)
+  endings = forecast.endings(plan, plan.thresholds(), today)
   futures = if today is :accept { sale.accept(0, sale.offer) } else { sale.wait(0, sale.offer) }
   var expected = Map<(Int, Bool), Int>()
   for future in futures {

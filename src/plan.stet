@@ -126,6 +126,36 @@ pub fn Plan.thresholds(self) -> List<Thresholds> {
   })
 }
 
+// The offer that stays, when one may have returned and a new one may have come.
+pub fn Plan.on_the_table(self, week: Size, returned: Offer?, fresh: Offer?) -> Offer? {
+  claim result == defined.on_the_table(@sale, week, returned, fresh)
+
+  (some(earlier), some(later)) = (returned, fresh) else return (returned else fresh)
+  if @outranks(week, later, earlier) { later } else { earlier }
+}
+
+fn Plan.outranks(self, week: Size, one: Offer, other: Offer) -> Bool {
+  claim result == defined.outranks(@sale, week, one, other)
+
+  // On the same terms a higher price is never worth less, so no worth is needed.
+  if one.buyer == other.buyer { return one.price > other.price }
+
+  by_worth = @best(week, one).compare(@best(week, other))
+  if by_worth != 0 { return by_worth > 0 }
+  by_accepting = match (@sale.is_in_time(week, one), @sale.is_in_time(week, other)) {
+    (true, true) => @accepting(week, one).compare(@accepting(week, other))
+    (true, false) => 1
+    (false, true) => -1
+    (false, false) => 0
+  }
+
+  if by_accepting != 0 { return by_accepting > 0 }
+  risk = @sale.buyer_of(one).collapse_chance
+  by_risk = risk.numerator.compare(@sale.buyer_of(other).collapse_chance.numerator)
+  if by_risk != 0 { return by_risk < 0 }
+  if one.price != other.price { one.price > other.price } else { one.buyer < other.buyer }
+}
+
 pub fn Plan.worth_of_accepting(self, week: Size, offer: Offer) -> Fraction {
   claim result.numerator.value() == defined.accepting(@sale, week, offer)
   claim result.denominator.value() == defined.scale(@sale, week) * defined.collapse_total(@sale)
@@ -168,7 +198,7 @@ fn Plan.waiting(self, week: Size, refused: Offer) -> Integer {
   for at, offer in next.offers.branches {
     invariant returned.value() == defined.facing(@sale, week + 1, refused, at)
 
-    worth = if sales.higher(refused, offer.outcome) == refused {
+    worth = if unbeaten.compare(stage.next_offers[at]) >= 0 {
       unbeaten
     } else {
       stage.next_offers[at]

@@ -77,6 +77,7 @@ proof fn starts_on_course(
 }
 
 proof fn stays_on_course(
+  plan: Plan,
   sale: Sale,
   thresholds: [Thresholds],
   today: Choice,
@@ -89,7 +90,7 @@ proof fn stays_on_course(
   require week < last_week(sale), thresholds.size == last_week(sale) + 1
   require is_on_course(sale, thresholds, today, week, positions)
   require returned == after_returns(positions, week, sale.weeks[week].return_chance)
-  require offered == after_new_offers(returned, sale.weeks[week].offers)
+  require offered == after_new_offers(plan, returned, week + 1, sale.weeks[week].offers)
   require chosen == after_choice(sale, offered, week + 1, thresholds[week + 1])
   claim is_on_course(sale, thresholds, today, week + 1, chosen)
 
@@ -104,7 +105,7 @@ proof fn stays_on_course(
   } by {
     course = Course { sale, thresholds, measure }
     returns_keep_prospects(course, week, positions, returned)
-    offers_keep_prospects(course, week + 1, thresholds[week + 1], returned, offered)
+    offers_keep_prospects(plan, course, week + 1, thresholds[week + 1], returned, offered)
     choice_keeps_prospects(course, week + 1, thresholds[week + 1], offered, chosen)
   }
 }
@@ -206,6 +207,7 @@ proof fn week_changes_only_scale(course: Course, week: Size, position: Position)
 }
 
 proof fn offers_keep_prospects(
+  plan: Plan,
   course: Course,
   week: Size,
   row: Thresholds,
@@ -213,7 +215,7 @@ proof fn offers_keep_prospects(
   after: Odds<Position>,
 ) {
   require 1 <= week <= last_week(course.sale), course.thresholds.get(week) == row
-  require after == after_new_offers(before, course.sale.weeks[week - 1].offers)
+  require after == after_new_offers(plan, before, week, course.sale.weeks[week - 1].offers)
   claim weighted(after.branches, position => before_choice(course, week, row, position))
     == weighted(before.branches, position => before_offers(course, week, position))
 
@@ -223,7 +225,7 @@ proof fn offers_keep_prospects(
     after,
     offers,
     position => position is :on_market(_),
-    (position, fresh) => position.with_offer(fresh),
+    (position, fresh) => position.with_offer(plan, week, fresh),
     position => before_choice(course, week, row, position),
   )
   prove every start: Position {
@@ -231,17 +233,18 @@ proof fn offers_keep_prospects(
       start,
       offers,
       position => position is :on_market(_),
-      (position, fresh) => position.with_offer(fresh),
+      (position, fresh) => position.with_offer(plan, week, fresh),
       position => before_choice(course, week, row, position),
     )
   } by {
     if start is :on_market(_) {
-      facing_is_an_average(course, week, row, start, offers.branches.size)
+      facing_is_an_average(plan, course, week, row, start, offers.branches.size)
     }
   }
 }
 
 proof fn facing_is_an_average(
+  plan: Plan,
   course: Course,
   week: Int,
   row: Thresholds,
@@ -254,11 +257,13 @@ proof fn facing_is_an_average(
   claim if start is :on_market(returned) {
     course.facing(week, returned, count) == weighted(
       course.sale.weeks[week - 1].offers.branches[..count],
-      fresh => before_choice(course, week, row, start.with_offer(fresh)),
+      fresh => before_choice(course, week, row, start.with_offer(plan, week, fresh)),
     )
   }
 
-  if count > 0 { facing_is_an_average(course, week, row, start, count - 1) }
+  if count > 0 {
+    facing_is_an_average(plan, course, week, row, start, count - 1)
+  }
 }
 
 proof fn choice_keeps_prospects(

@@ -122,12 +122,3 @@ pub fn Sale.top_price(self) -> Amount {
 
   top
 }
-
-// The offer on the table, when one may have returned and a new one may have come.
-pub fn higher(returned: Offer?, fresh: Offer?) -> Offer? {
-  if returned is some(earlier) and fresh is some(later) {
-    if later.price > earlier.price { later } else { earlier }
-  } else {
-    returned else fresh
-  }
-}

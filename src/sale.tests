@@ -33,9 +33,3 @@ test "the buyers' chances of a collapse are put over one denominator" {
   chances = two_buyers().buyers.map(buyer => buyer.collapse_chance)
   expect chances.map(risk => "{risk.numerator}/{risk.denominator}") == ["3/12", "2/12"]
 }
-
-test "the higher offer is the one on the table" {
-  (low, high) = (helpers.usual(5), helpers.usual(7))
-  expect higher(low, high) == high and higher(high, low) == high
-  expect higher(low, none) == low and higher(none, low) == low and higher(none, none) is none
-}

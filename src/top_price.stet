@@ -62,7 +62,7 @@ proof fn facing_is_no_better(sale: Sale, week: Int, returned: Offer?, top: Offer
   if count > 0 {
     facing_is_no_better(sale, week, returned, top, count - 1)
     offer = sale.weeks[week - 1].offers.branches[count - 1]
-    highest = on_the_table(returned, offer.outcome)
+    highest = on_the_table(sale, week, returned, offer.outcome)
     nothing_is_better(sale, week, highest, top)
   }
 }
@@ -180,8 +180,8 @@ proof fn more_is_better_to_face(sale: Sale, week: Int, low: Offer?, high: Offer?
   if count > 0 {
     more_is_better_to_face(sale, week, low, high, count - 1)
     offer = sale.weeks[week - 1].offers.branches[count - 1]
-    lower = on_the_table(low, offer.outcome)
-    higher = on_the_table(high, offer.outcome)
+    lower = on_the_table(sale, week, low, offer.outcome)
+    higher = on_the_table(sale, week, high, offer.outcome)
     more_is_better_to_have(sale, week, lower, higher)
   }
 }

@@ -68,12 +68,12 @@ pub spec fn waiting(sale: Sale, week: Int, refused: Offer?) -> Int {
 
 // Adds up the first `count` of a week's possible new offers, each weighted by its chance.
 pub spec fn facing(sale: Sale, week: Int, returned: Offer?, count: Int) -> Int {
-  decreases (weeks_left(sale, week), 4 + max(count, 0))
+  decreases (weeks_left(sale, week), 6 + max(count, 0))
 
   current = sale.weeks.get(week - 1) else return 0
   offer = current.offers.branches.get(count - 1) else return 0
   facing(sale, week, returned, count - 1)
-    + offer.weight.value() * best(sale, week, on_the_table(returned, offer.outcome))
+    + offer.weight.value() * best(sale, week, on_the_table(sale, week, returned, offer.outcome))
 }
 
 // The better choice about the offer on the table.
@@ -88,9 +88,26 @@ pub spec fn best(sale: Sale, week: Int, offer: Offer?) -> Int {
   }
 }
 
-pub spec fn on_the_table(returned: Offer?, fresh: Offer?) -> Offer? {
+pub spec fn on_the_table(sale: Sale, week: Int, returned: Offer?, fresh: Offer?) -> Offer? {
+  decreases (weeks_left(sale, week), 5)
+
   earlier = returned else return fresh
-  if fresh is some(later) and later.price > earlier.price { fresh } else { returned }
+  if fresh is some(later) and outranks(sale, week, later, earlier) { fresh } else { returned }
+}
+
+// Whether `one` stays when it meets `other`.
+pub spec fn outranks(sale: Sale, week: Int, one: Offer, other: Offer) -> Bool {
+  decreases (weeks_left(sale, week), 4)
+
+  more_worth = best(sale, week, one) - best(sale, week, other)
+  if more_worth != 0 { return more_worth > 0 }
+  can_accept = is_in_time(sale, week, one)
+  if can_accept != is_in_time(sale, week, other) { return can_accept }
+  more_to_accept = accepting(sale, week, one) - accepting(sale, week, other)
+  if can_accept and more_to_accept != 0 { return more_to_accept > 0 }
+  more_risk = hits(terms(sale, one).collapse_chance) - hits(terms(sale, other).collapse_chance)
+  if more_risk != 0 { return more_risk < 0 }
+  if one.price != other.price { one.price > other.price } else { one.buyer < other.buyer }
 }
 
 pub spec fn scale(sale: Sale, week: Int) -> Int { growth(sale, week, last_week(sale)) }
