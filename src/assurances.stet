@@ -11,17 +11,18 @@ pub proof fn endings_average_the_worth(
   endings: Odds<Ending>,
   sale: Sale,
   thresholds: [Thresholds],
+  offer: Offer,
   today: Choice,
 ) {
-  require are_odds_of(endings, sale, thresholds, today), are_thresholds(sale, thresholds)
+  require are_odds_of(endings, sale, thresholds, offer, today), are_thresholds(sale, thresholds)
   claim average_of(endings, :net_proceeds) == match today {
-    :accept => worth.accepting(sale, 0, sale.offer)
-    :wait => worth.waiting(sale, 0, sale.offer)
+    :accept => worth.accepting(sale, 0, offer)
+    :wait => worth.waiting(sale, 0, offer)
   }
 
   course = Course { sale, thresholds, measure: :net_proceeds }
-  waiting_is_best(course, 0, sale.offer)
-  accepting_is_best(course, 0, sale.offer)
+  waiting_is_best(course, 0, offer)
+  accepting_is_best(course, 0, offer)
 }
 
 spec fn is_best(course: Course) -> Bool {
@@ -83,15 +84,16 @@ pub proof fn only_new_offers_are_sold(
   endings: Odds<Ending>,
   sale: Sale,
   thresholds: [Thresholds],
+  offer: Offer,
   ending: Ending,
 ) {
-  require are_odds_of(endings, sale, thresholds, :wait), nothing_returns(sale)
+  require are_odds_of(endings, sale, thresholds, offer, :wait), nothing_returns(sale)
   claim if ending.is_sold and weight_for(endings.branches, ending) != 0 {
     is_of_new_offer(sale, thresholds, ending)
   }
 
   if ending.is_sold and not is_of_new_offer(sale, thresholds, ending) {
-    waiting_never_ends_so(Course { sale, thresholds, measure: :chance_of(ending) }, 0, sale.offer)
+    waiting_never_ends_so(Course { sale, thresholds, measure: :chance_of(ending) }, 0, offer)
     prove weight_for(endings.branches, ending) == average_of(endings, :chance_of(ending))
   }
 }

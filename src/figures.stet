@@ -10,6 +10,10 @@ import ./sale as sales { Offer, Sale, Thresholds }
 import ./worth
 
 pub data Figures {
+  // Today's offers, starting with the one that stays. The other figures are about that one.
+  offers: List<Offer>,
+  // The average net proceeds of accepting each of them, or none if it's too late.
+  averages: List<Money?>,
   advice: Choice,
   // Today's comes first.
   thresholds: List<Thresholds>,
@@ -33,35 +37,45 @@ pub data Outlook {
 }
 
 pub fn Figures.new(plan: Plan) -> Figures {
-  claim (result.advice is :accept) == worth.is_worth_accepting(plan.sale, 0, plan.sale.offer)
+  claim worth.is_ranking(plan.sale, result.offers)
+  claim result.averages.size == result.offers.size and every at, average in result.averages {
+    is_average_if_accepted(average, plan.sale, result.offers[at])
+  }
+
+  claim worth.is_in_time(plan.sale, 0, result.offers[0])
+  claim (result.advice is :accept) == worth.is_worth_accepting(plan.sale, 0, result.offers[0])
   claim worth.are_thresholds(plan.sale, result.thresholds)
-  claim result.benchmark.units == net_of_todays_offer(plan.sale)
+  claim result.benchmark.units == worth.net_of_deal(plan.sale, 0, result.offers[0])
   claim result.fallback_net.units
     == plan.sale.fallback.units - worth.costs_by(plan.sale, plan.sale.weeks.size)
-  claim is_outlook(result.accepted, plan.sale, result.thresholds, :accept)
-  claim is_outlook(result.refused, plan.sale, result.thresholds, :wait)
+  claim is_outlook(result.accepted, plan.sale, result.thresholds, result.offers[0], :accept)
+  claim is_outlook(result.refused, plan.sale, result.thresholds, result.offers[0], :wait)
 
   // The advice never contradicts the figures that are printed beside it.
   claim (result.advice is :accept)
-    == following.reaches(plan.sale, 0, plan.sale.offer, result.thresholds[0])
+    == following.reaches(plan.sale, 0, result.offers[0], result.thresholds[0])
   claim match result.advice {
     :accept => result.accepted.average >= result.refused.average
     :wait => result.accepted.average <= result.refused.average
   }
 
   sale = plan.sale
+  offers = plan.ranked_offers()
+  offer = offers[0]
   thresholds = plan.thresholds()
-  benchmark = sale.net_of_deal(0, sale.offer)
-  accepted = outlook(plan, thresholds, benchmark, :accept)
-  refused = outlook(plan, thresholds, benchmark, :wait)
+  benchmark = sale.net_of_deal(0, offer)
+  accepted = outlook(plan, thresholds, benchmark, offer, :accept)
+  refused = outlook(plan, thresholds, benchmark, offer, :wait)
   proof fraction.rounding_keeps_order(
-    (accepted.average.units, worth.accepting(sale, 0, sale.offer)),
-    (refused.average.units, worth.waiting(sale, 0, sale.offer)),
+    (accepted.average.units, worth.accepting(sale, 0, offer)),
+    (refused.average.units, worth.waiting(sale, 0, offer)),
     worth.scale(sale, 0),
     worth.collapse_total(sale),
   )
   Figures {
-    advice: if plan.accepts(0, sale.offer) { :accept } else { :wait },
+    averages: offers.map(other => average_if_accepted(plan, other)),
+    offers,
+    advice: if plan.accepts(0, offer) { :accept } else { :wait },
     thresholds,
     benchmark,
     fallback_net: sale.net_of_fallback(),
@@ -70,17 +84,30 @@ pub fn Figures.new(plan: Plan) -> Figures {
   }
 }
 
-pub spec fn net_of_todays_offer(sale: Sale) -> Int { worth.net_of_deal(sale, 0, sale.offer) }
+pub spec fn is_average_if_accepted(average: Money?, sale: Sale, offer: Offer) -> Bool {
+  rounded = average else return not worth.is_in_time(sale, 0, offer)
+  denominator = following.denominator(sale, :accept)
+  worth.is_in_time(sale, 0, offer)
+    and is_nearest(rounded.units, worth.accepting(sale, 0, offer), denominator)
+}
+
+fn average_if_accepted(plan: Plan, offer: Offer) -> Money? {
+  claim is_average_if_accepted(result, plan.sale, offer)
+
+  if not plan.sale.is_in_time(0, offer) { return none }
+  Money.units(plan.worth_of_accepting(0, offer).rounded_share(1))
+}
 
 pub spec fn is_outlook(
   outlook: Outlook,
   sale: Sale,
   thresholds: [Thresholds],
+  offer: Offer,
   today: Choice,
 ) -> Bool {
   endings = outlook.endings
-  benchmark = net_of_todays_offer(sale)
-  following.are_odds_of(endings, sale, thresholds, today)
+  benchmark = worth.net_of_deal(sale, 0, offer)
+  following.are_odds_of(endings, sale, thresholds, offer, today)
     and is_nearest(
       outlook.average.units,
       following.average_of(endings, :net_proceeds),
@@ -106,18 +133,24 @@ pub spec fn is_distribution(nets: Odds<Money>, endings: Odds<Ending>) -> Bool {
   }
 }
 
-fn outlook(plan: Plan, thresholds: [Thresholds], benchmark: Money, today: Choice) -> Outlook {
+fn outlook(
+  plan: Plan,
+  thresholds: [Thresholds],
+  benchmark: Money,
+  offer: Offer,
+  today: Choice,
+) -> Outlook {
   proved require worth.are_thresholds(plan.sale, thresholds)
-  proved require benchmark.units == net_of_todays_offer(plan.sale)
-  claim is_outlook(result, plan.sale, thresholds, today)
+  proved require benchmark.units == worth.net_of_deal(plan.sale, 0, offer)
+  claim is_outlook(result, plan.sale, thresholds, offer, today)
 
-  endings = forecast.endings(plan, thresholds, today)
+  endings = forecast.endings(plan, thresholds, offer, today)
   average = match today {
-    :accept => plan.worth_of_accepting(0, plan.sale.offer)
-    :wait => plan.worth_of_waiting(0, plan.sale.offer)
+    :accept => plan.worth_of_accepting(0, offer)
+    :wait => plan.worth_of_waiting(0, offer)
   }
 
-  proof assurances.endings_average_the_worth(endings, plan.sale, thresholds, today)
+  proof assurances.endings_average_the_worth(endings, plan.sale, thresholds, offer, today)
   Outlook {
     average: Money.units(average.rounded_share(1)),
     sells: endings.chance_that(ending => ending.is_sold),

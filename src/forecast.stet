@@ -20,31 +20,33 @@ pub data Ending { net: Money, is_sold: Bool }
 type Position = on_market(offer: Offer?) | off_market(last_lost_week: Size) | sold(net: Money)
 
 // The owner makes this choice today, and follows the thresholds from week 1 on.
-pub fn endings(plan: Plan, thresholds: [Thresholds], today: Choice) -> Odds<Ending> {
+pub fn endings(plan: Plan, thresholds: [Thresholds], offer: Offer, today: Choice) -> Odds<Ending> {
   require thresholds.size == plan.sale.last_week() + 1
   require every row in thresholds { row.size == plan.sale.buyers.size }
-  claim following.are_odds_of(result, plan.sale, thresholds, today)
+  claim following.are_odds_of(result, plan.sale, thresholds, offer, today)
 
   sale = plan.sale
-  var positions = odds.certain(Position.on_market(sale.offer))
+  var positions = odds.certain(Position.on_market(offer))
   spec start = positions
   any_price: Thresholds = List.filled(sale.buyers.size, some(0))
   if today is :accept { positions = after_choice(sale, positions, 0, any_price) }
-  proof starts_on_course(sale, thresholds, today, any_price, start, positions)
+  proof starts_on_course(sale, thresholds, offer, today, any_price, start, positions)
   for week in 0..sale.last_week() {
     // On average, the positions so far lead to the endings that following.stet defines.
-    invariant is_on_course(sale, thresholds, today, week, positions)
+    invariant is_on_course(sale, thresholds, offer, today, week, positions)
 
     next = sale.week_after(week)
     returned = after_returns(positions, week, next.return_chance)
     offered = after_new_offers(plan, returned, week + 1, next.offers)
     chosen = after_choice(sale, offered, week + 1, thresholds[week + 1])
-    proof stays_on_course(plan, sale, thresholds, today, week, positions, returned, offered, chosen)
+    proof stays_on_course(
+      plan, sale, thresholds, offer, today, week, positions, returned, offered, chosen,
+    )
     positions = chosen
   }
 
   all = positions.map(position => position.ending(sale))
-  proof ends_on_course(sale, thresholds, today, positions, all)
+  proof ends_on_course(sale, thresholds, offer, today, positions, all)
   all
 }
 

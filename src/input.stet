@@ -41,20 +41,20 @@ pub fn read_sale(text: Str) -> Sale {
   entries = read_entries(text)
   described = read_buyers(entries)
   names: List<Text> = [usual_name] + described.map(buyer => buyer.name)
-  offer = required(entries, :offer, value => read_offer(value, names))
+  offers = read_offers(entries, names)
   deadline = required(entries, :deadline, weeks_to_deadline)
   fallback = required(entries, :fallback, amount)
   closing_weeks = optional(entries, :closing, week_count) else 0
   collapse_chance = optional(entries, :collapse, chance) else fraction.no_chance()
   lost_weeks = optional(entries, :lost, week_count) else closing_weeks
   buyers = [Buyer { name: usual_name, closing_weeks, collapse_chance, lost_weeks }] + described
-  if buyers[offer.buyer].closing_weeks > deadline {
+  if not offers.any(offer => sale.can_close(buyers, offer, deadline)) {
     // A quicker buyer's offer might still come, and close in time.
     which = if described.is_empty() { "any offer" } else { "any of today's offers" }
     fail Mistake { message: "closing takes too long for {which} to close by the deadline" }
   }
 
-  Sale(offer, fallback, read_weeks(entries, deadline, names), buyers)
+  Sale(offers, fallback, read_weeks(entries, deadline, names), buyers)
 }
 
 fn read_entries(text: Str) -> List<Entry> {
@@ -101,6 +101,12 @@ fn read_buyers(entries: [Entry]) -> List<Buyer> {
   buyers
 }
 
+fn read_offers(entries: [Entry], names: [Text]) -> List<Offer> {
+  lines = entries.filter(entry => entry.name == :offer)
+  if lines.is_empty() { fail missing(:offer) }
+  lines.map(entry => entry.parsed(value => read_offer(value, names)))
+}
+
 fn read_weeks(entries: [Entry], deadline: Size, names: [Text]) -> List<Week> {
   claim if succeeds { result.size == deadline and sale.costs_never_fall(result) }
 
@@ -139,8 +145,10 @@ fn in_week<T: Copy>(items: [Timed<T>], week: Int) -> List<Timed<T>> {
 }
 
 fn required<T: Owned>(entries: [Entry], name: Name, parse: fn(Str) -> T fails Mistake) -> T {
-  optional(entries, name, parse) else fail Mistake { message: "there's no '{name}:' line" }
+  optional(entries, name, parse) else fail missing(name)
 }
+
+fn missing(name: Name) -> Mistake { Mistake { message: "there's no '{name}:' line" } }
 
 fn optional<T: Owned>(entries: [Entry], name: Name, parse: fn(Str) -> T fails Mistake) -> T? {
   match entries.filter(entry => entry.name == name) {

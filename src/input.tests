@@ -11,7 +11,7 @@ fn complaint(text: Str) -> Text {
 
 test "unless the agent says so, nothing costs, collapses or returns" {
   sale = read_sale(basics)
-  expect sale.offer.price == 300_000 and sale.fallback == 250_000.50 and sale.deadline() == 3
+  expect sale.offers[0].price == 300_000 and sale.fallback == 250_000.50 and sale.deadline() == 3
   expect sale.buyers[0].closing_weeks == 0
     and sale.buyers[0].lost_weeks == 0
     and sale.buyers[0].collapse_chance.exact() == "0"
@@ -56,7 +56,7 @@ test "a comment doesn't swallow the line below it" {
 
 test "a mistake in a line is reported with its number" {
   (line, message) = each(
-    ("offer: 1", "'offer' is given twice"),
+    ("fallback: 1", "'fallback' is given twice"),
     ("colapse: 1%", "expected one of these, and a colon: offer, deadline,"),
     ("cost", "expected one of these, and a colon"),
     ("cost: -5", "expected an amount such as 300,000 or 450.50, but found '-5'"),
@@ -199,7 +199,7 @@ test "a sale has the terms that were written, however large" (terms: Terms) {
   }
 
   sale = read_sale(text)
-  expect sale.offer.price == terms.offer and sale.fallback == terms.fallback
+  expect sale.offers[0].price == terms.offer and sale.fallback == terms.fallback
   expect sale.buyers[0].closing_weeks == terms.closing and sale.buyers[0].lost_weeks == terms.lost
   expect sale.deadline() == terms.deadline
 }
@@ -230,7 +230,7 @@ test "a price may name a buyer who's described later, by any word" {
     chance: 1/8 of 7 in week 1
     buyer: {name}, closing 1 week, collapse 0%
     """)
-  expect sale.offer == Offer { price: 5, buyer: 1 }
+  expect sale.offers == [Offer { price: 5, buyer: 1 }]
   for buyer, chances in ["1/4 1/8", "1/4 3/4"] {
     offer = Offer { price: 7, buyer }
     found = sale.weeks.map(week => week.offers.chance_that(fresh => fresh == offer).exact())
@@ -242,6 +242,7 @@ test "a mistake about a buyer is reported with its line" {
   terms = "closing 1 week, collapse 1%"
   (line, message) = each(
     ("chance: 0% of 1 from Csah in week 1", "no 'buyer:' line describes 'csah'"),
+    ("offer: 1 from smith", "no 'buyer:' line describes 'smith'"),
     ("buyer: CASH, {terms}", "the buyer 'cash' is described twice"),
     ("buyer: usual, {terms}", "the buyer 'usual' is described twice"),
     ("buyer: mr smith, {terms}", "expected a name that's one word of the letters a to z"),
@@ -266,9 +267,10 @@ test "a week's chances total at most 100% over all buyers" {
     == "0: the chances of offers in week 2 total more than 100%"
 }
 
-test "closing too late is a mistake only for today's buyer" {
+test "closing too late is a mistake only if none of today's offers is in time" {
   sale = cash + "fallback: 1\noffer: 2 from cash\n"
   expect complaint(sale + "deadline: 2 weeks\nclosing: 3 weeks") == "no complaint"
+  expect complaint(sale + "deadline: 1 week\noffer: 1") == "no complaint"
   expect complaint(sale + "deadline: 1 week")
     == "0: closing takes too long for any of today's offers to close by the deadline"
 }

@@ -77,8 +77,8 @@ test "a cent decides the advice" with scenarios {
 
 test "each exit code" with scenarios {
   with_tool(() => {
-    expect run_command("", input: "offer: 1\noffer: 2")
-      == CommandResult { exit_code: 1, stderr: "keep-waiting: line 2: 'offer' is given twice\n" }
+    expect run_command("", input: "offer: 1\ndeadline: 1 week\ndeadline: 2 weeks")
+      == CommandResult { exit_code: 1, stderr: "keep-waiting: line 3: 'deadline' is given twice\n" }
     expect run_command("", input: "offer: 1")
       == CommandResult { exit_code: 1, stderr: "keep-waiting: there's no 'deadline:' line\n" }
     expect run_command("x")
@@ -171,5 +171,320 @@ test "a misspelled buyer is named" with scenarios {
     chance: 10% of 310,000 from csah
     """
   stderr = "keep-waiting: line 5: no 'buyer:' line describes 'csah'\n"
+  expect_result("", description, CommandResult { exit_code: 1, stderr })
+}
+
+test "a quick, safe offer beats a higher one" with scenarios {
+  description = """
+    offer: 397,000
+    offer: 392,000 from cash
+    deadline: 20 weeks
+    fallback: 350,000
+    closing: 6 weeks
+    collapse: 25%
+    buyer: cash, closing 2 weeks, collapse 3%
+    chance: 4% of 425,000
+    chance: 8% of 410,000
+    chance: 12% of 395,000
+    chance: 10% of 380,000
+    cost: 600
+    """
+  stdout = """
+    ACCEPT: today's offer is 392,000.00 from cash, and the lowest worth accepting is 391,228.90.
+
+         Offer  From   Average if accepted
+    392,000.00  cash            390,672.16
+    397,000.00  usual           389,534.28
+
+    If today's offer closes, it nets 390,800.00. The fallback nets 338,000.00.
+
+                                       Accept        Wait
+    Average net proceeds           390,672.16  389,924.19
+    Sells by week 20                   99.49%      85.02%
+    Ends worse than today's offer       1.81%      50.53%
+    Ends the same                      97.00%       0.00%
+    Ends better                         1.19%      49.47%
+
+    Exact odds
+    Accepting sells by week 20  379533250428838880011/381469726562500000000
+    Refusing sells by week 20   4054095309800967028341/4768371582031250000000
+    Refusing ends worse         1204777959175867325881/2384185791015625000000
+
+    Accept at least
+     Week       usual        cash
+    today  397,519.89  391,228.90
+        1  396,715.23  390,190.22
+        2  395,667.00  389,060.44
+        3  394,609.86  387,802.37
+        4  393,504.12  386,343.30
+        5  392,424.52  384,682.95
+        6  391,675.47  382,872.69
+        7  391,841.41  381,108.50
+        8  393,804.49  379,728.71
+        9  391,058.53  377,865.82
+       10  387,445.44  375,379.81
+       11  382,691.36  372,092.81
+       12  375,896.00  367,350.52
+       13  365,600.00  359,525.78
+       14  350,000.00  347,600.00
+       15           -  348,200.00
+       16           -  348,800.00
+       17           -  349,400.00
+       18           -  350,000.00
+    A later offer can't close by week 20.
+
+    Net proceeds if you accept
+    418,400.00 to 419,600.00   0.21%
+    416,000.00 to 417,800.00   0.11%
+    414,200.00 to 415,400.00   0.05%
+    413,000.00 to 413,600.00   0.02%
+    404,000.00 to 404,600.00   0.32%
+    402,200.00 to 403,400.00   0.24%
+    400,400.00 to 401,600.00   0.12%
+    398,000.00 to 399,800.00   0.12%
+                  390,800.00  97.00%  #######################################
+    388,400.00 to 389,600.00   0.63%
+    386,000.00 to 387,800.00   0.33%
+    384,200.00 to 385,400.00   0.16%
+    383,000.00 to 383,600.00   0.07%
+    368,000.00 to 369,200.00   0.10%
+                  338,000.00   0.51%
+
+    Net proceeds if you wait
+    420,200.00 to 420,800.00   5.64%  ##
+    418,400.00 to 419,600.00   5.43%  ##
+    416,000.00 to 417,800.00   3.07%  #
+    414,200.00 to 415,400.00   1.65%  #
+    413,000.00 to 413,600.00   0.70%
+    404,000.00 to 405,800.00  19.46%  ########
+    402,200.00 to 403,400.00   6.27%  ###
+    400,400.00 to 401,600.00   3.73%  #
+    398,000.00 to 399,800.00   3.52%  #
+    388,400.00 to 389,600.00  16.29%  #######
+    386,000.00 to 387,800.00   9.21%  ####
+    384,200.00 to 385,400.00   4.95%  ##
+    383,000.00 to 383,600.00   2.10%  #
+    368,000.00 to 369,200.00   3.00%  #
+                  338,000.00  14.98%  ######
+
+    """
+  expect_result("", description, CommandResult { stdout })
+}
+
+test "several offers from the usual buyer" with scenarios {
+  description = """
+    offer: 290,000
+    offer: 300,000
+    offer: 290,000
+    deadline: 2 weeks
+    fallback: 280,000
+    closing: 0 weeks
+    collapse: 20%
+    lost: 1 week
+    chance: 50% of 320,000
+    """
+  stdout = """
+    KEEP WAITING: today's offer is 300,000.00, and the lowest worth accepting is 306,000.00.
+
+         Offer  From   Average if accepted
+    300,000.00  usual           299,200.00
+    290,000.00  usual           291,200.00
+    290,000.00  usual           291,200.00
+
+    If today's offer closes, it nets 300,000.00. The fallback nets 280,000.00.
+
+                                       Accept        Wait
+    Average net proceeds           299,200.00  304,000.00
+    Sells by week 2                    88.00%      60.00%
+    Ends worse than today's offer      12.00%      40.00%
+    Ends the same                      80.00%       0.00%
+    Ends better                         8.00%      60.00%
+
+    Exact odds
+    Accepting sells by week 2  22/25
+    Refusing sells by week 2   3/5
+    Refusing ends worse        2/5
+
+     Week  Accept at least
+    today       306,000.00
+        1       300,000.00
+        2       280,000.00
+
+    Net proceeds if you accept
+    320,000.00   8.00%  2/25
+    300,000.00  80.00%  4/5
+    280,000.00  12.00%  3/25
+
+    Net proceeds if you wait
+    320,000.00  60.00%  3/5
+    280,000.00  40.00%  2/5
+
+    """
+  expect_result("--exact", description, CommandResult { stdout })
+}
+
+test "the offer that stays may return" with scenarios {
+  description = """
+    offer: 310,000
+    offer: 300,000 from cash
+    deadline: 2 weeks
+    fallback: 200,000
+    closing: 1 week
+    collapse: 50%
+    buyer: cash, closing 0 weeks, collapse 0%
+    chance: 25% of 440,000 in week 1
+    chance: 50% of 320,000 in week 1
+    cost: 1,000
+    returns: 100% in week 1
+    """
+  stdout = """
+    KEEP WAITING: today's offer is 300,000.00 from cash, and the lowest worth accepting is 315,000.00.
+
+         Offer  From   Average if accepted
+    300,000.00  cash            300,000.00
+    310,000.00  usual           253,500.00
+
+    If today's offer closes, it nets 300,000.00. The fallback nets 198,000.00.
+
+                                       Accept        Wait
+    Average net proceeds           300,000.00  303,750.00
+    Sells by week 2                   100.00%      87.50%
+    Ends worse than today's offer       0.00%      87.50%
+    Ends the same                     100.00%       0.00%
+    Ends better                         0.00%      12.50%
+
+    Exact odds
+    Accepting sells by week 2  1
+    Refusing sells by week 2   7/8
+    Refusing ends worse        7/8
+
+    Accept at least
+     Week       usual        cash
+    today  436,000.00  315,000.00
+        1  200,000.00  199,000.00
+        2           -  200,000.00
+
+    Net proceeds if you accept
+    300,000.00  100.00%  1
+
+    Net proceeds if you wait
+    438,000.00  12.50%  1/8
+    299,000.00  75.00%  3/4
+    198,000.00  12.50%  1/8
+
+    """
+  expect_result("--exact", description, CommandResult { stdout })
+}
+
+test "one offer is too late, and the other's buyer has no threshold" with scenarios {
+  description = """
+    offer: 350,000
+    offer: 330,000 from dreamer
+    deadline: 2 weeks
+    fallback: 200,000
+    closing: 3 weeks
+    collapse: 10%
+    buyer: dreamer, closing 1 week, collapse 100%, lost 1 week
+    buyer: cash, closing 0 weeks, collapse 20%, lost 1 week
+    chance: 50% of 300,000 from cash
+    """
+  stdout = """
+    KEEP WAITING: today's offer is 330,000.00 from dreamer, and no price is worth accepting.
+
+         Offer  From     Average if accepted
+    330,000.00  dreamer           240,000.00
+    350,000.00  usual               too late
+
+    If today's offer closes, it nets 330,000.00. The fallback nets 200,000.00.
+
+                                       Accept        Wait
+    Average net proceeds           240,000.00  260,000.00
+    Sells by week 2                    40.00%      60.00%
+    Ends worse than today's offer     100.00%     100.00%
+    Ends the same                       0.00%       0.00%
+    Ends better                         0.00%       0.00%
+
+    Exact odds
+    Accepting sells by week 2  2/5
+    Refusing sells by week 2   3/5
+    Refusing ends worse        1
+
+    Accept at least
+     Week  usual  dreamer        cash
+    today      -        -  265,000.00
+        1      -        -  250,000.00
+        2      -        -  200,000.00
+
+    Net proceeds if you accept
+    300,000.00  40.00%  2/5
+    200,000.00  60.00%  3/5
+
+    Net proceeds if you wait
+    300,000.00  60.00%  3/5
+    200,000.00  40.00%  2/5
+
+    """
+  expect_result("--exact", description, CommandResult { stdout })
+}
+
+test "ties go to the safer buyer, and then to the one listed first" with scenarios {
+  description = """
+    offer: 300,000
+    offer: 400,000 from jones
+    offer: 400,000 from smith
+    deadline: 1 week
+    fallback: 200,000
+    closing: 0 weeks
+    collapse: 0%
+    buyer: smith, closing 1 week, collapse 50%
+    buyer: jones, closing 1 week, collapse 50%
+    """
+  stdout = """
+    ACCEPT: today's offer is 300,000.00 from usual, and the lowest worth accepting is 200,000.00.
+
+         Offer  From   Average if accepted
+    300,000.00  usual           300,000.00
+    400,000.00  smith           300,000.00
+    400,000.00  jones           300,000.00
+
+    If today's offer closes, it nets 300,000.00. The fallback nets 200,000.00.
+
+                                       Accept        Wait
+    Average net proceeds           300,000.00  200,000.00
+    Sells by week 1                   100.00%       0.00%
+    Ends worse than today's offer       0.00%     100.00%
+    Ends the same                     100.00%       0.00%
+    Ends better                         0.00%       0.00%
+
+    Exact odds
+    Accepting sells by week 1  1
+    Refusing sells by week 1   0
+    Refusing ends worse        1
+
+    Accept at least
+     Week       usual       smith       jones
+    today  200,000.00  200,000.00  200,000.00
+        1  200,000.00           -           -
+
+    Net proceeds if you accept
+    300,000.00  100.00%  ########################################
+
+    Net proceeds if you wait
+    200,000.00  100.00%  ########################################
+
+    """
+  expect_result("", description, CommandResult { stdout })
+}
+
+test "none of today's offers can close in time" with scenarios {
+  description = """
+    offer: 300,000 from chain
+    offer: 310,000 from chain
+    deadline: 4 weeks
+    fallback: 250,000
+    buyer: chain, closing 5 weeks, collapse 30%
+    """
+  stderr =
+    "keep-waiting: closing takes too long for any of today's offers to close by the deadline\n"
   expect_result("", description, CommandResult { exit_code: 1, stderr })
 }

@@ -103,7 +103,7 @@ test "the worths and the thresholds are the model's" (sale: SmallSale) {
   thresholds = plan.thresholds().map(row => row[0] else panic("a lone buyer has a threshold"))
   expect thresholds.size == sale.open_weeks + 1
   for week, threshold in thresholds {
-    offer = plan.sale.offer
+    offer = plan.sale.offers[0]
     expect plan.worth_of_accepting(week, offer).exact()
       == exact(worth(sale.accept(week, sale.offer)))
     expect plan.worth_of_waiting(week, offer).exact() == exact(worth(sale.wait(week, sale.offer)))
@@ -115,7 +115,7 @@ test "the worths and the thresholds are the model's" (sale: SmallSale) {
 
 test "the endings are the model's" (sale: SmallSale, today: forecast.Choice) {
   plan = plan_for(sale.description())
-  endings = forecast.endings(plan, plan.thresholds(), today)
+  endings = forecast.endings(plan, plan.thresholds(), plan.sale.offers[0], today)
   futures = if today is :accept { sale.accept(0, sale.offer) } else { sale.wait(0, sale.offer) }
   var expected = Map<(Int, Bool), Int>()
   for future in futures {

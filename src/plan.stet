@@ -126,6 +126,15 @@ pub fn Plan.thresholds(self) -> List<Thresholds> {
   })
 }
 
+// Today's offers, starting with the one that stays.
+pub fn Plan.ranked_offers(self) -> List<Offer> {
+  claim defined.is_ranking(@sale, result)
+
+  var ranked = copy @sale.offers
+  ranked.sort_with((one, other) => @outranks(0, one, other))
+  ranked
+}
+
 // The offer that stays, when one may have returned and a new one may have come.
 pub fn Plan.on_the_table(self, week: Size, returned: Offer?, fresh: Offer?) -> Offer? {
   claim result == defined.on_the_table(@sale, week, returned, fresh)

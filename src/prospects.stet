@@ -41,6 +41,7 @@ spec fn average_prospects(course: Course, week: Int, positions: Odds<Position>) 
 spec fn is_on_course(
   sale: Sale,
   thresholds: [Thresholds],
+  offer: Offer,
   today: Choice,
   week: Int,
   positions: Odds<Position>,
@@ -48,27 +49,28 @@ spec fn is_on_course(
   positions.total.value() * scale(sale, week) == following.denominator(sale, today)
     and every measure: Measure {
       course = Course { sale, thresholds, measure }
-      average_prospects(course, week, positions) == course.choosing(today)
+      average_prospects(course, week, positions) == course.choosing(offer, today)
     }
 }
 
 proof fn starts_on_course(
   sale: Sale,
   thresholds: [Thresholds],
+  offer: Offer,
   today: Choice,
   any_price: Thresholds,
   start: Odds<Position>,
   positions: Odds<Position>,
 ) {
   require start.branches.size == 1, start.total.value() == 1
-  require start.branches[0].outcome == :on_market(sale.offer)
+  require start.branches[0].outcome == :on_market(offer)
   require positions
     == if today is :accept { after_choice(sale, start, 0, any_price) } else { start }
-  claim is_on_course(sale, thresholds, today, 0, positions)
+  claim is_on_course(sale, thresholds, offer, today, 0, positions)
 
   prove every measure: Measure {
     course = Course { sale, thresholds, measure }
-    average_prospects(course, 0, positions) == course.choosing(today)
+    average_prospects(course, 0, positions) == course.choosing(offer, today)
   } by {
     if today is :accept {
       choice_keeps_prospects(Course { sale, thresholds, measure }, 0, any_price, start, positions)
@@ -80,6 +82,7 @@ proof fn stays_on_course(
   plan: Plan,
   sale: Sale,
   thresholds: [Thresholds],
+  offer: Offer,
   today: Choice,
   week: Size,
   positions: Odds<Position>,
@@ -88,11 +91,11 @@ proof fn stays_on_course(
   chosen: Odds<Position>,
 ) {
   require week < last_week(sale), thresholds.size == last_week(sale) + 1
-  require is_on_course(sale, thresholds, today, week, positions)
+  require is_on_course(sale, thresholds, offer, today, week, positions)
   require returned == after_returns(positions, week, sale.weeks[week].return_chance)
   require offered == after_new_offers(plan, returned, week + 1, sale.weeks[week].offers)
   require chosen == after_choice(sale, offered, week + 1, thresholds[week + 1])
-  claim is_on_course(sale, thresholds, today, week + 1, chosen)
+  claim is_on_course(sale, thresholds, offer, today, week + 1, chosen)
 
   next = sale.weeks[week]
   prove returned.total.value() == positions.total.value() * out_of(next.return_chance)
@@ -101,7 +104,7 @@ proof fn stays_on_course(
   prove chosen.total.value() * scale(sale, week + 1) == positions.total.value() * scale(sale, week)
   prove every measure: Measure {
     course = Course { sale, thresholds, measure }
-    average_prospects(course, week + 1, chosen) == course.choosing(today)
+    average_prospects(course, week + 1, chosen) == course.choosing(offer, today)
   } by {
     course = Course { sale, thresholds, measure }
     returns_keep_prospects(course, week, positions, returned)
@@ -113,21 +116,23 @@ proof fn stays_on_course(
 proof fn ends_on_course(
   sale: Sale,
   thresholds: [Thresholds],
+  offer: Offer,
   today: Choice,
   positions: Odds<Position>,
   all: Odds<Ending>,
 ) {
-  require is_on_course(sale, thresholds, today, last_week(sale), positions)
+  require is_on_course(sale, thresholds, offer, today, last_week(sale), positions)
   require all.total == positions.total
   require every ending: Ending {
     weight_for(all.branches, ending)
       == weighted(positions.branches, position => odds.one_if(position.ending(sale) == ending))
   }
 
-  claim following.are_odds_of(all, sale, thresholds, today)
+  claim following.are_odds_of(all, sale, thresholds, offer, today)
 
   prove every measure: Measure {
-    following.average_of(all, measure) == Course { sale, thresholds, measure }.choosing(today)
+    following.average_of(all, measure)
+      == Course { sale, thresholds, measure }.choosing(offer, today)
   } by {
     averages.after_map(
       positions,

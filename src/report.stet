@@ -10,8 +10,9 @@ import ./sale as sales { Sale, Thresholds }
 pub fn write(plan: Plan, is_exact: Bool = false) -> Text {
   sale = plan.sale
   figures = Figures(plan)
-  sections = [
-    advice(sale, figures),
+  var sections: List<Text> = [advice(sale, figures)]
+  if figures.offers.size > 1 { sections.push(offer_table(sale, figures)) }
+  sections += [
     comparison(sale, figures),
     exact_odds(sale, figures),
     threshold_table(sale, figures.thresholds),
@@ -28,7 +29,7 @@ fn advice(sale: Sale, figures: Figures) -> Text {
     :wait => "KEEP WAITING"
   }
 
-  offer = sale.offer
+  offer = figures.offers[0]
   from = if names_buyers(sale) { " from {sale.buyer_of(offer).name}" } else { "" }
   lowest = match figures.thresholds[0][offer.buyer] {
     some(price) => "the lowest worth accepting is {show(price)}"
@@ -40,6 +41,16 @@ fn advice(sale: Sale, figures: Figures) -> Text {
 
 // The usual buyer is only named if there's another.
 fn names_buyers(sale: Sale) -> Bool { sale.buyers.size > 1 }
+
+fn offer_table(sale: Sale, figures: Figures) -> Text {
+  var rows: List<List<Text>> = [["Offer", "From", "Average if accepted"]]
+  for at, offer in figures.offers {
+    average = if figures.averages[at] is some(net) { show(net) } else { "too late" }
+    rows.push([show(offer.price), sale.buyer_of(offer).name, average])
+  }
+
+  unicode.format_table(rows, [:right, :left, :right])
+}
 
 fn comparison(sale: Sale, figures: Figures) -> Text {
   left = summary(sale, figures.accepted)

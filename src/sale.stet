@@ -31,7 +31,8 @@ pub fn costs_never_fall(weeks: [Week]) -> Bool {
 }
 
 pub type Sale {
-  pub readonly offer: Offer,
+  // The offers in hand today.
+  pub readonly offers: List<Offer>,
   pub readonly fallback: Amount,
   // Week 1 comes first.
   pub readonly weeks: Weeks,
@@ -41,14 +42,15 @@ pub type Sale {
   pub readonly collapse_total: Integer,
 }
   claim @buyers.size > 0 and @shortest_closing <= @weeks.size and @collapse_total.value() > 0
+  claim any offer in @offers { can_close(@buyers, offer, @weeks.size) }
   claim every buyer in @buyers {
     buyer.closing_weeks >= @shortest_closing
       and buyer.collapse_chance.denominator.value() == @collapse_total.value()
   }
 
-pub fn Sale.new(offer: Offer, fallback: Amount, take weeks: Weeks, buyers: [Buyer]) -> Sale {
-  require offer.buyer < buyers.size and buyers[offer.buyer].closing_weeks <= weeks.size
-  claim result.offer == offer and result.fallback == fallback and result.weeks == old weeks
+pub fn Sale.new(offers: [Offer], fallback: Amount, take weeks: Weeks, buyers: [Buyer]) -> Sale {
+  require offers.any(offer => can_close(buyers, offer, weeks.size))
+  claim result.offers == offers and result.fallback == fallback and result.weeks == old weeks
   claim any buyer in buyers { buyer.closing_weeks == result.shortest_closing }
   claim result.buyers.size == buyers.size and every at, buyer in result.buyers {
     buyer == Buyer { ..buyers[at], collapse_chance: buyer.collapse_chance }
@@ -62,7 +64,7 @@ pub fn Sale.new(offer: Offer, fallback: Amount, take weeks: Weeks, buyers: [Buye
 
   quickest = buyers.min_by(buyer => buyer.closing_weeks) else panic("an offer has a buyer")
   Sale {
-    offer,
+    offers,
     fallback,
     weeks,
     buyers: buyers.map(buyer => Buyer {
@@ -84,7 +86,11 @@ pub fn Sale.week_after(self, week: Size) -> read Week { @weeks[week] }
 pub fn Sale.buyer_of(self, offer: Offer) -> read Buyer { @buyers[offer.buyer] }
 
 pub fn Sale.is_in_time(self, week: Size, offer: Offer) -> Bool {
-  @buyers.get(offer.buyer) is some(buyer) and week + buyer.closing_weeks <= @deadline()
+  can_close(@buyers, offer, @deadline() - week)
+}
+
+pub fn can_close(buyers: [Buyer], offer: Offer, weeks_left: Int) -> Bool {
+  buyers.get(offer.buyer) is some(buyer) and buyer.closing_weeks <= weeks_left
 }
 
 // What the owner keeps from a sale that closes in this week.

@@ -10,7 +10,12 @@ fn two_buyers() -> Sale {
     Buyer { name: "cash", closing_weeks: 0, collapse_chance: chance("1/6"), lost_weeks: 0 },
   ]
 
-  Sale(helpers.usual(100), 5, [quiet_week(1), quiet_week(3), quiet_week(7), quiet_week(8)], buyers)
+  Sale(
+    [helpers.usual(100)],
+    5,
+    [quiet_week(1), quiet_week(3), quiet_week(7), quiet_week(8)],
+    buyers,
+  )
 }
 
 test "costs run until a sale closes, on its own buyer's terms" {
@@ -23,7 +28,7 @@ test "costs run until a sale closes, on its own buyer's terms" {
 
 test "the quickest buyer sets the last week" {
   sale = two_buyers()
-  slow = Sale(sale.offer, sale.fallback, sale.weeks, sale.buyers[..1])
+  slow = Sale(sale.offers, sale.fallback, sale.weeks, sale.buyers[..1])
   expect sale.last_week() == 4 and slow.last_week() == 3
   expect [0, 3].map(week => slow.last_lost_week(week, slow.buyers[0])) == [2, 3]
   expect sale.buyers.map(buyer => sale.last_lost_week(3, buyer)) == [4, 3]

@@ -95,6 +95,13 @@ pub spec fn on_the_table(sale: Sale, week: Int, returned: Offer?, fresh: Offer?)
   if fresh is some(later) and outranks(sale, week, later, earlier) { fresh } else { returned }
 }
 
+// Whether these are today's offers, with none after one that it outranks.
+pub spec fn is_ranking(sale: Sale, ranked: [Offer]) -> Bool {
+  is_permutation(ranked, sale.offers) and every later in 0..ranked.size {
+    every earlier in 0..later { not outranks(sale, 0, ranked[later], ranked[earlier]) }
+  }
+}
+
 // Whether `one` stays when it meets `other`.
 pub spec fn outranks(sale: Sale, week: Int, one: Offer, other: Offer) -> Bool {
   decreases (weeks_left(sale, week), 4)
