@@ -4,36 +4,83 @@ import ./forecast
 import ./helpers { plan_for }
 import ./money { Money }
 import ./report
+import ./sale as sales { Offer, Thresholds }
 
 type Sixths = Int where 0 <= it <= 6
 type FewSixths = Int where 0 <= it <= 3
 type Cents = Int where 0 <= it <= 40
 type FewCents = Int where 0 <= it <= 3
 type Weeks = Int where 0 <= it <= 4
+type Position = Int where 0 <= it <= 2
+type OtherOffers = List<SmallOffer> where it.size <= 2
+type OtherBuyers = List<SmallBuyer> where it.size <= 2
 
-data SmallWeek { offers: [(Cents, FewSixths); 2], returns: Sixths, cost: FewCents }
+const names: List<Text> = ["usual", "smith", "jones"]
+
+data SmallBuyer { closing: Weeks, lost: Weeks, collapse: Sixths }
+data SmallOffer { price: Cents, from: Position }
+data SmallWeek { offers: [(SmallOffer, FewSixths); 2], returns: Sixths, cost: FewCents }
 
 data SmallSale {
-  offer: Cents,
+  offer: SmallOffer,
+  other_offers: OtherOffers,
   fallback: Cents,
   weeks: [SmallWeek; 8],
   open_weeks: Weeks,
-  closing: Weeks,
-  lost: Weeks,
-  collapse: Sixths,
+  usual: SmallBuyer,
+  other_buyers: OtherBuyers,
 }
 
-fn SmallSale.deadline(self) -> Int { @open_weeks + @closing }
+fn SmallSale.buyers(self) -> List<SmallBuyer> { [@usual] + @other_buyers }
+
+// An offer at any price, since a threshold can be far above those that are drawn.
+data Bid { price: Int, buyer: Int }
+
+// An offer is drawn without knowing how many buyers there are.
+fn SmallSale.bid(self, offer: SmallOffer) -> Bid {
+  Bid { price: offer.price, buyer: offer.from % (1 + @other_buyers.size) }
+}
+
+fn SmallSale.buyer(self, offer: Bid) -> SmallBuyer { @buyers()[offer.buyer] }
+
+fn SmallSale.quickest(self) -> Int {
+  @buyers().find_min_by(buyer => buyer.closing) else panic("there's the usual buyer")
+}
+
+fn SmallSale.deadline(self) -> Int { @open_weeks + @buyers()[@quickest()].closing }
+
+fn SmallSale.is_in_time(self, week: Int, offer: Bid) -> Bool {
+  week + @buyer(offer).closing <= @deadline()
+}
+
+// A description is refused unless one of these is in time.
+fn SmallSale.offers(self) -> List<Bid> {
+  drawn = ([@offer] + @other_offers).map(offer => @bid(offer))
+  if drawn.any(offer => @is_in_time(0, offer)) { return drawn }
+  drawn + [Bid { price: @offer.price, buyer: @quickest() }]
+}
+
+fn SmallSale.written(self, offer: Bid) -> Text {
+  from = if offer.buyer == 0 { "" } else { " from {names[offer.buyer]}" }
+  "{Money.units(offer.price)}{from}"
+}
 
 fn SmallSale.description(self) -> Text {
-  var text = "offer: {Money.units(@offer)}; fallback: {Money.units(@fallback)};"
-  text += "deadline: {@deadline()} weeks; closing: {@closing} weeks;"
-  text += "lost: {@lost} weeks; collapse: {@collapse}/6;"
+  var text = @offers().map(offer => "offer: {@written(offer)};").join("")
+  text += "fallback: {Money.units(@fallback)}; deadline: {@deadline()} weeks;"
+  text += "closing: {@usual.closing} weeks;"
+  text += "lost: {@usual.lost} weeks; collapse: {@usual.collapse}/6;"
+  for index, buyer in @other_buyers {
+    common = buyer.collapse.gcd(6)  // So that the denominators differ.
+    text += "buyer: {names[index + 1]}, closing {buyer.closing} weeks,"
+    text += "collapse {buyer.collapse / common}/{6 / common}, lost {buyer.lost} weeks;"
+  }
+
   for index, week in @weeks[..@deadline()] {
     when = "in week {index + 1};"
     text += "cost: {Money.units(week.cost)} {when} returns: {week.returns}/6 {when}"
-    for (price, sixths) in week.offers {
-      text += "chance: {sixths}/6 of {Money.units(price)} {when}"
+    for (offer, sixths) in week.offers {
+      text += "chance: {sixths}/6 of {@written(@bid(offer))} {when}"
     }
   }
 
@@ -54,13 +101,14 @@ fn share(sixths: Int, futures: fn() -> List<Future>) -> List<Future> {
 
 fn SmallSale.paid_by(self, week: Int) -> Int { @weeks[..week].sum(past => past.cost) }
 
-fn SmallSale.accept(self, week: Int, price: Int) -> List<Future> {
-  closed = Future { net: price - @paid_by(week + @closing), is_sold: true }
-  share(6 - @collapse, () => [closed]) + share(@collapse, () => @wait(week + @lost, none))
+fn SmallSale.accept(self, week: Int, offer: Bid) -> List<Future> {
+  SmallBuyer { closing, lost, collapse } = @buyer(offer)
+  closed = Future { net: offer.price - @paid_by(week + closing), is_sold: true }
+  share(6 - collapse, () => [closed]) + share(collapse, () => @wait(week + lost, none))
 }
 
-fn SmallSale.wait(self, week: Int, refused: Int?) -> List<Future> {
-  if week + 1 + @closing > @deadline() {
+fn SmallSale.wait(self, week: Int, refused: Bid?) -> List<Future> {
+  if week >= @open_weeks {
     return [Future { net: @fallback - @paid_by(@deadline()), is_sold: false }]
   }
 
@@ -69,24 +117,47 @@ fn SmallSale.wait(self, week: Int, refused: Int?) -> List<Future> {
     + share(6 - returns, () => @hear_offers(week + 1, none))
 }
 
-fn SmallSale.hear_offers(self, week: Int, returned: Int?) -> List<Future> {
+fn SmallSale.hear_offers(self, week: Int, returned: Bid?) -> List<Future> {
   offers = @weeks[week - 1].offers
-  var futures = share(6 - offers[0].1 - offers[1].1, () => @choose(week, returned))
-  for (price, sixths) in offers {
-    futures += share(sixths, () => @choose(week, max(price, returned else price)))
+  held = returned.map(offer => @weigh(week, offer))
+  var futures = share(6 - offers[0].1 - offers[1].1, () => {
+    if held is some(alone) { alone.futures } else { @wait(week, none) }
+  })
+
+  for (offer, sixths) in offers {
+    futures += share(sixths, () => {
+      fresh = @weigh(week, @bid(offer))
+      if held is some(rival) and rival.rank > fresh.rank { rival.futures } else { fresh.futures }
+    })
   }
 
   futures
 }
 
-fn SmallSale.choose(self, week: Int, offer: Int?) -> List<Future> {
-  waiting = @wait(week, offer)
-  accepting = @accept(week, offer else return waiting)
-  if worth(accepting) >= worth(waiting) { accepting } else { waiting }
+// What comes of the better choice about an offer. Where offers meet, the highest rank stays.
+data Weighed { futures: List<Future>, rank: List<Int> }
+
+fn SmallSale.weigh(self, week: Int, offer: Bid) -> Weighed {
+  var futures = @wait(week, offer), to_accept = Int.min_value()
+  if @is_in_time(week, offer) {
+    accepting = @accept(week, offer)
+    to_accept = worth(accepting)
+    if to_accept >= worth(futures) { futures = accepting }
+  }
+
+  Weighed {
+    rank: [worth(futures), to_accept, -@buyer(offer).collapse, offer.price, -offer.buyer],
+    futures,
+  }
 }
 
-fn SmallSale.is_worth_accepting(self, week: Int, price: Int) -> Bool {
-  worth(@accept(week, price)) >= worth(@wait(week, price))
+fn SmallSale.ranked_offers(self) -> List<Bid> {
+  ranks = @offers().map(offer => (@weigh(0, offer).rank, offer))
+  ranks.sorted_by(ranked => ranked.0[..]).reversed().map(ranked => ranked.1)
+}
+
+fn SmallSale.is_worth_accepting(self, week: Int, offer: Bid) -> Bool {
+  @is_in_time(week, offer) and worth(@accept(week, offer)) >= worth(@wait(week, offer))
 }
 
 fn parts_where(futures: [Future], holds: fn(Future) -> Bool) -> Int {
@@ -100,23 +171,35 @@ fn exact(parts: Int) -> Text {
 
 test "the worths and the thresholds are the model's" (sale: SmallSale) {
   plan = plan_for(sale.description())
-  thresholds = plan.thresholds().map(row => row[0] else panic("a lone buyer has a threshold"))
+  thresholds = plan.thresholds()
   expect thresholds.size == sale.open_weeks + 1
-  for week, threshold in thresholds {
-    offer = plan.sale.offers[0]
-    expect plan.worth_of_accepting(week, offer).exact()
-      == exact(worth(sale.accept(week, sale.offer)))
-    expect plan.worth_of_waiting(week, offer).exact() == exact(worth(sale.wait(week, sale.offer)))
-    expect sale.is_worth_accepting(week, sale.offer) == (offer.price >= threshold)
-    expect sale.is_worth_accepting(week, threshold.units)
-    expect threshold == 0 or not sale.is_worth_accepting(week, threshold.units - 1)
+  for week, row in thresholds {
+    expect row.size == sale.buyers().size
+    for buyer, threshold in row {
+      bid = Bid { price: sale.offer.price, buyer }
+      offer = Offer { price: Money.units(bid.price), buyer }
+      if sale.is_in_time(week, bid) {
+        expect plan.worth_of_accepting(week, offer).exact() == exact(worth(sale.accept(week, bid)))
+      }
+
+      expect plan.worth_of_waiting(week, offer).exact() == exact(worth(sale.wait(week, bid)))
+      expect sale.is_worth_accepting(week, bid)
+        == (threshold is some(lowest) and offer.price >= lowest)
+      if threshold?.units is some(price) {
+        expect sale.is_worth_accepting(week, Bid { ..bid, price })
+        expect price == 0 or not sale.is_worth_accepting(week, Bid { ..bid, price: price - 1 })
+      } else {
+        expect not sale.is_worth_accepting(week, Bid { ..bid, price: 1_000_000 })
+      }
+    }
   }
 }
 
 test "the endings are the model's" (sale: SmallSale, today: forecast.Choice) {
   plan = plan_for(sale.description())
-  endings = forecast.endings(plan, plan.thresholds(), plan.sale.offers[0], today)
-  futures = if today is :accept { sale.accept(0, sale.offer) } else { sale.wait(0, sale.offer) }
+  endings = forecast.endings(plan, plan.thresholds(), plan.ranked_offers()[0], today)
+  offer = sale.ranked_offers()[0]
+  futures = if today is :accept { sale.accept(0, offer) } else { sale.wait(0, offer) }
   var expected = Map<(Int, Bool), Int>()
   for future in futures {
     expected.get_or_insert((future.net, future.is_sold), 0) += future.parts
@@ -154,19 +237,64 @@ fn listing(futures: [Future]) -> Text {
   rows.join("\n")
 }
 
+fn SmallSale.offer_table(self, offers: [Bid]) -> Text {
+  var text = "Offer From Average if accepted\n"
+  for offer in offers {
+    average = if @is_in_time(0, offer) {
+      two_places(nearest(worth(@accept(0, offer))))
+    } else {
+      "too late"
+    }
+
+    text += "{two_places(offer.price)} {names[offer.buyer]} {average}\n"
+  }
+
+  text
+}
+
+fn SmallSale.threshold_table(self, thresholds: [Thresholds]) -> Text {
+  columns = names[..@buyers().size].join(" ")
+  var text = if @other_buyers.is_empty() {
+    "Week Accept at least\n"
+  } else {
+    "Accept at least\nWeek {columns}\n"
+  }
+
+  for week in 0..=@open_weeks {
+    text += if week == 0 { "today" } else { "{week}" }
+    for threshold in thresholds[week] {
+      text += if threshold is some(price) { " {two_places(price.units)}" } else { " -" }
+    }
+
+    text += "\n"
+  }
+
+  if @open_weeks < @deadline() { text += "A later offer can't close by week {@deadline()}.\n" }
+  text
+}
+
 // The lines of the report, without their padding. The thresholds have a test of their own, above.
-fn SmallSale.report(self, thresholds: [Int]) -> List<Text> {
-  accepted = @accept(0, @offer)
-  refused = @wait(0, @offer)
-  today = @offer - @paid_by(@closing)
+fn SmallSale.report(self, thresholds: [Thresholds]) -> List<Text> {
+  offers = @ranked_offers()
+  offer = offers[0]
+  accepted = @accept(0, offer)
+  refused = @wait(0, offer)
+  today = offer.price - @paid_by(@buyer(offer).closing)
+  from = if @other_buyers.is_empty() { "" } else { " from {names[offer.buyer]}" }
+  lowest = match thresholds[0][offer.buyer] {
+    some(price) => "the lowest worth accepting is {two_places(price.units)}"
+    none => "no price is worth accepting"
+  }
+
   deadline = @deadline()
   verdict = if worth(accepted) >= worth(refused) { "ACCEPT" } else { "KEEP WAITING" }
   sold = [accepted, refused].map(futures => parts_where(futures, future => future.is_sold))
   worse = [accepted, refused].map(futures => parts_where(futures, future => future.net < today))
   same = [accepted, refused].map(futures => parts_where(futures, future => future.net == today))
   better = [accepted, refused].map(futures => parts_where(futures, future => future.net > today))
-  var text = """
-    {verdict}: today's offer is {two_places(@offer)}, and the lowest worth accepting is {two_places(thresholds[0])}.
+  var text = "{verdict}: today's offer is {two_places(offer.price)}{from}, and {lowest}.\n"
+  if offers.size > 1 { text += @offer_table(offers) }
+  text += """
     If today's offer closes, it nets {two_places(today)}. The fallback nets {two_places(@fallback - @paid_by(deadline))}.
     Accept Wait
     Average net proceeds {two_places(nearest(worth(accepted)))} {two_places(nearest(worth(refused)))}
@@ -178,12 +306,9 @@ fn SmallSale.report(self, thresholds: [Int]) -> List<Text> {
     Accepting sells by week {deadline} {exact(sold[0])}
     Refusing sells by week {deadline} {exact(sold[1])}
     Refusing ends worse {exact(worse[1])}
-    Week Accept at least
-    today {two_places(thresholds[0])}
 
     """
-  for week in 1..=@open_weeks { text += "{week} {two_places(thresholds[week])}\n" }
-  if @closing > 0 { text += "A later offer can't close by week {deadline}.\n" }
+  text += @threshold_table(thresholds)
   text += "Net proceeds if you accept\n{listing(accepted)}\n"
   text += "Net proceeds if you wait\n{listing(refused)}\n"
   unpadded(text)
@@ -195,6 +320,11 @@ fn unpadded(text: Str) -> List<Text> {
 
 test "every figure in the report is the model's" (sale: SmallSale) {
   plan = plan_for(sale.description())
-  expect unpadded(report.write(plan, is_exact: true))
-    == sale.report(plan.thresholds().filter_map(row => row[0]?.units))
+  expect unpadded(report.write(plan, is_exact: true)) == sale.report(plan.thresholds())
+}
+
+test "the order of the offer lines changes nothing" (sale: SmallSale, extra: SmallOffer) {
+  line = "offer: {sale.written(sale.bid(extra))};"
+  expect report.write(plan_for(line + sale.description()), is_exact: true)
+    == report.write(plan_for(sale.description() + line), is_exact: true)
 }
