@@ -23,9 +23,15 @@ type Stage {
   restarts: List<Integer>,
 }
 
-// The stages run backward, from the last week in which an offer can be accepted.
-pub type Plan { pub readonly sale: Sale, stages: List<Stage> }
+pub type Plan {
+  pub readonly sale: Sale,
+  // These run backward, from the last week in which an offer can be accepted.
+  stages: List<Stage>,
+  // Some offers' worths, by week. This is only for speed.
+  known_worths: Map<(Size, Offer), Integer> = Map(),
+}
   claim every at, stage in @stages { is_right(@sale, defined.last_week(@sale) - at, stage) }
+  claim every key, worth in @known_worths { worth.value() == defined.best(@sale, key.0, key.1) }
 
 spec fn is_right(sale: Sale, week: Int, stage: Stage) -> Bool {
   last = defined.last_week(sale)
@@ -54,8 +60,18 @@ pub fn Plan.new(take sale: Sale) -> Plan {
   claim result.stages.size == defined.last_week(result.sale) + 1
 
   var plan = Plan { stages: [last_stage(sale)], sale }
-  for week in reverse 0..plan.sale.last_week() { plan.stages.push(plan.earlier_stage(week)) }
+  for week in reverse 0..plan.sale.last_week() {
+    if plan.sale.buyers.size > 1 { plan.remember_worths(week + 1) }
+    plan.stages.push(plan.earlier_stage(week))
+  }
+
   plan
+}
+
+// Different buyers' offers are compared by worth every time they meet, and finding a worth from
+// scratch takes a pass through all the later weeks.
+fn Plan.remember_worths(edit self, week: Size) {
+  for offer in @sale.possible_offers(week) { @known_worths[(week, offer)] = @best(week, offer) }
 }
 
 pub fn Plan.accepts(self, week: Size, offer: Offer) -> Bool {
@@ -225,6 +241,7 @@ fn Plan.best(self, week: Size, offer: Offer?) -> Integer {
 
   rescale = @sale.collapse_total
   held = offer else return @stage(week).empty_handed.mul(rescale)
+  if @known_worths.get((week, held)) is some(worth) { return worth }
   waiting = @waiting(week, held).mul(rescale)
   if not @sale.is_in_time(week, held) { return waiting }
   accepting = @accepting(week, held)

@@ -128,3 +128,15 @@ pub fn Sale.top_price(self) -> Amount {
 
   top
 }
+
+// All the offers that could be on the table in this week, whether they're new or have returned.
+pub fn Sale.possible_offers(self, week: Size) -> Set<Offer> {
+  var offers = Set<Offer>()
+  for past in reverse @weeks[..week] {
+    offers.extend(past.offers.branches.filter_map(branch => branch.outcome))
+    if past.return_chance.numerator.is_zero() { return offers }
+  }
+
+  offers.extend(@offers)
+  offers
+}

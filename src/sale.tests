@@ -38,3 +38,12 @@ test "the buyers' chances of a collapse are put over one denominator" {
   chances = two_buyers().buyers.map(buyer => buyer.collapse_chance)
   expect chances.map(risk => "{risk.numerator}/{risk.denominator}") == ["3/12", "2/12"]
 }
+
+test "an offer could be on the table until a week in which none returns" {
+  sale = helpers.plan_for(
+    "offer: 1; deadline: 3 weeks; fallback: 0; chance: 1% of 2 in week 1;"
+      + "chance: 1% of 3 in week 2; returns: 1% in week 1; returns: 1% in week 3"
+  ).sale
+  (week, prices) = each((0, "1.00"), (1, "1.00 2.00"), (2, "3.00"), (3, "3.00"))
+  expect sale.possible_offers(week).map(offer => "{offer.price}").sorted().join(" ") == prices
+}

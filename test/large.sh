@@ -25,3 +25,22 @@ printf 'offer: 5\nfallback: 1\ndeadline: 520 weeks\nreturns: 100%%\n' > in
 echo 'chance: 1/2 of 9 in week 520' >> in
 "$PROGRAM" in > out
 grep -Eq '^Average net proceeds +5.00 +7.00$' out
+
+# Three buyers' offers meet in every week of four years. Only the quickest has the last weeks.
+cat > in <<'END'
+offer: 300,000
+offer: 295,000 from cash
+fallback: 250,000
+deadline: 208 weeks
+returns: 33%
+cost: 437.19
+closing: 6 weeks
+collapse: 17%
+buyer: cash, closing 2 weeks, collapse 3%
+buyer: chain, closing 12 weeks, collapse 1/3
+END
+for step in $(seq 7); do
+  for buyer in usual cash chain; do echo "chance: 1.3% of $((280000 + step * 7000)) from $buyer"; done
+done >> in
+"$PROGRAM" in > out
+grep -Eq '^ +206 +- +250,000.00 +-$' out
