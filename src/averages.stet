@@ -49,6 +49,19 @@ pub proof fn after_gambles<T: Key>(
   claim weighted(after.branches, measure) == weighted(before.branches, start => {
     average_after_gamble(start, total, chance_of, change, measure)
   })
+
+  hits = ways_if(true, before.branches, total, chance_of, change)
+  misses = ways_if(false, before.branches, total, chance_of, change)
+  prove every outcome: T {
+    weight_for(after.branches, outcome)
+      == sum_of(hits, end => one_if(end == outcome)) + sum_of(misses, end => one_if(end == outcome))
+  } by {
+    gambles_add_up(before.branches, total, chance_of, change, end => one_if(end == outcome))
+  }
+
+  ways_agree(ways_from(after.branches, 1, outcome => outcome), hits, misses, measure)
+  ways_from_add_up(after.branches, 1, outcome => outcome, measure)
+  gambles_add_up(before.branches, total, chance_of, change, measure)
 }
 
 pub proof fn after_map<T, U: Key>(
@@ -178,6 +191,60 @@ proof fn ways_after_add_up<T, E>(
   }
 }
 
+// One side of each outcome's gamble. An outcome that has none counts as a miss.
+spec fn ways_if<T>(
+  happens: Bool,
+  branches: [Branch<T>],
+  total: Int,
+  chance_of: fn(T) -> Chance?,
+  change: fn(T, Bool) -> T,
+) -> [Way<T>] {
+  branches.map(branch => way_if(happens, branch, total, chance_of, change))
+}
+
+spec fn way_if<T>(
+  happens: Bool,
+  branch: Branch<T>,
+  total: Int,
+  chance_of: fn(T) -> Chance?,
+  change: fn(T, Bool) -> T,
+) -> Way<T> {
+  start = branch.outcome
+  hits = if chance_of(start) is some(chance) { chance.numerator.value() } else { 0 }
+  Way {
+    outcome: if chance_of(start) is none { start } else { change(start, happens) },
+    weight: branch.weight.value() * if happens { hits } else { total - hits },
+  }
+}
+
+proof fn gambles_add_up<T>(
+  branches: [Branch<T>],
+  total: Int,
+  chance_of: fn(T) -> Chance?,
+  change: fn(T, Bool) -> T,
+  measure: fn(T) -> Int,
+) {
+  claim sum_of(ways_if(true, branches, total, chance_of, change), measure)
+      + sum_of(ways_if(false, branches, total, chance_of, change), measure)
+    == weighted(branches, start => average_after_gamble(start, total, chance_of, change, measure))
+
+  if branches.last() is some(last) {
+    earlier = branches[..branches.size - 1]
+    gambles_add_up(earlier, total, chance_of, change, measure)
+    hit = way_if(true, last, total, chance_of, change)
+    miss = way_if(false, last, total, chance_of, change)
+    prove sum_of(ways_if(true, branches, total, chance_of, change), measure)
+      == sum_of(ways_if(true, earlier, total, chance_of, change), measure)
+        + hit.weight * measure(hit.outcome)
+    prove sum_of(ways_if(false, branches, total, chance_of, change), measure)
+      == sum_of(ways_if(false, earlier, total, chance_of, change), measure)
+        + miss.weight * measure(miss.outcome)
+    weighs_last(branches, start => average_after_gamble(start, total, chance_of, change, measure))
+    prove hit.weight * measure(hit.outcome) + miss.weight * measure(miss.outcome)
+      == last.weight.value() * average_after_gamble(last.outcome, total, chance_of, change, measure)
+  }
+}
+
 proof fn merging_keeps_averages<T: Key>(
   branches: [Branch<T>],
   ways: [Way<T>],
@@ -189,21 +256,37 @@ proof fn merging_keeps_averages<T: Key>(
 
   claim weighted(branches, measure) == sum_of(ways, measure)
 
-  difference = ways + ways_from(branches, -1, outcome => outcome)
-  ways_cancel(difference, measure)
-  ways_from_add_up(branches, -1, outcome => outcome, measure)
+  ways_agree(ways_from(branches, 1, outcome => outcome), ways, [], measure)
+  ways_from_add_up(branches, 1, outcome => outcome, measure)
 }
 
-// Takes out the ways to one outcome at a time.
-proof fn ways_cancel<T: Key>(ways: [Way<T>], measure: fn(T) -> Int) {
-  require every outcome: T { sum_of(ways, other => one_if(other == outcome)) == 0 }
-  decreases ways.size
-  claim sum_of(ways, measure) == 0
+// Takes out the ways to one outcome at a time. The two parts aren't joined, because the prover
+// can't see that a joined list of positions still fits its type.
+proof fn ways_agree<T: Key>(
+  whole: [Way<T>],
+  left: [Way<T>],
+  right: [Way<T>],
+  measure: fn(T) -> Int,
+) {
+  require every outcome: T {
+    sum_of(whole, end => one_if(end == outcome))
+      == sum_of(left, end => one_if(end == outcome)) + sum_of(right, end => one_if(end == outcome))
+  }
 
-  if ways.first() is some(first) {
-    rest = ways.filter(way => way.outcome != first.outcome)
-    ways_cancel(rest, measure)
-    taking_out(ways, first.outcome, measure)
+  decreases whole.size + left.size + right.size
+  claim sum_of(whole, measure) == sum_of(left, measure) + sum_of(right, measure)
+
+  if (whole.first() else left.first() else right.first()) is some(first) {
+    outcome = first.outcome
+    ways_agree(
+      whole.filter(way => way.outcome != outcome),
+      left.filter(way => way.outcome != outcome),
+      right.filter(way => way.outcome != outcome),
+      measure,
+    )
+    taking_out(whole, outcome, measure)
+    taking_out(left, outcome, measure)
+    taking_out(right, outcome, measure)
   }
 }
 

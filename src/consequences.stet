@@ -1,6 +1,7 @@
 // What follows from the definitions in worth.stet. None of this runs.
 import ./money { Amount }
 import ./odds { weight_of }
+import ./ranking
 import ./sale as sales { Offer, Sale }
 import ./worth {
   accepting, best, collapse_total, facing, hits, is_worth_accepting, last_week, misses,
@@ -44,6 +45,7 @@ spec fn gain(sale: Sale, week: Int, low: Offer, high: Offer) -> Int {
 }
 
 proof fn accepting_gains(sale: Sale, week: Int, low: Offer, high: Offer) {
+  require low.buyer == high.buyer
   claim accepting(sale, week, high) - accepting(sale, week, low) == gain(sale, week, low, high)
 }
 
@@ -77,15 +79,14 @@ proof fn facing_gains_no_more(sale: Sale, week: Int, low: Offer, high: Offer, co
     facing_gains_no_more(sale, week, low, high, count - 1)
     offers = sale.weeks[week - 1].offers.branches
     offer = offers[count - 1]
-    lower: Offer = on_the_table(sale, week, low, offer.outcome) else low
-    higher: Offer = on_the_table(sale, week, high, offer.outcome) else high
-    accepting_gains(sale, week, lower, higher)
-    waiting_gains_no_more(sale, week, lower, higher)
-    scaling_keeps_order(
-      misses(terms(sale, low).collapse_chance) * scale(sale, week),
-      higher.price.units - lower.price.units,
-      high.price.units - low.price.units,
-    )
+    ranking.greater_worth_stays(sale, week, low, offer.outcome)
+    ranking.greater_worth_stays(sale, week, high, offer.outcome)
+    ranking.more_is_better_to_accept(sale, week, low, high)
+    accepting_gains(sale, week, low, high)
+    waiting_gains_no_more(sale, week, low, high)
+    prove best(sale, week, high) - best(sale, week, low) <= gain(sale, week, low, high)
+    lower = on_the_table(sale, week, low, offer.outcome)
+    higher = on_the_table(sale, week, high, offer.outcome)
     rise = best(sale, week, higher) - best(sale, week, lower)
     scaling_keeps_order(offer.weight.value(), rise, gain(sale, week, low, high))
   }

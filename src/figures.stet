@@ -6,6 +6,7 @@ import ./fraction { Chance, is_nearest }
 import ./money { Amount, Money }
 import ./odds { Odds, one_if, weight_for, weighted }
 import ./plan as plans { Plan }
+import ./ranking
 import ./sale as sales { Offer, Sale, Thresholds }
 import ./worth
 
@@ -61,6 +62,7 @@ pub fn Figures.new(plan: Plan) -> Figures {
 
   sale = plan.sale
   offers = plan.ranked_offers()
+  proof ranking.first_is_in_time(sale, offers)
   offer = offers[0]
   thresholds = plan.thresholds()
   benchmark = sale.net_of_deal(0, offer)

@@ -23,6 +23,7 @@ type Position = on_market(offer: Offer?) | off_market(last_lost_week: Size) | so
 pub fn endings(plan: Plan, thresholds: [Thresholds], offer: Offer, today: Choice) -> Odds<Ending> {
   require thresholds.size == plan.sale.last_week() + 1
   require every row in thresholds { row.size == plan.sale.buyers.size }
+  require plan.sale.is_in_time(0, offer)
   claim following.are_odds_of(result, plan.sale, thresholds, offer, today)
 
   sale = plan.sale
@@ -78,6 +79,8 @@ fn after_choice(
   week: Size,
   row: Thresholds,
 ) -> Odds<Position> {
+  require row.size == sale.buyers.size
+
   positions.after_gambles(
     sale.collapse_total,
     position => position.risk(sale, week, row),

@@ -6,7 +6,9 @@ import big { Integer }
 import ./consequences
 import ./fraction { Chance, Fraction }
 import ./money { Amount, Money }
-import ./sale as sales { Offer, Sale, Thresholds }
+import ./ranking
+import ./sale as sales { Buyer, Offer, Sale, Thresholds }
+import ./standing { Standing }
 import ./top_price
 import ./worth as defined
 
@@ -87,6 +89,9 @@ pub fn Plan.accepts(self, week: Size, offer: Offer) -> Bool {
 pub fn Plan.threshold(self, week: Size, buyer: Size) -> Amount? {
   require week <= @sale.last_week()
   claim defined.is_threshold(@sale, week, buyer, result)
+  claim if @sale.buyers.size == 1 and buyer == sales.usual { result is not none } by {
+    top_price.is_always_worth_accepting(@sale, week, Offer { price: @sale.top_price(), buyer })
+  }
 
   var low: Amount = 0, high = try @acceptable_price(week, buyer)
   while low < high {
@@ -126,7 +131,16 @@ fn Plan.acceptable_price(self, week: Size, buyer: Size) -> Amount? {
 
   var price = max(@sale.top_price(), 0.01)
   while not @accepts(week, Offer { price, buyer }) {
-    if price == money.max_amount { return none }
+    if price == money.max_amount {
+      prove every lower: Amount {
+        not defined.is_worth_accepting(@sale, week, Offer { price: lower, buyer })
+      } by {
+        consequences.higher_offers_are_accepted_too(@sale, week, buyer, lower, price)
+      }
+
+      return none
+    }
+
     price = price.checked_add(price) else money.max_amount
   }
 
@@ -146,9 +160,11 @@ pub fn Plan.thresholds(self) -> List<Thresholds> {
 pub fn Plan.ranked_offers(self) -> List<Offer> {
   claim defined.is_ranking(@sale, result)
 
-  var ranked = copy @sale.offers
-  ranked.sort_with((one, other) => @outranks(0, one, other))
-  ranked
+  var standings = @sale.offers.map(offer => @standing(0, offer))
+  prove standings.map(entry => entry.offer) == @sale.offers
+  standings.sort_with((one, other) => one.outranks(other))
+  prove every entry in standings { entry.is_right(@sale, 0) }
+  standings.map(entry => entry.offer)
 }
 
 // The offer that stays, when one may have returned and a new one may have come.
@@ -163,22 +179,23 @@ fn Plan.outranks(self, week: Size, one: Offer, other: Offer) -> Bool {
   claim result == defined.outranks(@sale, week, one, other)
 
   // On the same terms a higher price is never worth less, so no worth is needed.
-  if one.buyer == other.buyer { return one.price > other.price }
-
-  by_worth = @best(week, one).compare(@best(week, other))
-  if by_worth != 0 { return by_worth > 0 }
-  by_accepting = match (@sale.is_in_time(week, one), @sale.is_in_time(week, other)) {
-    (true, true) => @accepting(week, one).compare(@accepting(week, other))
-    (true, false) => 1
-    (false, true) => -1
-    (false, false) => 0
+  if one.buyer == other.buyer {
+    proof ranking.higher_price_stays(@sale, week, one, other)
+    return one.price > other.price
   }
 
-  if by_accepting != 0 { return by_accepting > 0 }
-  risk = @sale.buyer_of(one).collapse_chance
-  by_risk = risk.numerator.compare(@sale.buyer_of(other).collapse_chance.numerator)
-  if by_risk != 0 { return by_risk < 0 }
-  if one.price != other.price { one.price > other.price } else { one.buyer < other.buyer }
+  @standing(week, one).outranks(@standing(week, other))
+}
+
+fn Plan.standing(self, week: Size, offer: Offer) -> Standing {
+  claim result.offer == offer and result.is_right(@sale, week)
+
+  Standing {
+    offer,
+    worth: @best(week, offer),
+    accepting: if @sale.is_in_time(week, offer) { @accepting(week, offer) } else { none },
+    risk: @sale.buyer_of(offer).collapse_chance.numerator,
+  }
 }
 
 pub fn Plan.worth_of_accepting(self, week: Size, offer: Offer) -> Fraction {
@@ -223,6 +240,7 @@ fn Plan.waiting(self, week: Size, refused: Offer) -> Integer {
   for at, offer in next.offers.branches {
     invariant returned.value() == defined.facing(@sale, week + 1, refused, at)
 
+    proof ranking.greater_worth_stays(@sale, week + 1, refused, offer.outcome)
     worth = if unbeaten.compare(stage.next_offers[at]) >= 0 {
       unbeaten
     } else {
@@ -280,19 +298,26 @@ fn Plan.earlier_stage(self, week: Size) -> Stage {
 
   empty_handed = next.return_chance.denominator.mul(next_average)
   var restarts = List<Integer>()
-  for buyer in @sale.buyers {
-    back = @sale.last_lost_week(week, buyer)
-    restarts.push(
-      if back == week {
-        copy empty_handed
-      } else {
-        growth(@sale, week, back).mul(@stage(back).empty_handed)
-      }
-    )
+  for at, buyer in @sale.buyers {
+    invariant restarts.size == at and every done, restart in restarts {
+      restart.value() == defined.restarting(@sale, week, @sale.buyers[done].lost_weeks)
+    }
+
+    restarts.push(@restarting(week, buyer, empty_handed))
   }
 
   scale = growth(@sale, week, week + 1).mul(@stage(week + 1).scale)
   Stage { scale, next_offers, next_average, empty_handed, restarts }
+}
+
+// This week's own stage isn't in the plan yet, so it needs the worth of waiting `empty_handed`.
+fn Plan.restarting(self, week: Size, buyer: Buyer, empty_handed: Integer) -> Integer {
+  proved require week < @sale.last_week()
+  proved require empty_handed.value() == defined.waiting(@sale, week, none)
+  claim result.value() == defined.restarting(@sale, week, buyer.lost_weeks)
+
+  back = @sale.last_lost_week(week, buyer)
+  if back == week { empty_handed } else { growth(@sale, week, back).mul(@stage(back).empty_handed) }
 }
 
 // How many times larger one week's scale is than a later week's.

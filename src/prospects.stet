@@ -64,6 +64,7 @@ proof fn starts_on_course(
 ) {
   require start.branches.size == 1, start.total.value() == 1
   require start.branches[0].outcome == :on_market(offer)
+  require any_price.size == sale.buyers.size, following.reaches(sale, 0, offer, any_price)
   require positions
     == if today is :accept { after_choice(sale, start, 0, any_price) } else { start }
   claim is_on_course(sale, thresholds, offer, today, 0, positions)
@@ -92,6 +93,7 @@ proof fn stays_on_course(
 ) {
   require week < last_week(sale), thresholds.size == last_week(sale) + 1
   require is_on_course(sale, thresholds, offer, today, week, positions)
+  require plan.sale == sale, thresholds[week + 1].size == sale.buyers.size
   require returned == after_returns(positions, week, sale.weeks[week].return_chance)
   require offered == after_new_offers(plan, returned, week + 1, sale.weeks[week].offers)
   require chosen == after_choice(sale, offered, week + 1, thresholds[week + 1])
@@ -220,6 +222,7 @@ proof fn offers_keep_prospects(
   after: Odds<Position>,
 ) {
   require 1 <= week <= last_week(course.sale), course.thresholds.get(week) == row
+  require plan.sale == course.sale
   require after == after_new_offers(plan, before, week, course.sale.weeks[week - 1].offers)
   claim weighted(after.branches, position => before_choice(course, week, row, position))
     == weighted(before.branches, position => before_offers(course, week, position))
@@ -233,7 +236,8 @@ proof fn offers_keep_prospects(
     (position, fresh) => position.with_offer(plan, week, fresh),
     position => before_choice(course, week, row, position),
   )
-  prove every start: Position {
+  prove every branch in before.branches {
+    start = branch.outcome
     before_offers(course, week, start) == odds.average_after(
       start,
       offers,
@@ -242,8 +246,8 @@ proof fn offers_keep_prospects(
       position => before_choice(course, week, row, position),
     )
   } by {
-    if start is :on_market(_) {
-      facing_is_an_average(plan, course, week, row, start, offers.branches.size)
+    if branch.outcome is :on_market(_) {
+      facing_is_an_average(plan, course, week, row, branch.outcome, offers.branches.size)
     }
   }
 }
@@ -258,6 +262,11 @@ proof fn facing_is_an_average(
 ) {
   require 1 <= week <= course.sale.weeks.size, course.thresholds.get(week) == row
   require 0 <= count <= course.sale.weeks[week - 1].offers.branches.size
+  require plan.sale == course.sale
+  require every fresh in course.sale.weeks[week - 1].offers.branches {
+    start.with_offer(plan, week, fresh.outcome) returns _
+  }
+
   decreases count
   claim if start is :on_market(returned) {
     course.facing(week, returned, count) == weighted(
@@ -278,7 +287,7 @@ proof fn choice_keeps_prospects(
   before: Odds<Position>,
   after: Odds<Position>,
 ) {
-  require week <= last_week(course.sale)
+  require week <= last_week(course.sale), row.size == course.sale.buyers.size
   require after == after_choice(course.sale, before, week, row)
   claim average_prospects(course, week, after)
     == weighted(before.branches, position => before_choice(course, week, row, position))
@@ -299,6 +308,19 @@ proof fn choice_keeps_prospects(
       position => position.risk(sale, week, row),
       (position, collapses) => position.with_deal(sale, week, collapses),
       position => prospects(course, week, position),
+    )
+  } by {
+    deal_keeps_prospects(course, week, start)
+    cases start.risk(sale, week, row) is none
+  }
+}
+
+proof fn deal_keeps_prospects(course: Course, week: Size, start: Position) {
+  claim if start is :on_market(some(offer)) and worth.is_in_time(course.sale, week, offer) {
+    course.accepting(week, offer) == worth.gamble(
+      terms(course.sale, offer).collapse_chance,
+      prospects(course, week, start.with_deal(course.sale, week, true)),
+      prospects(course, week, start.with_deal(course.sale, week, false)),
     )
   }
 }

@@ -43,6 +43,7 @@ pub type Sale {
 }
   claim @buyers.size > 0 and @shortest_closing <= @weeks.size and @collapse_total.value() > 0
   claim any offer in @offers { can_close(@buyers, offer, @weeks.size) }
+  claim any buyer in @buyers { buyer.closing_weeks == @shortest_closing }
   claim every buyer in @buyers {
     buyer.closing_weeks >= @shortest_closing
       and buyer.collapse_chance.denominator.value() == @collapse_total.value()
@@ -51,7 +52,6 @@ pub type Sale {
 pub fn Sale.new(offers: [Offer], fallback: Amount, take weeks: Weeks, buyers: [Buyer]) -> Sale {
   require offers.any(offer => can_close(buyers, offer, weeks.size))
   claim result.offers == offers and result.fallback == fallback and result.weeks == old weeks
-  claim any buyer in buyers { buyer.closing_weeks == result.shortest_closing }
   claim result.buyers.size == buyers.size and every at, buyer in result.buyers {
     buyer == Buyer { ..buyers[at], collapse_chance: buyer.collapse_chance }
       and fraction.are_equal(buyer.collapse_chance, buyers[at].collapse_chance)

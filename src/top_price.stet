@@ -1,11 +1,12 @@
-// Why a price that nothing can beat is always worth accepting, so that the search for a threshold
-// can start there. None of this runs.
+// Why a price that nothing can beat is always worth accepting if there's only one buyer, so that
+// every week then has a threshold. None of this runs.
 //
 // Waiting can at best lead to accepting that price later. That's never worth more than accepting it
 // now, since costs only grow, and a later collapse leaves fewer weeks to find another buyer.
 import ./consequences { scaling_keeps_order }
 import ./fraction { Chance }
 import ./odds { weight_of }
+import ./ranking { greater_worth_stays, more_is_better_to_accept }
 import ./sale as sales { Offer, Sale, nothing_beats }
 import ./worth {
   accepting, best, collapse_total, net_of_deal, restarting, terms, facing, gamble, growth, hits,
@@ -13,24 +14,31 @@ import ./worth {
 }
 
 pub proof fn is_always_worth_accepting(sale: Sale, week: Int, top: Offer) {
-  require nothing_beats(sale, top.price), 0 <= week <= last_week(sale)
+  require is_unbeatable(sale, top), 0 <= week <= last_week(sale)
   claim is_worth_accepting(sale, week, top)
 
   nothing_is_better(sale, week, top, top)
 }
 
-spec fn is_no_higher(low: Offer?, high: Offer?) -> Bool {
-  offer = low else return true
-  high is some(other) and offer.buyer == other.buyer and offer.price <= other.price
+pub spec fn is_unbeatable(sale: Sale, top: Offer) -> Bool {
+  sale.buyers.size == 1 and top.buyer == sales.usual and nothing_beats(sale, top.price)
+}
+
+spec fn is_no_higher(offer: Offer?, top: Offer) -> Bool {
+  held = offer else return true
+  held.price <= top.price
 }
 
 proof fn nothing_is_better(sale: Sale, week: Int, offer: Offer?, top: Offer) {
-  require nothing_beats(sale, top.price), 0 <= week <= last_week(sale), is_no_higher(offer, top)
+  require is_unbeatable(sale, top), 0 <= week <= last_week(sale), is_no_higher(offer, top)
   decreases (last_week(sale) - week, 0)
   claim best(sale, week, offer) <= accepting(sale, week, top)
 
   collapse = terms(sale, top).collapse_chance
-  if offer is some(held) { more_is_better_to_accept(sale, week, held, top) }
+  if offer is some(held) and held.buyer == top.buyer {
+    more_is_better_to_accept(sale, week, held, top)
+  }
+
   if week < last_week(sale) {
     next = sale.weeks[week]
     count = next.offers.branches.size
@@ -53,7 +61,7 @@ proof fn nothing_is_better(sale: Sale, week: Int, offer: Offer?, top: Offer) {
 }
 
 proof fn facing_is_no_better(sale: Sale, week: Int, returned: Offer?, top: Offer, count: Int) {
-  require nothing_beats(sale, top.price), 1 <= week <= last_week(sale), is_no_higher(returned, top)
+  require is_unbeatable(sale, top), 1 <= week <= last_week(sale), is_no_higher(returned, top)
   require 0 <= count <= sale.weeks[week - 1].offers.branches.size
   decreases (last_week(sale) - week, 1 + count)
   claim facing(sale, week, returned, count)
@@ -67,13 +75,8 @@ proof fn facing_is_no_better(sale: Sale, week: Int, returned: Offer?, top: Offer
   }
 }
 
-proof fn more_is_better_to_accept(sale: Sale, week: Int, low: Offer, high: Offer) {
-  require is_no_higher(low, high)
-  claim accepting(sale, week, low) <= accepting(sale, week, high)
-}
-
 proof fn sooner_is_better_to_accept(sale: Sale, week: Int, offer: Offer) {
-  require 0 <= week < last_week(sale)
+  require 0 <= week < last_week(sale), worth.is_in_time(sale, week + 1, offer)
   claim growth(sale, week, week + 1) * accepting(sale, week + 1, offer)
     <= accepting(sale, week, offer)
 
@@ -149,39 +152,6 @@ proof fn facing_is_no_worse_than_none(sale: Sale, week: Int, count: Int) {
   if count > 0 {
     facing_is_no_worse_than_none(sale, week, count - 1)
     offer = sale.weeks[week - 1].offers.branches[count - 1]
-    more_is_better_to_have(sale, week, none, offer.outcome)
-  }
-}
-
-proof fn more_is_better_to_have(sale: Sale, week: Int, low: Offer?, high: Offer?) {
-  require is_no_higher(low, high), 0 <= week <= last_week(sale)
-  decreases (last_week(sale) - week, 0)
-  claim best(sale, week, low) <= best(sale, week, high)
-
-  if low is some(lower) and high is some(higher) {
-    more_is_better_to_accept(sale, week, lower, higher)
-  }
-
-  if week < last_week(sale) {
-    next = sale.weeks[week]
-    count = next.offers.branches.size
-    more_is_better_to_face(sale, week + 1, low, high, count)
-  }
-
-  scaling_keeps_order(collapse_total(sale), waiting(sale, week, low), waiting(sale, week, high))
-}
-
-proof fn more_is_better_to_face(sale: Sale, week: Int, low: Offer?, high: Offer?, count: Int) {
-  require is_no_higher(low, high), 1 <= week <= last_week(sale)
-  require 0 <= count <= sale.weeks[week - 1].offers.branches.size
-  decreases (last_week(sale) - week, 1 + count)
-  claim facing(sale, week, low, count) <= facing(sale, week, high, count)
-
-  if count > 0 {
-    more_is_better_to_face(sale, week, low, high, count - 1)
-    offer = sale.weeks[week - 1].offers.branches[count - 1]
-    lower = on_the_table(sale, week, low, offer.outcome)
-    higher = on_the_table(sale, week, high, offer.outcome)
-    more_is_better_to_have(sale, week, lower, higher)
+    greater_worth_stays(sale, week, none, offer.outcome)
   }
 }

@@ -1,0 +1,135 @@
+// What follows from the way that worth.stet ranks offers when they meet. None of this runs.
+import ./consequences { scaling_keeps_order }
+import ./sale as sales { Offer, Sale }
+import ./worth {
+  accepting, best, collapse_total, facing, hits, is_in_time, is_ranking, last_week, on_the_table,
+  outranks, waiting,
+}
+
+// Of two different offers just one outranks the other, and no three go round in a circle.
+pub proof fn is_an_order(sale: Sale, week: Int) {
+  claim every one: Offer {
+    every other: Offer {
+      outranks(sale, week, one, other) == (one != other and not outranks(sale, week, other, one))
+    }
+  }
+
+  claim every first: Offer {
+    every second: Offer {
+      every third: Offer {
+        if outranks(sale, week, first, second) and outranks(sale, week, second, third) {
+          outranks(sale, week, first, third)
+        }
+      }
+    }
+  }
+}
+
+pub proof fn greater_worth_stays(sale: Sale, week: Int, returned: Offer?, fresh: Offer?) {
+  claim best(sale, week, on_the_table(sale, week, returned, fresh))
+    == max(best(sale, week, returned), best(sale, week, fresh))
+
+  // Having an offer is never worse than having none.
+  more_is_better_to_have(sale, week, none, returned)
+  more_is_better_to_have(sale, week, none, fresh)
+}
+
+pub proof fn higher_price_stays(sale: Sale, week: Int, one: Offer, other: Offer) {
+  require one.buyer == other.buyer
+  claim outranks(sale, week, one, other) == (one.price > other.price)
+
+  (low, high) = if one.price > other.price { (other, one) } else { (one, other) }
+  more_is_better_to_have(sale, week, low, high)
+  more_is_better_to_accept(sale, week, low, high)
+}
+
+// The offer that stays today can always be accepted, since one of today's offers can.
+pub proof fn first_is_in_time(sale: Sale, ranked: [Offer]) {
+  require is_ranking(sale, ranked)
+  claim ranked.size > 0 and is_in_time(sale, 0, ranked[0])
+
+  prove any offer in sale.offers { is_in_time(sale, 0, offer) }
+  prove any offer in ranked { is_in_time(sale, 0, offer) }
+
+  if ranked.find_where(offer => is_in_time(sale, 0, offer)) is some(at) and at > 0 {
+    late_offers_add_nothing(sale, 0, ranked[0])
+    more_is_better_to_have(sale, 0, none, ranked[at])
+    prove outranks(sale, 0, ranked[at], ranked[0])
+  }
+}
+
+proof fn late_offers_add_nothing(sale: Sale, week: Int, late: Offer) {
+  require not is_in_time(sale, week, late), 0 <= week <= last_week(sale)
+  decreases (last_week(sale) - week, 0)
+  claim best(sale, week, late) == best(sale, week, none)
+
+  if week < last_week(sale) {
+    late_returns_add_nothing(sale, week + 1, late, sale.weeks[week].offers.branches.size)
+  }
+}
+
+proof fn late_returns_add_nothing(sale: Sale, week: Int, late: Offer, count: Int) {
+  require not is_in_time(sale, week, late), 1 <= week <= last_week(sale)
+  require 0 <= count <= sale.weeks[week - 1].offers.branches.size
+  decreases (last_week(sale) - week, 1 + count)
+  claim facing(sale, week, late, count) == facing(sale, week, none, count)
+
+  if count > 0 {
+    late_returns_add_nothing(sale, week, late, count - 1)
+    fresh = sale.weeks[week - 1].offers.branches[count - 1].outcome
+    late_offers_add_nothing(sale, week, late)
+    greater_worth_stays(sale, week, late, fresh)
+    greater_worth_stays(sale, week, none, fresh)
+  }
+}
+
+spec fn is_no_higher(low: Offer?, high: Offer?) -> Bool {
+  offer = low else return true
+  high is some(other) and offer.buyer == other.buyer and offer.price <= other.price
+}
+
+pub proof fn more_is_better_to_accept(sale: Sale, week: Int, low: Offer, high: Offer) {
+  require low.buyer == high.buyer, low.price <= high.price
+  claim accepting(sale, week, low) <= accepting(sale, week, high)
+}
+
+proof fn more_is_better_to_have(sale: Sale, week: Int, low: Offer?, high: Offer?) {
+  require is_no_higher(low, high)
+  decreases (max(last_week(sale) - week, 0), 0)
+  claim best(sale, week, low) <= best(sale, week, high)
+
+  if low is some(lower) and high is some(higher) {
+    more_is_better_to_accept(sale, week, lower, higher)
+  }
+
+  if 0 <= week < last_week(sale) {
+    next = sale.weeks[week]
+    count = next.offers.branches.size
+    more_is_better_to_face(sale, week + 1, low, high, count)
+    scaling_keeps_order(
+      hits(next.return_chance),
+      facing(sale, week + 1, low, count),
+      facing(sale, week + 1, high, count),
+    )
+  }
+
+  scaling_keeps_order(collapse_total(sale), waiting(sale, week, low), waiting(sale, week, high))
+}
+
+proof fn more_is_better_to_face(sale: Sale, week: Int, low: Offer?, high: Offer?, count: Int) {
+  require is_no_higher(low, high), 1 <= week <= last_week(sale)
+  require 0 <= count <= sale.weeks[week - 1].offers.branches.size
+  decreases (max(last_week(sale) - week, 0), 1 + count)
+  claim facing(sale, week, low, count) <= facing(sale, week, high, count)
+
+  if count > 0 {
+    more_is_better_to_face(sale, week, low, high, count - 1)
+    more_is_better_to_have(sale, week, low, high)
+    offer = sale.weeks[week - 1].offers.branches[count - 1]
+    scaling_keeps_order(
+      offer.weight.value(),
+      best(sale, week, on_the_table(sale, week, low, offer.outcome)),
+      best(sale, week, on_the_table(sale, week, high, offer.outcome)),
+    )
+  }
+}

@@ -1,0 +1,43 @@
+// Decides which of two offers stays, when they meet.
+import big { Integer }
+import ./sale as sales { Offer, Sale }
+import ./worth as defined
+
+// What an offer is ranked by in one week. Each Integer is a numerator, over the same denominator
+// for all of that week's offers.
+pub data Standing {
+  offer: Offer,
+  worth: Integer,
+  // The worth of accepting it, or none if it's too late.
+  accepting: Integer?,
+  // Its buyer's chance of a collapse.
+  risk: Integer,
+}
+
+pub spec fn Standing.is_right(self, sale: Sale, week: Int) -> Bool {
+  @worth.value() == defined.best(sale, week, @offer)
+    and @risk.value() == defined.hits(defined.terms(sale, @offer).collapse_chance)
+    and (@accepting is not none) == defined.is_in_time(sale, week, @offer)
+    and if @accepting is some(worth) {
+      worth.value() == defined.accepting(sale, week, @offer)
+    } else {
+      true
+    }
+}
+
+pub fn Standing.outranks(self, other: Standing) -> Bool {
+  by_worth = @worth.compare(other.worth)
+  if by_worth != 0 { return by_worth > 0 }
+  by_accepting = match (@accepting, other.accepting) {
+    (some(mine), some(theirs)) => mine.compare(theirs)
+    (some(_), none) => 1
+    (none, some(_)) => -1
+    (none, none) => 0
+  }
+
+  if by_accepting != 0 { return by_accepting > 0 }
+  by_risk = @risk.compare(other.risk)
+  if by_risk != 0 { return by_risk < 0 }
+  if @offer.price != other.offer.price { return @offer.price > other.offer.price }
+  @offer.buyer < other.offer.buyer
+}
