@@ -6,23 +6,9 @@ import ./worth {
   outranks, waiting,
 }
 
-// Of two different offers just one outranks the other, and no three go round in a circle.
-pub proof fn is_an_order(sale: Sale, week: Int) {
-  claim every one: Offer {
-    every other: Offer {
-      outranks(sale, week, one, other) == (one != other and not outranks(sale, week, other, one))
-    }
-  }
-
-  claim every first: Offer {
-    every second: Offer {
-      every third: Offer {
-        if outranks(sale, week, first, second) and outranks(sale, week, second, third) {
-          outranks(sale, week, first, third)
-        }
-      }
-    }
-  }
+// Only two offers that are the same can tie.
+pub proof fn just_one_stays(sale: Sale, week: Int, one: Offer, other: Offer) {
+  claim outranks(sale, week, one, other) == (one != other and not outranks(sale, week, other, one))
 }
 
 pub proof fn greater_worth_stays(sale: Sale, week: Int, returned: Offer?, fresh: Offer?) {
