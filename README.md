@@ -1,6 +1,6 @@
 # Accept or Keep Waiting
 
-A command for an estate agent whose client has an offer in hand. It works backward from the owner's
+A command for an estate agent whose client has offers in hand. It works backward from the owner's
 deadline in exact fractions, and prints whether to accept, the lowest offer worth accepting in each
 week, the odds of selling in time, the chance that refusing ends worse, and the distribution of net
 proceeds.
@@ -42,7 +42,7 @@ required, and `#` begins a comment.
 
 | Line | Meaning | If it's left out |
 |-|-|-|
-| `offer: 300,000` | Today's offer | |
+| `offer: 300,000` | One of today's offers | |
 | `deadline: 12 weeks` | When a sale has to have closed, at most 520 weeks away | |
 | `fallback: 270,000` | A certain sale at the deadline, if there's been no other | |
 | `chance: 10% of 310,000` | The chance that this is a week's best new offer | No offers come |
@@ -51,34 +51,87 @@ required, and `#` begins a comment.
 | `collapse: 15%` | The chance that an accepted deal collapses | None do |
 | `lost: 2 weeks` | How many weeks after accepting bring no offers, if the deal collapses | As `closing` |
 | `returns: 1/4` | The chance that the offer refused the week before is there again | None return |
+| `buyer: cash, closing 2 weeks, collapse 3%, lost 1 week` | A buyer, or a kind of buyer, with other terms | There's only `usual` |
 
 `chance`, `cost` and `returns` can be repeated, and apply to every week unless they end with
 `in week 3` or `in weeks 1-4`. Chances and costs add up where they overlap, and `returns` lines can't
 overlap. So `returns: 100% in weeks 1-2` keeps the best offer open for two more weeks. Enter prices
 net of any commission.
 
+## Several offers and buyers
+`offer` and `buyer` can be repeated too, anywhere in the file. The `closing`, `collapse` and `lost`
+lines describe the buyer `usual`, and a price is from `usual` unless it names another:
+
+    offer: 397,000
+    offer: 392,000 from cash
+    chance: 5% of 380,000 from cash in weeks 1-4
+    buyer: cash, closing 2 weeks, collapse 3%
+
+A name is one word of the letters a to z, in either case. A buyer's terms come in the order shown.
+Only `lost` may be left out, and is then that buyer's closing time. A week's chances, over all
+buyers, total at most 100%. At least one of today's offers has to be able to close by the deadline.
+
+An offer is worth the greater of accepting it, if it can close in time, and of waiting after refusing
+it. Where offers meet, today or when a returned one meets a new one, the one worth most stays,
+whatever its price. Ties go to the one worth more to accept (too late comes last), then the less
+likely to collapse, then the higher price, then the buyer listed first, which `usual` is. The others
+are gone for good, and are no backup after a collapse.
+
+"Today's offer" in the report is the one that stays. For examples/cash-offer.txt it says:
+
+    ACCEPT: today's offer is 392,000.00 from cash, and the lowest worth accepting is 391,228.90.
+
+         Offer  From   Average if accepted
+    392,000.00  cash            390,672.16
+    397,000.00  usual           389,534.28
+    ...
+    Accept at least
+     Week       usual        cash
+    today  397,519.89  391,228.90
+        1  396,715.23  390,190.22
+    ...
+       14  350,000.00  347,600.00
+       15           -  348,200.00
+
+A threshold is for that buyer's offer alone on the table, and may be above every price in the
+description. It's `-` where no price is worth accepting, as when it's too late.
+
+## Exit codes and speed
 It exits with 1 for a mistake in the description, 2 for a wrong option or an unreadable file, and 3
 if the report couldn't be written. A closed pipe, as with `| head`, ends it quietly with 141.
 
 With 20 prices, a deadline of two years takes under a second. The longest, 520 weeks, takes about a
-second, or half a minute if offers can return. Chances with many digits take longer.
+second, or half a minute if offers can return. Three buyers take about twice as long as one, and
+chances with many digits take longer too.
 
 ## What's proved
 Most proofs start from a sale that's been read, and end at the report's figures, before they're
 turned into text (src/figures.stet). They rest on two definitions. src/worth.stet says what
-accepting and waiting are worth, counting costs, collapses and lost weeks. src/following.stet says
-what the odds are of following a list of thresholds.
+accepting and waiting are worth, counting costs, collapses and lost weeks, and which of two offers
+stays. src/following.stet says what the odds are of following a list of thresholds.
 
 The advice:
-- An offer is recommended exactly when accepting is worth at least as much as waiting.
-- Every offer at or above a week's threshold is worth accepting, and none below it is. The highest of
-  all the new offers' prices and the fallback is always worth accepting, so every week has one.
+- An offer is recommended exactly when it can close in time, and accepting is worth at least as much
+  as waiting.
+- For each buyer and week, every price at or above the threshold is worth accepting, and none below
+  it is. Where there's no threshold, no price that can be entered is worth accepting.
+- With only one buyer, the highest of all the new offers' prices and the fallback is always worth
+  accepting, so every week has a threshold.
 - The recommended choice is never worth less than sitting still until the fallback.
 - The advice agrees with today's threshold, and never has the lower of the two rounded averages.
+
+Today's offers:
+- They're all listed, in the order given above, each with the average of accepting it to the nearest
+  cent, or as too late exactly when it is. The one that stays is never too late.
+- The advice is worth at least as much as accepting any one that's in time, or refusing them all.
+- Another offer in hand never makes the advice worth less.
+- Their order changes neither their ranking nor which prices are worth accepting.
 
 The odds:
 - Each final outcome has the chance that comes of making today's choice, and then following the
   thresholds in the report. These chances total exactly one, and each is above zero.
+- Every sale among those outcomes nets what today's offer or a new one would, closing on its own
+  buyer's terms by the deadline.
 - The chances of selling in time, of ending worse, the same or better, and of each amount of net
   proceeds are the exact sums of those outcomes' chances.
 - Each average is that of the same outcomes, to the nearest cent. Before it's rounded, it's exactly
@@ -98,16 +151,18 @@ The proofs are about runs that finish. They don't rule out a crash, or running o
 memory.
 
 ## What's checked as it runs
-Reducing a fraction, and putting a week's chances over one denominator, use a library's greatest
-common divisor, which isn't proved. Each division by it is checked to leave no remainder. Given
-that, neither step changes a chance's value.
+Reducing a fraction, and putting a week's chances or the buyers' chances of a collapse over one
+denominator, use a library's greatest common divisor, which isn't proved. Each division by it is
+checked to leave no remainder. Given that, none of these steps changes a chance's value.
 
 ## What's only tested
-- That the two definitions are what the spec means. Sales with up to four weeks of offers are
-  compared with a separate model that plays out every future, and others are worked out by hand.
-- Reading the description, which includes finding each week's lines, adding up its costs, and
-  refusing chances that total more than one. Generated lines are compared with a plain sum, and
-  generated amounts, percentages, times and line breaks with what was written.
+- That the two definitions are what the spec means. Sales with up to three buyers and four weeks of
+  offers are compared with a separate model that plays out every future, and others are worked out
+  by hand.
+- Reading the description, which includes finding each price's buyer and each week's lines, adding
+  up its costs, and refusing chances that total more than one. Generated lines are compared with a
+  plain sum, and generated amounts, percentages, times and line breaks with what was written.
+- That the order of the `offer` lines changes nothing else in the report.
 - Turning the figures into text: the words, which figure goes in which row, the digits of amounts
   and percentages, fractions being in their lowest terms, and the rows of the charts. Whole
   `--exact` reports are compared with the model's, and the example's report with

@@ -10,7 +10,7 @@ import ./report
 
 // Works out the lowest house offer worth accepting each week. FILE describes the sale:
 //
-//   offer: 300,000                        today's offer
+//   offer: 300,000                        one line for each of today's offers
 //   deadline: 12 weeks                    when a sale has to have closed
 //   fallback: 270,000                     a certain sale at the deadline
 //   chance: 10% of 310,000 in weeks 1-4   one line for each price
@@ -19,6 +19,14 @@ import ./report
 //   collapse: 15%                         the chance that a deal collapses
 //   lost: 2 weeks                         the time that a collapse loses
 //   returns: 1/4                          the chance that last week's refused offer is back
+//
+// Closing, collapse and lost are the terms of the buyer "usual". A price may name another buyer:
+//
+//   buyer: cash, closing 2 weeks, collapse 3%, lost 1 week
+//   offer: 292,000 from cash
+//   chance: 5% of 280,000 from cash in weeks 1-4
+//
+// A buyer's terms come in that order. If lost is left out, it's that buyer's closing time.
 data Options {
   file: cli.FileOrDash?,
   exact: Bool,  // list every amount of net proceeds, with its chance as a fraction

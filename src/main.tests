@@ -4,6 +4,7 @@ import server/scenarios { CommandResult, run_command, start_command, write_file 
 import ./helpers { two_weeks }
 
 const elm_street: [u8] = embed "../examples/elm-street.txt"
+const cash_offer: [u8] = embed "../examples/cash-offer.txt"
 
 // Its figures were checked against a separate calculation, so don't just paste in a new report.
 const elm_street_report: [u8] = embed "golden/elm-street.txt"
@@ -85,6 +86,7 @@ test "each exit code" with scenarios {
       == CommandResult { exit_code: 2, stderr: "keep-waiting: \"x\": no such file or folder\n" }
     expect run_command("--wrong").exit_code == 2
     expect run_command("--help").stdout.contains("deadline: 12 weeks")
+    expect run_command("--help").stdout.contains("buyer: cash, closing 2 weeks, collapse 3%")
   })
 }
 
@@ -98,7 +100,7 @@ test "a reader that goes away ends the tool with 141" with scenarios {
 
 // Changes one byte of a valid input, or truncates the input there.
 test "damaged input is refused or answered" (position: u16, new_byte: u8?) {
-  var bytes = copy elm_street
+  var bytes = copy each(elm_street, cash_offer)
   index = Int(position) % bytes.size
   if new_byte is some(byte) { bytes[index] = byte } else { bytes.truncate(index) }
   _ = tasks.isolated(limits: tasks.Limits { cpu: :total(1s), memory: 1 << 28 }, () => {
@@ -269,6 +271,7 @@ test "a quick, safe offer beats a higher one" with scenarios {
 
     """
   expect_result("", description, CommandResult { stdout })
+  expect_result("", cash_offer.utf8_lossy(), CommandResult { stdout })
 }
 
 test "several offers from the usual buyer" with scenarios {

@@ -40,7 +40,9 @@ buyer: cash, closing 2 weeks, collapse 3%
 buyer: chain, closing 12 weeks, collapse 1/3
 END
 for step in $(seq 7); do
-  for buyer in usual cash chain; do echo "chance: 1.3% of $((280000 + step * 7000)) from $buyer"; done
+  for buyer in usual cash chain; do
+    echo "chance: 1.3% of $((280000 + step * 7000)) from $buyer"
+  done
 done >> in
 "$PROGRAM" in > out
 grep -Eq '^ +206 +- +250,000.00 +-$' out
