@@ -60,7 +60,6 @@ pub proof fn after_gambles<T: Key>(
   }
 
   ways_agree(ways_from(after.branches, 1, outcome => outcome), hits, misses, measure)
-  ways_from_add_up(after.branches, 1, outcome => outcome, measure)
   gambles_add_up(before.branches, total, chance_of, change, measure)
 }
 
@@ -166,9 +165,6 @@ proof fn ways_on_add_up<T, E>(
       happened => change(branch.outcome, happened),
       measure,
     )
-    prove sum_of(ways, measure)
-      == branch.weight.value()
-        * weighted(event.branches, happened => measure(change(branch.outcome, happened)))
   } else {
     prove sum_of(ways, measure) == ways[0].weight * measure(branch.outcome)
   }
@@ -257,7 +253,6 @@ proof fn merging_keeps_averages<T: Key>(
   claim weighted(branches, measure) == sum_of(ways, measure)
 
   ways_agree(ways_from(branches, 1, outcome => outcome), ways, [], measure)
-  ways_from_add_up(branches, 1, outcome => outcome, measure)
 }
 
 // Takes out the ways to one outcome at a time. The two parts aren't joined, because the prover

@@ -85,10 +85,6 @@ proof fn facing_gains_no_more(sale: Sale, week: Int, low: Offer, high: Offer, co
     accepting_gains(sale, week, low, high)
     waiting_gains_no_more(sale, week, low, high)
     prove best(sale, week, high) - best(sale, week, low) <= gain(sale, week, low, high)
-    lower = on_the_table(sale, week, low, offer.outcome)
-    higher = on_the_table(sale, week, high, offer.outcome)
-    rise = best(sale, week, higher) - best(sale, week, lower)
-    scaling_keeps_order(offer.weight.value(), rise, gain(sale, week, low, high))
   }
 }
 

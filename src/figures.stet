@@ -143,6 +143,7 @@ fn outlook(
   today: Choice,
 ) -> Outlook {
   proved require worth.are_thresholds(plan.sale, thresholds)
+  proved require worth.is_in_time(plan.sale, 0, offer)
   proved require benchmark.units == worth.net_of_deal(plan.sale, 0, offer)
   claim is_outlook(result, plan.sale, thresholds, offer, today)
 

@@ -6,7 +6,7 @@ import ./forecast { Choice, Ending }
 import ./odds { Odds, one_if, weighted }
 import ./sale as sales { Offer, Sale, Thresholds }
 import ./worth {
-  costs_by, gamble, growth, last_week, on_the_table, collapse_total, last_lost_week, net_of_deal,
+  collapse_total, costs_by, gamble, growth, last_lost_week, last_week, net_of_deal, on_the_table,
   scale, terms, weeks_left,
 }
 

@@ -23,7 +23,7 @@ type Position = on_market(offer: Offer?) | off_market(last_lost_week: Size) | so
 pub fn endings(plan: Plan, thresholds: [Thresholds], offer: Offer, today: Choice) -> Odds<Ending> {
   require thresholds.size == plan.sale.last_week() + 1
   require every row in thresholds { row.size == plan.sale.buyers.size }
-  require plan.sale.is_in_time(0, offer)
+  proved require plan.sale.is_in_time(0, offer)
   claim following.are_odds_of(result, plan.sale, thresholds, offer, today)
 
   sale = plan.sale

@@ -40,12 +40,8 @@ pub proof fn another_offer_never_hurts(
   claim worth_of_advice(more, reranked[0]) >= worth_of_advice(fewer, ranked[0])
   claim scale(more, 0) == scale(fewer, 0)
 
-  prove fewer.offers.has(ranked[0])
-
-  first_is_worth_most(fewer, ranked, ranked[0])
   first_is_worth_most(more, reranked, ranked[0])
   same_worth(fewer, more, 0, ranked[0])
-  same_growth(fewer, more, 0, last_week(fewer))
 }
 
 pub proof fn order_changes_no_ranking(one: Sale, ranked: [Offer], other: Sale, reranked: [Offer]) {
@@ -57,6 +53,8 @@ pub proof fn order_changes_no_ranking(one: Sale, ranked: [Offer], other: Sale, r
     outranks(one, 0, reranked[at - 1], reranked[at]) or reranked[at - 1] == reranked[at]
   } by {
     same_rank(one, other, 0, reranked[at], reranked[at - 1])
+
+    // No tie is left for the order of the lines to break.
     ranking.just_one_stays(one, 0, reranked[at], reranked[at - 1])
   }
 
@@ -85,7 +83,6 @@ proof fn first_is_worth_most(sale: Sale, ranked: [Offer], offer: Offer) {
   claim worth_of_advice(sale, ranked[0]) == best(sale, 0, ranked[0])
   claim best(sale, 0, ranked[0]) >= best(sale, 0, offer)
 
-  prove ranked.has(offer)
   prove not outranks(sale, 0, offer, ranked[0])
 }
 
@@ -106,6 +103,8 @@ proof fn same_waiting(one: Sale, other: Sale, week: Int, refused: Offer?) {
   if week < last_week(one) {
     count = one.weeks[week].offers.branches.size
     same_facing(one, other, week + 1, refused, count)
+
+    // The same goes for a week in which the offer doesn't return.
     same_facing(one, other, week + 1, none, count)
   }
 }
@@ -136,9 +135,8 @@ proof fn same_rank(one: Sale, other: Sale, week: Int, first: Offer, second: Offe
   claim outranks(one, week, first, second) == outranks(other, week, first, second)
 
   same_worth(one, other, week, first)
-  same_worth(one, other, week, second)
   same_accepting(one, other, week, first)
-  same_accepting(one, other, week, second)
+  same_worth(one, other, week, second)  // The same goes for its rival.
 }
 
 proof fn same_facing(one: Sale, other: Sale, week: Int, returned: Offer?, count: Int) {
@@ -150,9 +148,6 @@ proof fn same_facing(one: Sale, other: Sale, week: Int, returned: Offer?, count:
   if count > 0 {
     same_facing(one, other, week, returned, count - 1)
     fresh = one.weeks[week - 1].offers.branches[count - 1].outcome
-    if returned is some(earlier) and fresh is some(later) {
-      same_rank(one, other, week, later, earlier)
-    }
 
     same_worth(one, other, week, on_the_table(one, week, returned, fresh))
   }

@@ -62,6 +62,8 @@ proof fn waiting_never_ends_so(course: Course, stays: Offer, week: Int, refused:
   if week < last_week(course.sale) {
     count = course.sale.weeks[week].offers.branches.size
     facing_never_ends_so(course, stays, week + 1, refused, count)
+
+    // The same goes for a week in which the offer doesn't return.
     facing_never_ends_so(course, stays, week + 1, none, count)
   }
 }
@@ -72,7 +74,6 @@ proof fn accepting_never_ends_so(course: Course, stays: Offer, week: Int, offer:
   decreases (last_week(course.sale) - week, 1)
   claim course.accepting(week, offer) == 0
 
-  if course.measure is :chance_of(ending) { prove not closes_as(course.sale, week, offer, ending) }
   back = last_lost_week(course.sale, week, terms(course.sale, offer).lost_weeks)
   waiting_never_ends_so(course, stays, back, none)
 }
@@ -93,13 +94,10 @@ proof fn facing_never_ends_so(
   if count > 0 {
     facing_never_ends_so(course, stays, week, returned, count - 1)
     fresh = course.sale.weeks[week - 1].offers.branches[count - 1].outcome
-    prove can_be_on_the_table(course.sale, stays, fresh)
     offer = on_the_table(course.sale, week, returned, fresh)
     waiting_never_ends_so(course, stays, week, offer)
     if offer is some(held) and is_in_time(course.sale, week, held) {
       accepting_never_ends_so(course, stays, week, held)
     }
-
-    prove course.deciding(week, offer) == 0
   }
 }

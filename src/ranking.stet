@@ -34,9 +34,6 @@ pub proof fn first_is_in_time(sale: Sale, ranked: [Offer]) {
   require is_ranking(sale, ranked)
   claim ranked.size > 0 and is_in_time(sale, 0, ranked[0])
 
-  prove any offer in sale.offers { is_in_time(sale, 0, offer) }
-  prove any offer in ranked { is_in_time(sale, 0, offer) }
-
   if ranked.find_where(offer => is_in_time(sale, 0, offer)) is some(at) and at > 0 {
     late_offers_add_nothing(sale, 0, ranked[0])
     more_is_better_to_have(sale, 0, none, ranked[at])
@@ -65,7 +62,6 @@ proof fn late_returns_add_nothing(sale: Sale, week: Int, late: Offer, count: Int
     fresh = sale.weeks[week - 1].offers.branches[count - 1].outcome
     late_offers_add_nothing(sale, week, late)
     greater_worth_stays(sale, week, late, fresh)
-    greater_worth_stays(sale, week, none, fresh)
   }
 }
 
@@ -92,11 +88,6 @@ proof fn more_is_better_to_have(sale: Sale, week: Int, low: Offer?, high: Offer?
     next = sale.weeks[week]
     count = next.offers.branches.size
     more_is_better_to_face(sale, week + 1, low, high, count)
-    scaling_keeps_order(
-      hits(next.return_chance),
-      facing(sale, week + 1, low, count),
-      facing(sale, week + 1, high, count),
-    )
   }
 
   scaling_keeps_order(collapse_total(sale), waiting(sale, week, low), waiting(sale, week, high))
@@ -111,11 +102,5 @@ proof fn more_is_better_to_face(sale: Sale, week: Int, low: Offer?, high: Offer?
   if count > 0 {
     more_is_better_to_face(sale, week, low, high, count - 1)
     more_is_better_to_have(sale, week, low, high)
-    offer = sale.weeks[week - 1].offers.branches[count - 1]
-    scaling_keeps_order(
-      offer.weight.value(),
-      best(sale, week, on_the_table(sale, week, low, offer.outcome)),
-      best(sale, week, on_the_table(sale, week, high, offer.outcome)),
-    )
   }
 }

@@ -9,8 +9,8 @@ import ./odds { weight_of }
 import ./ranking { greater_worth_stays, more_is_better_to_accept }
 import ./sale as sales { Offer, Sale, nothing_beats }
 import ./worth {
-  accepting, best, collapse_total, net_of_deal, restarting, terms, facing, gamble, growth, hits,
-  is_worth_accepting, last_week, misses, on_the_table, out_of, scale, waiting,
+  accepting, best, collapse_total, facing, gamble, growth, hits, is_worth_accepting, last_week,
+  misses, net_of_deal, on_the_table, out_of, restarting, scale, terms, waiting,
 }
 
 pub proof fn is_always_worth_accepting(sale: Sale, week: Int, top: Offer) {
