@@ -71,11 +71,11 @@ A name is one word of the letters a to z, in either case. A buyer's terms come i
 Only `lost` may be left out, and is then that buyer's closing time. A week's chances, over all
 buyers, total at most 100%. At least one of today's offers has to be able to close by the deadline.
 
-An offer is worth the greater of accepting it, if it can close in time, and of waiting after refusing
-it. Where offers meet, today or when a returned one meets a new one, the one worth most stays,
-whatever its price. Ties go to the one worth more to accept (too late comes last), then the less
-likely to collapse, then the higher price, then the buyer listed first, which `usual` is. The others
-are gone for good, and are no backup after a collapse.
+An offer is worth the greater of accepting it, if it can close in time, and of waiting after
+refusing it. Where offers meet, today or when a returned one meets a new one, the one worth most
+stays, whatever its price. Ties go to the one worth more to accept (too late comes last), then the
+less likely to collapse, then the higher price, then the buyer listed first, starting with `usual`.
+The others are gone for good, and are no backup after a collapse.
 
 "Today's offer" in the report is the one that stays. For examples/cash-offer.txt it says:
 
