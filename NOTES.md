@@ -1,33 +1,43 @@
 # Notes
 
 ## Open questions about the spec
-- **What if a threshold is more than any amount that can be written?** Amounts stop at
-  92,233,720,368,547,758.07, and a buyer who is all but certain to collapse can need more than that.
-  No price that could be entered is then worth accepting, so the threshold is shown as `-`.
+- **How should a threshold be shown when no one price can be it?** With `commission: 1.5% or 2% from
+  320,000`, a price of 320,000.00 nets 1,599.99 less than 319,999.99 does. So a price just below the
+  target can be worth accepting when one at the target isn't. The ticket keeps the layout, but any
+  single figure would break rule 2. In just those weeks, the threshold is shown with its gap, as in
+  `319,000.00 to 319,999.99, or from 320,627.55`. If today's has one, a line below the verdict says so.
 
 ## Rules that must always hold
 1. I'm told to accept an offer exactly when it can close by the deadline, and accepting is worth at
    least as much as waiting, counting its own buyer's collapses and lost weeks.
 2. For each buyer and week, every price from the threshold up is worth accepting, and none below it
-   is. Where there's no threshold, no price is worth accepting.
+   is. Where there's no threshold, no price is worth accepting. Where a commission's target leaves
+   no one price of which that's true, I'm shown a threshold for each side of the target.
 3. The chances of all final outcomes total exactly one, and none is negative.
 4. An offer that I refuse never comes back, unless my agent says that it can.
 5. Following the advice is never worth less than sitting still until the fallback sale.
 6. The odds that I'm shown are those of following the advice and the thresholds that I'm shown. They
    count no sale that closes after the deadline.
-7. Nothing is rounded until it's printed, and nothing uncertain is printed as 0% or 100%.
+7. Nothing but commission is rounded until it's printed, and nothing uncertain is printed as 0% or
+   100%.
 8. The advice is worth at least as much as accepting any one of today's offers, or refusing them all.
 9. Another offer in hand never makes the advice worth less, and the order of the `offer:` lines
    changes nothing.
+10. Every outcome pays commission exactly once, however many deals collapsed on the way.
+11. A description with no `commission:` line gets the same report as before there was such a line.
 
 ## Other rules that a user would notice
 - "Worth" is the average of the net proceeds, with no interest and no allowance for dislike of risk.
-- Net proceeds allow for carrying costs, but not for commission or tax.
+- Net proceeds allow for carrying costs and commission, but not for tax.
+- A commission's target may be 0, and every price then pays the second rate.
+- A tie that goes to "the higher price" goes by what the buyer pays, even if that nets less.
 - A choice "ends worse" when it nets strictly less than today's offer would if it closed.
 - An offer can be refused and return many times. It's gone for good once it fails to return, meets
   an offer that outranks it, or becomes a deal that collapses.
 - The fallback doesn't count as "selling by the deadline".
 - A threshold is a whole number of cents, and 0.00 means that any offer is worth accepting.
+- Amounts stop at 92,233,720,368,547,758.07. A threshold that would be more is shown as `-`, and a
+  gap that runs that far is shown with no "or from".
 - `usual` is always a listed buyer, even with no offer and no `closing:` line. So it has a column of
   thresholds, and counts toward the week that they run to. An offer may say `from usual`.
 - Any word may be a buyer's name, even `in` or `from`.
