@@ -20,6 +20,8 @@ pub data Figures {
   thresholds: List<Thresholds>,
   // What today's offer nets if it closes. An ending is worse or better by comparison with this.
   benchmark: Money,
+  // What the agent is paid if today's offer closes.
+  commission: Amount,
   fallback_net: Money,
   accepted: Outlook,
   refused: Outlook,
@@ -80,6 +82,7 @@ pub fn Figures.new(plan: Plan) -> Figures {
     advice: if plan.accepts(0, offer) { :accept } else { :wait },
     thresholds,
     benchmark,
+    commission: sale.commission_on(offer.price),
     fallback_net: sale.net_of_fallback(),
     accepted,
     refused,

@@ -48,6 +48,12 @@ test "a slow buyer's offer isn't accepted too late, though a quick one's is" {
   expect listed(two_weeks + sale, :wait) == "40.00: 3/4, 50.00: 1/4"
 }
 
+test "commission is paid once, however many deals collapse first" {
+  // Up to two deals collapse before a sale at 120, and up to three before the fallback.
+  expect listed(two_weeks + "collapse: 1/2; commission: 10%", :accept)
+    == "36.00: 9/32, 90.00: 1/2, 108.00: 7/32"
+}
+
 // This sale is far too long for the model in model.tests.
 test "over a year, the endings average exactly what the plan says that the choice is worth" {
   plan = plan_for(

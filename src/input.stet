@@ -1,5 +1,6 @@
 // Reads the agent's description of a sale, whose format README.md gives.
 import unicode
+import ./commission { Commission, Rate }
 import ./fraction { Chance }
 import ./money { Amount }
 import ./odds
@@ -27,6 +28,7 @@ type Name =
   | lost
   | returns
   | buyer
+  | commission
 
 // One line, such as "cost: 450 in weeks 1-4".
 type Entry { line: Int, name: Name, value: Text }
@@ -47,6 +49,7 @@ pub fn read_sale(text: Str) -> Sale {
   closing_weeks = optional(entries, :closing, week_count) else 0
   collapse_chance = optional(entries, :collapse, chance) else fraction.no_chance()
   lost_weeks = optional(entries, :lost, week_count) else closing_weeks
+  commission = optional(entries, :commission, read_commission)
   buyers = [Buyer { name: usual_name, closing_weeks, collapse_chance, lost_weeks }] + described
   if not offers.any(offer => sale.can_close(buyers, offer, deadline)) {
     // A quicker buyer's offer might still come, and close in time.
@@ -54,7 +57,7 @@ pub fn read_sale(text: Str) -> Sale {
     fail Mistake { message: "closing takes too long for {which} to close by the deadline" }
   }
 
-  Sale(offers, fallback, read_weeks(entries, deadline, names), buyers)
+  Sale(offers, fallback, read_weeks(entries, deadline, names), buyers, commission)
 }
 
 fn read_entries(text: Str) -> List<Entry> {
@@ -199,6 +202,13 @@ fn amount(text: Str) -> Amount {
 fn chance(text: Str) -> Chance {
   fraction.read_chance(text) else fail expected("a chance up to 100%, such as 15% or 1/3", text)
 }
+
+fn rate(text: Str) -> Rate {
+  if fraction.read_chance(text) is some(share) and Rate.of(share) is some(found) { return found }
+  fail expected("a rate below 100%, such as 1.5% or 1/60", text)
+}
+
+fn read_commission(text: Str) -> Commission { Commission { rate: rate(text) } }
 
 fn read_buyer(text: Str) -> Buyer {
   parts = text.split(',').map(part => part.trim())

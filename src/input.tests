@@ -274,3 +274,9 @@ test "closing too late is a mistake only if none of today's offers is in time" {
   expect complaint(sale + "deadline: 1 week")
     == "0: closing takes too long for any of today's offers to close by the deadline"
 }
+
+test "a commission that isn't a rate below 100% is reported with its line" {
+  value = each("", "1.5", "-1%", "100%", "3/3", "101%", "1% in week 2", "1% from 5")
+  expect complaint(basics + "commission: {value}")
+    == "4: expected a rate below 100%, such as 1.5% or 1/60, but found '{value}'"
+}

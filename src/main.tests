@@ -491,3 +491,177 @@ test "none of today's offers can close in time" with scenarios {
     "keep-waiting: closing takes too long for any of today's offers to close by the deadline\n"
   expect_result("", description, CommandResult { exit_code: 1, stderr })
 }
+
+test "thresholds are what the buyer pays, and net proceeds are after commission" with scenarios {
+  description = """
+    offer: 300,000
+    deadline: 12 weeks
+    fallback: 270,000
+    closing: 4 weeks
+    collapse: 15%
+    lost: 2 weeks
+    chance: 15% of 320,000 in weeks 1-4
+    chance: 20% of 310,000
+    chance: 25% of 295,000
+    cost: 450
+    cost: 1,200 in week 9
+    commission: 1.5%
+    """
+  stdout = """
+    KEEP WAITING: today's offer is 300,000.00, and the lowest worth accepting is 307,825.36.
+
+    If today's offer closes, it nets 293,700.00, after commission of 4,500.00. The fallback nets 259,350.00.
+
+                                       Accept        Wait
+    Average net proceeds           293,914.37  300,466.15
+    Sells by week 12                   98.63%      94.82%
+    Ends worse than today's offer       5.77%      21.29%
+    Ends the same                      85.00%       0.00%
+    Ends better                         9.23%      78.71%
+
+    Exact odds
+    Accepting sells by week 12  6312038749/6400000000
+    Refusing sells by week 12   60686789771/64000000000
+    Refusing ends worse         3405670581/16000000000
+
+     Week  Accept at least
+    today       307,825.36
+        1       306,179.39
+        2       304,179.34
+        3       300,297.27
+        4       294,246.28
+        5       293,414.31
+        6       291,379.38
+        7       283,793.15
+        8       270,000.00
+    A later offer can't close by week 12.
+
+    Net proceeds if you accept
+    312,050.00   1.91%  #
+    311,600.00   1.24%
+    302,200.00   2.55%  #
+    301,750.00   1.66%  #
+    300,100.00   0.66%
+    299,650.00   0.50%
+    299,200.00   0.42%
+    298,750.00   0.28%
+    293,700.00  85.00%  ##################################
+    286,975.00   2.07%  #
+    285,325.00   0.83%
+    284,875.00   0.62%
+    284,425.00   0.53%
+    283,975.00   0.35%
+    259,350.00   1.37%  #
+
+    Net proceeds if you wait
+    312,950.00  12.75%  #####
+    312,500.00   8.29%  ###
+    312,050.00   5.39%  ##
+    311,600.00   4.17%  ##
+    303,100.00  17.00%  #######
+    302,650.00  11.05%  ####
+    302,200.00   7.18%  ###
+    301,750.00   5.56%  ##
+    300,100.00   2.80%  #
+    299,650.00   1.92%  #
+    299,200.00   1.56%  #
+    298,750.00   1.05%
+    286,975.00   6.95%  ###
+    285,325.00   3.51%  #
+    284,875.00   2.40%  #
+    284,425.00   1.95%  #
+    283,975.00   1.31%  #
+    259,350.00   5.18%  ##
+
+    """
+  expect_result("", description, CommandResult { stdout })
+}
+
+test "half a cent of commission goes up" with scenarios {
+  description = """
+    offer: 300,001
+    deadline: 1 week
+    fallback: 290,000
+    closing: 0 weeks
+    collapse: 0%
+    chance: 50% of 310,000
+    commission: 1.5%
+    """
+  stdout = """
+    ACCEPT: today's offer is 300,001.00, and the lowest worth accepting is 300,000.00.
+
+    If today's offer closes, it nets 295,500.98, after commission of 4,500.02. The fallback nets 285,650.00.
+
+                                       Accept        Wait
+    Average net proceeds           295,500.98  295,500.00
+    Sells by week 1                   100.00%      50.00%
+    Ends worse than today's offer       0.00%      50.00%
+    Ends the same                     100.00%       0.00%
+    Ends better                         0.00%      50.00%
+
+    Exact odds
+    Accepting sells by week 1  1
+    Refusing sells by week 1   1/2
+    Refusing ends worse        1/2
+
+     Week  Accept at least
+    today       300,000.00
+        1       290,000.00
+
+    Net proceeds if you accept
+    295,500.98  100.00%  1
+
+    Net proceeds if you wait
+    305,350.00  50.00%  1/2
+    285,650.00  50.00%  1/2
+
+    """
+  expect_result("--exact", description, CommandResult { stdout })
+}
+
+test "a commission of 0% is still mentioned" with scenarios {
+  description = """
+    offer: 300,000
+    deadline: 0 weeks
+    fallback: 270,000
+    closing: 0 weeks
+    collapse: 0%
+    commission: 0%
+    """
+  stdout = """
+    ACCEPT: today's offer is 300,000.00, and the lowest worth accepting is 270,000.00.
+
+    If today's offer closes, it nets 300,000.00, after commission of 0.00. The fallback nets 270,000.00.
+
+                                       Accept        Wait
+    Average net proceeds           300,000.00  270,000.00
+    Sells by week 0                   100.00%       0.00%
+    Ends worse than today's offer       0.00%     100.00%
+    Ends the same                     100.00%       0.00%
+    Ends better                         0.00%       0.00%
+
+    Exact odds
+    Accepting sells by week 0  1
+    Refusing sells by week 0   0
+    Refusing ends worse        1
+
+     Week  Accept at least
+    today       270,000.00
+
+    Net proceeds if you accept
+    300,000.00  100.00%  ########################################
+
+    Net proceeds if you wait
+    270,000.00  100.00%  ########################################
+
+    """
+  expect_result("", description, CommandResult { stdout })
+}
+
+const four_weeks = "offer: 300,000\ndeadline: 4 weeks\nfallback: 270,000\n"
+
+test "commission may be given only once" with scenarios {
+  description = four_weeks + "commission: 1.5%\ncost: 450\ncommission: 2%\n"
+  stderr = "keep-waiting: line 6: 'commission' is given twice\n"
+  expect_result("", description, CommandResult { exit_code: 1, stderr })
+}

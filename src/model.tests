@@ -8,6 +8,7 @@ import ./sale as sales { Offer, Thresholds }
 
 type Sixths = Int where 0 <= it <= 6
 type FewSixths = Int where 0 <= it <= 3
+type Rate = Int where 0 <= it <= 5  // In sixths.
 type Cents = Int where 0 <= it <= 40
 type FewCents = Int where 0 <= it <= 3
 type Weeks = Int where 0 <= it <= 4
@@ -19,6 +20,7 @@ const names: List<Text> = ["usual", "smith", "jones"]
 
 data SmallBuyer { closing: Weeks, lost: Weeks, collapse: Sixths }
 data SmallOffer { price: Cents, from: Position }
+data SmallCommission { rate: Rate }
 data SmallWeek { offers: [(SmallOffer, FewSixths); 2], returns: Sixths, cost: FewCents }
 
 data SmallSale {
@@ -29,6 +31,7 @@ data SmallSale {
   open_weeks: Weeks,
   usual: SmallBuyer,
   other_buyers: OtherBuyers,
+  commission: SmallCommission?,
 }
 
 fn SmallSale.buyers(self) -> List<SmallBuyer> { [@usual] + @other_buyers }
@@ -76,6 +79,7 @@ fn SmallSale.description(self) -> Text {
     text += "collapse {buyer.collapse / common}/{6 / common}, lost {buyer.lost} weeks;"
   }
 
+  if @commission is some(contract) { text += "commission: {contract.rate}/6;" }
   for index, week in @weeks[..@deadline()] {
     when = "in week {index + 1};"
     text += "cost: {Money.units(week.cost)} {when} returns: {week.returns}/6 {when}"
@@ -101,15 +105,24 @@ fn share(sixths: Int, futures: fn() -> List<Future>) -> List<Future> {
 
 fn SmallSale.paid_by(self, week: Int) -> Int { @weeks[..week].sum(past => past.cost) }
 
+fn SmallSale.invoice(self, price: Int) -> Int {
+  contract = @commission else return 0
+  (price * contract.rate + 3) / 6
+}
+
+fn SmallSale.net(self, price: Int, closed_in: Int) -> Int {
+  price - @invoice(price) - @paid_by(closed_in)
+}
+
 fn SmallSale.accept(self, week: Int, offer: Bid) -> List<Future> {
   SmallBuyer { closing, lost, collapse } = @buyer(offer)
-  closed = Future { net: offer.price - @paid_by(week + closing), is_sold: true }
+  closed = Future { net: @net(offer.price, week + closing), is_sold: true }
   share(6 - collapse, () => [closed]) + share(collapse, () => @wait(week + lost, none))
 }
 
 fn SmallSale.wait(self, week: Int, refused: Bid?) -> List<Future> {
   if week >= @open_weeks {
-    return [Future { net: @fallback - @paid_by(@deadline()), is_sold: false }]
+    return [Future { net: @net(@fallback, @deadline()), is_sold: false }]
   }
 
   returns = if refused is none { 0 } else { @weeks[week].returns }
@@ -279,7 +292,9 @@ fn SmallSale.report(self, thresholds: [Thresholds]) -> List<Text> {
   offer = offers[0]
   accepted = @accept(0, offer)
   refused = @wait(0, offer)
-  today = offer.price - @paid_by(@buyer(offer).closing)
+  today = @net(offer.price, @buyer(offer).closing)
+  invoice = two_places(@invoice(offer.price))
+  after = if @commission is none { "" } else { ", after commission of {invoice}" }
   from = if @other_buyers.is_empty() { "" } else { " from {names[offer.buyer]}" }
   lowest = match thresholds[0][offer.buyer] {
     some(price) => "the lowest worth accepting is {two_places(price.units)}"
@@ -295,7 +310,7 @@ fn SmallSale.report(self, thresholds: [Thresholds]) -> List<Text> {
   var text = "{verdict}: today's offer is {two_places(offer.price)}{from}, and {lowest}.\n"
   if offers.size > 1 { text += @offer_table(offers) }
   text += """
-    If today's offer closes, it nets {two_places(today)}. The fallback nets {two_places(@fallback - @paid_by(deadline))}.
+    If today's offer closes, it nets {two_places(today)}{after}. The fallback nets {two_places(@net(@fallback, deadline))}.
     Accept Wait
     Average net proceeds {two_places(nearest(worth(accepted)))} {two_places(nearest(worth(refused)))}
     Sells by week {deadline} {percent(sold[0])} {percent(sold[1])}

@@ -58,7 +58,13 @@ fn comparison(sale: Sale, figures: Figures) -> Text {
   var rows: List<List<Text>> = [["", "Accept", "Wait"]]
   for at, (label, figure) in left { rows.push([label, figure, right[at].1]) }
 
-  "If today's offer closes, it nets {show(figures.benchmark)}. "
+  paid = if sale.commission is none {
+    ""
+  } else {
+    ", after commission of {show(figures.commission)}"
+  }
+
+  "If today's offer closes, it nets {show(figures.benchmark)}{paid}. "
     + "The fallback nets {show(figures.fallback_net)}.\n\n"
     + unicode.format_table(rows, [:left, :right, :right])
 }

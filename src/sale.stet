@@ -1,5 +1,6 @@
 // What the agent knows about one sale. Today is week 0, and the deadline is the last week.
 import big { Integer }
+import ./commission { Commission }
 import ./fraction { Chance }
 import ./money { Amount, Money }
 import ./odds { Odds }
@@ -37,6 +38,8 @@ pub type Sale {
   // Week 1 comes first.
   pub readonly weeks: Weeks,
   pub readonly buyers: List<Buyer>,
+  // None if the description doesn't mention it.
+  pub readonly commission: Commission?,
   pub readonly shortest_closing: Size,
   // Every buyer's chance of a collapse is over this, so that their deals' worths can be compared.
   pub readonly collapse_total: Integer,
@@ -49,9 +52,16 @@ pub type Sale {
       and buyer.collapse_chance.denominator.value() == @collapse_total.value()
   }
 
-pub fn Sale.new(offers: [Offer], fallback: Amount, take weeks: Weeks, buyers: [Buyer]) -> Sale {
+pub fn Sale.new(
+  offers: [Offer],
+  fallback: Amount,
+  take weeks: Weeks,
+  buyers: [Buyer],
+  commission: Commission? = none,
+) -> Sale {
   require offers.any(offer => can_close(buyers, offer, weeks.size))
   claim result.offers == offers and result.fallback == fallback and result.weeks == old weeks
+  claim result.commission == commission
   claim result.buyers.size == buyers.size and every at, buyer in result.buyers {
     buyer == Buyer { ..buyers[at], collapse_chance: buyer.collapse_chance }
       and fraction.are_equal(buyer.collapse_chance, buyers[at].collapse_chance)
@@ -71,6 +81,7 @@ pub fn Sale.new(offers: [Offer], fallback: Amount, take weeks: Weeks, buyers: [B
       ..buyer,
       collapse_chance: fraction.over(buyer.collapse_chance, collapse_total),
     }),
+    commission,
     shortest_closing: quickest.closing_weeks,
     collapse_total,
   }
@@ -93,9 +104,16 @@ pub fn can_close(buyers: [Buyer], offer: Offer, weeks_left: Int) -> Bool {
   buyers.get(offer.buyer) is some(buyer) and buyer.closing_weeks <= weeks_left
 }
 
+pub fn Sale.commission_on(self, price: Amount) -> Amount {
+  if @commission is some(contract) { contract.on(price) } else { 0 }
+}
+
+pub fn Sale.after_commission(self, price: Amount) -> Amount { price - @commission_on(price) }
+
 // What the owner keeps from a sale that closes in this week.
 fn Sale.net(self, week: Size, price: Amount) -> Money {
-  if week == 0 { price } else { price - @weeks[week - 1].costs_so_far }
+  kept = @after_commission(price)
+  if week == 0 { kept } else { kept - @weeks[week - 1].costs_so_far }
 }
 
 pub fn Sale.net_of_deal(self, accepted_in: Size, offer: Offer) -> Money {
