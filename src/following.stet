@@ -105,6 +105,6 @@ pub spec fn Course.deciding(self, week: Int, offer: Offer?) -> Int {
 pub spec fn reaches(sale: Sale, week: Int, offer: Offer, row: Thresholds) -> Bool {
   worth.is_in_time(sale, week, offer)
     and offer.buyer < row.size
-    and row[offer.buyer] is some(lowest)
-    and offer.price >= lowest
+    and row[offer.buyer] is some(threshold)
+    and threshold.admits(offer.price)
 }

@@ -7,6 +7,7 @@ import ./money { Amount, Money }
 import ./odds { Odds, weight_for, weighted }
 import ./plan as plans { Plan }
 import ./sale as sales { Offer, Sale, Thresholds }
+import ./threshold { Threshold }
 import ./worth { collapse_total, growth, hits, last_week, misses, out_of, scale, terms }
 
 part prospects
@@ -29,7 +30,7 @@ pub fn endings(plan: Plan, thresholds: [Thresholds], offer: Offer, today: Choice
   sale = plan.sale
   var positions = odds.certain(Position.on_market(offer))
   spec start = positions
-  any_price: Thresholds = List.filled(sale.buyers.size, some(0))
+  any_price: Thresholds = List.filled(sale.buyers.size, some(Threshold { lowest: 0 }))
   if today is :accept { positions = after_choice(sale, positions, 0, any_price) }
   proof starts_on_course(sale, thresholds, offer, today, any_price, start, positions)
   for week in 0..sale.last_week() {
@@ -106,7 +107,7 @@ fn Position.risk(self, sale: Sale, week: Size, row: Thresholds) -> Chance? {
   :on_market(some(offer)) = self else return none
   if not sale.is_in_time(week, offer) { return none }
   threshold = try row[offer.buyer]
-  if offer.price >= threshold { sale.buyer_of(offer).collapse_chance } else { none }
+  if threshold.admits(offer.price) { sale.buyer_of(offer).collapse_chance } else { none }
 }
 
 fn Position.with_deal(self, sale: Sale, week: Size, collapses: Bool) -> Position {

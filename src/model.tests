@@ -197,8 +197,8 @@ test "the worths and the thresholds are the model's" (sale: SmallSale) {
 
       expect plan.worth_of_waiting(week, offer).exact() == exact(worth(sale.wait(week, bid)))
       expect sale.is_worth_accepting(week, bid)
-        == (threshold is some(lowest) and offer.price >= lowest)
-      if threshold?.units is some(price) {
+        == (threshold is some(found) and found.admits(offer.price))
+      if threshold?.lowest.units is some(price) {
         expect sale.is_worth_accepting(week, Bid { ..bid, price })
         expect price == 0 or not sale.is_worth_accepting(week, Bid { ..bid, price: price - 1 })
       } else {
@@ -276,7 +276,7 @@ fn SmallSale.threshold_table(self, thresholds: [Thresholds]) -> Text {
   for week in 0..=@open_weeks {
     text += if week == 0 { "today" } else { "{week}" }
     for threshold in thresholds[week] {
-      text += if threshold is some(price) { " {two_places(price.units)}" } else { " -" }
+      text += if threshold?.lowest is some(price) { " {two_places(price.units)}" } else { " -" }
     }
 
     text += "\n"
@@ -296,7 +296,7 @@ fn SmallSale.report(self, thresholds: [Thresholds]) -> List<Text> {
   invoice = two_places(@invoice(offer.price))
   after = if @commission is none { "" } else { ", after commission of {invoice}" }
   from = if @other_buyers.is_empty() { "" } else { " from {names[offer.buyer]}" }
-  lowest = match thresholds[0][offer.buyer] {
+  lowest = match thresholds[0][offer.buyer]?.lowest {
     some(price) => "the lowest worth accepting is {two_places(price.units)}"
     none => "no price is worth accepting"
   }

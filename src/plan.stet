@@ -9,6 +9,7 @@ import ./money { Amount, Money }
 import ./ranking
 import ./sale as sales { Buyer, Offer, Sale, Thresholds }
 import ./standing { Standing }
+import ./threshold { Threshold }
 import ./top_price
 import ./worth as defined
 
@@ -86,7 +87,7 @@ pub fn Plan.accepts(self, week: Size, offer: Offer) -> Bool {
 
 // The lowest price that's accepted from this buyer in this week. It has to be searched for, since
 // an offer that may return changes what waiting is worth.
-pub fn Plan.threshold(self, week: Size, buyer: Size) -> Amount? {
+pub fn Plan.threshold(self, week: Size, buyer: Size) -> Threshold? {
   require week <= @sale.last_week()
   claim defined.is_threshold(@sale, week, buyer, result)
   claim if @sale.buyers.size == 1 and buyer == sales.usual { result is not none } by {
@@ -117,7 +118,7 @@ pub fn Plan.threshold(self, week: Size, buyer: Size) -> Amount? {
     }
   }
 
-  high
+  Threshold { lowest: high }
 }
 
 // Some price that's accepted, if any is. A slow or risky buyer may have to beat every other price,

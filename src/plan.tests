@@ -41,8 +41,9 @@ test "an offer that may return is safer to refuse" {
 fn thresholds(description: Str, buyer: Size = 0) -> Text {
   plan_for(description)
     .thresholds()
-    .map(row => if row[buyer] is some(price) { "{price}" } else { "-" })
+    .map(row => row[buyer]?.written() else "-")
     .join(" ")
+    .replace(",", "")
 }
 
 test "thresholds" {

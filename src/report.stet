@@ -31,12 +31,19 @@ fn advice(sale: Sale, figures: Figures) -> Text {
 
   offer = figures.offers[0]
   from = if names_buyers(sale) { " from {sale.buyer_of(offer).name}" } else { "" }
-  lowest = match figures.thresholds[0][offer.buyer] {
-    some(price) => "the lowest worth accepting is {show(price)}"
+  today = figures.thresholds[0][offer.buyer]
+  lowest = match today {
+    some(threshold) => "the lowest worth accepting is {show(threshold.lowest)}"
     none => "no price is worth accepting"
   }
 
-  "{verdict}: today's offer is {show(offer.price)}{from}, and {lowest}.\n"
+  var text = "{verdict}: today's offer is {show(offer.price)}{from}, and {lowest}.\n"
+  if today?.gap is some(gap) {
+    text += "Prices from {show(gap.first)} to {show(gap.last)} aren't worth accepting, "
+      + "as they pay the higher commission.\n"
+  }
+
+  text
 }
 
 // The usual buyer is only named if there's another.
@@ -96,9 +103,7 @@ fn threshold_table(sale: Sale, thresholds: [Thresholds]) -> Text {
   var rows: List<List<Text>> = [["Week"] + headings]
   for week, row in thresholds {
     label = if week == 0 { "today" } else { "{week}" }
-    rows.push(
-      [label] + row.map(threshold => if threshold is some(price) { show(price) } else { "-" })
-    )
+    rows.push([label] + row.map(threshold => threshold?.written() else "-"))
   }
 
   var text = if names_buyers(sale) { "{title}\n" } else { "" }

@@ -4,6 +4,7 @@ import ./commission { Commission }
 import ./fraction { Chance }
 import ./money { Amount, Money }
 import ./odds { Odds }
+import ./threshold { Threshold }
 
 pub data Buyer { name: Text, closing_weeks: Size, collapse_chance: Chance, lost_weeks: Size }
 
@@ -13,8 +14,8 @@ pub data Offer { price: Amount, buyer: Size }
 // The position of the buyer whose offers name nobody.
 pub const usual = 0
 
-// One week's lowest price worth accepting from each buyer, or none if no price is.
-pub type Thresholds = List<Amount?>
+// One week's prices that are worth accepting from each buyer, or none if no price is.
+pub type Thresholds = List<Threshold?>
 
 pub data Week {
   // The best new offer of the week, or none.

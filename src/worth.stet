@@ -6,6 +6,7 @@
 import ./fraction { Chance }
 import ./money { Amount }
 import ./sale as sales { Buyer, Offer, Sale, Thresholds }
+import ./threshold { Threshold }
 
 pub spec fn is_worth_accepting(sale: Sale, week: Int, offer: Offer) -> Bool {
   is_in_time(sale, week, offer)
@@ -25,10 +26,10 @@ pub spec fn are_thresholds(sale: Sale, thresholds: [Thresholds]) -> Bool {
 }
 
 // Whether it divides this buyer's offers that are worth accepting from the rest.
-pub spec fn is_threshold(sale: Sale, week: Int, buyer: Size, threshold: Amount?) -> Bool {
+pub spec fn is_threshold(sale: Sale, week: Int, buyer: Size, threshold: Threshold?) -> Bool {
   every price: Amount {
     is_worth_accepting(sale, week, Offer { price, buyer })
-      == (threshold is some(lowest) and price >= lowest)
+      == (threshold is some(found) and found.admits(price))
   }
 }
 
