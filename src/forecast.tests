@@ -54,6 +54,12 @@ test "commission is paid once, however many deals collapse first" {
     == "36.00: 9/32, 90.00: 1/2, 108.00: 7/32"
 }
 
+test "a later offer in a threshold's gap is refused" {
+  sale = "offer: 1; deadline: 1 week; fallback: 90; commission: 0% or 20% from 100;"
+    + "chance: 1/4 of 95; chance: 1/4 of 110; chance: 1/4 of 120"
+  expect listed(sale, :wait) == "90.00: 1/2, 95.00: 1/4, 96.00: 1/4"
+}
+
 // This sale is far too long for the model in model.tests.
 test "over a year, the endings average exactly what the plan says that the choice is worth" {
   plan = plan_for(

@@ -208,7 +208,12 @@ fn rate(text: Str) -> Rate {
   fail expected("a rate below 100%, such as 1.5% or 1/60", text)
 }
 
-fn read_commission(text: Str) -> Commission { Commission { rate: rate(text) } }
+fn read_commission(text: Str) -> Commission {
+  (first, some(rest)) = text.cut_text(" or ") else return Commission.flat(rate(text))
+  (second, some(target)) = rest.cut_text(" from ")
+    else fail expected("a second rate and its target, such as 2% from 320,000", rest)
+  Commission { below_target: rate(first), from_target: rate(second), target: amount(target) }
+}
 
 fn read_buyer(text: Str) -> Buyer {
   parts = text.split(',').map(part => part.trim())

@@ -280,3 +280,17 @@ test "a commission that isn't a rate below 100% is reported with its line" {
   expect complaint(basics + "commission: {value}")
     == "4: expected a rate below 100%, such as 1.5% or 1/60, but found '{value}'"
 }
+
+test "anything else in a commission with a target is reported with its line" {
+  (value, message) = each(
+    ("100% or 2% from 5", "expected a rate below 100%"),
+    ("or 2% from 5", "expected a rate below 100%"),
+    ("1% or", "expected a rate below 100%"),
+    ("1% or 2% or 3% from 5", "expected a rate below 100%"),
+    ("1% or 2% from", "expected a second rate and its target"),
+    ("1% or 2% from cash", "expected an amount"),
+    ("1% or 2% from 5 in week 1", "expected an amount"),
+    ("1% or 2% from 5 or 3% from 9", "expected an amount"),
+  )
+  expect complaint("commission: {value}\n" + basics + cash).starts_with("1: {message}")
+}

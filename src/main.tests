@@ -665,3 +665,162 @@ test "commission may be given only once" with scenarios {
   stderr = "keep-waiting: line 6: 'commission' is given twice\n"
   expect_result("", description, CommandResult { exit_code: 1, stderr })
 }
+
+test "a price that reaches the target pays the second rate, from any buyer" with scenarios {
+  description = """
+    offer: 300,000
+    offer: 296,000 from cash
+    deadline: 4 weeks
+    fallback: 270,000
+    closing: 2 weeks
+    collapse: 20%
+    lost: 1 week
+    buyer: cash, closing 1 week, collapse 3%
+    chance: 20% of 330,000
+    chance: 30% of 290,000 from cash
+    cost: 500
+    returns: 25%
+    commission: 1.5% or 2% from 320,000
+    """
+  stdout = """
+    ACCEPT: today's offer is 300,000.00 from usual, and the lowest worth accepting is 296,500.61.
+
+         Offer  From   Average if accepted
+    300,000.00  usual           291,977.31
+    296,000.00  cash            290,784.80
+
+    If today's offer closes, it nets 294,500.00, after commission of 4,500.00. The fallback nets 263,950.00.
+
+                                       Accept        Wait
+    Average net proceeds           291,977.31  289,771.29
+    Sells by week 4                    91.93%      78.72%
+    Ends worse than today's offer      16.80%      78.00%
+    Ends the same                      80.00%       0.00%
+    Ends better                         3.20%      22.00%
+
+    Exact odds
+    Accepting sells by week 4  9193/10000
+    Refusing sells by week 4   3148727/4000000
+    Refusing ends worse        39/50
+
+    Accept at least
+     Week       usual        cash
+    today  296,500.61  294,882.63
+        1  292,731.58  289,304.12
+        2  277,275.01  276,657.44
+        3           -  270,000.00
+    A later offer can't close by week 4.
+
+    Net proceeds if you accept
+    321,400.00   3.20%  #
+    294,500.00  80.00%  ################################
+    284,150.00   5.82%  ##
+    283,650.00   2.91%  #
+    263,950.00   8.07%  ###
+
+    Net proceeds if you wait
+    321,900.00  16.00%  ######
+    321,400.00   6.00%  ##
+    294,000.00  16.00%  ######
+    284,650.00  21.83%  #########
+    284,150.00  10.91%  ####
+    283,650.00   7.98%  ###
+    263,950.00  21.28%  #########
+
+    """
+  expect_result("", description, CommandResult { stdout })
+}
+
+test "a lower second rate can make the target itself the threshold" with scenarios {
+  description = """
+    offer: 499,000
+    deadline: 1 week
+    fallback: 480,000
+    closing: 0 weeks
+    collapse: 0%
+    chance: 50% of 516,000
+    chance: 10% of 500,000
+    commission: 3% or 2% from 500,000
+    """
+  stdout = """
+    KEEP WAITING: today's offer is 499,000.00, and the lowest worth accepting is 500,000.00.
+
+    If today's offer closes, it nets 484,030.00, after commission of 14,970.00. The fallback nets 465,600.00.
+
+                                       Accept        Wait
+    Average net proceeds           484,030.00  488,080.00
+    Sells by week 1                   100.00%      60.00%
+    Ends worse than today's offer       0.00%      40.00%
+    Ends the same                     100.00%       0.00%
+    Ends better                         0.00%      60.00%
+
+    Exact odds
+    Accepting sells by week 1  1
+    Refusing sells by week 1   3/5
+    Refusing ends worse        2/5
+
+     Week  Accept at least
+    today       500,000.00
+        1       480,000.00
+
+    Net proceeds if you accept
+    484,030.00  100.00%  1
+
+    Net proceeds if you wait
+    505,680.00  50.00%  1/2
+    490,000.00  10.00%  1/10
+    465,600.00  40.00%  2/5
+
+    """
+  expect_result("--exact", description, CommandResult { stdout })
+}
+
+test "a second rate is below 100%, and has a target" with scenarios {
+  (contract, message) = each(
+    ("1.5% or 100% from 320,000", "a rate below 100%, such as 1.5% or 1/60, but found '100%'"),
+    ("1.5% or 2%", "a second rate and its target, such as 2% from 320,000, but found '2%'"),
+  )
+  stderr = "keep-waiting: line 4: expected {message}\n"
+  expect_result("", four_weeks + "commission: {contract}\n", CommandResult { exit_code: 1, stderr })
+}
+
+// Waiting nets 319,000 less 1.5%. At 2%, it takes 320,627.55 to net as much.
+test "an offer above the lowest worth accepting may fall in a gap" with scenarios {
+  description = """
+    offer: 320,000
+    deadline: 1 week
+    fallback: 300,000
+    chance: 100% of 319,000
+    commission: 1.5% or 2% from 320,000
+    """
+  stdout = """
+    KEEP WAITING: today's offer is 320,000.00, and the lowest worth accepting is 319,000.00.
+    Prices from 320,000.00 to 320,627.54 aren't worth accepting, as they pay the higher commission.
+
+    If today's offer closes, it nets 313,600.00, after commission of 6,400.00. The fallback nets 295,500.00.
+
+                                       Accept        Wait
+    Average net proceeds           313,600.00  314,215.00
+    Sells by week 1                   100.00%     100.00%
+    Ends worse than today's offer       0.00%       0.00%
+    Ends the same                     100.00%       0.00%
+    Ends better                         0.00%     100.00%
+
+    Exact odds
+    Accepting sells by week 1  1
+    Refusing sells by week 1   1
+    Refusing ends worse        0
+
+     Week                               Accept at least
+    today  319,000.00 to 319,999.99, or from 320,627.55
+        1                                    300,000.00
+
+    Net proceeds if you accept
+    313,600.00  100.00%  1
+
+    Net proceeds if you wait
+    314,215.00  100.00%  1
+
+    """
+  expect_result("--exact", description, CommandResult { stdout })
+}

@@ -20,7 +20,7 @@ const names: List<Text> = ["usual", "smith", "jones"]
 
 data SmallBuyer { closing: Weeks, lost: Weeks, collapse: Sixths }
 data SmallOffer { price: Cents, from: Position }
-data SmallCommission { rate: Rate }
+data SmallCommission { rate: Rate, second: (Rate, Cents)? }
 data SmallWeek { offers: [(SmallOffer, FewSixths); 2], returns: Sixths, cost: FewCents }
 
 data SmallSale {
@@ -79,7 +79,12 @@ fn SmallSale.description(self) -> Text {
     text += "collapse {buyer.collapse / common}/{6 / common}, lost {buyer.lost} weeks;"
   }
 
-  if @commission is some(contract) { text += "commission: {contract.rate}/6;" }
+  if @commission is some(contract) {
+    text += "commission: {contract.rate}/6"
+    if contract.second is some((rate, target)) { text += " or {rate}/6 from {Money.units(target)}" }
+    text += ";"
+  }
+
   for index, week in @weeks[..@deadline()] {
     when = "in week {index + 1};"
     text += "cost: {Money.units(week.cost)} {when} returns: {week.returns}/6 {when}"
@@ -107,6 +112,7 @@ fn SmallSale.paid_by(self, week: Int) -> Int { @weeks[..week].sum(past => past.c
 
 fn SmallSale.invoice(self, price: Int) -> Int {
   contract = @commission else return 0
+  if contract.second is some((rate, target)) and price >= target { return (price * rate + 3) / 6 }
   (price * contract.rate + 3) / 6
 }
 
@@ -208,6 +214,27 @@ test "the worths and the thresholds are the model's" (sale: SmallSale) {
   }
 }
 
+type SmallTarget = Int where 1 <= it <= 40
+
+// The rate jumps at the target, so that many of these sales have a gap.
+test "a threshold admits just the model's prices, on both sides of a target" (
+  drawn: SmallSale,
+  target: SmallTarget,
+) {
+  sale = SmallSale { ..drawn, commission: SmallCommission { rate: 1, second: (4, target) } }
+  for week, row in plan_for(sale.description()).thresholds() {
+    for buyer, threshold in row {
+      var edges: List<Int> = [target]
+      if threshold?.lowest is some(lowest) and lowest > 0 { edges.push(lowest.units) }
+      if threshold?.gap is some(gap) { edges.push(gap.last.units + 1) }
+      for price in edges.flat_map(edge => [edge - 1, edge]) {
+        expect sale.is_worth_accepting(week, Bid { price, buyer })
+          == (threshold is some(found) and found.admits(Money.units(price)))
+      }
+    }
+  }
+}
+
 test "the endings are the model's" (sale: SmallSale, today: forecast.Choice) {
   plan = plan_for(sale.description())
   endings = forecast.endings(plan, plan.thresholds(), plan.ranked_offers()[0], today)
@@ -277,6 +304,9 @@ fn SmallSale.threshold_table(self, thresholds: [Thresholds]) -> Text {
     text += if week == 0 { "today" } else { "{week}" }
     for threshold in thresholds[week] {
       text += if threshold?.lowest is some(price) { " {two_places(price.units)}" } else { " -" }
+      if threshold?.gap is some(gap) {
+        text += " to {two_places(gap.first.units - 1)}, or from {two_places(gap.last.units + 1)}"
+      }
     }
 
     text += "\n"
@@ -308,6 +338,11 @@ fn SmallSale.report(self, thresholds: [Thresholds]) -> List<Text> {
   same = [accepted, refused].map(futures => parts_where(futures, future => future.net == today))
   better = [accepted, refused].map(futures => parts_where(futures, future => future.net > today))
   var text = "{verdict}: today's offer is {two_places(offer.price)}{from}, and {lowest}.\n"
+  if thresholds[0][offer.buyer]?.gap is some(gap) {
+    text += "Prices from {two_places(gap.first.units)} to {two_places(gap.last.units)} "
+    text += "aren't worth accepting, as they pay the higher commission.\n"
+  }
+
   if offers.size > 1 { text += @offer_table(offers) }
   text += """
     If today's offer closes, it nets {two_places(today)}{after}. The fallback nets {two_places(@net(@fallback, deadline))}.

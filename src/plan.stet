@@ -9,7 +9,7 @@ import ./money { Amount, Money }
 import ./ranking
 import ./sale as sales { Buyer, Offer, Sale, Thresholds }
 import ./standing { Standing }
-import ./threshold { Threshold }
+import ./threshold { Gap, Threshold }
 import ./top_price
 import ./worth as defined
 
@@ -85,8 +85,8 @@ pub fn Plan.accepts(self, week: Size, offer: Offer) -> Bool {
   @accepting(week, offer).compare(waiting) >= 0
 }
 
-// The lowest price that's accepted from this buyer in this week. It has to be searched for, since
-// an offer that may return changes what waiting is worth.
+// The prices that are accepted from this buyer in this week. A price that reaches the commission's
+// target may net less than one that doesn't, so each side of the target is searched separately.
 pub fn Plan.threshold(self, week: Size, buyer: Size) -> Threshold? {
   require week <= @sale.last_week()
   claim defined.is_threshold(@sale, week, buyer, result)
@@ -94,7 +94,22 @@ pub fn Plan.threshold(self, week: Size, buyer: Size) -> Threshold? {
     top_price.is_always_worth_accepting(@sale, week, Offer { price: @sale.top_price(), buyer })
   }
 
-  var low: Amount = 0, high = try @acceptable_price(week, buyer)
+  target = @sale.target()
+  below = if target > 0 { @lowest_accepted(week, buyer, 0, target - 0.01) } else { none }
+  if below is some(lowest) and @accepts(week, Offer { price: target, buyer }) {
+    return Threshold { lowest }
+  }
+
+  above = @lowest_accepted(week, buyer, target, money.max_amount)
+  lowest = below else return Threshold { lowest: try above }
+  last = if above is some(price) { price - 0.01 } else { money.max_amount }
+  Threshold { lowest, gap: Gap { first: target, last } }
+}
+
+// The lowest price that's accepted, in a range that all pays one rate of commission. It has to be
+// searched for, since an offer that may return changes what waiting is worth.
+fn Plan.lowest_accepted(self, week: Size, buyer: Size, least: Amount, most: Amount) -> Amount? {
+  var low = least, high = try @acceptable_price(week, buyer, least, most)
   while low < high {
     // The threshold is at most `high`.
     invariant low <= high and defined.is_worth_accepting(@sale, week, Offer { price: high, buyer })
@@ -118,21 +133,21 @@ pub fn Plan.threshold(self, week: Size, buyer: Size) -> Threshold? {
     }
   }
 
-  Threshold { lowest: high }
+  high
 }
 
-// Some price that's accepted, if any is. A slow or risky buyer may have to beat every other price,
-// and by any amount.
-fn Plan.acceptable_price(self, week: Size, buyer: Size) -> Amount? {
+// Some price in the range that's accepted, if any is. A slow or risky buyer may have to beat every
+// other price, and by any amount.
+fn Plan.acceptable_price(self, week: Size, buyer: Size, least: Amount, most: Amount) -> Amount? {
   claim if result is some(price) {
     defined.is_worth_accepting(@sale, week, Offer { price, buyer })
   } else {
     defined.is_threshold(@sale, week, buyer, none)
   }
 
-  var price = max(@sale.top_price(), 0.01)
+  var price = max(@sale.top_price(), 0.01).clamp(least, most)
   while not @accepts(week, Offer { price, buyer }) {
-    if price == money.max_amount {
+    if price == most {
       prove every lower: Amount {
         not defined.is_worth_accepting(@sale, week, Offer { price: lower, buyer })
       } by {
@@ -142,7 +157,7 @@ fn Plan.acceptable_price(self, week: Size, buyer: Size) -> Amount? {
       return none
     }
 
-    price = price.checked_add(price) else money.max_amount
+    price = min(price.checked_add(price) else most, most)
   }
 
   price
@@ -179,9 +194,11 @@ pub fn Plan.on_the_table(self, week: Size, returned: Offer?, fresh: Offer?) -> O
 fn Plan.outranks(self, week: Size, one: Offer, other: Offer) -> Bool {
   claim result == defined.outranks(@sale, week, one, other)
 
-  // On the same terms a higher price is never worth less, so no worth is needed.
+  // On the same terms a price that nets more is never worth less, so no worth is needed.
   if one.buyer == other.buyer {
     proof ranking.higher_price_stays(@sale, week, one, other)
+    (mine, theirs) = (@sale.after_commission(one.price), @sale.after_commission(other.price))
+    if mine != theirs and @sale.may_close(week, one) { return mine > theirs }
     return one.price > other.price
   }
 

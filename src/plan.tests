@@ -133,3 +133,31 @@ test "the offer that's worth most stays, and each tie is broken in turn" {
   expect plan.on_the_table(1, winner, loser) == winner
   expect plan.on_the_table(1, loser, winner) == winner
 }
+
+test "a threshold has a gap only if a price at the target nets too little" {
+  // The fallback pays nothing, and nets 90.
+  sale = "offer: 1; deadline: 0 weeks; fallback: 90; commission: 0% or "
+  expect thresholds(sale + "10% from 100") == "90.00"
+  expect thresholds(sale + "10.01% from 100") == "90.00 to 99.99 or from 100.01"
+  expect thresholds(sale + "50% from 90.01") == "90.00 to 90.00 or from 180.00"
+  expect thresholds(sale + "99.{"9".repeat(30)}% from 100") == "90.00 to 99.99"
+  expect thresholds(sale + "50% from 92233720368547758.07") == "90.00"
+}
+
+test "a gap may hold the highest price that anyone will offer" {
+  sale = "offer: 1; deadline: 1 week; fallback: 90; chance: 1/2 of 100;"
+  plan = plan_for(sale + "commission: 0% or 20% from 100")
+  expect plan.accepts(1, usual(90)) and not plan.accepts(1, usual(plan.sale.top_price()))
+}
+
+test "of one buyer's offers, the one that nets more stays, unless neither can close" {
+  (terms, winner) = each(
+    ("commission: 0% or 20% from 100", usual(90)),
+    ("commission: 0% or 10% from 100", usual(100)),  // They net the same.
+    ("commission: 0% or 20% from 100; collapse: 100%", usual(100)),
+    ("commission: 0% or 20% from 100; closing: 2 weeks", usual(100)),
+  )
+  plan = plan_for(two_weeks + terms)
+  expect plan.on_the_table(1, usual(90), usual(100)) == winner
+  expect plan.on_the_table(1, usual(100), usual(90)) == winner
+}
