@@ -213,6 +213,23 @@ spec fn way_if<T>(
   }
 }
 
+proof fn last_way_adds_up<T>(
+  happens: Bool,
+  branches: [Branch<T>],
+  total: Int,
+  chance_of: fn(T) -> Chance?,
+  change: fn(T, Bool) -> T,
+  measure: fn(T) -> Int,
+) {
+  claim if branches.last() is some(last) {
+    earlier = branches[..branches.size - 1]
+    way = way_if(happens, last, total, chance_of, change)
+    sum_of(ways_if(happens, branches, total, chance_of, change), measure)
+      == sum_of(ways_if(happens, earlier, total, chance_of, change), measure)
+        + way.weight * measure(way.outcome)
+  }
+}
+
 proof fn gambles_add_up<T>(
   branches: [Branch<T>],
   total: Int,
@@ -229,12 +246,8 @@ proof fn gambles_add_up<T>(
     gambles_add_up(earlier, total, chance_of, change, measure)
     hit = way_if(true, last, total, chance_of, change)
     miss = way_if(false, last, total, chance_of, change)
-    prove sum_of(ways_if(true, branches, total, chance_of, change), measure)
-      == sum_of(ways_if(true, earlier, total, chance_of, change), measure)
-        + hit.weight * measure(hit.outcome)
-    prove sum_of(ways_if(false, branches, total, chance_of, change), measure)
-      == sum_of(ways_if(false, earlier, total, chance_of, change), measure)
-        + miss.weight * measure(miss.outcome)
+    last_way_adds_up(true, branches, total, chance_of, change, measure)
+    last_way_adds_up(false, branches, total, chance_of, change, measure)
     weighs_last(branches, start => average_after_gamble(start, total, chance_of, change, measure))
     prove hit.weight * measure(hit.outcome) + miss.weight * measure(miss.outcome)
       == last.weight.value() * average_after_gamble(last.outcome, total, chance_of, change, measure)

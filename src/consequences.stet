@@ -1,11 +1,12 @@
 // What follows from the definitions in worth.stet. None of this runs.
+import ./commission
 import ./money { Amount }
 import ./odds { weight_of }
 import ./ranking
 import ./sale as sales { Offer, Sale }
 import ./worth {
-  accepting, best, collapse_total, facing, hits, is_worth_accepting, last_week, misses,
-  on_the_table, out_of, scale, terms, waiting,
+  accepting, after_commission, best, collapse_total, facing, hits, is_worth_accepting, last_week,
+  misses, on_the_table, out_of, scale, terms, waiting,
 }
 
 // Unless the agent gives it a chance of returning, a refused offer is as good as no offer.
@@ -15,9 +16,22 @@ pub proof fn refused_offers_are_gone(sale: Sale, week: Int, refused: Offer) {
   }
 }
 
-// This isn't obvious when offers can return, since a higher offer then makes waiting better too.
-// But a cent more only counts if the deal closes, so waiting never gains more from it than
-// accepting does.
+// Whether a range of prices is all on one side of any commission's target.
+pub spec fn is_one_sided(sale: Sale, low: Amount, high: Amount) -> Bool {
+  low <= high and not (low < sale.target() <= high)
+}
+
+pub proof fn lower_prices_net_no_more(sale: Sale, high: Amount) {
+  claim every low: Amount {
+    if is_one_sided(sale, low, high) { after_commission(sale, low) <= after_commission(sale, high) }
+  } by {
+    if low <= high and sale.commission is some(contract) {
+      commission.more_leaves_no_less(contract.below_target, low, high)
+      commission.more_leaves_no_less(contract.from_target, low, high)
+    }
+  }
+}
+
 pub proof fn higher_offers_are_accepted_too(
   sale: Sale,
   week: Int,
@@ -25,32 +39,51 @@ pub proof fn higher_offers_are_accepted_too(
   low: Amount,
   high: Amount,
 ) {
-  claim if low <= high and is_worth_accepting(sale, week, Offer { price: low, buyer }) {
+  claim if is_one_sided(sale, low, high)
+      and is_worth_accepting(sale, week, Offer { price: low, buyer }) {
     is_worth_accepting(sale, week, Offer { price: high, buyer })
   }
 
-  if low <= high {
-    waiting_gains_no_more(sale, week, Offer { price: low, buyer }, Offer { price: high, buyer })
+  lower_prices_net_no_more(sale, high)
+  higher_nets_are_accepted_too(
+    sale,
+    week,
+    Offer { price: low, buyer },
+    Offer { price: high, buyer },
+  )
+}
+
+// This isn't obvious when offers can return, since a higher offer then makes waiting better too.
+// But a cent more only counts if the deal closes, so waiting never gains more from it than
+// accepting does.
+pub proof fn higher_nets_are_accepted_too(sale: Sale, week: Int, low: Offer, high: Offer) {
+  claim if is_a_raise(sale, low, high) and is_worth_accepting(sale, week, low) {
+    is_worth_accepting(sale, week, high)
+  }
+
+  if is_a_raise(sale, low, high) {
+    accepting_gains(sale, week, low, high)
+    waiting_gains_no_more(sale, week, low, high)
   }
 }
 
-spec fn is_a_raise(low: Offer, high: Offer) -> Bool {
-  low.buyer == high.buyer and low.price <= high.price
+pub spec fn is_a_raise(sale: Sale, low: Offer, high: Offer) -> Bool {
+  low.buyer == high.buyer and ranking.nets_no_more(sale, low, high)
 }
 
 // How much more accepting is worth at the higher price.
-spec fn gain(sale: Sale, week: Int, low: Offer, high: Offer) -> Int {
+pub spec fn gain(sale: Sale, week: Int, low: Offer, high: Offer) -> Int {
   misses(terms(sale, low).collapse_chance) * scale(sale, week)
-    * (high.price.units - low.price.units)
+    * (after_commission(sale, high.price) - after_commission(sale, low.price))
 }
 
-proof fn accepting_gains(sale: Sale, week: Int, low: Offer, high: Offer) {
+pub proof fn accepting_gains(sale: Sale, week: Int, low: Offer, high: Offer) {
   require low.buyer == high.buyer
   claim accepting(sale, week, high) - accepting(sale, week, low) == gain(sale, week, low, high)
 }
 
 proof fn waiting_gains_no_more(sale: Sale, week: Int, low: Offer, high: Offer) {
-  require is_a_raise(low, high)
+  require is_a_raise(sale, low, high)
   decreases (max(last_week(sale) - week, 0), 0)
   claim collapse_total(sale) * (waiting(sale, week, high) - waiting(sale, week, low))
     <= gain(sale, week, low, high)
@@ -69,7 +102,7 @@ proof fn waiting_gains_no_more(sale: Sale, week: Int, low: Offer, high: Offer) {
 }
 
 proof fn facing_gains_no_more(sale: Sale, week: Int, low: Offer, high: Offer, count: Int) {
-  require is_a_raise(low, high), 1 <= week <= last_week(sale)
+  require is_a_raise(sale, low, high), 1 <= week <= last_week(sale)
   require 0 <= count <= sale.weeks[week - 1].offers.branches.size
   decreases (max(last_week(sale) - week, 0), 1 + count)
   claim facing(sale, week, high, count) - facing(sale, week, low, count)
@@ -114,8 +147,7 @@ pub proof fn advice_is_no_worse_than_fallback(sale: Sale, week: Int, offer: Offe
 
 // What the fallback nets, over the same denominator as `best`.
 pub spec fn sitting_still(sale: Sale, week: Int) -> Int {
-  net = sale.fallback.units - worth.costs_by(sale, sale.weeks.size)
-  collapse_total(sale) * scale(sale, week) * net
+  collapse_total(sale) * scale(sale, week) * worth.net_of_fallback(sale)
 }
 
 proof fn facing_is_no_worse_than_fallback(sale: Sale, week: Int, returned: Offer?, count: Int) {

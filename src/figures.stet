@@ -49,8 +49,8 @@ pub fn Figures.new(plan: Plan) -> Figures {
   claim (result.advice is :accept) == worth.is_worth_accepting(plan.sale, 0, result.offers[0])
   claim worth.are_thresholds(plan.sale, result.thresholds)
   claim result.benchmark.units == worth.net_of_deal(plan.sale, 0, result.offers[0])
-  claim result.fallback_net.units
-    == plan.sale.fallback.units - worth.costs_by(plan.sale, plan.sale.weeks.size)
+  claim result.commission.units == worth.commission_on(plan.sale, result.offers[0].price)
+  claim result.fallback_net.units == worth.net_of_fallback(plan.sale)
   claim is_outlook(result.accepted, plan.sale, result.thresholds, result.offers[0], :accept)
   claim is_outlook(result.refused, plan.sale, result.thresholds, result.offers[0], :wait)
 

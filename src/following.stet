@@ -6,8 +6,8 @@ import ./forecast { Choice, Ending }
 import ./odds { Odds, one_if, weighted }
 import ./sale as sales { Offer, Sale, Thresholds }
 import ./worth {
-  collapse_total, costs_by, gamble, growth, last_lost_week, last_week, net_of_deal, on_the_table,
-  scale, terms, weeks_left,
+  collapse_total, gamble, growth, last_lost_week, last_week, net_of_deal, net_of_fallback,
+  on_the_table, scale, terms, weeks_left,
 }
 
 // `chance_of` is 1 for that ending and 0 for the rest, so its average is that ending's chance.
@@ -75,9 +75,7 @@ pub spec fn Course.waiting(self, week: Int, refused: Offer?) -> Int {
   gamble(next.return_chance, @facing(week + 1, refused, count), @facing(week + 1, none, count))
 }
 
-pub spec fn Course.falling_back(self) -> Int {
-  score(@measure, @sale.fallback.units - costs_by(@sale, @sale.weeks.size), false)
-}
+pub spec fn Course.falling_back(self) -> Int { score(@measure, net_of_fallback(@sale), false) }
 
 // Adds up the first `count` of a week's possible new offers, each weighted by its chance.
 pub spec fn Course.facing(self, week: Int, returned: Offer?, count: Int) -> Int {

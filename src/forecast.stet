@@ -47,8 +47,9 @@ pub fn endings(plan: Plan, thresholds: [Thresholds], offer: Offer, today: Choice
     positions = chosen
   }
 
-  all = positions.map(position => position.ending(sale))
-  proof ends_on_course(sale, thresholds, offer, today, positions, all)
+  fallback_net = sale.net_of_fallback()
+  all = positions.map(position => position.ending(fallback_net))
+  proof ends_on_course(sale, thresholds, offer, today, fallback_net, positions, all)
   all
 }
 
@@ -119,9 +120,9 @@ fn Position.with_deal(self, sale: Sale, week: Size, collapses: Bool) -> Position
   }
 }
 
-fn Position.ending(self, sale: Sale) -> Ending {
+fn Position.ending(self, fallback_net: Money) -> Ending {
   match self {
     :sold(net) => Ending { net, is_sold: true }
-    :on_market(_) | :off_market(_) => Ending { net: sale.net_of_fallback(), is_sold: false }
+    :on_market(_) | :off_market(_) => Ending { net: fallback_net, is_sold: false }
   }
 }

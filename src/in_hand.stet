@@ -74,6 +74,7 @@ pub spec fn differ_only_in_offers(one: Sale, other: Sale) -> Bool {
   one.fallback == other.fallback
     and one.weeks == other.weeks
     and one.buyers == other.buyers
+    and one.commission == other.commission
     and last_week(one) == last_week(other)
     and collapse_total(one) == collapse_total(other)
 }

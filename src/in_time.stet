@@ -3,7 +3,9 @@ import ./following { Course, are_odds_of, average_of }
 import ./forecast { Choice, Ending }
 import ./odds { Odds, weight_for }
 import ./sale as sales { Offer, Sale, Thresholds }
-import ./worth { costs_by, is_in_time, last_lost_week, last_week, on_the_table, terms }
+import ./worth {
+  commission_on, costs_by, is_in_time, last_lost_week, last_week, on_the_table, terms,
+}
 
 // Figures.new claims that today's offer is in time.
 pub proof fn no_sale_closes_late(
@@ -37,7 +39,9 @@ pub spec fn is_of_timely_deal(sale: Sale, stays: Offer, ending: Ending) -> Bool 
 
 pub spec fn closes_as(sale: Sale, accepted_in: Int, offer: Offer, ending: Ending) -> Bool {
   closed = accepted_in + terms(sale, offer).closing_weeks
-  closed <= sale.weeks.size and ending.net.units == offer.price.units - costs_by(sale, closed)
+  closed <= sale.weeks.size
+    and ending.net.units
+      == offer.price.units - commission_on(sale, offer.price) - costs_by(sale, closed)
 }
 
 // Of today's offers, only the one that stays counts.

@@ -212,6 +212,10 @@ pub fn Odds.after_gambles<T: Key + Plain>(
   }
 
   claim result.total.value() == @total.value() * total.value()
+  claim every before in @branches {
+    chance_of(before.outcome) is none or apply(change, before.outcome, false) returns _
+  }
+
   claim every outcome: T {
     weight_for(result.branches, outcome) == weighted(@branches, before => {
       average_after_gamble(before, total.value(), chance_of, change, end => one_if(end == outcome))
@@ -225,6 +229,10 @@ pub fn Odds.after_gambles<T: Key + Plain>(
       weight_for(tally.branches, outcome) == weighted(@branches[..at], start => {
         average_after_gamble(start, total.value(), chance_of, change, end => one_if(end == outcome))
       })
+    }
+
+    invariant every past in @branches[..at] {
+      chance_of(past.outcome) is none or apply(change, past.outcome, false) returns _
     }
 
     if chance_of(before.outcome) is some(chance) {

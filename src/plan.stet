@@ -91,12 +91,18 @@ pub fn Plan.threshold(self, week: Size, buyer: Size) -> Threshold? {
   require week <= @sale.last_week()
   claim defined.is_threshold(@sale, week, buyer, result)
   claim if @sale.buyers.size == 1 and buyer == sales.usual { result is not none } by {
-    top_price.is_always_worth_accepting(@sale, week, Offer { price: @sale.top_price(), buyer })
+    top_price.some_price_is_worth_accepting(@sale, week)
   }
 
   target = @sale.target()
   below = if target > 0 { @lowest_accepted(week, buyer, 0, target - 0.01) } else { none }
   if below is some(lowest) and @accepts(week, Offer { price: target, buyer }) {
+    prove every price: Amount {
+      price < target or defined.is_worth_accepting(@sale, week, Offer { price, buyer })
+    } by {
+      consequences.higher_offers_are_accepted_too(@sale, week, buyer, target, price)
+    }
+
     return Threshold { lowest }
   }
 
@@ -109,13 +115,23 @@ pub fn Plan.threshold(self, week: Size, buyer: Size) -> Threshold? {
 // The lowest price that's accepted, in a range that all pays one rate of commission. It has to be
 // searched for, since an offer that may return changes what waiting is worth.
 fn Plan.lowest_accepted(self, week: Size, buyer: Size, least: Amount, most: Amount) -> Amount? {
+  proved require consequences.is_one_sided(@sale, least, most)
+  claim if result is some(lowest) { least <= lowest <= most }
+  claim every price: Amount {
+    if least <= price <= most {
+      defined.is_worth_accepting(@sale, week, Offer { price, buyer })
+        == (result is some(lowest) and price >= lowest)
+    }
+  }
+
   var low = least, high = try @acceptable_price(week, buyer, least, most)
   while low < high {
     // The threshold is at most `high`.
-    invariant low <= high and defined.is_worth_accepting(@sale, week, Offer { price: high, buyer })
+    invariant least <= low <= high <= most
+    invariant defined.is_worth_accepting(@sale, week, Offer { price: high, buyer })
 
     // The price just below `low` isn't worth accepting, so no lower one is.
-    invariant low == 0
+    invariant low == least
       or not defined.is_worth_accepting(@sale, week, Offer { price: low - 0.01, buyer })
 
     middle = Money.units(low.units + (high.units - low.units) / 2)
@@ -123,12 +139,14 @@ fn Plan.lowest_accepted(self, week: Size, buyer: Size, least: Amount, most: Amou
   }
 
   prove every price: Amount {
-    defined.is_worth_accepting(@sale, week, Offer { price, buyer }) == (price >= high)
+    if least <= price <= most {
+      defined.is_worth_accepting(@sale, week, Offer { price, buyer }) == (price >= high)
+    }
   } by {
     consequences.higher_offers_are_accepted_too(@sale, week, buyer, high, price)
 
     // If a lower price were worth accepting, the one just below `low` would be too.
-    if low > 0 {
+    if low > least {
       consequences.higher_offers_are_accepted_too(@sale, week, buyer, price, low - 0.01)
     }
   }
@@ -139,17 +157,23 @@ fn Plan.lowest_accepted(self, week: Size, buyer: Size, least: Amount, most: Amou
 // Some price in the range that's accepted, if any is. A slow or risky buyer may have to beat every
 // other price, and by any amount.
 fn Plan.acceptable_price(self, week: Size, buyer: Size, least: Amount, most: Amount) -> Amount? {
+  proved require consequences.is_one_sided(@sale, least, most)
   claim if result is some(price) {
-    defined.is_worth_accepting(@sale, week, Offer { price, buyer })
+    least <= price <= most and defined.is_worth_accepting(@sale, week, Offer { price, buyer })
   } else {
-    defined.is_threshold(@sale, week, buyer, none)
+    every price: Amount {
+      not (least <= price <= most
+        and defined.is_worth_accepting(@sale, week, Offer { price, buyer }))
+    }
   }
 
   var price = max(@sale.top_price(), 0.01).clamp(least, most)
   while not @accepts(week, Offer { price, buyer }) {
     if price == most {
       prove every lower: Amount {
-        not defined.is_worth_accepting(@sale, week, Offer { price: lower, buyer })
+        if least <= lower <= most {
+          not defined.is_worth_accepting(@sale, week, Offer { price: lower, buyer })
+        }
       } by {
         consequences.higher_offers_are_accepted_too(@sale, week, buyer, lower, price)
       }
@@ -196,7 +220,7 @@ fn Plan.outranks(self, week: Size, one: Offer, other: Offer) -> Bool {
 
   // On the same terms a price that nets more is never worth less, so no worth is needed.
   if one.buyer == other.buyer {
-    proof ranking.higher_price_stays(@sale, week, one, other)
+    proof ranking.higher_net_stays(@sale, week, one, other)
     (mine, theirs) = (@sale.after_commission(one.price), @sale.after_commission(other.price))
     if mine != theirs and @sale.may_close(week, one) { return mine > theirs }
     return one.price > other.price

@@ -120,14 +120,17 @@ proof fn ends_on_course(
   thresholds: [Thresholds],
   offer: Offer,
   today: Choice,
+  fallback_net: Money,
   positions: Odds<Position>,
   all: Odds<Ending>,
 ) {
   require is_on_course(sale, thresholds, offer, today, last_week(sale), positions)
-  require all.total == positions.total
+  require all.total == positions.total, fallback_net.units == worth.net_of_fallback(sale)
   require every ending: Ending {
-    weight_for(all.branches, ending)
-      == weighted(positions.branches, position => odds.one_if(position.ending(sale) == ending))
+    weight_for(all.branches, ending) == weighted(
+      positions.branches,
+      position => odds.one_if(position.ending(fallback_net) == ending),
+    )
   }
 
   claim following.are_odds_of(all, sale, thresholds, offer, today)
@@ -139,11 +142,11 @@ proof fn ends_on_course(
     averages.after_map(
       positions,
       all,
-      position => position.ending(sale),
+      position => position.ending(fallback_net),
       ending => following.score(measure, ending.net.units, ending.is_sold),
     )
     prove every position: Position {
-      ending = position.ending(sale)
+      ending = position.ending(fallback_net)
       prospects(Course { sale, thresholds, measure }, last_week(sale), position)
         == following.score(measure, ending.net.units, ending.is_sold)
     }
@@ -301,7 +304,8 @@ proof fn choice_keeps_prospects(
     (position, collapses) => position.with_deal(sale, week, collapses),
     position => prospects(course, week, position),
   )
-  prove every start: Position {
+  prove every branch in before.branches {
+    start = branch.outcome
     before_choice(course, week, row, start) == odds.average_after_gamble(
       start,
       collapse_total(sale),
@@ -310,12 +314,14 @@ proof fn choice_keeps_prospects(
       position => prospects(course, week, position),
     )
   } by {
-    deal_keeps_prospects(course, week, start)
-    cases start.risk(sale, week, row) is none
+    if branch.outcome.risk(sale, week, row) is not none {
+      deal_keeps_prospects(course, week, branch.outcome)
+    }
   }
 }
 
 proof fn deal_keeps_prospects(course: Course, week: Size, start: Position) {
+  require start.with_deal(course.sale, week, false) returns _
   claim if start is :on_market(some(offer)) and worth.is_in_time(course.sale, week, offer) {
     course.accepting(week, offer) == worth.gamble(
       terms(course.sale, offer).collapse_chance,

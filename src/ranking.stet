@@ -2,8 +2,8 @@
 import ./consequences { scaling_keeps_order }
 import ./sale as sales { Offer, Sale }
 import ./worth {
-  accepting, best, collapse_total, facing, hits, is_in_time, is_ranking, last_week, on_the_table,
-  outranks, waiting,
+  accepting, after_commission, best, collapse_total, facing, hits, is_in_time, is_ranking,
+  last_week, may_close, on_the_table, outranks, waiting,
 }
 
 // Only two offers that are the same can tie.
@@ -20,12 +20,22 @@ pub proof fn greater_worth_stays(sale: Sale, week: Int, returned: Offer?, fresh:
   more_is_better_to_have(sale, week, none, fresh)
 }
 
-pub proof fn higher_price_stays(sale: Sale, week: Int, one: Offer, other: Offer) {
+pub proof fn higher_net_stays(sale: Sale, week: Int, one: Offer, other: Offer) {
   require one.buyer == other.buyer
-  claim outranks(sale, week, one, other) == (one.price > other.price)
+  claim outranks(sale, week, one, other) == {
+    more_net = after_commission(sale, one.price) - after_commission(sale, other.price)
+    if more_net != 0 and may_close(sale, week, one) {
+      more_net > 0
+    } else {
+      one.price > other.price
+    }
+  }
 
-  (low, high) = if one.price > other.price { (other, one) } else { (one, other) }
+  (low, high) = if nets_no_more(sale, one, other) { (one, other) } else { (other, one) }
   more_is_better_to_have(sale, week, low, high)
+
+  // If they net the same, or neither can close, they're worth the same.
+  if is_no_better(sale, week, high, low) { more_is_better_to_have(sale, week, high, low) }
   more_is_better_to_accept(sale, week, low, high)
 }
 
@@ -65,22 +75,33 @@ proof fn late_returns_add_nothing(sale: Sale, week: Int, late: Offer, count: Int
   }
 }
 
-spec fn is_no_higher(low: Offer?, high: Offer?) -> Bool {
+pub spec fn nets_no_more(sale: Sale, low: Offer, high: Offer) -> Bool {
+  after_commission(sale, low.price) <= after_commission(sale, high.price)
+}
+
+spec fn is_no_better(sale: Sale, week: Int, low: Offer?, high: Offer?) -> Bool {
   offer = low else return true
-  high is some(other) and offer.buyer == other.buyer and offer.price <= other.price
+  high is some(other)
+    and offer.buyer == other.buyer
+    and (nets_no_more(sale, offer, other) or not may_close(sale, week, offer))
 }
 
 pub proof fn more_is_better_to_accept(sale: Sale, week: Int, low: Offer, high: Offer) {
-  require low.buyer == high.buyer, low.price <= high.price
+  require low.buyer == high.buyer, nets_no_more(sale, low, high)
   claim accepting(sale, week, low) <= accepting(sale, week, high)
+  claim if may_close(sale, week, low) and not nets_no_more(sale, high, low) {
+    accepting(sale, week, low) < accepting(sale, week, high)
+  }
+
+  consequences.accepting_gains(sale, week, low, high)
 }
 
 proof fn more_is_better_to_have(sale: Sale, week: Int, low: Offer?, high: Offer?) {
-  require is_no_higher(low, high)
+  require is_no_better(sale, week, low, high)
   decreases (max(last_week(sale) - week, 0), 0)
   claim best(sale, week, low) <= best(sale, week, high)
 
-  if low is some(lower) and high is some(higher) {
+  if low is some(lower) and high is some(higher) and nets_no_more(sale, lower, higher) {
     more_is_better_to_accept(sale, week, lower, higher)
   }
 
@@ -94,7 +115,7 @@ proof fn more_is_better_to_have(sale: Sale, week: Int, low: Offer?, high: Offer?
 }
 
 proof fn more_is_better_to_face(sale: Sale, week: Int, low: Offer?, high: Offer?, count: Int) {
-  require is_no_higher(low, high), 1 <= week <= last_week(sale)
+  require is_no_better(sale, week, low, high), 1 <= week <= last_week(sale)
   require 0 <= count <= sale.weeks[week - 1].offers.branches.size
   decreases (max(last_week(sale) - week, 0), 1 + count)
   claim facing(sale, week, low, count) <= facing(sale, week, high, count)

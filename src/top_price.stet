@@ -1,16 +1,18 @@
-// Why a price that nothing can beat is always worth accepting if there's only one buyer, so that
-// every week then has a threshold. None of this runs.
+// Why a price that nothing can beat, after commission, is always worth accepting if there's only
+// one buyer, so that every week then has a threshold. None of this runs.
 //
 // Waiting can at best lead to accepting that price later. That's never worth more than accepting it
 // now, since costs only grow, and a later collapse leaves fewer weeks to find another buyer.
-import ./consequences { scaling_keeps_order }
+import ./consequences { lower_prices_net_no_more, scaling_keeps_order }
 import ./fraction { Chance }
+import ./money { Amount }
 import ./odds { weight_of }
 import ./ranking { greater_worth_stays, more_is_better_to_accept }
 import ./sale as sales { Offer, Sale, nothing_beats }
 import ./worth {
-  accepting, best, collapse_total, facing, gamble, growth, hits, is_worth_accepting, last_week,
-  misses, net_of_deal, on_the_table, out_of, restarting, scale, terms, waiting,
+  accepting, after_commission, best, collapse_total, facing, gamble, growth, hits,
+  is_worth_accepting, last_week, misses, net_of_deal, on_the_table, out_of, restarting, scale,
+  terms, waiting,
 }
 
 pub proof fn is_always_worth_accepting(sale: Sale, week: Int, top: Offer) {
@@ -21,16 +23,46 @@ pub proof fn is_always_worth_accepting(sale: Sale, week: Int, top: Offer) {
 }
 
 pub spec fn is_unbeatable(sale: Sale, top: Offer) -> Bool {
-  sale.buyers.size == 1 and top.buyer == sales.usual and nothing_beats(sale, top.price)
+  sale.buyers.size == 1
+    and top.buyer == sales.usual
+    and after_commission(sale, sale.fallback) <= after_commission(sale, top.price)
+    and every week in sale.weeks {
+      every offer in week.offers.branches { is_no_higher(sale, offer.outcome, top) }
+    }
 }
 
-spec fn is_no_higher(offer: Offer?, top: Offer) -> Bool {
+pub spec fn is_no_higher(sale: Sale, offer: Offer?, top: Offer) -> Bool {
   held = offer else return true
-  held.price <= top.price
+  after_commission(sale, held.price) <= after_commission(sale, top.price)
+}
+
+// Unless a commission has a target, the highest price is the one that nets most.
+pub proof fn highest_is_unbeatable(sale: Sale, top: Offer) {
+  require sale.buyers.size == 1, top.buyer == sales.usual, nothing_beats(sale, top.price)
+  require sale.target() == 0
+  claim is_unbeatable(sale, top)
+
+  lower_prices_net_no_more(sale, top.price)
+}
+
+// Of all the prices that can be written, it's the last on one side of the target that nets most.
+pub spec fn richest_offer(sale: Sale) -> Offer {
+  below: Amount = if sale.target() > 0 { sale.target() - 0.01 } else { 0 }
+  is_better = after_commission(sale, below) > after_commission(sale, money.max_amount)
+  Offer { price: if is_better { below } else { money.max_amount }, buyer: sales.usual }
+}
+
+pub proof fn some_price_is_worth_accepting(sale: Sale, week: Int) {
+  require sale.buyers.size == 1, 0 <= week <= last_week(sale)
+  claim is_worth_accepting(sale, week, richest_offer(sale))
+
+  lower_prices_net_no_more(sale, money.max_amount)
+  if sale.target() > 0 { lower_prices_net_no_more(sale, sale.target() - 0.01) }
+  is_always_worth_accepting(sale, week, richest_offer(sale))
 }
 
 proof fn nothing_is_better(sale: Sale, week: Int, offer: Offer?, top: Offer) {
-  require is_unbeatable(sale, top), 0 <= week <= last_week(sale), is_no_higher(offer, top)
+  require is_unbeatable(sale, top), 0 <= week <= last_week(sale), is_no_higher(sale, offer, top)
   decreases (last_week(sale) - week, 0)
   claim best(sale, week, offer) <= accepting(sale, week, top)
 
@@ -56,12 +88,16 @@ proof fn nothing_is_better(sale: Sale, week: Int, offer: Offer?, top: Offer) {
     )
     sooner_is_better_to_accept(sale, week, top)
   } else {
-    scaling_keeps_order(misses(collapse), sale.fallback.units, top.price.units)
+    scaling_keeps_order(
+      misses(collapse),
+      after_commission(sale, sale.fallback),
+      after_commission(sale, top.price),
+    )
   }
 }
 
 proof fn facing_is_no_better(sale: Sale, week: Int, returned: Offer?, top: Offer, count: Int) {
-  require is_unbeatable(sale, top), 1 <= week <= last_week(sale), is_no_higher(returned, top)
+  require is_unbeatable(sale, top), 1 <= week <= last_week(sale), is_no_higher(sale, returned, top)
   require 0 <= count <= sale.weeks[week - 1].offers.branches.size
   decreases (last_week(sale) - week, 1 + count)
   claim facing(sale, week, returned, count)

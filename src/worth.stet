@@ -3,6 +3,7 @@
 // A worth is the average of the net proceeds in cents, if every later choice is the best one. Each
 // is given as a numerator. Waiting is over `scale(sale, week)`. Accepting has one more gamble in
 // it, so it's over that times `collapse_total(sale)`, and so is `best`.
+import ./commission
 import ./fraction { Chance }
 import ./money { Amount }
 import ./sale as sales { Buyer, Offer, Sale, Thresholds }
@@ -17,6 +18,10 @@ pub spec fn is_in_time(sale: Sale, week: Int, offer: Offer) -> Bool {
   offer.buyer < sale.buyers.size and week + terms(sale, offer).closing_weeks <= sale.weeks.size
 }
 
+pub spec fn may_close(sale: Sale, week: Int, offer: Offer) -> Bool {
+  is_in_time(sale, week, offer) and misses(terms(sale, offer).collapse_chance) > 0
+}
+
 // Whether there's one for each week and buyer.
 pub spec fn are_thresholds(sale: Sale, thresholds: [Thresholds]) -> Bool {
   thresholds.size == last_week(sale) + 1 and every week, row in thresholds {
@@ -25,8 +30,15 @@ pub spec fn are_thresholds(sale: Sale, thresholds: [Thresholds]) -> Bool {
   }
 }
 
-// Whether it divides this buyer's offers that are worth accepting from the rest.
+// Whether it divides this buyer's offers that are worth accepting from the rest. A gap is never
+// empty, and starts above the lowest price, so there's only one where no single price would do.
 pub spec fn is_threshold(sale: Sale, week: Int, buyer: Size, threshold: Threshold?) -> Bool {
+  if threshold is some(split)
+      and split.gap is some(gap)
+      and not (split.lowest < gap.first <= gap.last and gap.first == sale.target()) {
+    return false
+  }
+
   every price: Amount {
     is_worth_accepting(sale, week, Offer { price, buyer })
       == (threshold is some(found) and found.admits(price))
@@ -54,10 +66,7 @@ pub spec fn restarting(sale: Sale, week: Int, lost_weeks: Int) -> Int {
 pub spec fn waiting(sale: Sale, week: Int, refused: Offer?) -> Int {
   decreases (weeks_left(sale, week), 0)
 
-  if not (0 <= week < last_week(sale)) {
-    return sale.fallback.units - costs_by(sale, sale.weeks.size)
-  }
-
+  if not (0 <= week < last_week(sale)) { return net_of_fallback(sale) }
   next = sale.weeks[week]
   count = next.offers.branches.size
   gamble(
@@ -150,7 +159,20 @@ pub spec fn terms(sale: Sale, offer: Offer) -> Buyer {
 }
 
 pub spec fn net_of_deal(sale: Sale, week: Int, offer: Offer) -> Int {
-  offer.price.units - costs_by(sale, week + terms(sale, offer).closing_weeks)
+  after_commission(sale, offer.price) - costs_by(sale, week + terms(sale, offer).closing_weeks)
+}
+
+pub spec fn net_of_fallback(sale: Sale) -> Int {
+  after_commission(sale, sale.fallback) - costs_by(sale, sale.weeks.size)
+}
+
+pub spec fn after_commission(sale: Sale, price: Amount) -> Int {
+  price.units - commission_on(sale, price)
+}
+
+pub spec fn commission_on(sale: Sale, price: Amount) -> Int {
+  contract = sale.commission else return 0
+  commission.invoice(contract, price)
 }
 
 pub spec fn last_lost_week(sale: Sale, week: Int, lost_weeks: Int) -> Int {
