@@ -4,6 +4,7 @@ import ./money { Amount }
 import ./odds { weight_of }
 import ./ranking
 import ./sale as sales { Offer, Sale }
+import ./threshold { Threshold }
 import ./worth {
   accepting, after_commission, best, collapse_total, facing, hits, is_worth_accepting, last_week,
   misses, on_the_table, out_of, scale, terms, waiting,
@@ -51,6 +52,38 @@ pub proof fn higher_offers_are_accepted_too(
     Offer { price: low, buyer },
     Offer { price: high, buyer },
   )
+}
+
+// The report blames a gap on the commission, and rightly: it starts at the target, and each price
+// in it nets less than a lower one that's accepted.
+pub proof fn gaps_come_of_commission(
+  sale: Sale,
+  week: Int,
+  buyer: Size,
+  found: Threshold,
+  price: Amount,
+) {
+  require worth.is_threshold(sale, week, buyer, found)
+  claim if found.gap is some(gap) {
+    sale.commission is some(contract)
+      and found.lowest < contract.target
+      and gap.first == contract.target
+  }
+
+  claim if found.gap is some(gap) and gap.first <= price <= gap.last {
+    after_commission(sale, price) < after_commission(sale, found.lowest)
+  }
+
+  higher_nets_are_accepted_too(
+    sale,
+    week,
+    Offer { price: found.lowest, buyer },
+    Offer { price, buyer },
+  )
+}
+
+pub proof fn no_contract_costs_nothing(sale: Sale, price: Amount) {
+  claim if sale.commission is none { after_commission(sale, price) == price.units }
 }
 
 // This isn't obvious when offers can return, since a higher offer then makes waiting better too.

@@ -1,4 +1,5 @@
-// Why the odds count no sale that closes after the deadline. None of this runs.
+// Why the odds count no sale that closes after the deadline, and why every outcome pays commission
+// exactly once. None of this runs.
 import ./following { Course, are_odds_of, average_of }
 import ./forecast { Choice, Ending }
 import ./odds { Odds, weight_for }
@@ -21,12 +22,37 @@ pub proof fn no_sale_closes_late(
     is_of_timely_deal(sale, offer, ending)
   }
 
-  if ending.is_sold and not is_of_timely_deal(sale, offer, ending) {
+  if weight_for(endings.branches, ending) != 0 {
+    commission_is_paid_once(endings, sale, thresholds, offer, today, ending)
+  }
+}
+
+// An outcome nets one price, less the commission on that price and the costs. Nothing else comes
+// off it, whatever collapsed on the way.
+pub proof fn commission_is_paid_once(
+  endings: Odds<Ending>,
+  sale: Sale,
+  thresholds: [Thresholds],
+  offer: Offer,
+  today: Choice,
+  ending: Ending,
+) {
+  require are_odds_of(endings, sale, thresholds, offer, today), is_in_time(sale, 0, offer)
+  require weight_for(endings.branches, ending) != 0
+  claim is_of_one_sale(sale, offer, ending)
+
+  if not is_of_one_sale(sale, offer, ending) {
     course = Course { sale, thresholds, measure: :chance_of(ending) }
     waiting_never_ends_so(course, offer, 0, offer)
     accepting_never_ends_so(course, offer, 0, offer)
     prove weight_for(endings.branches, ending) == average_of(endings, :chance_of(ending))
   }
+}
+
+pub spec fn is_of_one_sale(sale: Sale, stays: Offer, ending: Ending) -> Bool {
+  if ending.is_sold { return is_of_timely_deal(sale, stays, ending) }
+  ending.net.units
+    == sale.fallback.units - commission_on(sale, sale.fallback) - costs_by(sale, sale.weeks.size)
 }
 
 // Whether it's what some offer nets, when its own buyer closes by the deadline.
@@ -52,9 +78,7 @@ pub spec fn can_be_on_the_table(sale: Sale, stays: Offer, offer: Offer?) -> Bool
 }
 
 spec fn is_impossible(course: Course, stays: Offer) -> Bool {
-  course.measure is :chance_of(ending)
-    and ending.is_sold
-    and not is_of_timely_deal(course.sale, stays, ending)
+  course.measure is :chance_of(ending) and not is_of_one_sale(course.sale, stays, ending)
 }
 
 proof fn waiting_never_ends_so(course: Course, stays: Offer, week: Int, refused: Offer?) {

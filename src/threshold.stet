@@ -8,6 +8,11 @@ pub data Threshold { lowest: Amount, gap: Gap? = none }
 pub data Gap { first: Amount, last: Amount }
 
 pub fn Threshold.admits(self, price: Amount) -> Bool {
+  claim result == match @gap {
+    none => price >= @lowest
+    some(gap) => price >= @lowest and (price < gap.first or price > gap.last)
+  }
+
   if @gap is some(gap) and gap.first <= price <= gap.last { return false }
   price >= @lowest
 }
