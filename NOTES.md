@@ -5,7 +5,8 @@
   320,000`, a price of 320,000.00 nets 1,599.99 less than 319,999.99 does. So a price just below the
   target can be worth accepting when one at the target isn't. The ticket keeps the layout, but any
   single figure would break rule 2. In just those weeks, the threshold is shown with its gap, as in
-  `319,000.00 to 319,999.99, or from 320,627.55`. If today's has one, a line below the verdict says so.
+  `319,000.00 to 319,999.99, or from 320,627.55`. If today's has one, a line below the verdict says
+  so.
 
 ## Rules that must always hold
 1. I'm told to accept an offer exactly when it can close by the deadline, and accepting is worth at

@@ -51,12 +51,12 @@ required, and `#` begins a comment.
 | `collapse: 15%` | The chance that an accepted deal collapses | None do |
 | `lost: 2 weeks` | How many weeks after accepting bring no offers, if the deal collapses | As `closing` |
 | `returns: 1/4` | The chance that the offer refused the week before is there again | None return |
+| `commission: 1.5%` | The share of the price that the agent is paid | Nothing |
 | `buyer: cash, closing 2 weeks, collapse 3%, lost 1 week` | A buyer, or a kind of buyer, with other terms | There's only `usual` |
 
 `chance`, `cost` and `returns` can be repeated, and apply to every week unless they end with
 `in week 3` or `in weeks 1-4`. Chances and costs add up where they overlap, and `returns` lines can't
-overlap. So `returns: 100% in weeks 1-2` keeps the best offer open for two more weeks. Enter prices
-net of any commission.
+overlap. So `returns: 100% in weeks 1-2` keeps the best offer open for two more weeks.
 
 ## Several offers and buyers
 `offer` and `buyer` can be repeated too, anywhere in the file. The `closing`, `collapse` and `lost`
@@ -96,27 +96,53 @@ The others are gone for good, and are no backup after a collapse.
 A threshold is for that buyer's offer alone on the table, and may be above every price in the
 description. It's `-` where no price is worth accepting, as when it's too late.
 
+## Commission
+Every price, thresholds included, is what the buyer pays. Net proceeds are after commission, which
+is paid on the sale that closes or on the fallback, and never on a deal that collapses. It's rounded
+to the nearest cent, a half going up. A rate is written as a chance is, and is below 100%. With a
+`commission:` line, which may be given once, the report says:
+
+    If today's offer closes, it nets 293,700.00, after commission of 4,500.00.
+
+A contract may have a target. A price at or above it pays the second rate on the whole price, and a
+lower one pays the first. Either rate may be the greater.
+
+    commission: 1.5% or 2% from 320,000
+
+Here 320,000 nets less than 319,000 does, so the lower price may be worth accepting when the higher
+one isn't. In a week where that happens, the threshold has a gap, and gives the prices on each side:
+
+    KEEP WAITING: today's offer is 320,000.00, and the lowest worth accepting is 319,000.00.
+    Prices from 320,000.00 to 320,627.54 aren't worth accepting, as they pay the higher commission.
+    ...
+     Week                               Accept at least
+    today  319,000.00 to 319,999.99, or from 320,627.55
+        1                                    300,000.00
+
 ## Exit codes and speed
 It exits with 1 for a mistake in the description, 2 for a wrong option or an unreadable file, and 3
 if the report couldn't be written. A closed pipe, as with `| head`, ends it quietly with 141.
 
 With 20 prices, a deadline of two years takes under a second. The longest, 520 weeks, takes about a
-second, or half a minute if offers can return. Three buyers take about twice as long as one, and
-chances with many digits take longer too.
+second, or half a minute if offers can return. Three buyers take about twice as long as one, a
+commission's target adds about half, and chances with many digits take longer too.
 
 ## What's proved
 Most proofs start from a sale that's been read, and end at the report's figures, before they're
 turned into text (src/figures.stet). They rest on two definitions. src/worth.stet says what
-accepting and waiting are worth, counting costs, collapses and lost weeks, and which of two offers
-stays. src/following.stet says what the odds are of following a list of thresholds.
+accepting and waiting are worth, counting commission, costs, collapses and lost weeks, and which of
+two offers stays. src/following.stet says what the odds are of following a list of thresholds.
 
 The advice:
 - An offer is recommended exactly when it can close in time, and accepting is worth at least as much
   as waiting.
 - For each buyer and week, every price at or above the threshold is worth accepting, and none below
-  it is. Where there's no threshold, no price that can be entered is worth accepting.
-- With only one buyer, the highest of all the new offers' prices and the fallback is always worth
-  accepting, so every week has a threshold.
+  it is, except that no price in a gap is. Where there's no threshold, no price that can be entered
+  is worth accepting.
+- A threshold has a gap only where no single price would do. It starts at the commission's target,
+  and each price in it nets less than the lowest that's worth accepting.
+- With only one buyer, whichever of the new offers' prices and the fallback is most after commission
+  is always worth accepting, so every week has a threshold. With no target, that's the highest.
 - The recommended choice is never worth less than sitting still until the fallback.
 - The advice agrees with today's threshold, and never has the lower of the two rounded averages.
 
@@ -137,6 +163,13 @@ The odds:
 - Each average is that of the same outcomes, to the nearest cent. Before it's rounded, it's exactly
   what that choice is worth.
 - A chance is written as 0.00% exactly when it's zero, and as 100.00% exactly when it's one.
+
+Commission:
+- It's the price times the rate for its side of the target, to the nearest cent with a half going
+  up. It's never negative, and never more than the price.
+- Every outcome pays it exactly once. It nets one offer's price or the fallback, less the commission
+  on that price and the costs until it closes.
+- A sale with no commission has nothing taken off its prices, and no gap in its thresholds.
 
 Refused offers:
 - A refused offer changes neither the worth of waiting nor any outcome's chance, unless it's given a
@@ -162,9 +195,10 @@ checked to leave no remainder. Given that, none of these steps changes a chance'
 - Reading the description, which includes finding each price's buyer and each week's lines, adding
   up its costs, and refusing chances that total more than one. Generated lines are compared with a
   plain sum, and generated amounts, percentages, times and line breaks with what was written.
+- That a description with no `commission:` line gets the same text as it did before there was one.
 - That the order of the `offer` lines changes nothing else in the report.
 - Turning the figures into text: the words, which figure goes in which row, the digits of amounts
-  and percentages, fractions being in their lowest terms, and the rows of the charts. Whole
-  `--exact` reports are compared with the model's, and the example's report with
-  src/golden/elm-street.txt.
+  and percentages, the prices on each side of a gap, fractions being in their lowest terms, and the
+  rows of the charts. Whole `--exact` reports are compared with the model's, and the example's
+  report with src/golden/elm-street.txt.
 - The options and the exit codes.

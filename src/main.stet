@@ -19,6 +19,7 @@ import ./report
 //   collapse: 15%                         the chance that a deal collapses
 //   lost: 2 weeks                         the time that a collapse loses
 //   returns: 1/4                          the chance that last week's refused offer is back
+//   commission: 1.5%                      the agent's share of the price
 //
 // Closing, collapse and lost are the terms of the buyer "usual". A price may name another buyer:
 //
@@ -27,6 +28,10 @@ import ./report
 //   chance: 5% of 280,000 from cash in weeks 1-4
 //
 // A buyer's terms come in that order. If lost is left out, it's that buyer's closing time.
+//
+// Every price is what the buyer pays. One that reaches a target may pay another rate on all of it:
+//
+//   commission: 1.5% or 2% from 320,000
 data Options {
   file: cli.FileOrDash?,
   exact: Bool,  // list every amount of net proceeds, with its chance as a fraction

@@ -87,6 +87,7 @@ test "each exit code" with scenarios {
     expect run_command("--wrong").exit_code == 2
     expect run_command("--help").stdout.contains("deadline: 12 weeks")
     expect run_command("--help").stdout.contains("buyer: cash, closing 2 weeks, collapse 3%")
+    expect run_command("--help").stdout.contains("commission: 1.5% or 2% from 320,000")
   })
 }
 

@@ -2,11 +2,12 @@
 # Runs sales that are far longer than real ones, whose fractions have hundreds of digits.
 set -eu
 
-# Takes the number of weeks, and the chance that a refused offer returns.
+# Takes the number of weeks, the chance that a refused offer returns, and perhaps another line.
 check() {
   printf 'offer: 300,000\nfallback: 250,000\ndeadline: %s weeks\nreturns: %s\n' "$1" "$2" > in
   printf 'cost: 437.19\nclosing: 6 weeks\ncollapse: 17%%\nlost: 3 weeks\n' >> in
   for step in $(seq 20); do echo "chance: 1.3% of $((280000 + step * 2500))" >> in; done
+  echo "${3:-}" >> in
 
   "$PROGRAM" in > out
   grep -Eq "^ +$(($1 - 6)) +250,000.00$" out
@@ -46,3 +47,7 @@ for step in $(seq 7); do
 done >> in
 "$PROGRAM" in > out
 grep -Eq '^ +206 +- +250,000.00 +-$' out
+
+# A target among the prices gives most of the longest sale's thresholds a gap.
+check 520 0% 'commission: 1.5% or 3% from 315,000'
+grep -q ' to 314,999.99, or from ' out
