@@ -79,7 +79,6 @@ pub proof fn after_map<T, U: Key>(
 
   ways = ways_from(before.branches, 1, change)
   merging_keeps_averages(after.branches, ways, measure)
-  ways_from_add_up(before.branches, 1, change, measure)
 }
 
 pub proof fn of_yes_or_no(branches: [Branch<Bool>], measure: fn(Bool) -> Int) {

@@ -64,7 +64,7 @@ pub fn Figures.new(plan: Plan) -> Figures {
 
   sale = plan.sale
   offers = plan.ranked_offers()
-  proof ranking.first_is_in_time(sale, offers)
+  proof ranking.first_is_in_time(sale, offers)  // So accepting it is always a choice.
   offer = offers[0]
   thresholds = plan.thresholds()
   benchmark = sale.net_of_deal(0, offer)
