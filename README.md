@@ -139,18 +139,19 @@ The advice:
 - For each buyer and week, every price at or above the threshold is worth accepting, and none below
   it is, except that no price in a gap is. Where there's no threshold, no price that can be entered
   is worth accepting.
-- A threshold has a gap only where no single price would do. It starts at the commission's target,
-  and each price in it nets less than the lowest that's worth accepting.
-- With only one buyer, whichever of the new offers' prices and the fallback is most after commission
-  is always worth accepting, so every week has a threshold. With no target, that's the highest.
+- A threshold has a gap only where no single price would do. The gap starts at the commission's
+  target, and each price in it nets less than the lowest that's worth accepting.
+- With only one buyer, every week that leaves time to close has a threshold. In those weeks, a price
+  is worth accepting if no new offer or fallback is higher after commission.
 - The recommended choice is never worth less than sitting still until the fallback.
 - The advice agrees with today's threshold, and never has the lower of the two rounded averages.
 
 Today's offers:
-- They're all listed, in the order given above, each with the average of accepting it to the nearest
-  cent, or as too late exactly when it is. The one that stays is never too late.
+- They're all listed, best first, with ties broken as above. Each has the average of accepting it,
+  to the nearest cent, unless it's too late to close. The one that stays is never too late.
 - The advice is worth at least as much as accepting any one that's in time, or refusing them all.
-- Another offer in hand never makes the advice worth less.
+- Another offer in hand never makes the advice worth less. This is proved for an offer from a buyer
+  who's already described, but not for one that needs a new `buyer:` line.
 - Their order changes neither their ranking nor which prices are worth accepting.
 
 The odds:
@@ -167,8 +168,8 @@ The odds:
 Commission:
 - It's the price times the rate for its side of the target, to the nearest cent with a half going
   up. It's never negative, and never more than the price.
-- Every outcome pays it exactly once. It nets one offer's price or the fallback, less the commission
-  on that price and the costs until it closes.
+- Every outcome pays it exactly once. The owner nets one offer's price or the fallback, less the
+  commission on that price and the costs until that sale closes.
 - A sale with no commission has nothing taken off its prices, and no gap in its thresholds.
 
 Refused offers:
@@ -192,9 +193,10 @@ checked to leave no remainder. Given that, none of these steps changes a chance'
 - That the two definitions are what the spec means. Sales with up to three buyers and four weeks of
   offers are compared with a separate model that plays out every future, and others are worked out
   by hand.
-- Reading the description, which includes finding each price's buyer and each week's lines, adding
-  up its costs, and refusing chances that total more than one. Generated lines are compared with a
-  plain sum, and generated amounts, percentages, times and line breaks with what was written.
+- Reading the description, which includes finding the commission's rates and target, each price's
+  buyer and each week's lines, adding up the costs, and refusing chances that total more than one.
+  Generated lines are compared with a plain sum, and generated amounts, percentages, times and line
+  breaks with what was written.
 - That a description with no `commission:` line gets the same text as it did before there was one.
 - That the order of the `offer` lines changes nothing else in the report.
 - Turning the figures into text: the words, which figure goes in which row, the digits of amounts
