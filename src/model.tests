@@ -36,6 +36,21 @@ data SmallSale {
 
 fn SmallSale.buyers(self) -> List<SmallBuyer> { [@usual] + @other_buyers }
 
+// Few drawn sales have offers in hand from two buyers, a week to wait and a chance of returning.
+fn SmallSale.contested(self) -> SmallSale {
+  var sale = copy self
+  if @other_buyers.is_empty() {
+    sale.other_buyers = [SmallBuyer { closing: 0, lost: 0, collapse: 0 }]
+  }
+
+  sale.offer.from = 0
+  sale.other_offers =
+    [SmallOffer { ..@weeks[7].offers[0].0, from: 1 }] + @other_offers.first_items(1)
+  sale.open_weeks = max(@open_weeks, 1)
+  sale.weeks[0].returns = max(@weeks[0].returns, 3)
+  sale
+}
+
 // An offer at any price, since a threshold can be far above those that are drawn.
 data Bid { price: Int, buyer: Int }
 
@@ -175,8 +190,12 @@ fn SmallSale.ranked_offers(self) -> List<Bid> {
   ranks.sorted_by(ranked => ranked.0[..]).reversed().map(ranked => ranked.1)
 }
 
+// Today, the offer replaces its own buyer's, and any of the others could be kept open instead.
 fn SmallSale.is_worth_accepting(self, week: Int, offer: Bid) -> Bool {
-  @is_in_time(week, offer) and worth(@accept(week, offer)) >= worth(@wait(week, offer))
+  if not @is_in_time(week, offer) { return false }
+  in_hand = [offer] + @offers().filter(other => week == 0 and other.buyer != offer.buyer)
+  accepting = worth(@accept(week, offer))
+  in_hand.all(kept => accepting >= worth(@wait(week, kept)))
 }
 
 fn parts_where(futures: [Future], holds: fn(Future) -> Bool) -> Int {
@@ -188,7 +207,8 @@ fn exact(parts: Int) -> Text {
   if common == whole { "{parts / whole}" } else { "{parts / common}/{whole / common}" }
 }
 
-test "the worths and the thresholds are the model's" (sale: SmallSale) {
+test "the worths and the thresholds are the model's" (drawn: SmallSale) {
+  sale = each(drawn, drawn.contested())
   plan = plan_for(sale.description())
   thresholds = plan.thresholds()
   expect thresholds.size == sale.open_weeks + 1
@@ -221,7 +241,8 @@ test "a threshold admits just the model's prices, on both sides of a target" (
   drawn: SmallSale,
   target: SmallTarget,
 ) {
-  sale = SmallSale { ..drawn, commission: SmallCommission { rate: 1, second: (4, target) } }
+  commission = SmallCommission { rate: 1, second: (4, target) }
+  sale = SmallSale { ..each(drawn, drawn.contested()), commission }
   for week, row in plan_for(sale.description()).thresholds() {
     for buyer, threshold in row {
       var edges: List<Int> = [target]

@@ -9,9 +9,19 @@ import ./money { Amount }
 import ./sale as sales { Buyer, Offer, Sale, Thresholds }
 import ./threshold { Threshold }
 
+// A later week's offer is alone on the table. Today's replaces its own buyer's offers, and the
+// other buyers' are still in hand.
 pub spec fn is_worth_accepting(sale: Sale, week: Int, offer: Offer) -> Bool {
+  beats_waiting(sale, week, offer, offer)
+    and (week != 0 or every other in sale.offers {
+      other.buyer == offer.buyer or beats_waiting(sale, 0, offer, other)
+    })
+}
+
+// Whether the offer can be accepted, and that's worth at least as much as waiting with `kept` open.
+pub spec fn beats_waiting(sale: Sale, week: Int, offer: Offer, kept: Offer) -> Bool {
   is_in_time(sale, week, offer)
-    and accepting(sale, week, offer) >= collapse_total(sale) * waiting(sale, week, offer)
+    and accepting(sale, week, offer) >= collapse_total(sale) * waiting(sale, week, kept)
 }
 
 pub spec fn is_in_time(sale: Sale, week: Int, offer: Offer) -> Bool {
