@@ -1,19 +1,16 @@
 # Notes
 
 ## Open questions about the spec
-- **How should a threshold be shown when no one price can be it?** With `commission: 1.5% or 2% from
-  320,000`, a price of 320,000.00 nets 1,599.99 less than 319,999.99 does. So a price just below the
-  target can be worth accepting when one at the target isn't. The ticket keeps the layout, but any
-  single figure would break rule 2. In just those weeks, the threshold is shown with its gap, as in
-  `319,000.00 to 319,999.99, or from 320,627.55`. If today's has one, a line below the verdict says
-  so.
+None.
 
 ## Rules that must always hold
 1. I'm told to accept an offer exactly when it can close by the deadline, and accepting is worth at
    least as much as waiting, counting its own buyer's collapses and lost weeks.
 2. For each buyer and week, every price from the threshold up is worth accepting, and none below it
    is. Where there's no threshold, no price is worth accepting. Where a commission's target leaves
-   no one price of which that's true, I'm shown a threshold for each side of the target.
+   no one price of which that's true, I'm shown a threshold for each side of the target. Today, the
+   price replaces that buyer's own offers, and any other buyer's could be kept open instead. In a
+   later week, it's alone on the table.
 3. The chances of all final outcomes total exactly one, and none is negative.
 4. An offer that I refuse never comes back, unless my agent says that it can.
 5. Following the advice is never worth less than sitting still until the fallback sale.
@@ -25,7 +22,8 @@
 9. Another offer in hand never makes the advice worth less, and the order of the `offer:` lines
    changes nothing.
 10. Every outcome pays commission exactly once, however many deals collapsed on the way.
-11. A description with no `commission:` line gets the same report as before there was such a line.
+11. A description with no `commission:` line gets the same report as before there was such a line,
+    except in how today's offers are weighed when there are several buyers and one can return.
 
 ## Other rules that a user would notice
 - "Worth" is the average of the net proceeds, with no interest and no allowance for dislike of risk.

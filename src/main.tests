@@ -684,7 +684,7 @@ test "a price that reaches the target pays the second rate, from any buyer" with
     commission: 1.5% or 2% from 320,000
     """
   stdout = """
-    ACCEPT: today's offer is 300,000.00 from usual, and the lowest worth accepting is 296,500.61.
+    ACCEPT: today's offer is 300,000.00 from usual, and the lowest worth accepting is 297,402.81.
 
          Offer  From   Average if accepted
     300,000.00  usual           291,977.31
@@ -706,7 +706,7 @@ test "a price that reaches the target pays the second rate, from any buyer" with
 
     Accept at least
      Week       usual        cash
-    today  296,500.61  294,882.63
+    today  297,402.81  294,939.25
         1  292,731.58  289,304.12
         2  277,275.01  276,657.44
         3           -  270,000.00

@@ -32,9 +32,19 @@ pub type Plan {
   stages: List<Stage>,
   // Some offers' worths, by week. This is only for speed.
   known_worths: Map<(Size, Offer), Integer> = Map(),
+  // For each buyer, the best of the other buyers' offers to keep open today, if there are any.
+  rivals: List<Offer?> = [],
 }
   claim every at, stage in @stages { is_right(@sale, defined.last_week(@sale) - at, stage) }
   claim every key, worth in @known_worths { worth.value() == defined.best(@sale, key.0, key.1) }
+  claim every buyer, rival in @rivals { is_rival(@sale, buyer, rival) }
+
+spec fn is_rival(sale: Sale, buyer: Int, rival: Offer?) -> Bool {
+  kept = rival else return every offer in sale.offers { offer.buyer == buyer }
+  sale.offers.has(kept) and kept.buyer != buyer and every offer in sale.offers {
+    offer.buyer == buyer or defined.waiting(sale, 0, offer) <= defined.waiting(sale, 0, kept)
+  }
+}
 
 spec fn is_right(sale: Sale, week: Int, stage: Stage) -> Bool {
   last = defined.last_week(sale)
@@ -68,7 +78,40 @@ pub fn Plan.new(take sale: Sale) -> Plan {
     plan.stages.push(plan.earlier_stage(week))
   }
 
+  plan.rivals = plan.find_rivals()
   plan
+}
+
+fn Plan.find_rivals(self) -> List<Offer?> {
+  claim every buyer, rival in result { is_rival(@sale, buyer, rival) }
+
+  kept = @offer_to_keep(@sale.offers)
+  others = @sale.offers.filter(offer => offer.buyer != kept.buyer)
+  runner_up: Offer? = if others.is_empty() { none } else { @offer_to_keep(others) }
+  List.filled_by(@sale.buyers.size, buyer => if buyer == kept.buyer { runner_up } else { kept })
+}
+
+// The one of these offers to keep open, if the owner waits today.
+pub fn Plan.offer_to_keep(self, offers: [Offer]) -> Offer {
+  require not offers.is_empty()
+  claim defined.is_best_to_keep(@sale, offers, result)
+
+  var best: Size = 0, most = @waiting(0, offers[0])
+  for at in 1..offers.size {
+    invariant best < at and most.value() == defined.waiting(@sale, 0, offers[best])
+    invariant every other in 0..at {
+      lead = most.value() - defined.waiting(@sale, 0, offers[other])
+      if other < best { lead > 0 } else { lead >= 0 }
+    }
+
+    worth = @waiting(0, offers[at])
+    if worth.compare(most) > 0 {
+      best = at
+      most = worth
+    }
+  }
+
+  offers[best]
 }
 
 // Different buyers' offers are compared by worth every time they meet, and finding a worth from
@@ -80,8 +123,18 @@ fn Plan.remember_worths(edit self, week: Size) {
 pub fn Plan.accepts(self, week: Size, offer: Offer) -> Bool {
   claim result == defined.is_worth_accepting(@sale, week, offer)
 
+  if week == 0 and @rivals[offer.buyer] is some(rival) and not @beats_waiting(0, offer, rival) {
+    return false
+  }
+
+  @beats_waiting(week, offer, offer)
+}
+
+fn Plan.beats_waiting(self, week: Size, offer: Offer, kept: Offer) -> Bool {
+  claim result == defined.beats_waiting(@sale, week, offer, kept)
+
   if not @sale.is_in_time(week, offer) { return false }
-  waiting = @waiting(week, offer).mul(@sale.collapse_total)
+  waiting = @waiting(week, kept).mul(@sale.collapse_total)
   @accepting(week, offer).compare(waiting) >= 0
 }
 

@@ -122,6 +122,16 @@ pub spec fn is_ranking(sale: Sale, ranked: [Offer]) -> Bool {
   }
 }
 
+// Whether it's the first of these offers that makes waiting today worth most.
+pub spec fn is_best_to_keep(sale: Sale, offers: [Offer], kept: Offer) -> Bool {
+  any at in 0..offers.size {
+    offers[at] == kept and every other in 0..offers.size {
+      lead = waiting(sale, 0, kept) - waiting(sale, 0, offers[other])
+      if other < at { lead > 0 } else { lead >= 0 }
+    }
+  }
+}
+
 // Whether `one` stays when it meets `other`.
 pub spec fn outranks(sale: Sale, week: Int, one: Offer, other: Offer) -> Bool {
   decreases (weeks_left(sale, week), 4)
