@@ -15,6 +15,8 @@ pub data Figures {
   offers: List<Offer>,
   // The average net proceeds of accepting each of them, or none if it's too late.
   averages: List<Money?>,
+  // The one that's kept open if the owner waits, and so may return.
+  kept: Offer,
   advice: Choice,
   // Today's comes first.
   thresholds: List<Thresholds>,
@@ -46,13 +48,15 @@ pub fn Figures.new(plan: Plan) -> Figures {
   }
 
   claim worth.is_in_time(plan.sale, 0, result.offers[0])
-  claim (result.advice is :accept) == worth.is_worth_accepting(plan.sale, 0, result.offers[0])
+  claim worth.is_best_to_keep(plan.sale, result.offers, result.kept)
+  claim (result.advice is :accept)
+    == worth.beats_waiting(plan.sale, 0, result.offers[0], result.kept)
   claim worth.are_thresholds(plan.sale, result.thresholds)
   claim result.benchmark.units == worth.net_of_deal(plan.sale, 0, result.offers[0])
   claim result.commission.units == worth.commission_on(plan.sale, result.offers[0].price)
   claim result.fallback_net.units == worth.net_of_fallback(plan.sale)
   claim is_outlook(result.accepted, plan.sale, result.thresholds, result.offers[0], :accept)
-  claim is_outlook(result.refused, plan.sale, result.thresholds, result.offers[0], :wait)
+  claim is_outlook(result.refused, plan.sale, result.thresholds, result.kept, :wait)
 
   // The advice never contradicts the figures that are printed beside it.
   claim (result.advice is :accept)
@@ -79,6 +83,7 @@ pub fn Figures.new(plan: Plan) -> Figures {
   Figures {
     averages: offers.map(other => average_if_accepted(plan, other)),
     offers,
+    kept: offer,
     advice: if plan.accepts(0, offer) { :accept } else { :wait },
     thresholds,
     benchmark,

@@ -190,6 +190,11 @@ fn SmallSale.ranked_offers(self) -> List<Bid> {
   ranks.sorted_by(ranked => ranked.0[..]).reversed().map(ranked => ranked.1)
 }
 
+// Of those that make waiting worth most, the one that's listed first.
+fn SmallSale.kept(self) -> Bid {
+  @ranked_offers().sorted_by(offer => -worth(@wait(0, offer)))[0]
+}
+
 // Today, the offer replaces its own buyer's, and any of the others could be kept open instead.
 fn SmallSale.is_worth_accepting(self, week: Int, offer: Bid) -> Bool {
   if not @is_in_time(week, offer) { return false }
@@ -342,7 +347,8 @@ fn SmallSale.report(self, thresholds: [Thresholds]) -> List<Text> {
   offers = @ranked_offers()
   offer = offers[0]
   accepted = @accept(0, offer)
-  refused = @wait(0, offer)
+  kept = @kept()
+  refused = @wait(0, kept)
   today = @net(offer.price, @buyer(offer).closing)
   invoice = two_places(@invoice(offer.price))
   after = if @commission is none { "" } else { ", after commission of {invoice}" }
@@ -362,6 +368,11 @@ fn SmallSale.report(self, thresholds: [Thresholds]) -> List<Text> {
   if thresholds[0][offer.buyer]?.gap is some(gap) {
     text += "Prices from {two_places(gap.first.units)} to {two_places(gap.last.units)} "
     text += "aren't worth accepting, as they pay the higher commission.\n"
+  }
+
+  if kept != offer {
+    text += "If you wait, the offer to keep open is "
+    text += "{two_places(kept.price)} from {names[kept.buyer]}.\n"
   }
 
   if offers.size > 1 { text += @offer_table(offers) }
@@ -389,12 +400,14 @@ fn unpadded(text: Str) -> List<Text> {
   text.lines().filter(line => not line.is_blank()).map(line => line.words().list().join(" "))
 }
 
-test "every figure in the report is the model's" (sale: SmallSale) {
+test "every figure in the report is the model's" (drawn: SmallSale) {
+  sale = each(drawn, drawn.contested())
   plan = plan_for(sale.description())
   expect unpadded(report.write(plan, is_exact: true)) == sale.report(plan.thresholds())
 }
 
-test "the order of the offer lines changes nothing" (sale: SmallSale, extra: SmallOffer) {
+test "the order of the offer lines changes nothing" (drawn: SmallSale, extra: SmallOffer) {
+  sale = each(drawn, drawn.contested())
   line = "offer: {sale.written(sale.bid(extra))};"
   expect report.write(plan_for(line + sale.description()), is_exact: true)
     == report.write(plan_for(sale.description() + line), is_exact: true)
