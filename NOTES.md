@@ -19,6 +19,7 @@ None.
 7. Nothing but commission is rounded until it's printed, and nothing uncertain is printed as 0% or
    100%.
 8. The advice is worth at least as much as accepting any one of today's offers, or refusing them all.
+   The Wait column is the best that refusing them all can do.
 9. Another offer in hand never makes the advice worth less, and the order of the `offer:` lines
    changes nothing.
 10. Every outcome pays commission exactly once, however many deals collapsed on the way.

@@ -55,8 +55,17 @@ pub fn Figures.new(plan: Plan) -> Figures {
   claim result.benchmark.units == worth.net_of_deal(plan.sale, 0, result.offers[0])
   claim result.commission.units == worth.commission_on(plan.sale, result.offers[0].price)
   claim result.fallback_net.units == worth.net_of_fallback(plan.sale)
-  claim is_outlook(result.accepted, plan.sale, result.thresholds, result.offers[0], :accept)
-  claim is_outlook(result.refused, plan.sale, result.thresholds, result.kept, :wait)
+  claim is_outlook(
+    result.accepted,
+    plan.sale,
+    result.thresholds,
+    result.benchmark,
+    result.offers[0],
+    :accept,
+  )
+  claim is_outlook(
+    result.refused, plan.sale, result.thresholds, result.benchmark, result.kept, :wait,
+  )
 
   // The advice never contradicts the figures that are printed beside it.
   claim (result.advice is :accept)
@@ -70,20 +79,21 @@ pub fn Figures.new(plan: Plan) -> Figures {
   offers = plan.ranked_offers()
   proof ranking.first_is_in_time(sale, offers)  // So accepting it is always a choice.
   offer = offers[0]
+  kept = plan.offer_to_keep(offers)
   thresholds = plan.thresholds()
   benchmark = sale.net_of_deal(0, offer)
   accepted = outlook(plan, thresholds, benchmark, offer, :accept)
-  refused = outlook(plan, thresholds, benchmark, offer, :wait)
+  refused = outlook(plan, thresholds, benchmark, kept, :wait)
   proof fraction.rounding_keeps_order(
     (accepted.average.units, worth.accepting(sale, 0, offer)),
-    (refused.average.units, worth.waiting(sale, 0, offer)),
+    (refused.average.units, worth.waiting(sale, 0, kept)),
     worth.scale(sale, 0),
     worth.collapse_total(sale),
   )
   Figures {
     averages: offers.map(other => average_if_accepted(plan, other)),
     offers,
-    kept: offer,
+    kept,
     advice: if plan.accepts(0, offer) { :accept } else { :wait },
     thresholds,
     benchmark,
@@ -108,15 +118,16 @@ fn average_if_accepted(plan: Plan, offer: Offer) -> Money? {
   Money.units(plan.worth_of_accepting(0, offer).rounded_share(1))
 }
 
+// `offer` is the one that's accepted today, or the one that's kept open.
 pub spec fn is_outlook(
   outlook: Outlook,
   sale: Sale,
   thresholds: [Thresholds],
+  benchmark: Money,
   offer: Offer,
   today: Choice,
 ) -> Bool {
   endings = outlook.endings
-  benchmark = worth.net_of_deal(sale, 0, offer)
   following.are_odds_of(endings, sale, thresholds, offer, today)
     and is_nearest(
       outlook.average.units,
@@ -124,9 +135,9 @@ pub spec fn is_outlook(
       endings.total.value(),
     )
     and is_chance(outlook.sells, endings, ending => ending.is_sold)
-    and is_chance(outlook.worse, endings, ending => ending.net.units < benchmark)
-    and is_chance(outlook.same, endings, ending => ending.net.units == benchmark)
-    and is_chance(outlook.better, endings, ending => ending.net.units > benchmark)
+    and is_chance(outlook.worse, endings, ending => ending.net < benchmark)
+    and is_chance(outlook.same, endings, ending => ending.net == benchmark)
+    and is_chance(outlook.better, endings, ending => ending.net > benchmark)
     and is_distribution(outlook.nets, endings)
 }
 
@@ -152,8 +163,7 @@ fn outlook(
 ) -> Outlook {
   proved require worth.are_thresholds(plan.sale, thresholds)
   proved require worth.is_in_time(plan.sale, 0, offer)
-  proved require benchmark.units == worth.net_of_deal(plan.sale, 0, offer)
-  claim is_outlook(result, plan.sale, thresholds, offer, today)
+  claim is_outlook(result, plan.sale, thresholds, benchmark, offer, today)
 
   endings = forecast.endings(plan, thresholds, offer, today)
   average = match today {

@@ -5,7 +5,7 @@ import ./fraction { percent }
 import ./money { Amount, show }
 import ./plan as plans { Plan }
 import ./proceeds
-import ./sale as sales { Sale, Thresholds }
+import ./sale as sales { Offer, Sale, Thresholds }
 
 pub fn write(plan: Plan, is_exact: Bool = false) -> Text {
   sale = plan.sale
@@ -30,20 +30,28 @@ fn advice(sale: Sale, figures: Figures) -> Text {
   }
 
   offer = figures.offers[0]
-  from = if names_buyers(sale) { " from {sale.buyer_of(offer).name}" } else { "" }
   today = figures.thresholds[0][offer.buyer]
   lowest = match today {
     some(threshold) => "the lowest worth accepting is {show(threshold.lowest)}"
     none => "no price is worth accepting"
   }
 
-  var text = "{verdict}: today's offer is {show(offer.price)}{from}, and {lowest}.\n"
+  var text = "{verdict}: today's offer is {written(sale, offer)}, and {lowest}.\n"
   if today?.gap is some(gap) {
     text += "Prices from {show(gap.first)} to {show(gap.last)} aren't worth accepting, "
       + "as they pay the higher commission.\n"
   }
 
+  if figures.kept != offer {
+    text += "If you wait, the offer to keep open is {written(sale, figures.kept)}.\n"
+  }
+
   text
+}
+
+fn written(sale: Sale, offer: Offer) -> Text {
+  from = if names_buyers(sale) { " from {sale.buyer_of(offer).name}" } else { "" }
+  show(offer.price) + from
 }
 
 // The usual buyer is only named if there's another.
