@@ -67,6 +67,16 @@ pub fn Figures.new(plan: Plan) -> Figures {
     result.refused, plan.sale, result.thresholds, result.benchmark, result.kept, :wait,
   )
 
+  // None of today's offers would make either column worth more.
+  claim every other in plan.sale.offers {
+    worth.waiting(plan.sale, 0, other) <= worth.waiting(plan.sale, 0, result.kept)
+  }
+
+  claim every other in plan.sale.offers {
+    not worth.is_in_time(plan.sale, 0, other)
+      or worth.accepting(plan.sale, 0, other) <= worth.accepting(plan.sale, 0, result.offers[0])
+  }
+
   // The advice never contradicts the figures that are printed beside it.
   claim (result.advice is :accept)
     == following.reaches(plan.sale, 0, result.offers[0], result.thresholds[0])

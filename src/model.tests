@@ -185,9 +185,10 @@ fn SmallSale.weigh(self, week: Int, offer: Bid) -> Weighed {
   }
 }
 
+// Today's offers go by what accepting is worth, so the first part of each rank is left out.
 fn SmallSale.ranked_offers(self) -> List<Bid> {
   ranks = @offers().map(offer => (@weigh(0, offer).rank, offer))
-  ranks.sorted_by(ranked => ranked.0[..]).reversed().map(ranked => ranked.1)
+  ranks.sorted_by(ranked => ranked.0[1..]).reversed().map(ranked => ranked.1)
 }
 
 // Of those that make waiting worth most, the one that's listed first.
@@ -260,6 +261,23 @@ test "a threshold admits just the model's prices, on both sides of a target" (
     }
   }
 }
+
+// The best offer to accept and the best to keep mostly differ when they're close, and something
+// better may come. So week 1 may bring the top price, and one of today's is tried at every price.
+test "today's offers are listed as in the model, and the same one is kept open" (drawn: SmallSale) {
+  var sale = drawn.contested()
+  sale.open_weeks = min(sale.open_weeks, 2)
+  sale.weeks[0].offers[0] = (SmallOffer { price: 40, from: sale.quickest() }, 3)
+  for price in 0..=40 {
+    sale.offer.price = price
+    plan = plan_for(sale.description())
+    offers = plan.ranked_offers()
+    expect offers.map(offer => as_bid(offer)) == sale.ranked_offers()
+    expect as_bid(plan.offer_to_keep(offers)) == sale.kept()
+  }
+}
+
+fn as_bid(offer: Offer) -> Bid { Bid { price: offer.price.units, buyer: offer.buyer } }
 
 test "the endings are the model's" (sale: SmallSale, today: forecast.Choice) {
   plan = plan_for(sale.description())

@@ -115,10 +115,12 @@ pub spec fn on_the_table(sale: Sale, week: Int, returned: Offer?, fresh: Offer?)
   if fresh is some(later) and outranks(sale, week, later, earlier) { fresh } else { returned }
 }
 
-// Whether these are today's offers, with none after one that it outranks.
+// Whether these are today's offers, with none after one that's worse to accept.
 pub spec fn is_ranking(sale: Sale, ranked: [Offer]) -> Bool {
   is_permutation(ranked, sale.offers) and every later in 0..ranked.size {
-    every earlier in 0..later { not outranks(sale, 0, ranked[later], ranked[earlier]) }
+    every earlier in 0..later {
+      not is_better_to_accept(sale, 0, ranked[later], ranked[earlier])
+    }
   }
 }
 
@@ -137,7 +139,13 @@ pub spec fn outranks(sale: Sale, week: Int, one: Offer, other: Offer) -> Bool {
   decreases (weeks_left(sale, week), 4)
 
   more_worth = best(sale, week, one) - best(sale, week, other)
-  if more_worth != 0 { return more_worth > 0 }
+  if more_worth != 0 { more_worth > 0 } else { is_better_to_accept(sale, week, one, other) }
+}
+
+// An offer that's too late comes last, and only two that are the same can tie.
+pub spec fn is_better_to_accept(sale: Sale, week: Int, one: Offer, other: Offer) -> Bool {
+  decreases (weeks_left(sale, week), 3)
+
   can_accept = is_in_time(sale, week, one)
   if can_accept != is_in_time(sale, week, other) { return can_accept }
   more_to_accept = accepting(sale, week, one) - accepting(sale, week, other)
