@@ -5,7 +5,8 @@ None.
 
 ## Rules that must always hold
 1. I'm told to accept an offer exactly when it can close by the deadline, and accepting is worth at
-   least as much as waiting, counting its own buyer's collapses and lost weeks.
+   least as much as waiting, counting its own buyer's collapses and lost weeks. That's exactly when
+   an offer in hand meets its buyer's threshold for today, and then today's offer does.
 2. For each buyer and week, every price from the threshold up is worth accepting, and none below it
    is. Where there's no threshold, no price is worth accepting. Where a commission's target leaves
    no one price of which that's true, I'm shown a threshold for each side of the target. Today, the
@@ -19,7 +20,8 @@ None.
 7. Nothing but commission is rounded until it's printed, and nothing uncertain is printed as 0% or
    100%.
 8. The advice is worth at least as much as accepting any one of today's offers, or refusing them all.
-   The Wait column is the best that refusing them all can do.
+   The Accept column is the best that accepting one can do, and the Wait column is the best that
+   refusing them all can do.
 9. Another offer in hand never makes the advice worth less, and the order of the `offer:` lines
    changes nothing.
 10. Every outcome pays commission exactly once, however many deals collapsed on the way.
@@ -31,6 +33,8 @@ None.
 - Net proceeds allow for carrying costs and commission, but not for tax.
 - A commission's target may be 0, and every price then pays the second rate.
 - A tie that goes to "the higher price" goes by what the buyer pays, even if that nets less.
+- If two of today's offers are worth the same to accept, which is better to keep open doesn't count
+  toward their order.
 - A choice "ends worse" when it nets strictly less than today's offer would if it closed.
 - An offer can be refused and return many times. It's gone for good once it fails to return, meets
   an offer that outranks it, or becomes a deal that collapses.

@@ -11,7 +11,7 @@ import ./sale as sales { Offer, Sale, Thresholds }
 import ./worth
 
 pub data Figures {
-  // Today's offers, starting with the one that stays. The other figures are about that one.
+  // The offers in hand. The first is worth most to accept, and is the one called today's offer.
   offers: List<Offer>,
   // The average net proceeds of accepting each of them, or none if it's too late.
   averages: List<Money?>,

@@ -981,3 +981,199 @@ test "the odds are measured against the offer that's worth most to accept" with 
     """
   expect_result("", description, CommandResult { stdout })
 }
+
+test "today's threshold is no lower than waiting with another buyer's offer kept open"
+    with scenarios {
+  description = """
+    offer: 280,000
+    offer: 280,000 from cash
+    deadline: 1 week
+    fallback: 250,000
+    closing: 1 week
+    collapse: 0%
+    buyer: cash, closing 0 weeks, collapse 0%
+    chance: 20% of 330,000 from cash
+    returns: 100%
+    """
+  stdout = """
+    KEEP WAITING: today's offer is 280,000.00 from usual, and the lowest worth accepting is 290,000.00.
+    If you wait, the offer to keep open is 280,000.00 from cash.
+
+         Offer  From   Average if accepted
+    280,000.00  usual           280,000.00
+    280,000.00  cash            280,000.00
+
+    If today's offer closes, it nets 280,000.00. The fallback nets 250,000.00.
+
+                                       Accept        Wait
+    Average net proceeds           280,000.00  290,000.00
+    Sells by week 1                   100.00%     100.00%
+    Ends worse than today's offer       0.00%       0.00%
+    Ends the same                     100.00%      80.00%
+    Ends better                         0.00%      20.00%
+
+    Exact odds
+    Accepting sells by week 1  1
+    Refusing sells by week 1   1
+    Refusing ends worse        0
+
+    Accept at least
+     Week       usual        cash
+    today  290,000.00  330,000.00
+        1           -  250,000.00
+
+    Net proceeds if you accept
+    280,000.00  100.00%  1
+
+    Net proceeds if you wait
+    330,000.00  20.00%  1/5
+    280,000.00  80.00%  4/5
+
+    """
+  expect_result("--exact", description, CommandResult { stdout })
+}
+
+test "another buyer's offer can open a gap in today's threshold" with scenarios {
+  description = """
+    offer: 320,000
+    offer: 316,000 from cash
+    deadline: 1 week
+    fallback: 250,000
+    closing: 1 week
+    collapse: 0%
+    buyer: cash, closing 0 weeks, collapse 0%
+    chance: 20% of 330,000 from cash
+    returns: 100%
+    commission: 1.5% or 2% from 320,000
+    """
+  stdout = """
+    KEEP WAITING: today's offer is 320,000.00 from usual, and the lowest worth accepting is 318,464.97.
+    Prices from 320,000.00 to 320,089.79 aren't worth accepting, as they pay the higher commission.
+    If you wait, the offer to keep open is 316,000.00 from cash.
+
+         Offer  From   Average if accepted
+    320,000.00  usual           313,600.00
+    316,000.00  cash            311,260.00
+
+    If today's offer closes, it nets 313,600.00, after commission of 6,400.00. The fallback nets 246,250.00.
+
+                                       Accept        Wait
+    Average net proceeds           313,600.00  313,688.00
+    Sells by week 1                   100.00%     100.00%
+    Ends worse than today's offer       0.00%      80.00%
+    Ends the same                     100.00%       0.00%
+    Ends better                         0.00%      20.00%
+
+    Exact odds
+    Accepting sells by week 1  1
+    Refusing sells by week 1   1
+    Refusing ends worse        4/5
+
+    Accept at least
+     Week                                         usual        cash
+    today  318,464.97 to 319,999.99, or from 320,089.80  330,000.00
+        1                                             -  250,000.00
+
+    Net proceeds if you accept
+    313,600.00  100.00%  1
+
+    Net proceeds if you wait
+    323,400.00  20.00%  1/5
+    311,260.00  80.00%  4/5
+
+    """
+  expect_result("--exact", description, CommandResult { stdout })
+}
+
+test "no other offer is kept open if none can return in week 1" with scenarios {
+  description = """
+    offer: 280,000 from cash
+    offer: 340,000 from chain
+    offer: 300,000
+    deadline: 2 weeks
+    fallback: 250,000
+    closing: 2 weeks
+    collapse: 0%
+    buyer: cash, closing 0 weeks, collapse 0%
+    buyer: chain, closing 3 weeks, collapse 25%
+    chance: 20% of 330,000 from cash
+    returns: 100% in week 2
+    """
+  stdout = """
+    ACCEPT: today's offer is 300,000.00 from usual, and the lowest worth accepting is 278,800.00.
+
+         Offer  From   Average if accepted
+    300,000.00  usual           300,000.00
+    280,000.00  cash            280,000.00
+    340,000.00  chain             too late
+
+    If today's offer closes, it nets 300,000.00. The fallback nets 250,000.00.
+
+                                       Accept        Wait
+    Average net proceeds           300,000.00  278,800.00
+    Sells by week 2                   100.00%      36.00%
+    Ends worse than today's offer       0.00%      64.00%
+    Ends the same                     100.00%       0.00%
+    Ends better                         0.00%      36.00%
+
+    Exact odds
+    Accepting sells by week 2  1
+    Refusing sells by week 2   9/25
+    Refusing ends worse        16/25
+
+    Accept at least
+     Week       usual        cash  chain
+    today  278,800.00  278,800.00      -
+        1           -  330,000.00      -
+        2           -  250,000.00      -
+
+    Net proceeds if you accept
+    300,000.00  100.00%  1
+
+    Net proceeds if you wait
+    330,000.00  36.00%  9/25
+    250,000.00  64.00%  16/25
+
+    """
+  expect_result("--exact", description, CommandResult { stdout })
+}
+
+test "an offer in a gap is refused for the fallback, even at the deadline" with scenarios {
+  description = """
+    offer: 320,000
+    deadline: 0 weeks
+    fallback: 319,000
+    closing: 0 weeks
+    collapse: 0%
+    commission: 1.5% or 2% from 320,000
+    """
+  stdout = """
+    KEEP WAITING: today's offer is 320,000.00, and the lowest worth accepting is 319,000.00.
+    Prices from 320,000.00 to 320,627.54 aren't worth accepting, as they pay the higher commission.
+
+    If today's offer closes, it nets 313,600.00, after commission of 6,400.00. The fallback nets 314,215.00.
+
+                                       Accept        Wait
+    Average net proceeds           313,600.00  314,215.00
+    Sells by week 0                   100.00%       0.00%
+    Ends worse than today's offer       0.00%       0.00%
+    Ends the same                     100.00%       0.00%
+    Ends better                         0.00%     100.00%
+
+    Exact odds
+    Accepting sells by week 0  1
+    Refusing sells by week 0   0
+    Refusing ends worse        0
+
+     Week                               Accept at least
+    today  319,000.00 to 319,999.99, or from 320,627.55
+
+    Net proceeds if you accept
+    313,600.00  100.00%  ########################################
+
+    Net proceeds if you wait
+    314,215.00  100.00%  ########################################
+
+    """
+  expect_result("", description, CommandResult { stdout })
+}

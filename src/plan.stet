@@ -249,13 +249,13 @@ pub fn Plan.thresholds(self) -> List<Thresholds> {
   })
 }
 
-// Today's offers, starting with the one that stays.
+// Today's offers, starting with the one that's worth most to accept.
 pub fn Plan.ranked_offers(self) -> List<Offer> {
   claim defined.is_ranking(@sale, result)
 
   var standings = @sale.offers.map(offer => @standing(0, offer))
   prove standings.map(entry => entry.offer) == @sale.offers
-  standings.sort_with((one, other) => one.outranks(other))
+  standings.sort_with((one, other) => one.is_better_to_accept(other))
   prove every entry in standings { entry.is_right(@sale, 0) }
   standings.map(entry => entry.offer)
 }
@@ -279,7 +279,9 @@ fn Plan.outranks(self, week: Size, one: Offer, other: Offer) -> Bool {
     return one.price > other.price
   }
 
-  @standing(week, one).outranks(@standing(week, other))
+  by_worth = @best(week, one).compare(@best(week, other))
+  if by_worth != 0 { return by_worth > 0 }
+  @standing(week, one).is_better_to_accept(@standing(week, other))
 }
 
 fn Plan.standing(self, week: Size, offer: Offer) -> Standing {
@@ -287,7 +289,6 @@ fn Plan.standing(self, week: Size, offer: Offer) -> Standing {
 
   Standing {
     offer,
-    worth: @best(week, offer),
     accepting: if @sale.is_in_time(week, offer) { @accepting(week, offer) } else { none },
     risk: @sale.buyer_of(offer).collapse_chance.numerator,
   }

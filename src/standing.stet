@@ -1,4 +1,4 @@
-// Decides which of two offers stays, when they meet.
+// Decides which of two offers is better to accept.
 import big { Integer }
 import ./sale as sales { Offer, Sale }
 import ./worth as defined
@@ -7,7 +7,6 @@ import ./worth as defined
 // for all of that week's offers.
 pub data Standing {
   offer: Offer,
-  worth: Integer,
   // The worth of accepting it, or none if it's too late.
   accepting: Integer?,
   // Its buyer's chance of a collapse.
@@ -15,8 +14,7 @@ pub data Standing {
 }
 
 pub spec fn Standing.is_right(self, sale: Sale, week: Int) -> Bool {
-  @worth.value() == defined.best(sale, week, @offer)
-    and @risk.value() == defined.hits(defined.terms(sale, @offer).collapse_chance)
+  @risk.value() == defined.hits(defined.terms(sale, @offer).collapse_chance)
     and (@accepting is not none) == defined.is_in_time(sale, week, @offer)
     and if @accepting is some(worth) {
       worth.value() == defined.accepting(sale, week, @offer)
@@ -25,9 +23,7 @@ pub spec fn Standing.is_right(self, sale: Sale, week: Int) -> Bool {
     }
 }
 
-pub fn Standing.outranks(self, other: Standing) -> Bool {
-  by_worth = @worth.compare(other.worth)
-  if by_worth != 0 { return by_worth > 0 }
+pub fn Standing.is_better_to_accept(self, other: Standing) -> Bool {
   by_accepting = match (@accepting, other.accepting) {
     (some(mine), some(theirs)) => mine.compare(theirs)
     (some(_), none) => 1
