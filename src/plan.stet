@@ -5,7 +5,9 @@
 import big { Integer }
 import ./consequences
 import ./fraction { Chance, Fraction }
+import ./ladder { Ladder }
 import ./money { Amount, Money }
+import ./odds { Branch, weighted }
 import ./ranking
 import ./sale as sales { Buyer, Offer, Sale, Thresholds }
 import ./standing { Standing }
@@ -16,9 +18,10 @@ import ./worth as defined
 // What's worked out once for each week.
 type Stage {
   scale: Integer,
-  // The worth of having each of next week's new offers on the table.
-  next_offers: List<Integer>,
-  // Their sum, with each weighted by its chance.
+  // The worth of having each of next week's new offers on the table, or none if no offer can return
+  // to meet them.
+  next_offers: Ladder?,
+  // The sum of those worths, with each weighted by its chance.
   next_average: Integer,
   // The worth of waiting when there's no offer that could return.
   empty_handed: Integer,
@@ -58,13 +61,21 @@ spec fn is_right(sale: Sale, week: Int, stage: Stage) -> Bool {
     and if week < last {
       offers = sale.weeks[week].offers.branches
       stage.next_average.value() == defined.facing(sale, week + 1, none, offers.size)
-        and stage.next_offers.size == offers.size
-        and every at, worth in stage.next_offers {
-          worth.value() == defined.best(sale, week + 1, offers[at].outcome)
+        and match stage.next_offers {
+          none => defined.hits(sale.weeks[week].return_chance) == 0
+          some(worths) => are_new_worths(sale, week + 1, worths.rungs, offers.size)
         }
     } else {
-      true
+      stage.next_offers is none
     }
+}
+
+// Whether these can stand for a week's new offers, whichever offer returns to meet them.
+spec fn are_new_worths(sale: Sale, week: Int, worths: [Branch<Integer>], count: Int) -> Bool {
+  every returned: Offer {
+    defined.facing(sale, week, returned, count)
+      == weighted(worths, worth => max(defined.best(sale, week, returned), worth.value()))
+  }
 }
 
 pub fn Plan.new(take sale: Sale) -> Plan {
@@ -74,7 +85,7 @@ pub fn Plan.new(take sale: Sale) -> Plan {
 
   var plan = Plan { stages: [last_stage(sale)], sale }
   for week in reverse 0..plan.sale.last_week() {
-    if plan.sale.buyers.size > 1 { plan.remember_worths(week + 1) }
+    plan.remember_worths(week + 1)
     plan.stages.push(plan.earlier_stage(week))
   }
 
@@ -114,10 +125,19 @@ pub fn Plan.offer_to_keep(self, offers: [Offer]) -> Offer {
   offers[best]
 }
 
-// Different buyers' offers are compared by worth every time they meet, and finding a worth from
-// scratch takes a pass through all the later weeks.
+// Finding a worth from scratch takes a pass through all the later weeks. Different buyers' offers
+// are compared by worth whenever they meet, and most of a week's new offers could also have
+// returned.
 fn Plan.remember_worths(edit self, week: Size) {
-  for offer in @sale.possible_offers(week) { @known_worths[(week, offer)] = @best(week, offer) }
+  current = @sale.week_after(week - 1)
+  if current.return_chance.numerator.is_zero() { return }
+  offers = if @sale.buyers.size > 1 {
+    @sale.possible_offers(week).keys()
+  } else {
+    current.new_offers()
+  }
+
+  for offer in offers { @known_worths[(week, offer)] = @best(week, offer) }
 }
 
 pub fn Plan.accepts(self, week: Size, offer: Offer) -> Bool {
@@ -327,26 +347,9 @@ fn Plan.waiting(self, week: Size, refused: Offer) -> Integer {
   claim result.value() == defined.waiting(@sale, week, refused)
 
   stage = @stage(week)
-  if week == @sale.last_week() { return stage.empty_handed }
-  next = @sale.week_after(week)
-  if next.return_chance.numerator.is_zero() { return stage.empty_handed }
-
-  unbeaten = @best(week + 1, refused)
-  var returned = Integer.from_int(0)
-  for at, offer in next.offers.branches {
-    invariant returned.value() == defined.facing(@sale, week + 1, refused, at)
-
-    proof ranking.greater_worth_stays(@sale, week + 1, refused, offer.outcome)
-    worth = if unbeaten.compare(stage.next_offers[at]) >= 0 {
-      unbeaten
-    } else {
-      stage.next_offers[at]
-    }
-
-    returned = returned.add(offer.weight.mul(worth))
-  }
-
-  gamble(next.return_chance, returned, stage.next_average)
+  next_offers = stage.next_offers else return stage.empty_handed
+  returned = next_offers.average_at_least(@best(week + 1, refused))
+  gamble(@sale.week_after(week).return_chance, returned, stage.next_average)
 }
 
 // The worth of having this offer on the table, and making the better choice about it.
@@ -369,7 +372,7 @@ fn last_stage(sale: Sale) -> Stage {
   fallback = Integer.from_int(sale.net_of_fallback().units)
   Stage {
     scale: Integer.from_int(1),
-    next_offers: [],
+    next_offers: none,
     next_average: Integer.from_int(0),
     empty_handed: fallback,
     restarts: List.filled(sale.buyers.size, fallback),
@@ -382,16 +385,17 @@ fn Plan.earlier_stage(self, week: Size) -> Stage {
   claim is_right(@sale, week, result)
 
   next = @sale.week_after(week)
-  var next_offers = List<Integer>(), next_average = Integer.from_int(0)
+  var worths = List<Branch<Integer>>(), next_average = Integer.from_int(0)
   for at, offer in next.offers.branches {
     invariant next_average.value() == defined.facing(@sale, week + 1, none, at)
-    invariant next_offers.size == at
+    invariant are_new_worths(@sale, week + 1, worths, at)
 
     worth = @best(week + 1, offer.outcome)
     next_average = next_average.add(offer.weight.mul(worth))
-    next_offers.push(worth)
+    worths.push(Branch { outcome: worth, weight: offer.weight })
   }
 
+  next_offers: Ladder? = if next.return_chance.numerator.is_zero() { none } else { Ladder(worths) }
   empty_handed = next.return_chance.denominator.mul(next_average)
   var restarts = List<Integer>()
   for at, buyer in @sale.buyers {

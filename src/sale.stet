@@ -26,6 +26,10 @@ pub data Week {
   costs_so_far: Amount,
 }
 
+pub fn Week.new_offers(self) -> List<Offer> {
+  @offers.branches.filter_map(branch => branch.outcome)
+}
+
 pub type Weeks = List<Week> where costs_never_fall(it)
 
 pub fn costs_never_fall(weeks: [Week]) -> Bool {
@@ -161,7 +165,7 @@ pub fn Sale.top_price(self) -> Amount {
 pub fn Sale.possible_offers(self, week: Size) -> Set<Offer> {
   var offers = Set<Offer>()
   for past in reverse @weeks[..week] {
-    offers.extend(past.offers.branches.filter_map(branch => branch.outcome))
+    offers.extend(past.new_offers())
     if past.return_chance.numerator.is_zero() { return offers }
   }
 
