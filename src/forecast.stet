@@ -68,11 +68,29 @@ fn after_new_offers(
   week: Size,
   offers: Odds<Offer?>,
 ) -> Odds<Position> {
-  positions.after(
-    offers,
-    position => position is :on_market(_),
-    (position, fresh) => position.with_offer(plan, week, fresh),
+  returned = positions.branches.filter_map(branch => branch.outcome.offer())
+  if returned.is_empty() {
+    return positions.after(
+      offers,
+      position => position is :on_market(_),
+      (_, fresh) => :on_market(fresh),
+    )
+  }
+
+  meeting = Set.of(offers.branches.filter_map(branch => branch.outcome) + returned)
+  positions.after_challenge(
+    offers.map(fresh => Position.on_market(fresh)),
+    ranks_of(plan, week, meeting.keys()),
   )
+}
+
+// Ranks being on the market with each of these offers, so that the one that stays is the higher.
+// Having no offer is lowest.
+fn ranks_of(plan: Plan, week: Size, offers: [Offer]) -> Map<Position, Size> {
+  var ranks = Map<Position, Size>()
+  ranks[:on_market(none)] = 0
+  for at, offer in plan.weakest_first(week, offers) { ranks[:on_market(offer)] = at + 1 }
+  ranks
 }
 
 fn after_choice(
@@ -98,9 +116,13 @@ fn Position.in_next_week(self, week: Size, does_return: Bool) -> Position {
   }
 }
 
-fn Position.with_offer(self, plan: Plan, week: Size, fresh: Offer?) -> Position {
+fn Position.offer(self) -> Offer? {
+  if self is :on_market(offer) { offer } else { none }
+}
+
+spec fn Position.with_offer(self, sale: Sale, week: Int, fresh: Offer?) -> Position {
   :on_market(returned) = self else return self
-  :on_market(plan.on_the_table(week, returned, fresh))
+  :on_market(worth.on_the_table(sale, week, returned, fresh))
 }
 
 // The chance of a collapse, or none if no offer is accepted.

@@ -185,6 +185,59 @@ pub fn Odds.after<T: Key + Plain, E>(
   Odds { branches: take tally.branches, total: @total.mul(event.total) }
 }
 
+// An outcome that has no rank is never displaced.
+pub spec fn winner<T: Key>(ranks: Map<T, Size>, holder: T, challenger: T) -> T {
+  if ranks.get(challenger) is some(rank) and is_below(ranks, holder, rank) {
+    challenger
+  } else {
+    holder
+  }
+}
+
+pub spec fn is_below<T: Key>(ranks: Map<T, Size>, outcome: T, limit: Int) -> Bool {
+  ranks.get(outcome) is some(rank) and rank < limit
+}
+
+// The odds after an independent challenger comes, and displaces any outcome of a lower rank. Unlike
+// `after`, it doesn't go through every pair. The ranks count up from 0.
+pub fn Odds.after_challenge<T: Key + Plain>(
+  self,
+  challengers: Odds<T>,
+  ranks: Map<T, Size>,
+) -> Odds<T> {
+  holders_below = weights_below(@branches, ranks)
+  challengers_below = weights_below(challengers.branches, ranks)
+  var tally = Tally<T> {}
+  for holder in @branches {
+    harmless = if ranks.get(holder.outcome) is some(rank) {
+      challengers_below[rank + 1]
+    } else {
+      challengers.total
+    }
+
+    tally.add(holder.outcome, holder.weight.mul(harmless))
+  }
+
+  for challenger in challengers.branches {
+    rank = ranks.get(challenger.outcome) else panic("every challenger has a rank")
+    tally.add(challenger.outcome, challenger.weight.mul(holders_below[rank]))
+  }
+
+  Odds { branches: take tally.branches, total: @total.mul(challengers.total) }
+}
+
+// The weight of the outcomes below each rank, and then of all those that have one.
+fn weights_below<T: Key>(branches: [Branch<T>], ranks: Map<T, Size>) -> List<Integer> {
+  var by_rank = List.filled(ranks.size, Integer.from_int(0))
+  for branch in branches {
+    if ranks.get(branch.outcome) is some(rank) { by_rank[rank] = by_rank[rank].add(branch.weight) }
+  }
+
+  var below: List<Integer> = [Integer.from_int(0)]
+  for rank, weight in by_rank { below.push(below[rank].add(weight)) }
+  below
+}
+
 // The average of a measure after one outcome's own gamble, if it has one. It's over `total`.
 pub spec fn average_after_gamble<T>(
   before: T,

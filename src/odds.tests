@@ -46,3 +46,11 @@ test "each outcome takes its own gamble, if it has one" {
   expect [0, 1, 3, 4, 5].map(n => scores.chance_that(score => score == n).exact())
     == ["5/12", "1/8", "1/24", "0", "1/6"]
 }
+
+test "a challenger displaces an outcome of a lower rank, but not one that has none" {
+  ranks = Map.of([6, 5, 4, 3, 2, 1], face => (face, Size(6 - face)))
+  holders = die().map(face => if face == 6 { 9 } else { face })
+  lowest = holders.after_challenge(die(), ranks)
+  expect [1, 2, 5, 6, 9].map(n => lowest.chance_that(face => face == n).exact())
+    == ["5/18", "2/9", "1/18", "0", "1/6"]
+}

@@ -10,7 +10,7 @@ import ./money { Amount, Money }
 import ./odds { Branch, weighted }
 import ./ranking
 import ./sale as sales { Buyer, Offer, Sale, Thresholds }
-import ./standing { Standing }
+import ./standing { Contender, Standing }
 import ./threshold { Gap, Threshold }
 import ./top_price
 import ./worth as defined
@@ -280,28 +280,16 @@ pub fn Plan.ranked_offers(self) -> List<Offer> {
   standings.map(entry => entry.offer)
 }
 
-// The offer that stays, when one may have returned and a new one may have come.
-pub fn Plan.on_the_table(self, week: Size, returned: Offer?, fresh: Offer?) -> Offer? {
-  claim result == defined.on_the_table(@sale, week, returned, fresh)
+// Sorts offers that meet in this week, so that of any two it's the later that stays.
+pub fn Plan.weakest_first(self, week: Size, offers: [Offer]) -> List<Offer> {
+  // On the same terms, an offer that's better to accept is never worth less. So no worth is needed.
+  var entries = offers.map(offer => Contender {
+    worth: if @sale.buyers.size > 1 { @best(week, offer) } else { none },
+    standing: @standing(week, offer),
+  })
 
-  (some(earlier), some(later)) = (returned, fresh) else return (returned else fresh)
-  if @outranks(week, later, earlier) { later } else { earlier }
-}
-
-fn Plan.outranks(self, week: Size, one: Offer, other: Offer) -> Bool {
-  claim result == defined.outranks(@sale, week, one, other)
-
-  // On the same terms a price that nets more is never worth less, so no worth is needed.
-  if one.buyer == other.buyer {
-    proof ranking.higher_net_stays(@sale, week, one, other)
-    (mine, theirs) = (@sale.after_commission(one.price), @sale.after_commission(other.price))
-    if mine != theirs and @sale.may_close(week, one) { return mine > theirs }
-    return one.price > other.price
-  }
-
-  by_worth = @best(week, one).compare(@best(week, other))
-  if by_worth != 0 { return by_worth > 0 }
-  @standing(week, one).is_better_to_accept(@standing(week, other))
+  entries.sort_with((one, other) => other.outranks(one))
+  entries.map(entry => entry.standing.offer)
 }
 
 fn Plan.standing(self, week: Size, offer: Offer) -> Standing {

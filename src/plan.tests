@@ -103,6 +103,11 @@ test "a slow buyer has to make up for the costs, even if nobody else would pay a
   expect thresholds(sale + "buyer: slow, closing 3 weeks, collapse 0%", buyer: 1) == "10.00 - - -"
 }
 
+// The offer that stays, when one may have returned and a new one may have come.
+fn Plan.on_the_table(self, week: Size, returned: Offer?, fresh: Offer?) -> Offer? {
+  @weakest_first(week, [returned, fresh].filter_map(offer => offer)).last()
+}
+
 test "of one buyer's offers, the higher is the one on the table" {
   plan = plan_for(two_weeks)
   (low, high) = (usual(5), usual(7))

@@ -236,7 +236,7 @@ proof fn offers_keep_prospects(
     after,
     offers,
     position => position is :on_market(_),
-    (position, fresh) => position.with_offer(plan, week, fresh),
+    (position, fresh) => position.with_offer(course.sale, week, fresh),
     position => before_choice(course, week, row, position),
   )
   prove every branch in before.branches {
@@ -245,18 +245,17 @@ proof fn offers_keep_prospects(
       start,
       offers,
       position => position is :on_market(_),
-      (position, fresh) => position.with_offer(plan, week, fresh),
+      (position, fresh) => position.with_offer(course.sale, week, fresh),
       position => before_choice(course, week, row, position),
     )
   } by {
     if branch.outcome is :on_market(_) {
-      facing_is_an_average(plan, course, week, row, branch.outcome, offers.branches.size)
+      facing_is_an_average(course, week, row, branch.outcome, offers.branches.size)
     }
   }
 }
 
 proof fn facing_is_an_average(
-  plan: Plan,
   course: Course,
   week: Int,
   row: Thresholds,
@@ -265,22 +264,15 @@ proof fn facing_is_an_average(
 ) {
   require 1 <= week <= course.sale.weeks.size, course.thresholds.get(week) == row
   require 0 <= count <= course.sale.weeks[week - 1].offers.branches.size
-  require plan.sale == course.sale
-  require every fresh in course.sale.weeks[week - 1].offers.branches {
-    start.with_offer(plan, week, fresh.outcome) returns _
-  }
-
   decreases count
   claim if start is :on_market(returned) {
     course.facing(week, returned, count) == weighted(
       course.sale.weeks[week - 1].offers.branches[..count],
-      fresh => before_choice(course, week, row, start.with_offer(plan, week, fresh)),
+      fresh => before_choice(course, week, row, start.with_offer(course.sale, week, fresh)),
     )
   }
 
-  if count > 0 {
-    facing_is_an_average(plan, course, week, row, start, count - 1)
-  }
+  if count > 0 { facing_is_an_average(course, week, row, start, count - 1) }
 }
 
 proof fn choice_keeps_prospects(

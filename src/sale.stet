@@ -109,12 +109,6 @@ pub fn can_close(buyers: [Buyer], offer: Offer, weeks_left: Int) -> Bool {
   buyers.get(offer.buyer) is some(buyer) and buyer.closing_weeks <= weeks_left
 }
 
-// Whether accepting this offer has any chance of ending in its sale.
-pub fn Sale.may_close(self, week: Size, offer: Offer) -> Bool {
-  @is_in_time(week, offer)
-    and @buyer_of(offer).collapse_chance.numerator.compare(@collapse_total) < 0
-}
-
 // The price at which the rate of commission changes, or 0 if it never does.
 pub fn Sale.target(self) -> Amount { @commission?.target else 0 }
 

@@ -1,4 +1,4 @@
-// Decides which of two offers is better to accept.
+// Decides which of two offers is better to accept, and which stays when they meet.
 import big { Integer }
 import ./sale as sales { Offer, Sale }
 import ./worth as defined
@@ -36,4 +36,16 @@ pub fn Standing.is_better_to_accept(self, other: Standing) -> Bool {
   if by_risk != 0 { return by_risk < 0 }
   if @offer.price != other.offer.price { return @offer.price > other.offer.price }
   @offer.buyer < other.offer.buyer
+}
+
+// An offer that meets others. Its worth is none if they're all from one buyer.
+pub data Contender { worth: Integer?, standing: Standing }
+
+pub fn Contender.outranks(self, other: Contender) -> Bool {
+  if @worth is some(mine) and other.worth is some(theirs) {
+    by_worth = mine.compare(theirs)
+    if by_worth != 0 { return by_worth > 0 }
+  }
+
+  @standing.is_better_to_accept(other.standing)
 }
