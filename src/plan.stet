@@ -96,10 +96,27 @@ pub fn Plan.new(take sale: Sale) -> Plan {
 fn Plan.find_rivals(self) -> List<Offer?> {
   claim every buyer, rival in result { is_rival(@sale, buyer, rival) }
 
-  kept = @offer_to_keep(@sale.offers)
-  others = @sale.offers.filter(offer => offer.buyer != kept.buyer)
+  offers = richest_offers(@sale)
+  kept = @offer_to_keep(offers)
+  others = offers.filter(offer => offer.buyer != kept.buyer)
   runner_up: Offer? = if others.is_empty() { none } else { @offer_to_keep(others) }
   List.filled_by(@sale.buyers.size, buyer => if buyer == kept.buyer { runner_up } else { kept })
+}
+
+// Each buyer's offer in hand that nets most. None of their others is better to keep open.
+fn richest_offers(sale: Sale) -> List<Offer> {
+  claim every richest in result { sale.offers.has(richest) }
+  claim every offer in sale.offers {
+    any richest in result { consequences.is_a_raise(sale, offer, richest) }
+  }
+
+  var by_buyer = Map<Size, Offer>()
+  for offer in sale.offers {
+    edit richest = by_buyer.get_or_insert(offer.buyer, offer)
+    if sale.after_commission(offer.price) > sale.after_commission(richest.price) { richest = offer }
+  }
+
+  by_buyer.values()
 }
 
 // The one of these offers to keep open, if the owner waits today.
