@@ -92,7 +92,7 @@ pub proof fn of_yes_or_no(branches: [Branch<Bool>], measure: fn(Bool) -> Int) {
   }
 }
 
-proof fn weighs_last<T>(branches: [Branch<T>], measure: fn(T) -> Int) {
+pub proof fn weighs_last<T>(branches: [Branch<T>], measure: fn(T) -> Int) {
   claim if branches.last() is some(last) {
     weighted(branches, measure)
       == weighted(branches[..branches.size - 1], measure)

@@ -3,6 +3,7 @@ import ./assurances
 import ./following
 import ./forecast { Choice, Ending }
 import ./fraction { Chance, is_nearest }
+import ./in_hand
 import ./money { Amount, Money }
 import ./odds { Odds, one_if, weight_for, weighted }
 import ./plan as plans { Plan }
@@ -80,6 +81,10 @@ pub fn Figures.new(plan: Plan) -> Figures {
   // The advice never contradicts the figures that are printed beside it.
   claim (result.advice is :accept)
     == following.reaches(plan.sale, 0, result.offers[0], result.thresholds[0])
+  claim (result.advice is :accept) == any offer in plan.sale.offers {
+    following.reaches(plan.sale, 0, offer, result.thresholds[0])
+  }
+
   claim match result.advice {
     :accept => result.accepted.average >= result.refused.average
     :wait => result.accepted.average <= result.refused.average
@@ -90,6 +95,9 @@ pub fn Figures.new(plan: Plan) -> Figures {
   proof ranking.first_is_in_time(sale, offers)  // So accepting it is always a choice.
   offer = offers[0]
   kept = plan.offer_to_keep(offers)
+  proof ranking.kept_is_in_time(sale, offers, kept)
+  proof in_hand.no_offer_beats_a_column(sale, offers, kept)
+  proof in_hand.advice_follows_thresholds(sale, offers, kept)
   thresholds = plan.thresholds()
   benchmark = sale.net_of_deal(0, offer)
   accepted = outlook(plan, thresholds, benchmark, offer, :accept)

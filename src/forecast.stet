@@ -4,8 +4,9 @@ import ./averages
 import ./following { Course, Measure }
 import ./fraction { Chance }
 import ./money { Amount, Money }
-import ./odds { Odds, weight_for, weighted }
+import ./odds { Odds, one_if, weight_for, weighted }
 import ./plan as plans { Plan }
+import ./ranking
 import ./sale as sales { Offer, Sale, Thresholds }
 import ./threshold { Threshold }
 import ./worth { collapse_total, growth, hits, last_week, misses, out_of, scale, terms }
@@ -68,28 +69,46 @@ fn after_new_offers(
   week: Size,
   offers: Odds<Offer?>,
 ) -> Odds<Position> {
+  claim result.total.value() == positions.total.value() * offers.total.value()
+  claim are_after_offers(result, plan.sale, week, positions, offers)
+
   returned = positions.branches.filter_map(branch => branch.outcome.offer())
   if returned.is_empty() {
-    return positions.after(
+    // No two offers meet, so the cost of ranking them can be saved.
+    alone = positions.after(
       offers,
       position => position is :on_market(_),
       (_, fresh) => :on_market(fresh),
     )
+    proof lone_offers_stay(plan.sale, week, positions, offers, alone)
+    return alone
   }
 
+  challengers = offers.map(fresh => Position.on_market(fresh))
   meeting = Set.of(offers.branches.filter_map(branch => branch.outcome) + returned)
-  positions.after_challenge(
-    offers.map(fresh => Position.on_market(fresh)),
-    ranks_of(plan, week, meeting.keys()),
-  )
+  ranks = ranks_of(plan, week, meeting.keys())
+  met = positions.after_challenge(challengers, ranks)
+  proof higher_ranks_stay(plan.sale, week, positions, offers, challengers, ranks, met)
+  met
 }
 
-// Ranks being on the market with each of these offers, so that the one that stays is the higher.
-// Having no offer is lowest.
+// Ranks being on the market with each of these offers, and with none, which is lowest.
 fn ranks_of(plan: Plan, week: Size, offers: [Offer]) -> Map<Position, Size> {
+  claim result.has(:on_market(none)) and every offer in offers { result.has(:on_market(offer)) }
+  claim are_ranks(plan.sale, week, result)
+
+  order = plan.weakest_first(week, offers)
   var ranks = Map<Position, Size>()
   ranks[:on_market(none)] = 0
-  for at, offer in plan.weakest_first(week, offers) { ranks[:on_market(offer)] = at + 1 }
+  for at, offer in order {
+    invariant ranks.has(:on_market(none))
+      and every past in order[..at] { ranks.has(:on_market(past)) }
+    invariant are_places(ranks, order)
+
+    ranks[:on_market(offer)] = at + 1
+  }
+
+  proof places_are_ranks(plan.sale, week, order, ranks)
   ranks
 }
 

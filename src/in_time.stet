@@ -8,7 +8,7 @@ import ./worth {
   commission_on, costs_by, is_in_time, last_lost_week, last_week, on_the_table, terms,
 }
 
-// Figures.new claims that today's offer is in time.
+// Today's offer is in time, and so is the one that's kept open, as ranking.stet shows.
 pub proof fn no_sale_closes_late(
   endings: Odds<Ending>,
   sale: Sale,
@@ -70,7 +70,7 @@ pub spec fn closes_as(sale: Sale, accepted_in: Int, offer: Offer, ending: Ending
       == offer.price.units - commission_on(sale, offer.price) - costs_by(sale, closed)
 }
 
-// Of today's offers, only the one that stays counts.
+// Of today's offers, only the one that's accepted or kept open counts.
 pub spec fn can_be_on_the_table(sale: Sale, stays: Offer, offer: Offer?) -> Bool {
   offer is none or offer == stays or any week in sale.weeks {
     any branch in week.offers.branches { branch.outcome == offer }

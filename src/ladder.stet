@@ -24,7 +24,11 @@ pub fn Ladder.new(take rungs: List<Branch<Integer>>) -> Ladder {
 
   rungs.sort_with((one, other) => one.outcome.compare(other.outcome) > 0)
   var total = Integer.from_int(0)
-  for rung in rungs { total = total.add(rung.weight) }
+  for at, rung in rungs {
+    invariant total.value() == weight_of(rungs[..at])
+
+    total = total.add(rung.weight)
+  }
 
   var cuts: List<Cut> = [Cut { weighted_above: Integer.from_int(0), weight_below: total }]
   for at, rung in rungs {
@@ -44,7 +48,19 @@ pub fn Ladder.average_at_least(self, least: Integer) -> Integer {
   claim result.value() == weighted(@rungs, worth => max(least.value(), worth.value()))
 
   at = @rungs.partition_point(rung => rung.outcome.compare(least) > 0)
+  proof cut_adds_up(@rungs, least.value(), at, @rungs.size)
   @cuts[at].weighted_above.add(@cuts[at].weight_below.mul(least))
+}
+
+proof fn cut_adds_up(rungs: [Branch<Integer>], least: Int, at: Int, count: Int) {
+  require 0 <= at <= count <= rungs.size
+  require every place, rung in rungs { (rung.outcome.value() > least) == (place < at) }
+  decreases count
+  claim weighted(rungs[..count], worth => max(least, worth.value()))
+    == weighted(rungs[..at], worth => worth.value())
+      + (weight_of(rungs[..count]) - weight_of(rungs[..at])) * least
+
+  if count > at { cut_adds_up(rungs, least, at, count - 1) }
 }
 
 test "the average is a plain sum's, with ties and in any order" (drawn: [(i8, u8)], least: i8) {

@@ -1,6 +1,7 @@
 // Exact distributions. Every chance in one is a whole weight over the same total, so that adding
 // and multiplying chances never needs a common denominator to be found.
 import big { Integer }
+import ./challenges { displaced, survived }
 import ./fraction { Chance, Fraction }
 
 pub data Branch<T> { outcome: T, weight: Integer }
@@ -186,16 +187,16 @@ pub fn Odds.after<T: Key + Plain, E>(
 }
 
 // An outcome that has no rank is never displaced.
-pub spec fn winner<T: Key>(ranks: Map<T, Size>, holder: T, challenger: T) -> T {
-  if ranks.get(challenger) is some(rank) and is_below(ranks, holder, rank) {
-    challenger
-  } else {
-    holder
-  }
+pub spec fn displaces<T: Key>(ranks: Map<T, Size>, challenger: T, holder: T) -> Bool {
+  ranks.get(challenger) is some(rank) and is_below(ranks, holder, rank)
 }
 
 pub spec fn is_below<T: Key>(ranks: Map<T, Size>, outcome: T, limit: Int) -> Bool {
   ranks.get(outcome) is some(rank) and rank < limit
+}
+
+pub spec fn winner<T: Key>(ranks: Map<T, Size>, holder: T, challenger: T) -> T {
+  if displaces(ranks, challenger, holder) { challenger } else { holder }
 }
 
 // The odds after an independent challenger comes, and displaces any outcome of a lower rank. Unlike
@@ -205,36 +206,95 @@ pub fn Odds.after_challenge<T: Key + Plain>(
   challengers: Odds<T>,
   ranks: Map<T, Size>,
 ) -> Odds<T> {
+  require every challenger in challengers.branches { ranks.has(challenger.outcome) }
+  claim result.total.value() == @total.value() * challengers.total.value()
+  claim every outcome: T {
+    weight_for(result.branches, outcome) == weighted(@branches, holder => {
+      weighted(challengers.branches, other => one_if(winner(ranks, holder, other) == outcome))
+    })
+  }
+
+  others = challengers.branches
   holders_below = weights_below(@branches, ranks)
-  challengers_below = weights_below(challengers.branches, ranks)
+  others_below = weights_below(others, ranks)
   var tally = Tally<T> {}
-  for holder in @branches {
+  for at, holder in @branches {
+    invariant weight_of(tally.branches)
+      == weighted(@branches[..at], past => survived(others, ranks, past))
+    invariant every outcome: T {
+      weight_for(tally.branches, outcome) == weighted(
+        @branches[..at],
+        past => survived(others, ranks, past) * one_if(past == outcome),
+      )
+    }
+
     harmless = if ranks.get(holder.outcome) is some(rank) {
-      challengers_below[rank + 1]
+      others_below[rank + 1]
     } else {
       challengers.total
     }
 
+    prove harmless.value() == survived(others, ranks, holder.outcome)
     tally.add(holder.outcome, holder.weight.mul(harmless))
   }
 
-  for challenger in challengers.branches {
-    rank = ranks.get(challenger.outcome) else panic("every challenger has a rank")
-    tally.add(challenger.outcome, challenger.weight.mul(holders_below[rank]))
+  spec stayed = tally.branches
+  for at, other in others {
+    invariant weight_of(tally.branches)
+      == weight_of(stayed) + weighted(others[..at], past => displaced(@branches, ranks, past))
+    invariant every outcome: T {
+      weight_for(tally.branches, outcome)
+        == weight_for(stayed, outcome) + weighted(
+          others[..at],
+          past => displaced(@branches, ranks, past) * one_if(past == outcome),
+        )
+    }
+
+    weaker = holders_below[ranks[other.outcome]]
+    prove weaker.value() == displaced(@branches, ranks, other.outcome)
+    tally.add(other.outcome, other.weight.mul(weaker))
   }
 
+  prove every outcome: T {
+    weight_for(tally.branches, outcome) == weighted(@branches, holder => {
+      weighted(others, other => one_if(winner(ranks, holder, other) == outcome))
+    })
+  } by {
+    prove weight_for(stayed, outcome)
+      == weighted(@branches, past => survived(others, ranks, past) * one_if(past == outcome))
+    challenges.pairs_add_up(@branches, others, ranks, end => one_if(end == outcome))
+  }
+
+  proof challenges.each_pair_has_a_winner(@branches, others, ranks)
   Odds { branches: take tally.branches, total: @total.mul(challengers.total) }
 }
 
 // The weight of the outcomes below each rank, and then of all those that have one.
 fn weights_below<T: Key>(branches: [Branch<T>], ranks: Map<T, Size>) -> List<Integer> {
+  claim every limit, weight in result {
+    weight.value() == weighted(branches, outcome => one_if(is_below(ranks, outcome, limit)))
+  }
+
   var by_rank = List.filled(ranks.size, Integer.from_int(0))
-  for branch in branches {
+  for at, branch in branches {
+    invariant every rank, weight in by_rank {
+      weight.value()
+        == weighted(branches[..at], outcome => one_if(is_below(ranks, outcome, rank + 1)))
+          - weighted(branches[..at], outcome => one_if(is_below(ranks, outcome, rank)))
+    }
+
     if ranks.get(branch.outcome) is some(rank) { by_rank[rank] = by_rank[rank].add(branch.weight) }
   }
 
   var below: List<Integer> = [Integer.from_int(0)]
-  for rank, weight in by_rank { below.push(below[rank].add(weight)) }
+  for rank, weight in by_rank {
+    invariant below.size == rank + 1 and every limit, sum in below {
+      sum.value() == weighted(branches, outcome => one_if(is_below(ranks, outcome, limit)))
+    }
+
+    below.push(below[rank].add(weight))
+  }
+
   below
 }
 

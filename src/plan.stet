@@ -97,6 +97,18 @@ fn Plan.find_rivals(self) -> List<Offer?> {
   claim every buyer, rival in result { is_rival(@sale, buyer, rival) }
 
   offers = richest_offers(@sale)
+  prove every offer in @sale.offers {
+    every richest in offers {
+      if consequences.is_a_raise(@sale, offer, richest) {
+        defined.waiting(@sale, 0, offer) <= defined.waiting(@sale, 0, richest)
+      }
+    }
+  } by {
+    if consequences.is_a_raise(@sale, offer, richest) {
+      ranking.more_is_better_to_have(@sale, 0, offer, richest)
+    }
+  }
+
   kept = @offer_to_keep(offers)
   others = offers.filter(offer => offer.buyer != kept.buyer)
   runner_up: Offer? = if others.is_empty() { none } else { @offer_to_keep(others) }
@@ -111,7 +123,12 @@ fn richest_offers(sale: Sale) -> List<Offer> {
   }
 
   var by_buyer = Map<Size, Offer>()
-  for offer in sale.offers {
+  for at, offer in sale.offers {
+    invariant every buyer, found in by_buyer { found.buyer == buyer and sale.offers.has(found) }
+    invariant every past in sale.offers[..at] {
+      by_buyer.get(past.buyer) is some(found) and ranking.nets_no_more(sale, past, found)
+    }
+
     edit richest = by_buyer.get_or_insert(offer.buyer, offer)
     if sale.after_commission(offer.price) > sale.after_commission(richest.price) { richest = offer }
   }
@@ -123,6 +140,9 @@ fn richest_offers(sale: Sale) -> List<Offer> {
 pub fn Plan.offer_to_keep(self, offers: [Offer]) -> Offer {
   require not offers.is_empty()
   claim defined.is_best_to_keep(@sale, offers, result)
+  claim offers.has(result) and every offer in offers {
+    defined.waiting(@sale, 0, offer) <= defined.waiting(@sale, 0, result)
+  }
 
   var best: Size = 0, most = @waiting(0, offers[0])
   for at in 1..offers.size {
@@ -299,18 +319,32 @@ pub fn Plan.ranked_offers(self) -> List<Offer> {
 
 // Sorts offers that meet in this week, so that of any two it's the later that stays.
 pub fn Plan.weakest_first(self, week: Size, offers: [Offer]) -> List<Offer> {
+  claim is_permutation(result, offers)
+  claim result.sorted((one, other) => defined.outranks(@sale, week, other, one))
+
   // On the same terms, an offer that's better to accept is never worth less. So no worth is needed.
   var entries = offers.map(offer => Contender {
     worth: if @sale.buyers.size > 1 { @best(week, offer) } else { none },
     standing: @standing(week, offer),
   })
 
+  prove entries.map(entry => entry.standing.offer) == offers
+  prove every entry in entries { entry.is_right(@sale, week) }
   entries.sort_with((one, other) => other.outranks(one))
+  prove every entry in entries { entry.is_right(@sale, week) }
+  prove every one in entries {
+    every other in entries {
+      one.outranks(other) == defined.outranks(@sale, week, one.standing.offer, other.standing.offer)
+    }
+  } by {
+    ranking.better_to_accept_stays(@sale, week, one.standing.offer, other.standing.offer)
+  }
+
   entries.map(entry => entry.standing.offer)
 }
 
 fn Plan.standing(self, week: Size, offer: Offer) -> Standing {
-  claim result.offer == offer and result.is_right(@sale, week)
+  claim result.offer == offer and offer.buyer < @sale.buyers.size and result.is_right(@sale, week)
 
   Standing {
     offer,
@@ -394,6 +428,16 @@ fn Plan.earlier_stage(self, week: Size) -> Stage {
   for at, offer in next.offers.branches {
     invariant next_average.value() == defined.facing(@sale, week + 1, none, at)
     invariant are_new_worths(@sale, week + 1, worths, at)
+
+    prove every returned: Offer {
+      defined.best(@sale, week + 1, defined.on_the_table(@sale, week + 1, returned, offer.outcome))
+        == max(
+          defined.best(@sale, week + 1, returned),
+          defined.best(@sale, week + 1, offer.outcome),
+        )
+    } by {
+      ranking.greater_worth_stays(@sale, week + 1, returned, offer.outcome)
+    }
 
     worth = @best(week + 1, offer.outcome)
     next_average = next_average.add(offer.weight.mul(worth))

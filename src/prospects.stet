@@ -216,6 +216,154 @@ proof fn week_changes_only_scale(course: Course, week: Size, position: Position)
     == out_of(course.sale.weeks[week].return_chance) * before_offers(course, week + 1, position)
 }
 
+// Whether these are the odds that come of each position meeting each of the week's new offers.
+spec fn are_after_offers(
+  after: Odds<Position>,
+  sale: Sale,
+  week: Int,
+  before: Odds<Position>,
+  offers: Odds<Offer?>,
+) -> Bool {
+  every end: Position {
+    weight_for(after.branches, end)
+      == weighted(before.branches, start => leads_to(sale, week, offers, start, end))
+  }
+}
+
+// The weight of the new offers that lead from one position to another.
+spec fn leads_to(
+  sale: Sale,
+  week: Int,
+  offers: Odds<Offer?>,
+  start: Position,
+  end: Position,
+) -> Int {
+  odds.average_after(
+    start,
+    offers,
+    position => position is :on_market(_),
+    (position, fresh) => position.with_offer(sale, week, fresh),
+    other => one_if(other == end),
+  )
+}
+
+proof fn lone_offers_stay(
+  sale: Sale,
+  week: Int,
+  before: Odds<Position>,
+  offers: Odds<Offer?>,
+  after: Odds<Position>,
+) {
+  require every branch in before.branches { branch.outcome.offer() is none }
+  require every end: Position {
+    weight_for(after.branches, end) == weighted(
+      before.branches,
+      start => odds.average_after(
+        start,
+        offers,
+        position => position is :on_market(_),
+        (_, fresh) => :on_market(fresh),
+        other => one_if(other == end),
+      ),
+    )
+  }
+
+  claim are_after_offers(after, sale, week, before, offers)
+
+  prove every end: Position {
+    every branch in before.branches {
+      leads_to(sale, week, offers, branch.outcome, end) == odds.average_after(
+        branch.outcome,
+        offers,
+        position => position is :on_market(_),
+        (_, fresh) => :on_market(fresh),
+        other => one_if(other == end),
+      )
+    }
+  }
+}
+
+// Whether the offer that stays is the one with the higher rank, of any two that have one.
+spec fn are_ranks(sale: Sale, week: Int, ranks: Map<Position, Size>) -> Bool {
+  every start: Position {
+    every fresh: Offer? {
+      if ranks.has(:on_market(fresh)) and (ranks.has(start) or start is not :on_market(_)) {
+        odds.winner(ranks, start, Position.on_market(fresh)) == start.with_offer(sale, week, fresh)
+      }
+    }
+  }
+}
+
+spec fn are_places(ranks: Map<Position, Size>, order: [Offer]) -> Bool {
+  every position, rank in ranks {
+    if rank == 0 {
+      position == :on_market(none)
+    } else {
+      rank <= order.size and position == :on_market(order[rank - 1])
+    }
+  }
+}
+
+proof fn places_are_ranks(sale: Sale, week: Int, order: [Offer], ranks: Map<Position, Size>) {
+  require order.sorted((one, other) => worth.outranks(sale, week, other, one)),
+    are_places(ranks, order)
+  claim are_ranks(sale, week, ranks)
+
+  prove every one in order {
+    every other in order {
+      worth.outranks(sale, week, one, other)
+        == (one != other and not worth.outranks(sale, week, other, one))
+    }
+  } by {
+    ranking.just_one_stays(sale, week, one, other)
+  }
+}
+
+proof fn higher_ranks_stay(
+  sale: Sale,
+  week: Int,
+  before: Odds<Position>,
+  offers: Odds<Offer?>,
+  challengers: Odds<Position>,
+  ranks: Map<Position, Size>,
+  after: Odds<Position>,
+) {
+  require are_ranks(sale, week, ranks)
+  require every branch in before.branches {
+    ranks.has(branch.outcome) or branch.outcome is not :on_market(_)
+  }
+
+  require every branch in offers.branches { ranks.has(:on_market(branch.outcome)) }
+  require every end: Position {
+    weight_for(challengers.branches, end)
+      == weighted(offers.branches, fresh => one_if(Position.on_market(fresh) == end))
+  }
+
+  require every end: Position {
+    weight_for(after.branches, end) == weighted(before.branches, start => {
+      weighted(challengers.branches, other => one_if(odds.winner(ranks, start, other) == end))
+    })
+  }
+
+  claim are_after_offers(after, sale, week, before, offers)
+
+  prove every end: Position {
+    every branch in before.branches {
+      leads_to(sale, week, offers, branch.outcome, end) == weighted(
+        challengers.branches,
+        other => one_if(odds.winner(ranks, branch.outcome, other) == end),
+      )
+    }
+  } by {
+    averages.after_map(
+      offers,
+      challengers,
+      fresh => Position.on_market(fresh),
+      other => one_if(odds.winner(ranks, branch.outcome, other) == end),
+    )
+  }
+}
+
 proof fn offers_keep_prospects(
   plan: Plan,
   course: Course,

@@ -2,8 +2,9 @@
 import ./consequences { scaling_keeps_order }
 import ./sale as sales { Offer, Sale }
 import ./worth {
-  accepting, after_commission, best, collapse_total, facing, hits, is_in_time, is_ranking,
-  last_week, may_close, on_the_table, outranks, waiting,
+  accepting, after_commission, best, collapse_total, facing, hits, is_best_to_keep,
+  is_better_to_accept, is_in_time, is_ranking, last_week, may_close, on_the_table, outranks,
+  waiting,
 }
 
 // Only two offers that are the same can tie.
@@ -39,19 +40,42 @@ pub proof fn higher_net_stays(sale: Sale, week: Int, one: Offer, other: Offer) {
   more_is_better_to_accept(sale, week, low, high)
 }
 
-// The offer that stays today can always be accepted, since one of today's offers can.
+pub proof fn better_to_accept_stays(sale: Sale, week: Int, one: Offer, other: Offer) {
+  claim if one.buyer == other.buyer {
+    outranks(sale, week, one, other) == is_better_to_accept(sale, week, one, other)
+  }
+
+  if one.buyer == other.buyer {
+    higher_net_stays(sale, week, one, other)
+    (low, high) = if nets_no_more(sale, one, other) { (one, other) } else { (other, one) }
+    more_is_better_to_accept(sale, week, low, high)
+    consequences.accepting_gains(sale, week, low, high)
+  }
+}
+
+// Today's offer can always be accepted, since one of those in hand can.
 pub proof fn first_is_in_time(sale: Sale, ranked: [Offer]) {
   require is_ranking(sale, ranked)
   claim ranked.size > 0 and is_in_time(sale, 0, ranked[0])
 
   if ranked.find_where(offer => is_in_time(sale, 0, offer)) is some(at) and at > 0 {
-    late_offers_add_nothing(sale, 0, ranked[0])
-    more_is_better_to_have(sale, 0, none, ranked[at])
-    prove outranks(sale, 0, ranked[at], ranked[0])
+    prove is_better_to_accept(sale, 0, ranked[at], ranked[0])
   }
 }
 
-proof fn late_offers_add_nothing(sale: Sale, week: Int, late: Offer) {
+// The owner is never told to keep open an offer that's already too late.
+pub proof fn kept_is_in_time(sale: Sale, ranked: [Offer], kept: Offer) {
+  require is_ranking(sale, ranked), is_best_to_keep(sale, ranked, kept)
+  claim is_in_time(sale, 0, kept)
+
+  first_is_in_time(sale, ranked)
+  if not is_in_time(sale, 0, kept) {
+    late_offers_add_nothing(sale, 0, kept)
+    more_is_better_to_have(sale, 0, none, ranked[0])
+  }
+}
+
+pub proof fn late_offers_add_nothing(sale: Sale, week: Int, late: Offer) {
   require not is_in_time(sale, week, late), 0 <= week <= last_week(sale)
   decreases (last_week(sale) - week, 0)
   claim best(sale, week, late) == best(sale, week, none)
@@ -79,7 +103,7 @@ pub spec fn nets_no_more(sale: Sale, low: Offer, high: Offer) -> Bool {
   after_commission(sale, low.price) <= after_commission(sale, high.price)
 }
 
-spec fn is_no_better(sale: Sale, week: Int, low: Offer?, high: Offer?) -> Bool {
+pub spec fn is_no_better(sale: Sale, week: Int, low: Offer?, high: Offer?) -> Bool {
   offer = low else return true
   high is some(other)
     and offer.buyer == other.buyer
@@ -96,10 +120,11 @@ pub proof fn more_is_better_to_accept(sale: Sale, week: Int, low: Offer, high: O
   consequences.accepting_gains(sale, week, low, high)
 }
 
-proof fn more_is_better_to_have(sale: Sale, week: Int, low: Offer?, high: Offer?) {
+pub proof fn more_is_better_to_have(sale: Sale, week: Int, low: Offer?, high: Offer?) {
   require is_no_better(sale, week, low, high)
   decreases (max(last_week(sale) - week, 0), 0)
   claim best(sale, week, low) <= best(sale, week, high)
+  claim waiting(sale, week, low) <= waiting(sale, week, high)
 
   if low is some(lower) and high is some(higher) and nets_no_more(sale, lower, higher) {
     more_is_better_to_accept(sale, week, lower, higher)

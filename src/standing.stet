@@ -41,6 +41,14 @@ pub fn Standing.is_better_to_accept(self, other: Standing) -> Bool {
 // An offer that meets others. Its worth is none if they're all from one buyer.
 pub data Contender { worth: Integer?, standing: Standing }
 
+pub spec fn Contender.is_right(self, sale: Sale, week: Int) -> Bool {
+  @standing.is_right(sale, week) and match @worth {
+    some(worth) =>
+      sale.buyers.size > 1 and worth.value() == defined.best(sale, week, @standing.offer)
+    none => sale.buyers.size == 1 and @standing.offer.buyer == sales.usual
+  }
+}
+
 pub fn Contender.outranks(self, other: Contender) -> Bool {
   if @worth is some(mine) and other.worth is some(theirs) {
     by_worth = mine.compare(theirs)

@@ -20,6 +20,14 @@ pub proof fn is_always_worth_accepting(sale: Sale, week: Int, top: Offer) {
   claim is_worth_accepting(sale, week, top)
 
   nothing_is_better(sale, week, top, top)
+
+  // An offer in hand could only be another buyer's if they weren't listed, and so couldn't close.
+  nothing_is_better(sale, 0, none, top)
+  prove every other in sale.offers {
+    other.buyer == top.buyer or best(sale, 0, other) == best(sale, 0, none)
+  } by {
+    if other.buyer != top.buyer { ranking.late_offers_add_nothing(sale, 0, other) }
+  }
 }
 
 pub spec fn is_unbeatable(sale: Sale, top: Offer) -> Bool {
