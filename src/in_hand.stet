@@ -71,6 +71,40 @@ pub proof fn no_choice_beats_the_advice(sale: Sale, ranked: [Offer], kept: Offer
   ranking.more_is_better_to_have(sale, 0, none, offer)
 }
 
+// The verdict is the one that would be given about the offer that stays, if they met as in a later
+// week.
+pub proof fn verdict_is_as_in_later_weeks(sale: Sale, ranked: [Offer], kept: Offer, stays: Offer) {
+  require are_weighed(sale, ranked, kept), sale.offers.has(stays)
+  require every offer in sale.offers { not outranks(sale, 0, offer, stays) }
+  claim beats_waiting(sale, 0, ranked[0], kept) == beats_waiting(sale, 0, stays, stays)
+
+  ranking.first_is_in_time(sale, ranked)
+  no_offer_beats_a_column(sale, ranked, kept)
+  prove refusing(sale, stays) <= refusing(sale, kept)
+  prove not outranks(sale, 0, ranked[0], stays) and not outranks(sale, 0, kept, stays)
+}
+
+// It takes two buyers and a chance of returning for another offer to be better to keep than
+// today's.
+pub proof fn first_is_usually_kept(sale: Sale, ranked: [Offer], kept: Offer) {
+  require are_weighed(sale, ranked, kept)
+  claim if kept != ranked[0] {
+    kept.buyer != ranked[0].buyer
+      and sale.weeks.first() is some(next)
+      and worth.hits(next.return_chance) > 0
+  }
+
+  if kept.buyer == ranked[0].buyer {
+    ranking.first_is_in_time(sale, ranked)
+    no_offer_beats_a_column(sale, ranked, kept)
+    if ranking.nets_no_more(sale, ranked[0], kept) {
+      ranking.more_is_better_to_accept(sale, 0, ranked[0], kept)
+    }
+
+    ranking.more_is_better_to_have(sale, 0, kept, ranked[0])
+  }
+}
+
 // Each sale comes with its ranked offers, and the one that's kept open.
 pub proof fn another_offer_never_hurts(
   fewer: Sale,
