@@ -115,11 +115,6 @@ pub spec fn average_after<T, E>(
   }
 }
 
-// A claim can only say that a call returns if it's of a named function.
-fn apply<T: Plain, E>(change: fn(T, E) -> T, before: T, happened: E) -> T {
-  change(before, happened)
-}
-
 // The odds after an independent event, which changes each outcome that it `affects`.
 pub fn Odds.after<T: Key + Plain, E>(
   self,
@@ -128,12 +123,6 @@ pub fn Odds.after<T: Key + Plain, E>(
   change: fn(T, E) -> T,
 ) -> Odds<T> {
   claim result.total.value() == @total.value() * event.total.value()
-
-  // A proof doesn't otherwise know that a call inside a sum returns.
-  claim every before in @branches {
-    not affects(before.outcome)
-      or every next in event.branches { apply(change, before.outcome, next.outcome) returns _ }
-  }
 
   claim every outcome: T {
     weight_for(result.branches, outcome) == weighted(
@@ -152,11 +141,6 @@ pub fn Odds.after<T: Key + Plain, E>(
       )
     }
 
-    invariant every past in @branches[..at] {
-      not affects(past.outcome)
-        or every next in event.branches { apply(change, past.outcome, next.outcome) returns _ }
-    }
-
     if not affects(before.outcome) {
       tally.add(before.outcome, before.weight.mul(event.total))
       continue
@@ -164,10 +148,6 @@ pub fn Odds.after<T: Key + Plain, E>(
 
     spec earlier = tally.branches
     for done, next in event.branches {
-      invariant every past in event.branches[..done] {
-        apply(change, before.outcome, past.outcome) returns _
-      }
-
       invariant weight_of(tally.branches)
         == weight_of(earlier) + before.weight.value() * weight_of(event.branches[..done])
       invariant every outcome: T {
@@ -311,6 +291,11 @@ pub spec fn average_after_gamble<T>(
     + (total - chance.numerator.value()) * measure(change(before, false))
 }
 
+// A claim can only say that a call returns if it's of a named function.
+fn apply<T: Plain, E>(change: fn(T, E) -> T, before: T, happened: E) -> T {
+  change(before, happened)
+}
+
 // The odds after something whose chance depends on the outcome so far. Each chance is over `total`,
 // and an outcome that has none is left alone.
 pub fn Odds.after_gambles<T: Key + Plain>(
@@ -325,6 +310,8 @@ pub fn Odds.after_gambles<T: Key + Plain>(
   }
 
   claim result.total.value() == @total.value() * total.value()
+
+  // A proof doesn't otherwise know that a call inside a sum returns.
   claim every before in @branches {
     chance_of(before.outcome) is none or apply(change, before.outcome, false) returns _
   }
