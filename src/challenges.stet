@@ -45,11 +45,6 @@ pub proof fn pairs_add_up<T: Key>(
     earlier = holders[..holders.size - 1]
     pairs_add_up(earlier, challengers, ranks, measure)
     last_holder_adds_up(holders, challengers, ranks, measure)
-    weighs_last(
-      holders,
-      holder => weighted(challengers, other => measure(winner(ranks, holder, other))),
-    )
-    weighs_last(holders, holder => survived(challengers, ranks, holder) * measure(holder))
   }
 }
 

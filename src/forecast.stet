@@ -103,6 +103,8 @@ fn ranks_of(plan: Plan, week: Size, offers: [Offer]) -> Map<Position, Size> {
   for at, offer in order {
     invariant ranks.has(:on_market(none))
       and every past in order[..at] { ranks.has(:on_market(past)) }
+
+    // Each offer's rank is its place in the order, counting from 1.
     invariant are_places(ranks, order)
 
     ranks[:on_market(offer)] = at + 1

@@ -44,7 +44,6 @@ pub proof fn advice_follows_thresholds(sale: Sale, ranked: [Offer], kept: Offer)
 
   ranking.first_is_in_time(sale, ranked)
   no_offer_beats_a_column(sale, ranked, kept)
-  prove every offer in sale.offers { refusing(sale, offer) <= refusing(sale, kept) }
   prove every offer in sale.offers {
     if is_worth_accepting(sale, 0, offer) { beats_waiting(sale, 0, ranked[0], kept) }
   } by {
@@ -95,7 +94,6 @@ pub proof fn first_is_usually_kept(sale: Sale, ranked: [Offer], kept: Offer) {
   }
 
   if kept.buyer == ranked[0].buyer {
-    ranking.first_is_in_time(sale, ranked)
     no_offer_beats_a_column(sale, ranked, kept)
     if ranking.nets_no_more(sale, ranked[0], kept) {
       ranking.more_is_better_to_accept(sale, 0, ranked[0], kept)
@@ -120,7 +118,6 @@ pub proof fn another_offer_never_hurts(
   claim worth_of_advice(more, reranked[0], now_kept) >= worth_of_advice(fewer, ranked[0], kept)
   claim scale(more, 0) == scale(fewer, 0)
 
-  no_offer_beats_a_column(fewer, ranked, kept)
   no_choice_beats_the_advice(more, reranked, now_kept, ranked[0])
   no_choice_beats_the_advice(more, reranked, now_kept, kept)
   same_accepting(fewer, more, 0, ranked[0])
@@ -146,7 +143,7 @@ pub proof fn order_changes_no_ranking(one: Sale, ranked: [Offer], other: Sale, r
   )
 }
 
-// So the offers in hand change no later week's threshold, and their order doesn't change today's.
+// The offers in hand change no later week's threshold, and their order doesn't change today's.
 pub proof fn other_offers_change_no_choice(one: Sale, other: Sale, week: Int, offer: Offer) {
   require differ_only_in_offers(one, other), 0 <= week <= last_week(one)
   require week > 0 or is_permutation(one.offers, other.offers)

@@ -147,10 +147,6 @@ pub fn Plan.offer_to_keep(self, offers: [Offer]) -> Offer {
   var best: Size = 0, most = @waiting(0, offers[0])
   for at in 1..offers.size {
     invariant best < at and most.value() == defined.waiting(@sale, 0, offers[best])
-    invariant every other in 0..at {
-      lead = most.value() - defined.waiting(@sale, 0, offers[other])
-      if other < best { lead > 0 } else { lead >= 0 }
-    }
 
     worth = @waiting(0, offers[at])
     if worth.compare(most) > 0 {
@@ -329,9 +325,7 @@ pub fn Plan.weakest_first(self, week: Size, offers: [Offer]) -> List<Offer> {
   })
 
   prove entries.map(entry => entry.standing.offer) == offers
-  prove every entry in entries { entry.is_right(@sale, week) }
   entries.sort_with((one, other) => other.outranks(one))
-  prove every entry in entries { entry.is_right(@sale, week) }
   prove every one in entries {
     every other in entries {
       one.outranks(other) == defined.outranks(@sale, week, one.standing.offer, other.standing.offer)

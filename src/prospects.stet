@@ -315,6 +315,7 @@ proof fn places_are_ranks(sale: Sale, week: Int, order: [Offer], ranks: Map<Posi
         == (one != other and not worth.outranks(sale, week, other, one))
     }
   } by {
+    // No two offers tie, so one that's later in the order outranks an earlier one.
     ranking.just_one_stays(sale, week, one, other)
   }
 }

@@ -49,7 +49,6 @@ pub proof fn better_to_accept_stays(sale: Sale, week: Int, one: Offer, other: Of
     higher_net_stays(sale, week, one, other)
     (low, high) = if nets_no_more(sale, one, other) { (one, other) } else { (other, one) }
     more_is_better_to_accept(sale, week, low, high)
-    consequences.accepting_gains(sale, week, low, high)
   }
 }
 
@@ -57,10 +56,6 @@ pub proof fn better_to_accept_stays(sale: Sale, week: Int, one: Offer, other: Of
 pub proof fn first_is_in_time(sale: Sale, ranked: [Offer]) {
   require is_ranking(sale, ranked)
   claim ranked.size > 0 and is_in_time(sale, 0, ranked[0])
-
-  if ranked.find_where(offer => is_in_time(sale, 0, offer)) is some(at) and at > 0 {
-    prove is_better_to_accept(sale, 0, ranked[at], ranked[0])
-  }
 }
 
 // The owner is never told to keep open an offer that's already too late.
