@@ -58,6 +58,9 @@ required, and `#` begins a comment.
 `in week 3` or `in weeks 1-4`. Chances and costs add up where they overlap, and `returns` lines can't
 overlap. So `returns: 100% in weeks 1-2` keeps the best offer open for two more weeks.
 
+`returns` covers every refused offer, so it can't stand for one buyer's promise to wait. The advice
+would suppose that any new buyer will wait too.
+
 ## Several offers and buyers
 `offer` and `buyer` can be repeated too, anywhere in the file. The `closing`, `collapse` and `lost`
 lines describe the buyer `usual`, and a price is from `usual` unless it names another:
@@ -71,13 +74,10 @@ A name is one word of the letters a to z, in either case. A buyer's terms come i
 Only `lost` may be left out, and is then that buyer's closing time. A week's chances, over all
 buyers, total at most 100%. At least one of today's offers has to be able to close by the deadline.
 
-An offer is worth the greater of accepting it, if it can close in time, and of waiting after
-refusing it. Where offers meet, today or when a returned one meets a new one, the one worth most
-stays, whatever its price. Ties go to the one worth more to accept (too late comes last), then the
-less likely to collapse, then the higher price, then the buyer listed first, starting with `usual`.
-The others are gone for good, and are no backup after a collapse.
-
-"Today's offer" in the report is the one that stays. For examples/cash-offer.txt it says:
+Today's offers are listed by what they're worth to accept, with those that are too late last. Ties
+go to the less likely to collapse, then the higher price, then the buyer listed first, starting with
+`usual`. The first is "today's offer", which the verdict, the Accept column and its chart, and
+"ends worse", "the same" and "better" all speak of. For examples/cash-offer.txt the report says:
 
     ACCEPT: today's offer is 392,000.00 from cash, and the lowest worth accepting is 391,228.90.
 
@@ -93,8 +93,20 @@ The others are gone for good, and are no backup after a collapse.
        14  350,000.00  347,600.00
        15           -  348,200.00
 
-A threshold is for that buyer's offer alone on the table, and may be above every price in the
-description. It's `-` where no price is worth accepting, as when it's too late.
+Waiting keeps open the one of today's offers that makes waiting worth most, whatever the verdict. A
+tie goes to the one that's listed first. If that isn't today's offer, a line below the verdict says:
+
+    If you wait, the offer to keep open is 280,000.00 from cash.
+
+Today's threshold for a buyer supposes that the price replaces that buyer's own offers, and that any
+other buyer's could be kept open instead. A later week's is for an offer alone on the table. A
+threshold may be above every price in the description. It's `-` where no price is worth accepting,
+as when it's too late.
+
+In a later week, a returned offer may meet a new one. Each is worth the greater of accepting it, if
+it can close in time, and of waiting after refusing it. The one worth most stays, whatever its
+price, and a tie is broken as today's offers are listed. In any week, an offer that's neither
+accepted nor kept open is gone for good, and is no backup after a collapse.
 
 ## Commission
 Every price, thresholds included, is what the buyer pays. Net proceeds are after commission, which
@@ -124,8 +136,12 @@ It exits with 1 for a mistake in the description, 2 for a wrong option or an unr
 if the report couldn't be written. A closed pipe, as with `| head`, ends it quietly with 141.
 
 With 20 prices, a deadline of two years takes under a second. The longest, 520 weeks, takes about a
-second, or half a minute if offers can return. Three buyers take about twice as long as one, a
-commission's target adds about half, and chances with many digits take longer too.
+second, or three if offers can return. Three buyers take two or three times as long as one, and a
+commission's target adds up to half. A sale of many years, with chances of many digits, may take
+minutes.
+
+There's no limit on the number of prices. Over two years in which offers can return, 1,000 of them
+take a second or less, and about 100 MB. Ten times as many take about ten times the time and memory.
 
 ## What's proved
 Most proofs start from a sale that's been read, and end at the report's figures, before they're
@@ -134,21 +150,27 @@ accepting and waiting are worth, counting commission, costs, collapses and lost 
 two offers stays. src/following.stet says what the odds are of following a list of thresholds.
 
 The advice:
-- An offer is recommended exactly when it can close in time, and accepting is worth at least as much
-  as waiting.
+- Today's offer is recommended exactly when accepting it is worth at least as much as waiting,
+  whichever of today's offers is kept open.
 - For each buyer and week, every price at or above the threshold is worth accepting, and none below
   it is, except that no price in a gap is. Where there's no threshold, no price that can be entered
-  is worth accepting.
+  is worth accepting. Today, that allows for keeping another buyer's offer open.
 - A threshold has a gap only where no single price would do. The gap starts at the commission's
   target, and each price in it nets less than the lowest that's worth accepting.
 - With only one buyer, every week that leaves time to close has a threshold. In those weeks, a price
   is worth accepting if no new offer or fallback is higher after commission.
 - The recommended choice is never worth less than sitting still until the fallback.
-- The advice agrees with today's threshold, and never has the lower of the two rounded averages.
+- The advice is to accept exactly when an offer in hand meets its buyer's threshold for today, and
+  then today's offer does. The advice never has the lower of the two rounded averages.
 
 Today's offers:
-- They're all listed, best first, with ties broken as above. Each has the average of accepting it,
-  to the nearest cent, unless it's too late to close. The one that stays is never too late.
+- They're all listed, in the order given above. Each has the average of accepting it, to the nearest
+  cent, unless it's too late to close.
+- The Accept column is the best that accepting one of them can do, and the Wait column is the best
+  that refusing them all can do.
+- The one to keep open is the first that makes waiting worth most. Neither it nor today's offer is
+  too late. The two only differ if they're from different buyers, and an offer can return in week 1.
+- The verdict is the one that would be given if they met as offers do in a later week.
 - The advice is worth at least as much as accepting any one that's in time, or refusing them all.
 - Another offer in hand never makes the advice worth less. This is proved for an offer from a buyer
   who's already described, but not for one that needs a new `buyer:` line.
@@ -157,8 +179,8 @@ Today's offers:
 The odds:
 - Each final outcome has the chance that comes of making today's choice, and then following the
   thresholds in the report. These chances total exactly one, and each is above zero.
-- Every sale among those outcomes nets what today's offer or a new one would, closing on its own
-  buyer's terms by the deadline.
+- Every sale among those outcomes nets what a new offer would, or the one that's accepted or kept
+  open today, closing on its own buyer's terms by the deadline.
 - The chances of selling in time, of ending worse, the same or better, and of each amount of net
   proceeds are the exact sums of those outcomes' chances.
 - Each average is that of the same outcomes, to the nearest cent. Before it's rounded, it's exactly
@@ -197,10 +219,10 @@ checked to leave no remainder. Given that, none of these steps changes a chance'
   buyer and each week's lines, adding up the costs, and refusing chances that total more than one.
   Generated lines are compared with a plain sum, and generated amounts, percentages, times and line
   breaks with what was written.
-- That a description with no `commission:` line gets the same text as it did before there was one.
+- That the report doesn't mention commission if the description doesn't.
 - That the order of the `offer` lines changes nothing else in the report.
 - Turning the figures into text: the words, which figure goes in which row, the digits of amounts
   and percentages, the prices on each side of a gap, fractions being in their lowest terms, and the
   rows of the charts. Whole `--exact` reports are compared with the model's, and the example's
   report with src/golden/elm-street.txt.
-- The options and the exit codes.
+- The options, the exit codes and the speed.
