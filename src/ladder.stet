@@ -49,7 +49,10 @@ pub fn Ladder.average_at_least(self, least: Integer) -> Integer {
 
   at = @rungs.partition_point(rung => rung.outcome.compare(least) > 0)
   proof cut_adds_up(@rungs, least.value(), at, @rungs.size)
-  @cuts[at].weighted_above.add(@cuts[at].weight_below.mul(least))
+  raised = @cuts[at].weight_below.mul(least)
+
+  // Even adding 0 costs a copy.
+  if at == 0 { raised } else { raised.add(@cuts[at].weighted_above) }
 }
 
 proof fn cut_adds_up(rungs: [Branch<Integer>], least: Int, at: Int, count: Int) {

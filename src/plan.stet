@@ -483,5 +483,6 @@ fn growth(sale: Sale, earlier: Size, later: Size) -> Integer {
 fn gamble(chance: Chance, if_so: Integer, if_not: Integer) -> Integer {
   claim result.value() == defined.gamble(chance, if_so.value(), if_not.value())
 
+  if chance.numerator.is_zero() { return chance.denominator.mul(if_not) }
   chance.numerator.mul(if_so).add(chance.denominator.sub(chance.numerator).mul(if_not))
 }
