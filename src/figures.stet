@@ -99,6 +99,12 @@ pub fn Figures.new(plan: Plan) -> Figures {
   proof in_hand.no_offer_beats_a_column(sale, offers, kept)
   proof in_hand.advice_follows_thresholds(sale, offers, kept)
   thresholds = plan.thresholds()
+
+  // Without this step, the claim about any offer in hand takes a long search.
+  prove every other in sale.offers {
+    following.reaches(sale, 0, other, thresholds[0]) == worth.is_worth_accepting(sale, 0, other)
+  }
+
   benchmark = sale.net_of_deal(0, offer)
   accepted = outlook(plan, thresholds, benchmark, offer, :accept)
   refused = outlook(plan, thresholds, benchmark, kept, :wait)
