@@ -1,32 +1,26 @@
 # Notes
 
-## Open questions about the spec
-None.
-
 ## Rules that must always hold
-1. I'm told to accept an offer exactly when it can close by the deadline, and accepting is worth at
-   least as much as waiting, counting its own buyer's collapses and lost weeks. That's exactly when
-   an offer in hand meets its buyer's threshold for today, and then today's offer does.
+1. The advice is worth at least as much as accepting any one of today's offers, refusing them all,
+   or sitting still until the fallback sale. The Accept column is the best that accepting one can
+   do, and the Wait column is the best that refusing them all can do. I'm told to accept exactly
+   when an offer can close by the deadline, and accepting it is worth at least as much as waiting,
+   counting its own buyer's collapses and lost weeks.
 2. For each buyer and week, every price from the threshold up is worth accepting, and none below it
    is. Where there's no threshold, no price is worth accepting. Where a commission's target leaves
    no one price of which that's true, I'm shown a threshold for each side of the target. Today, the
    price replaces that buyer's own offers, and any other buyer's could be kept open instead. In a
-   later week, it's alone on the table.
-3. The chances of all final outcomes total exactly one, and none is negative.
+   later week, it's alone on the table. The advice is to accept exactly when an offer in hand meets
+   its buyer's threshold for today, and then today's offer does.
+3. The odds that I'm shown are those of following the advice and the thresholds that I'm shown. They
+   count no sale that closes after the deadline. The chances of all final outcomes total exactly
+   one, and none is negative.
 4. An offer that I refuse never comes back, unless my agent says that it can.
-5. Following the advice is never worth less than sitting still until the fallback sale.
-6. The odds that I'm shown are those of following the advice and the thresholds that I'm shown. They
-   count no sale that closes after the deadline.
+5. Another offer in hand never makes the advice worth less, and the order of the `offer:` lines
+   changes nothing.
+6. Every outcome pays commission exactly once, however many deals collapsed on the way.
 7. Nothing but commission is rounded until it's printed, and nothing uncertain is printed as 0% or
    100%.
-8. The advice is worth at least as much as accepting any one of today's offers, or refusing them all.
-   The Accept column is the best that accepting one can do, and the Wait column is the best that
-   refusing them all can do.
-9. Another offer in hand never makes the advice worth less, and the order of the `offer:` lines
-   changes nothing.
-10. Every outcome pays commission exactly once, however many deals collapsed on the way.
-11. A description with no `commission:` line gets the same report as before there was such a line,
-    except in how today's offers are weighed when there are several buyers and one can return.
 
 ## Other rules that a user would notice
 - "Worth" is the average of the net proceeds, with no interest and no allowance for dislike of risk.
