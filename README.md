@@ -223,6 +223,6 @@ checked to leave no remainder. Given that, none of these steps changes a chance'
 - That the order of the `offer` lines changes nothing else in the report.
 - Turning the figures into text: the words, which figure goes in which row, the digits of amounts
   and percentages, the prices on each side of a gap, fractions being in their lowest terms, and the
-  rows of the charts. Whole `--exact` reports are compared with the model's, and the example's
-  report with src/golden/elm-street.txt.
+  rows of the charts. Whole `--exact` reports are compared with the model's, and some whole
+  reports with those in src/golden.
 - The options, the exit codes and the speed.
