@@ -1,7 +1,7 @@
 // These tests run the real main on a simulated machine.
 import tasks
 import server/scenarios { CommandResult, run_command, start_command, write_file }
-import ./helpers { two_weeks }
+import ./helpers { slow_or_cash, two_weeks }
 
 const elm_street: [u8] = embed "../examples/elm-street.txt"
 const cash_offer: [u8] = embed "../examples/cash-offer.txt"
@@ -21,6 +21,25 @@ fn with_tool(scene: fn()) {
   scenarios.run(main, autostart: false, files: [("small", small)], scene)
 }
 
+// Expects the whole of a golden report. Returns it, so that a test can name the part that matters.
+fn checked_report(name: Str, description: Str, arguments: Str = "") -> Text {
+  stdout = golden(name)
+  with_tool(() => {
+    expect run_command(arguments, input: description) == CommandResult { stdout }
+  })
+
+  stdout
+}
+
+fn expect_mistake(description: Str, message: Str) {
+  with_tool(() => {
+    expect run_command("", input: description)
+      == CommandResult { exit_code: 1, stderr: "keep-waiting: {message}\n" }
+  })
+}
+
+// Files, options and exit codes
+
 // Accepting nets 90 with a chance of 3/4, and waiting nets 100 with a chance of 1/2 * 3/4.
 test "a whole report, worked out by hand" with scenarios {
   with_tool(() => {
@@ -39,15 +58,6 @@ test "--exact gives each amount's chance as a fraction" with scenarios {
   with_tool(() => {
     output = run_command("--exact small").stdout
     expect output.ends_with("if you wait\n100.00  37.50%  3/8\n 20.00  62.50%  5/8\n")
-  })
-}
-
-test "a cent decides the advice" with scenarios {
-  (offer, verdict) = each(("100", "ACCEPT:"), ("99.99", "KEEP WAITING:"))
-  description = two_weeks.replace("100", offer).replace(";", "\n")
-  arguments = each("", "-")
-  with_tool(() => {
-    expect run_command(arguments, input: description).stdout.starts_with(verdict)
   })
 }
 
@@ -74,6 +84,48 @@ test "a reader that goes away ends the tool with 141" with scenarios {
   })
 }
 
+// Mistakes in the description
+
+const four_weeks = "offer: 300,000\ndeadline: 4 weeks\nfallback: 270,000\n"
+
+test "a misspelled buyer is named" with scenarios {
+  description = """
+    offer: 300,000
+    deadline: 4 weeks
+    fallback: 250,000
+    buyer: cash, closing 1 week, collapse 0%
+    chance: 10% of 310,000 from csah
+    """
+  expect_mistake(description, "line 5: no 'buyer:' line describes 'csah'")
+}
+
+test "none of today's offers can close in time" with scenarios {
+  description = """
+    offer: 300,000 from chain
+    offer: 310,000 from chain
+    deadline: 4 weeks
+    fallback: 250,000
+    buyer: chain, closing 5 weeks, collapse 30%
+    """
+  expect_mistake(
+    description,
+    "closing takes too long for any of today's offers to close by the deadline",
+  )
+}
+
+test "commission may be given only once" with scenarios {
+  description = four_weeks + "commission: 1.5%\ncost: 450\ncommission: 2%\n"
+  expect_mistake(description, "line 6: 'commission' is given twice")
+}
+
+test "a second rate is below 100%, and has a target" with scenarios {
+  (contract, message) = each(
+    ("1.5% or 100% from 320,000", "a rate below 100%, such as 1.5% or 1/60, but found '100%'"),
+    ("1.5% or 2%", "a second rate and its target, such as 2% from 320,000, but found '2%'"),
+  )
+  expect_mistake(four_weeks + "commission: {contract}\n", "line 4: expected {message}")
+}
+
 // Changes one byte of a valid input, or truncates the input there.
 test "damaged input is refused or answered" (position: u16, new_byte: u8?) {
   var bytes = copy each(elm_street, cash_offer)
@@ -85,15 +137,42 @@ test "damaged input is refused or answered" (position: u16, new_byte: u8?) {
   })
 }
 
-fn expect_result(arguments: Str, description: Str, expected: CommandResult) {
+// One buyer
+
+test "a cent decides the advice" with scenarios {
+  (offer, verdict) = each(("100", "ACCEPT:"), ("99.99", "KEEP WAITING:"))
+  description = two_weeks.replace("100", offer).replace(";", "\n")
+  arguments = each("", "-")
   with_tool(() => {
-    expect run_command(arguments, input: description) == expected
+    expect run_command(arguments, input: description).stdout.starts_with(verdict)
   })
 }
 
-fn expect_report(arguments: Str, description: Str, name: Str) {
-  expect_result(arguments, description, CommandResult { stdout: golden(name) })
+test "several offers from the usual buyer" with scenarios {
+  description = """
+    offer: 290,000
+    offer: 300,000
+    offer: 290,000
+    deadline: 2 weeks
+    fallback: 280,000
+    closing: 0 weeks
+    collapse: 20%
+    lost: 1 week
+    chance: 50% of 320,000
+    """
+  output = checked_report("one-buyers-offers", description, "--exact")
+  expect output.contains("today's offer is 300,000.00, and")
 }
+
+test "a thousand prices, as pasted from a spreadsheet" with scenarios {
+  description = "offer: 300,000\ndeadline: 52 weeks\nfallback: 250,000\n"
+    + "returns: 25%\ncommission: 1.5%\n"
+    + List.filled_by(1000, step => "chance: 0.03% of {250_000 + 100 * step}\n").join("")
+  output = checked_report("thousand-prices", description)
+  expect output.contains("the lowest worth accepting is 339,083.51")
+}
+
+// Several buyers
 
 test "each buyer has a column of thresholds" with scenarios {
   description = """
@@ -106,19 +185,8 @@ test "each buyer has a column of thresholds" with scenarios {
     chance: 50% of 300,000 from cash in weeks 2-4
     cost: 1,000
     """
-  expect_report("--exact", description, "column-for-each-buyer")
-}
-
-test "a misspelled buyer is named" with scenarios {
-  description = """
-    offer: 300,000
-    deadline: 4 weeks
-    fallback: 250,000
-    buyer: cash, closing 1 week, collapse 0%
-    chance: 10% of 310,000 from csah
-    """
-  stderr = "keep-waiting: line 5: no 'buyer:' line describes 'csah'\n"
-  expect_result("", description, CommandResult { exit_code: 1, stderr })
+  output = checked_report("column-for-each-buyer", description, "--exact")
+  expect output.contains("today  350,000.00  272,500.00")
 }
 
 test "a quick, safe offer beats a higher one" with scenarios {
@@ -136,40 +204,9 @@ test "a quick, safe offer beats a higher one" with scenarios {
     chance: 10% of 380,000
     cost: 600
     """
-  expect_report("", description, "cash-offer")
-  expect_report("", cash_offer.utf8_lossy(), "cash-offer")
-}
-
-test "several offers from the usual buyer" with scenarios {
-  description = """
-    offer: 290,000
-    offer: 300,000
-    offer: 290,000
-    deadline: 2 weeks
-    fallback: 280,000
-    closing: 0 weeks
-    collapse: 20%
-    lost: 1 week
-    chance: 50% of 320,000
-    """
-  expect_report("--exact", description, "one-buyers-offers")
-}
-
-test "the offer that stays may return" with scenarios {
-  description = """
-    offer: 310,000
-    offer: 300,000 from cash
-    deadline: 2 weeks
-    fallback: 200,000
-    closing: 1 week
-    collapse: 50%
-    buyer: cash, closing 0 weeks, collapse 0%
-    chance: 25% of 440,000 in week 1
-    chance: 50% of 320,000 in week 1
-    cost: 1,000
-    returns: 100% in week 1
-    """
-  expect_report("--exact", description, "kept-offer-returns")
+  either = each(description, cash_offer.utf8_lossy())
+  output = checked_report("cash-offer", either)
+  expect output.starts_with("ACCEPT: today's offer is 392,000.00 from cash")
 }
 
 test "one offer is too late, and the other's buyer has no threshold" with scenarios {
@@ -184,7 +221,8 @@ test "one offer is too late, and the other's buyer has no threshold" with scenar
     buyer: cash, closing 0 weeks, collapse 20%, lost 1 week
     chance: 50% of 300,000 from cash
     """
-  expect_report("--exact", description, "too-late-and-no-threshold")
+  output = checked_report("too-late-and-no-threshold", description, "--exact")
+  expect output.contains("no price is worth accepting")
 }
 
 test "ties go to the safer buyer, and then to the one listed first" with scenarios {
@@ -199,140 +237,52 @@ test "ties go to the safer buyer, and then to the one listed first" with scenari
     buyer: smith, closing 1 week, collapse 50%
     buyer: jones, closing 1 week, collapse 50%
     """
-  expect_report("", description, "tied-offers")
+  output = checked_report("tied-offers", description)
+  expect output.contains("usual           300,000.00\n400,000.00  smith")
 }
 
-test "none of today's offers can close in time" with scenarios {
+// The offer to keep open
+
+test "the offer that's kept open may return" with scenarios {
   description = """
-    offer: 300,000 from chain
-    offer: 310,000 from chain
-    deadline: 4 weeks
+    offer: 310,000
+    offer: 300,000 from cash
+    deadline: 2 weeks
+    fallback: 200,000
+    closing: 1 week
+    collapse: 50%
+    buyer: cash, closing 0 weeks, collapse 0%
+    chance: 25% of 440,000 in week 1
+    chance: 50% of 320,000 in week 1
+    cost: 1,000
+    returns: 100% in week 1
+    """
+  output = checked_report("kept-offer-returns", description, "--exact")
+  expect output.contains("299,000.00  75.00%  3/4")
+}
+
+test "no other offer is kept open if none can return in week 1" with scenarios {
+  description = """
+    offer: 280,000 from cash
+    offer: 340,000 from chain
+    offer: 300,000
+    deadline: 2 weeks
     fallback: 250,000
-    buyer: chain, closing 5 weeks, collapse 30%
-    """
-  stderr =
-    "keep-waiting: closing takes too long for any of today's offers to close by the deadline\n"
-  expect_result("", description, CommandResult { exit_code: 1, stderr })
-}
-
-test "thresholds are what the buyer pays, and net proceeds are after commission" with scenarios {
-  description = """
-    offer: 300,000
-    deadline: 12 weeks
-    fallback: 270,000
-    closing: 4 weeks
-    collapse: 15%
-    lost: 2 weeks
-    chance: 15% of 320,000 in weeks 1-4
-    chance: 20% of 310,000
-    chance: 25% of 295,000
-    cost: 450
-    cost: 1,200 in week 9
-    commission: 1.5%
-    """
-  expect_report("", description, "elm-street-with-commission")
-}
-
-test "half a cent of commission goes up" with scenarios {
-  description = """
-    offer: 300,001
-    deadline: 1 week
-    fallback: 290,000
-    closing: 0 weeks
-    collapse: 0%
-    chance: 50% of 310,000
-    commission: 1.5%
-    """
-  expect_report("--exact", description, "half-a-cent")
-}
-
-test "a commission of 0% is still mentioned" with scenarios {
-  description = """
-    offer: 300,000
-    deadline: 0 weeks
-    fallback: 270,000
-    closing: 0 weeks
-    collapse: 0%
-    commission: 0%
-    """
-  expect_report("", description, "zero-commission")
-}
-
-const four_weeks = "offer: 300,000\ndeadline: 4 weeks\nfallback: 270,000\n"
-
-test "commission may be given only once" with scenarios {
-  description = four_weeks + "commission: 1.5%\ncost: 450\ncommission: 2%\n"
-  stderr = "keep-waiting: line 6: 'commission' is given twice\n"
-  expect_result("", description, CommandResult { exit_code: 1, stderr })
-}
-
-test "a price that reaches the target pays the second rate, from any buyer" with scenarios {
-  description = """
-    offer: 300,000
-    offer: 296,000 from cash
-    deadline: 4 weeks
-    fallback: 270,000
     closing: 2 weeks
-    collapse: 20%
-    lost: 1 week
-    buyer: cash, closing 1 week, collapse 3%
-    chance: 20% of 330,000
-    chance: 30% of 290,000 from cash
-    cost: 500
-    returns: 25%
-    commission: 1.5% or 2% from 320,000
-    """
-  expect_report("", description, "second-rate")
-}
-
-test "a lower second rate can make the target itself the threshold" with scenarios {
-  description = """
-    offer: 499,000
-    deadline: 1 week
-    fallback: 480,000
-    closing: 0 weeks
     collapse: 0%
-    chance: 50% of 516,000
-    chance: 10% of 500,000
-    commission: 3% or 2% from 500,000
+    buyer: cash, closing 0 weeks, collapse 0%
+    buyer: chain, closing 3 weeks, collapse 25%
+    chance: 20% of 330,000 from cash
+    returns: 100% in week 2
     """
-  expect_report("--exact", description, "lower-second-rate")
-}
-
-test "a second rate is below 100%, and has a target" with scenarios {
-  (contract, message) = each(
-    ("1.5% or 100% from 320,000", "a rate below 100%, such as 1.5% or 1/60, but found '100%'"),
-    ("1.5% or 2%", "a second rate and its target, such as 2% from 320,000, but found '2%'"),
-  )
-  stderr = "keep-waiting: line 4: expected {message}\n"
-  expect_result("", four_weeks + "commission: {contract}\n", CommandResult { exit_code: 1, stderr })
-}
-
-// Waiting nets 319,000 less 1.5%. At 2%, it takes 320,627.55 to net as much.
-test "an offer above the lowest worth accepting may fall in a gap" with scenarios {
-  description = """
-    offer: 320,000
-    deadline: 1 week
-    fallback: 300,000
-    chance: 100% of 319,000
-    commission: 1.5% or 2% from 320,000
-    """
-  expect_report("--exact", description, "offer-in-a-gap")
+  output = checked_report("no-return-in-week-1", description, "--exact")
+  expect not output.contains("the offer to keep open")
 }
 
 test "waiting keeps the best offer open, even when the advice is to accept another" with scenarios {
-  description = """
-    offer: 300,000
-    offer: 280,000 from cash
-    deadline: 1 week
-    fallback: 250,000
-    closing: 1 week
-    collapse: 0%
-    buyer: cash, closing 0 weeks, collapse 0%
-    chance: 20% of 330,000 from cash
-    returns: 100%
-    """
-  expect_report("--exact", description, "accept-one-or-keep-another")
+  description = "offer: 300,000\noffer: 280,000 from cash\n" + slow_or_cash
+  output = checked_report("accept-one-or-keep-another", description, "--exact")
+  expect output.contains("the offer to keep open is 280,000.00 from cash")
 }
 
 test "the odds are measured against the offer that's worth most to accept" with scenarios {
@@ -351,56 +301,113 @@ test "the odds are measured against the offer that's worth most to accept" with 
     cost: 600
     returns: 25%
     """
-  expect_report("", description, "odds-against-todays-offer")
+  output = checked_report("odds-against-todays-offer", description)
+  expect output.contains("If today's offer closes, it nets 385,400.00")
 }
 
 test "today's threshold is no lower than waiting with another buyer's offer kept open"
     with scenarios {
-  description = """
-    offer: 280,000
-    offer: 280,000 from cash
-    deadline: 1 week
-    fallback: 250,000
-    closing: 1 week
-    collapse: 0%
-    buyer: cash, closing 0 weeks, collapse 0%
-    chance: 20% of 330,000 from cash
-    returns: 100%
-    """
-  expect_report("--exact", description, "threshold-with-a-rival")
+  description = "offer: 280,000\noffer: 280,000 from cash\n" + slow_or_cash
+  output = checked_report("threshold-with-a-rival", description, "--exact")
+  expect output.contains("the lowest worth accepting is 290,000.00")
 }
 
-test "another buyer's offer can open a gap in today's threshold" with scenarios {
+// Commission
+
+test "thresholds are what the buyer pays, and net proceeds are after commission" with scenarios {
   description = """
-    offer: 320,000
-    offer: 316,000 from cash
+    offer: 300,000
+    deadline: 12 weeks
+    fallback: 270,000
+    closing: 4 weeks
+    collapse: 15%
+    lost: 2 weeks
+    chance: 15% of 320,000 in weeks 1-4
+    chance: 20% of 310,000
+    chance: 25% of 295,000
+    cost: 450
+    cost: 1,200 in week 9
+    commission: 1.5%
+    """
+  output = checked_report("elm-street-with-commission", description)
+  expect output.contains("If today's offer closes, it nets 293,700.00")
+}
+
+test "half a cent of commission goes up" with scenarios {
+  description = """
+    offer: 300,001
     deadline: 1 week
-    fallback: 250,000
-    closing: 1 week
+    fallback: 290,000
+    closing: 0 weeks
     collapse: 0%
-    buyer: cash, closing 0 weeks, collapse 0%
-    chance: 20% of 330,000 from cash
-    returns: 100%
+    chance: 50% of 310,000
+    commission: 1.5%
+    """
+  output = checked_report("half-a-cent", description, "--exact")
+  expect output.contains("after commission of 4,500.02")
+}
+
+test "a commission of 0% is still mentioned" with scenarios {
+  description = """
+    offer: 300,000
+    deadline: 0 weeks
+    fallback: 270,000
+    closing: 0 weeks
+    collapse: 0%
+    commission: 0%
+    """
+  output = checked_report("zero-commission", description)
+  expect output.contains("after commission of 0.00")
+}
+
+test "a price that reaches the target pays the second rate, from any buyer" with scenarios {
+  description = """
+    offer: 300,000
+    offer: 296,000 from cash
+    deadline: 4 weeks
+    fallback: 270,000
+    closing: 2 weeks
+    collapse: 20%
+    lost: 1 week
+    buyer: cash, closing 1 week, collapse 3%
+    chance: 20% of 330,000
+    chance: 30% of 290,000 from cash
+    cost: 500
+    returns: 25%
     commission: 1.5% or 2% from 320,000
     """
-  expect_report("--exact", description, "gap-from-a-rival")
+  output = checked_report("second-rate", description)
+  expect output.contains("321,900.00  16.00%")
 }
 
-test "no other offer is kept open if none can return in week 1" with scenarios {
+test "a lower second rate can make the target itself the threshold" with scenarios {
   description = """
-    offer: 280,000 from cash
-    offer: 340,000 from chain
-    offer: 300,000
-    deadline: 2 weeks
-    fallback: 250,000
-    closing: 2 weeks
+    offer: 499,000
+    deadline: 1 week
+    fallback: 480,000
+    closing: 0 weeks
     collapse: 0%
-    buyer: cash, closing 0 weeks, collapse 0%
-    buyer: chain, closing 3 weeks, collapse 25%
-    chance: 20% of 330,000 from cash
-    returns: 100% in week 2
+    chance: 50% of 516,000
+    chance: 10% of 500,000
+    commission: 3% or 2% from 500,000
     """
-  expect_report("--exact", description, "no-return-in-week-1")
+  output = checked_report("lower-second-rate", description, "--exact")
+  expect output.contains("the lowest worth accepting is 500,000.00")
+}
+
+// Gaps in a threshold
+
+// Waiting nets 319,000 less 1.5%. At 2%, it takes 320,627.55 to net as much.
+test "an offer above the lowest worth accepting may fall in a gap" with scenarios {
+  description = """
+    offer: 320,000
+    deadline: 1 week
+    fallback: 300,000
+    chance: 100% of 319,000
+    commission: 1.5% or 2% from 320,000
+    """
+  output = checked_report("offer-in-a-gap", description, "--exact")
+  expect output.contains("Prices from 320,000.00 to 320,627.54")
 }
 
 test "an offer in a gap is refused for the fallback, even at the deadline" with scenarios {
@@ -412,12 +419,14 @@ test "an offer in a gap is refused for the fallback, even at the deadline" with 
     collapse: 0%
     commission: 1.5% or 2% from 320,000
     """
-  expect_report("", description, "gap-at-the-deadline")
+  output = checked_report("gap-at-the-deadline", description)
+  expect output.starts_with("KEEP WAITING")
 }
 
-test "a thousand prices, as pasted from a spreadsheet" with scenarios {
-  description = "offer: 300,000\ndeadline: 52 weeks\nfallback: 250,000\n"
-    + "returns: 25%\ncommission: 1.5%\n"
-    + List.filled_by(1000, step => "chance: 0.03% of {250_000 + 100 * step}\n").join("")
-  expect_report("", description, "thousand-prices")
+test "another buyer's offer can open a gap in today's threshold" with scenarios {
+  description = "offer: 320,000\noffer: 316,000 from cash\n"
+    + slow_or_cash
+    + "commission: 1.5% or 2% from 320,000"
+  output = checked_report("gap-from-a-rival", description, "--exact")
+  expect output.contains("Prices from 320,000.00 to 320,089.79")
 }

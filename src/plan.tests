@@ -1,4 +1,4 @@
-import ./helpers { plan_for, two_weeks, usual }
+import ./helpers { plan_for, slow_or_cash, two_weeks, usual }
 
 // The worths of accepting and of waiting, in cents.
 fn Plan.worths(self, week: Size, price: Amount) -> Text {
@@ -167,18 +167,14 @@ test "of one buyer's offers, the one that nets more stays, unless neither can cl
   expect plan.on_the_table(1, usual(100), usual(90)) == winner
 }
 
-// Only the cash can still close next week. Waiting with 280 from cash kept open averages 290.
-const slow_or_cash = "deadline: 1 week; fallback: 250; closing: 1 week; returns: 100%;"
-  + "buyer: cash, closing 0 weeks, collapse 0%; chance: 20% of 330 from cash;"
-
 test "today's threshold allows for keeping another buyer's offer open" {
-  sale = slow_or_cash + "offer: 280; offer: 280 from cash"
-  expect thresholds(sale) == "290.00 -"
-  expect thresholds(sale, buyer: 1) == "330.00 250.00"
+  sale = slow_or_cash + "offer: 280,000; offer: 280,000 from cash"
+  expect thresholds(sale) == "290000.00 -"
+  expect thresholds(sale, buyer: 1) == "330000.00 250000.00"
 }
 
 test "today's threshold supposes that the price replaces its own buyer's offers" {
-  sale = slow_or_cash + "offer: 280; offer: 400 from cash; offer: 350 from cash"
-  expect thresholds(sale, buyer: 1) == "330.00 250.00"
-  expect thresholds(sale) == "400.00 -"
+  sale = slow_or_cash + "offer: 280,000; offer: 400,000 from cash; offer: 350,000 from cash"
+  expect thresholds(sale, buyer: 1) == "330000.00 250000.00"
+  expect thresholds(sale) == "400000.00 -"
 }
