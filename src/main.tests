@@ -54,6 +54,34 @@ test "a whole report, with a real house's figures" with scenarios {
   })
 }
 
+test "a named file from a Windows editor, with lines that overlap" with scenarios {
+  description = """
+    # 3 Oak Lane
+    Offer: 300000
+    Deadline: 3 Weeks
+    fallback: 270,000.50
+
+    chance: 10% of 320,000
+    chance: 1/3 of 320,000 in weeks 2-3  # open house
+    cost: 450
+    cost: 1,200 in week 2
+    closing: 1 week
+    collapse: 12.5%
+
+    """
+  with_tool(() => {
+    write_file("sales/oak.txt", "\u{feff}" + description.replace("\n", "\r\n"))
+    expect run_command("sales/oak.txt") == CommandResult { stdout: golden("oak-lane") }
+  })
+}
+
+test "a missing file is named" with scenarios {
+  stderr = "keep-waiting: \"missing.txt\": no such file or folder\n"
+  with_tool(() => {
+    expect run_command("missing.txt") == CommandResult { exit_code: 2, stderr }
+  })
+}
+
 test "--exact gives each amount's chance as a fraction" with scenarios {
   with_tool(() => {
     output = run_command("--exact small").stdout
@@ -87,6 +115,11 @@ test "a reader that goes away ends the tool with 141" with scenarios {
 // Mistakes in the description
 
 const four_weeks = "offer: 300,000\ndeadline: 4 weeks\nfallback: 270,000\n"
+
+test "a deadline past the limit is refused" with scenarios {
+  description = "offer: 300,000\nfallback: 270,000\ndeadline: 521 weeks\n"
+  expect_mistake(description, "line 3: the deadline can't be more than 520 weeks away")
+}
 
 test "a misspelled buyer is named" with scenarios {
   description = """
@@ -146,6 +179,34 @@ test "a cent decides the advice" with scenarios {
   with_tool(() => {
     expect run_command(arguments, input: description).stdout.starts_with(verdict)
   })
+}
+
+test "net proceeds may be below zero, and a threshold may be 0.00" with scenarios {
+  description = """
+    offer: 1,000
+    deadline: 2 weeks
+    fallback: 2,000
+    closing: 0 weeks
+    collapse: 0%
+    chance: 50% of 2,000.01 in week 2
+    cost: 3,000
+    """
+  output = checked_report("below-zero", description, "--exact -")
+  expect output.contains("The fallback nets -4,000.00.")
+  expect output.contains("the lowest worth accepting is 0.00")
+}
+
+test "a chance that's nearly 0% or 100% isn't printed as either" with scenarios {
+  description = """
+    offer: 300,000
+    deadline: 1 week
+    fallback: 270,000
+    closing: 0 weeks
+    collapse: 1/100000
+    chance: 1/100000 of 350,000
+    """
+  output = checked_report("nearly-certain", description)
+  expect output.contains(">99.99%      <0.01%")
 }
 
 test "several offers from the usual buyer" with scenarios {
@@ -312,6 +373,28 @@ test "today's threshold is no lower than waiting with another buyer's offer kept
   expect output.contains("the lowest worth accepting is 290,000.00")
 }
 
+test "the offer to keep open may be one buyer's lower price" with scenarios {
+  description = """
+    offer: 321,000 from cash
+    offer: 319,000 from cash
+    offer: 326,000
+    offer: 330,000 from chain
+    deadline: 3 weeks
+    fallback: 280,000
+    closing: 2 weeks
+    collapse: 10%
+    buyer: cash, closing 0 weeks, collapse 0%
+    buyer: chain, closing 3 weeks, collapse 0%
+    chance: 25% of 345,000 from cash
+    chance: 25% of 335,000
+    cost: 500
+    returns: 75%
+    commission: 1.5% or 3% from 320,000
+    """
+  output = checked_report("keep-the-lower-price", description, "--exact")
+  expect output.contains("the offer to keep open is 319,000.00 from cash")
+}
+
 // Commission
 
 test "thresholds are what the buyer pays, and net proceeds are after commission" with scenarios {
@@ -395,6 +478,26 @@ test "a lower second rate can make the target itself the threshold" with scenari
   expect output.contains("the lowest worth accepting is 500,000.00")
 }
 
+// 319,000 nets 314,215, and 321,000 nets 311,370.
+test "a returned offer isn't displaced by a higher one that nets less" with scenarios {
+  description = """
+    offer: 310,000
+    deadline: 4 weeks
+    fallback: 290,000
+    closing: 0 weeks
+    collapse: 0%
+    chance: 30% of 319,000
+    chance: 30% of 321,000
+    chance: 10% of 340,000
+    returns: 100% in weeks 1-2
+    returns: 50% in week 4
+    commission: 1.5% or 3% from 320,000
+    """
+  output = checked_report("higher-offer-nets-less", description, "--exact")
+  expect output.contains("314,215.00  59.04%")
+  expect output.contains("311,370.00  14.04%")
+}
+
 // Gaps in a threshold
 
 // Waiting nets 319,000 less 1.5%. At 2%, it takes 320,627.55 to net as much.
@@ -429,4 +532,17 @@ test "another buyer's offer can open a gap in today's threshold" with scenarios 
     + "commission: 1.5% or 2% from 320,000"
   output = checked_report("gap-from-a-rival", description, "--exact")
   expect output.contains("Prices from 320,000.00 to 320,089.79")
+}
+
+test "a gap that runs to the largest amount has no price above it" with scenarios {
+  description = """
+    offer: 320,000
+    deadline: 0 weeks
+    fallback: 300,000
+    closing: 0 weeks
+    collapse: 0%
+    commission: 0% or 999999999999999/1000000000000000 from 320,000
+    """
+  output = checked_report("endless-gap", description)
+  expect output.contains("today  300,000.00 to 319,999.99\n")
 }
