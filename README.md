@@ -145,9 +145,9 @@ take a second or less, and about 100 MB. Ten times as many take about ten times 
 
 ## What's proved
 Most proofs start from a sale that's been read, and end at the report's figures, before they're
-turned into text (src/figures.stet). They rest on two definitions. src/worth.stet says what
+turned into text (src/figures.stet). They rest on two definitions. src/definitions/worth.stet says what
 accepting and waiting are worth, counting commission, costs, collapses and lost weeks, and which of
-two offers stays. src/following.stet says what the odds are of following a list of thresholds.
+two offers stays. src/definitions/following.stet says what the odds are of following a list of thresholds.
 
 The advice:
 - Today's offer is recommended exactly when accepting it is worth at least as much as waiting,

@@ -1,15 +1,15 @@
 // Works out every figure that the owner is told, so that all that's left is to lay them out.
-import ./assurances
-import ./following
+import ./definitions/following
+import ./definitions/worth
 import ./forecast { Choice, Ending }
 import ./fraction { Chance, is_nearest }
-import ./in_hand
 import ./money { Amount, Money }
 import ./odds { Odds, one_if, weight_for, weighted }
 import ./plan as plans { Plan }
-import ./ranking
+import ./proofs/advice_is_best
+import ./proofs/assurances
+import ./proofs/ranking
 import ./sale as sales { Offer, Sale, Thresholds }
-import ./worth
 
 pub data Figures {
   // The offers in hand. The first is worth most to accept, and is the one called today's offer.
@@ -96,8 +96,8 @@ pub fn Figures.new(plan: Plan) -> Figures {
   offer = offers[0]
   kept = plan.offer_to_keep(offers)
   proof ranking.kept_is_in_time(sale, offers, kept)
-  proof in_hand.no_offer_beats_a_column(sale, offers, kept)
-  proof in_hand.advice_follows_thresholds(sale, offers, kept)
+  proof advice_is_best.no_offer_beats_a_column(sale, offers, kept)
+  proof advice_is_best.advice_follows_thresholds(sale, offers, kept)
   thresholds = plan.thresholds()
 
   // Without this step, the claim about any offer in hand takes a long search.

@@ -1,17 +1,18 @@
 // Works forward from today's choice, to find the chance of every way that the sale can end.
-// following.stet defines those chances, and prospects.stet has the proof.
-import ./averages
-import ./following { Course, Measure }
+// definitions/following.stet defines those chances, and proofs/forecast_is_right.stet has the
+// proof.
+import ./definitions/following { Course, Measure }
+import ./definitions/worth { collapse_total, growth, hits, last_week, misses, out_of, scale, terms }
 import ./fraction { Chance }
-import ./money { Amount, Money }
+import ./money { Money }
 import ./odds { Odds, one_if, weight_for, weighted }
 import ./plan as plans { Plan }
-import ./ranking
+import ./proofs/chances_give_averages
+import ./proofs/ranking
 import ./sale as sales { Offer, Sale, Thresholds }
 import ./threshold { Threshold }
-import ./worth { collapse_total, growth, hits, last_week, misses, out_of, scale, terms }
 
-part prospects
+part proofs/forecast_is_right
 
 pub type Choice = accept | wait
 

@@ -8,6 +8,9 @@ import ./input
 import ./plan { Plan }
 import ./report
 
+// No code relies on these proofs. They're imported so that they count among the program's claims.
+import ./proofs/more_offers_never_hurt
+
 // Works out the lowest house offer worth accepting each week. FILE describes the sale:
 //
 //   offer: 300,000                        one line for each of today's offers

@@ -1,8 +1,8 @@
 // Exact distributions. Every chance in one is a whole weight over the same total, so that adding
 // and multiplying chances never needs a common denominator to be found.
 import big { Integer }
-import ./challenges { displaced, survived }
 import ./fraction { Chance, Fraction }
+import ./proofs/ranks_cover_pairs { displaced, survived }
 
 pub data Branch<T> { outcome: T, weight: Integer }
 
@@ -242,10 +242,10 @@ pub fn Odds.after_challenge<T: Key + Plain>(
   } by {
     prove weight_for(stayed, outcome)
       == weighted(@branches, past => survived(others, ranks, past) * one_if(past == outcome))
-    challenges.pairs_add_up(@branches, others, ranks, end => one_if(end == outcome))
+    ranks_cover_pairs.pairs_add_up(@branches, others, ranks, end => one_if(end == outcome))
   }
 
-  proof challenges.each_pair_has_a_winner(@branches, others, ranks)
+  proof ranks_cover_pairs.each_pair_has_a_winner(@branches, others, ranks)
   Odds { branches: take tally.branches, total: @total.mul(challengers.total) }
 }
 

@@ -3,17 +3,17 @@
 // All the worths of one week share a denominator, so only their numerators are kept. worth.stet
 // defines them.
 import big { Integer }
-import ./consequences
+import ./definitions/worth as defined
 import ./fraction { Chance, Fraction }
 import ./ladder { Ladder }
 import ./money { Amount, Money }
 import ./odds { Branch, weighted }
-import ./ranking
+import ./proofs/consequences
+import ./proofs/ranking
+import ./proofs/top_price_is_accepted
 import ./sale as sales { Buyer, Offer, Sale, Thresholds }
 import ./standing { Contender, Standing }
 import ./threshold { Gap, Threshold }
-import ./top_price
-import ./worth as defined
 
 // What's worked out once for each week.
 type Stage {
@@ -197,7 +197,7 @@ pub fn Plan.threshold(self, week: Size, buyer: Size) -> Threshold? {
   require week <= @sale.last_week()
   claim defined.is_threshold(@sale, week, buyer, result)
   claim if @sale.buyers.size == 1 and buyer == sales.usual { result is not none } by {
-    top_price.some_price_is_worth_accepting(@sale, week)
+    top_price_is_accepted.some_price_is_worth_accepting(@sale, week)
   }
 
   target = @sale.target()

@@ -2,7 +2,7 @@
 import unicode
 import ./figures { Figures, Outlook }
 import ./fraction { percent }
-import ./money { Amount, show }
+import ./money { show }
 import ./plan as plans { Plan }
 import ./proceeds
 import ./sale as sales { Offer, Sale, Thresholds }

@@ -1,7 +1,7 @@
 // Decides which of two offers is better to accept, and which stays when they meet.
 import big { Integer }
+import ./definitions/worth as defined
 import ./sale as sales { Offer, Sale }
-import ./worth as defined
 
 // What an offer is ranked by in one week. Each Integer is a numerator, over the same denominator
 // for all of that week's offers.

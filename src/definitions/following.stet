@@ -2,9 +2,9 @@
 //
 // It works backward, as worth.stet does and over the same denominators. But the owner goes by the
 // thresholds, whether or not they're the best ones, and it can average any measure of the ending.
-import ./forecast { Choice, Ending }
-import ./odds { Odds, one_if, weighted }
-import ./sale as sales { Offer, Sale, Thresholds }
+import ../forecast { Choice, Ending }
+import ../odds { Odds, one_if, weighted }
+import ../sale as sales { Offer, Sale, Thresholds }
 import ./worth {
   collapse_total, gamble, growth, last_lost_week, last_week, net_of_deal, net_of_fallback,
   on_the_table, scale, terms, weeks_left,

@@ -3,17 +3,17 @@
 //
 // Waiting can at best lead to accepting that price later. That's never worth more than accepting it
 // now, since costs only grow, and a later collapse leaves fewer weeks to find another buyer.
-import ./consequences { lower_prices_net_no_more, scaling_keeps_order }
-import ./fraction { Chance }
-import ./money { Amount }
-import ./odds { weight_of }
-import ./ranking { greater_worth_stays, more_is_better_to_accept }
-import ./sale as sales { Offer, Sale, nothing_beats }
-import ./worth {
+import ../definitions/worth {
   accepting, after_commission, best, collapse_total, facing, gamble, growth, hits,
   is_worth_accepting, last_week, misses, net_of_deal, on_the_table, out_of, restarting, scale,
   terms, waiting,
 }
+import ../fraction { Chance }
+import ../money { Amount }
+import ../odds { weight_of }
+import ../sale as sales { Offer, Sale, nothing_beats }
+import ./consequences { lower_prices_net_no_more, scaling_keeps_order }
+import ./ranking { greater_worth_stays, more_is_better_to_accept }
 
 pub proof fn is_always_worth_accepting(sale: Sale, week: Int, top: Offer) {
   require is_unbeatable(sale, top), 0 <= week <= last_week(sale)

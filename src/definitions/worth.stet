@@ -3,11 +3,11 @@
 // A worth is the average of the net proceeds in cents, if every later choice is the best one. Each
 // is given as a numerator. Waiting is over `scale(sale, week)`. Accepting has one more gamble in
 // it, so it's over that times `collapse_total(sale)`, and so is `best`.
-import ./commission
-import ./fraction { Chance }
-import ./money { Amount }
-import ./sale as sales { Buyer, Offer, Sale, Thresholds }
-import ./threshold { Threshold }
+import ../commission
+import ../fraction { Chance }
+import ../money { Amount }
+import ../sale as sales { Buyer, Offer, Sale, Thresholds }
+import ../threshold { Threshold }
 
 // A later week's offer is alone on the table. Today's replaces its own buyer's offers, and the
 // other buyers' are still in hand.

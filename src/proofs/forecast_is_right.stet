@@ -139,7 +139,7 @@ proof fn ends_on_course(
     following.average_of(all, measure)
       == Course { sale, thresholds, measure }.choosing(offer, today)
   } by {
-    averages.after_map(
+    chances_give_averages.after_map(
       positions,
       all,
       position => position.ending(fallback_net),
@@ -165,7 +165,7 @@ proof fn returns_keep_prospects(
     == average_prospects(course, week, before)
 
   event = odds.whether(course.sale.weeks[week].return_chance)
-  averages.after_event(
+  chances_give_averages.after_event(
     before,
     after,
     event,
@@ -199,7 +199,7 @@ proof fn return_keeps_prospects(course: Course, week: Size, event: Odds<Bool>, s
     does_return => before_offers(course, week + 1, start.in_next_week(week, does_return)),
   )
 
-  averages.of_yes_or_no(
+  chances_give_averages.of_yes_or_no(
     event.branches,
     does_return => before_offers(course, week + 1, start.in_next_week(week, does_return)),
   )
@@ -356,7 +356,7 @@ proof fn higher_ranks_stay(
       )
     }
   } by {
-    averages.after_map(
+    chances_give_averages.after_map(
       offers,
       challengers,
       fresh => Position.on_market(fresh),
@@ -380,7 +380,7 @@ proof fn offers_keep_prospects(
     == weighted(before.branches, position => before_offers(course, week, position))
 
   offers = course.sale.weeks[week - 1].offers
-  averages.after_event(
+  chances_give_averages.after_event(
     before,
     after,
     offers,
@@ -437,7 +437,7 @@ proof fn choice_keeps_prospects(
     == weighted(before.branches, position => before_choice(course, week, row, position))
 
   sale = course.sale
-  averages.after_gambles(
+  chances_give_averages.after_gambles(
     before,
     after,
     collapse_total(sale),

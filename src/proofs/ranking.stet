@@ -1,11 +1,10 @@
 // What follows from the way that worth.stet ranks offers when they meet. None of this runs.
-import ./consequences { scaling_keeps_order }
-import ./sale as sales { Offer, Sale }
-import ./worth {
-  accepting, after_commission, best, collapse_total, facing, hits, is_best_to_keep,
-  is_better_to_accept, is_in_time, is_ranking, last_week, may_close, on_the_table, outranks,
-  waiting,
+import ../definitions/worth {
+  accepting, after_commission, best, collapse_total, facing, is_best_to_keep, is_better_to_accept,
+  is_in_time, is_ranking, last_week, may_close, on_the_table, outranks, waiting,
 }
+import ../sale as sales { Offer, Sale }
+import ./consequences { scaling_keeps_order }
 
 // Only two offers that are the same can tie.
 pub proof fn just_one_stays(sale: Sale, week: Int, one: Offer, other: Offer) {

@@ -1,14 +1,14 @@
 // What follows from the definitions in worth.stet. None of this runs.
-import ./commission
-import ./money { Amount }
-import ./odds { weight_of }
-import ./ranking
-import ./sale as sales { Offer, Sale }
-import ./threshold { Threshold }
-import ./worth {
+import ../commission
+import ../definitions/worth {
   accepting, after_commission, best, collapse_total, facing, hits, is_worth_accepting, last_week,
   misses, on_the_table, out_of, scale, terms, waiting,
 }
+import ../money { Amount }
+import ../odds { weight_of }
+import ../sale as sales { Offer, Sale }
+import ../threshold { Threshold }
+import ./ranking
 
 // Unless the agent gives it a chance of returning, a refused offer is as good as no offer.
 pub proof fn refused_offers_are_gone(sale: Sale, week: Int, refused: Offer) {

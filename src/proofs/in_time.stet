@@ -1,12 +1,12 @@
 // Why the odds count no sale that closes after the deadline, and why every outcome pays commission
 // exactly once. None of this runs.
-import ./following { Course, are_odds_of, average_of }
-import ./forecast { Choice, Ending }
-import ./odds { Odds, weight_for }
-import ./sale as sales { Offer, Sale, Thresholds }
-import ./worth {
+import ../definitions/following { Course, are_odds_of, average_of }
+import ../definitions/worth {
   commission_on, costs_by, is_in_time, last_lost_week, last_week, on_the_table, terms,
 }
+import ../forecast { Choice, Ending }
+import ../odds { Odds, weight_for }
+import ../sale as sales { Offer, Sale, Thresholds }
 
 // Today's offer is in time, and so is the one that's kept open, as ranking.stet shows.
 pub proof fn no_sale_closes_late(

@@ -1,10 +1,12 @@
 // What follows from the definitions in following.stet, and so holds of the odds that are printed.
 // None of this runs.
-import ./following { Course, are_odds_of, average_of }
-import ./forecast { Choice, Ending }
-import ./odds { Odds, weight_for }
-import ./sale as sales { Offer, Sale, Thresholds }
-import ./worth { are_thresholds, hits, last_lost_week, last_week, net_of_deal, on_the_table, terms }
+import ../definitions/following { Course, are_odds_of, average_of }
+import ../definitions/worth {
+  are_thresholds, hits, last_lost_week, last_week, net_of_deal, on_the_table, terms,
+}
+import ../forecast { Choice, Ending }
+import ../odds { Odds, weight_for }
+import ../sale as sales { Offer, Sale, Thresholds }
 
 // Following the plan's thresholds nets, on average, exactly what the plan says a choice is worth.
 pub proof fn endings_average_the_worth(

@@ -1,7 +1,7 @@
 // Why Odds.after_challenge needn't go through every pair of a holder and a challenger. None of this
 // runs.
-import ./averages { weighs_last }
-import ./odds { Branch, displaces, one_if, weight_of, weighted, winner }
+import ../odds { Branch, displaces, one_if, weight_of, weighted, winner }
+import ./chances_give_averages { weighs_last }
 
 // The weight of the challengers that leave this holder in place.
 pub spec fn survived<T: Key>(challengers: [Branch<T>], ranks: Map<T, Size>, holder: T) -> Int {

@@ -1,7 +1,7 @@
 // odds.stet claims the chance of each outcome. These lemmas go from there to the average of any
 // measure of the outcomes, which is what a proof about several events needs. None of this runs.
-import ./fraction { Chance }
-import ./odds { Branch, Odds, average_after, average_after_gamble, one_if, weight_for, weighted }
+import ../fraction { Chance }
+import ../odds { Branch, Odds, average_after, average_after_gamble, one_if, weight_for, weighted }
 
 pub proof fn after_event<T: Key, E>(
   before: Odds<T>,

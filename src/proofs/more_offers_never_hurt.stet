@@ -1,107 +1,11 @@
-// What the owner can rely on when there are several offers today. None of this runs.
-import ./consequences
-import ./ranking
-import ./sale as sales { Offer, Sale }
-import ./worth {
-  accepting, beats_waiting, best, collapse_total, facing, growth, is_best_to_keep,
-  is_better_to_accept, is_in_time, is_ranking, is_worth_accepting, last_lost_week, last_week,
-  on_the_table, outranks, scale, terms, waiting,
+// Proves that another offer in hand never makes the advice worth less, and that the order of the
+// `offer:` lines changes no choice. None of this runs.
+import ../definitions/worth {
+  accepting, best, collapse_total, facing, growth, is_better_to_accept, is_ranking,
+  is_worth_accepting, last_lost_week, last_week, on_the_table, outranks, scale, terms, waiting,
 }
-
-// What Figures.new claims of the list of today's offers, and of the one that's kept open.
-pub spec fn are_weighed(sale: Sale, ranked: [Offer], kept: Offer) -> Bool {
-  is_ranking(sale, ranked) and is_best_to_keep(sale, ranked, kept)
-}
-
-// What the recommended choice is worth, over the same denominator as accepting.
-pub spec fn worth_of_advice(sale: Sale, first: Offer, kept: Offer) -> Int {
-  if beats_waiting(sale, 0, first, kept) { accepting(sale, 0, first) } else { refusing(sale, kept) }
-}
-
-pub spec fn refusing(sale: Sale, may_return: Offer?) -> Int {
-  collapse_total(sale) * waiting(sale, 0, may_return)
-}
-
-pub proof fn no_offer_beats_a_column(sale: Sale, ranked: [Offer], kept: Offer) {
-  require are_weighed(sale, ranked, kept)
-  claim sale.offers.has(ranked[0]) and sale.offers.has(kept)
-  claim every offer in sale.offers { waiting(sale, 0, offer) <= waiting(sale, 0, kept) }
-  claim every offer in sale.offers {
-    not is_in_time(sale, 0, offer) or accepting(sale, 0, offer) <= accepting(sale, 0, ranked[0])
-  }
-
-  prove every offer in sale.offers { not is_better_to_accept(sale, 0, offer, ranked[0]) }
-}
-
-// The advice is to accept exactly when some offer in hand is worth accepting, and then the first
-// is.
-pub proof fn advice_follows_thresholds(sale: Sale, ranked: [Offer], kept: Offer) {
-  require are_weighed(sale, ranked, kept)
-  claim beats_waiting(sale, 0, ranked[0], kept) == is_worth_accepting(sale, 0, ranked[0])
-  claim every offer in sale.offers {
-    if is_worth_accepting(sale, 0, offer) { is_worth_accepting(sale, 0, ranked[0]) }
-  }
-
-  ranking.first_is_in_time(sale, ranked)
-  no_offer_beats_a_column(sale, ranked, kept)
-  prove every offer in sale.offers {
-    if is_worth_accepting(sale, 0, offer) { beats_waiting(sale, 0, ranked[0], kept) }
-  } by {
-    // A threshold leaves out its own buyer's offers. But one that nets more is worth accepting too,
-    // and one that doesn't is no better to keep.
-    consequences.higher_nets_are_accepted_too(sale, 0, offer, kept)
-    if consequences.is_a_raise(sale, kept, offer) {
-      ranking.more_is_better_to_have(sale, 0, kept, offer)
-    }
-  }
-}
-
-// Neither accepting any offer beats the advice, nor refusing them all, whichever one may return.
-pub proof fn no_choice_beats_the_advice(sale: Sale, ranked: [Offer], kept: Offer, offer: Offer) {
-  require are_weighed(sale, ranked, kept), sale.offers.has(offer)
-  claim if is_in_time(sale, 0, offer) {
-    worth_of_advice(sale, ranked[0], kept) >= accepting(sale, 0, offer)
-  }
-
-  claim worth_of_advice(sale, ranked[0], kept) >= max(refusing(sale, offer), refusing(sale, none))
-
-  ranking.first_is_in_time(sale, ranked)
-  no_offer_beats_a_column(sale, ranked, kept)
-  ranking.more_is_better_to_have(sale, 0, none, offer)
-}
-
-// The verdict is the one that would be given about the offer that stays, if they met as in a later
-// week.
-pub proof fn verdict_is_as_in_later_weeks(sale: Sale, ranked: [Offer], kept: Offer, stays: Offer) {
-  require are_weighed(sale, ranked, kept), sale.offers.has(stays)
-  require every offer in sale.offers { not outranks(sale, 0, offer, stays) }
-  claim beats_waiting(sale, 0, ranked[0], kept) == beats_waiting(sale, 0, stays, stays)
-
-  ranking.first_is_in_time(sale, ranked)
-  no_offer_beats_a_column(sale, ranked, kept)
-  prove refusing(sale, stays) <= refusing(sale, kept)
-  prove not outranks(sale, 0, ranked[0], stays) and not outranks(sale, 0, kept, stays)
-}
-
-// It takes two buyers and a chance of returning for another offer to be better to keep than
-// today's.
-pub proof fn first_is_usually_kept(sale: Sale, ranked: [Offer], kept: Offer) {
-  require are_weighed(sale, ranked, kept)
-  claim if kept != ranked[0] {
-    kept.buyer != ranked[0].buyer
-      and sale.weeks.first() is some(next)
-      and worth.hits(next.return_chance) > 0
-  }
-
-  if kept.buyer == ranked[0].buyer {
-    no_offer_beats_a_column(sale, ranked, kept)
-    if ranking.nets_no_more(sale, ranked[0], kept) {
-      ranking.more_is_better_to_accept(sale, 0, ranked[0], kept)
-    }
-
-    ranking.more_is_better_to_have(sale, 0, kept, ranked[0])
-  }
-}
+import ../sale as sales { Offer, Sale }
+import ./advice_is_best { are_weighed, no_choice_beats_the_advice, worth_of_advice }
 
 // Each sale comes with its ranked offers, and the one that's kept open.
 pub proof fn another_offer_never_hurts(
