@@ -6,9 +6,9 @@ import ./fraction { Chance, is_nearest }
 import ./money { Amount, Money }
 import ./odds { Odds, one_if, weight_for, weighted }
 import ./plan as plans { Plan }
-import ./proofs/advice_is_best
+import ./proofs/advice_is_best { advice_follows_thresholds, no_offer_beats_a_column }
 import ./proofs/assurances
-import ./proofs/ranking
+import ./proofs/late_offers_add_nothing { first_is_in_time, kept_is_in_time }
 import ./sale as sales { Offer, Sale, Thresholds }
 
 pub data Figures {
@@ -92,12 +92,12 @@ pub fn Figures.new(plan: Plan) -> Figures {
 
   sale = plan.sale
   offers = plan.ranked_offers()
-  proof ranking.first_is_in_time(sale, offers)  // So accepting it is always a choice.
+  proof first_is_in_time(sale, offers)  // So accepting it is always a choice.
   offer = offers[0]
   kept = plan.offer_to_keep(offers)
-  proof ranking.kept_is_in_time(sale, offers, kept)
-  proof advice_is_best.no_offer_beats_a_column(sale, offers, kept)
-  proof advice_is_best.advice_follows_thresholds(sale, offers, kept)
+  proof kept_is_in_time(sale, offers, kept)
+  proof no_offer_beats_a_column(sale, offers, kept)
+  proof advice_follows_thresholds(sale, offers, kept)
   thresholds = plan.thresholds()
 
   // Without this step, the claim about any offer in hand takes a long search.

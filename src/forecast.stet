@@ -8,7 +8,7 @@ import ./money { Money }
 import ./odds { Odds, one_if, weight_for, weighted }
 import ./plan as plans { Plan }
 import ./proofs/chances_give_averages
-import ./proofs/ranking
+import ./proofs/which_offer_stays { just_one_stays }
 import ./sale as sales { Offer, Sale, Thresholds }
 import ./threshold { Threshold }
 

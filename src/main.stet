@@ -10,6 +10,7 @@ import ./report
 
 // No code relies on these proofs. They're imported so that they count among the program's claims.
 import ./proofs/more_offers_never_hurt
+import ./proofs/no_worse_than_fallback
 
 // Works out the lowest house offer worth accepting each week. FILE describes the sale:
 //

@@ -8,9 +8,12 @@ import ./fraction { Chance, Fraction }
 import ./ladder { Ladder }
 import ./money { Amount, Money }
 import ./odds { Branch, weighted }
-import ./proofs/consequences
-import ./proofs/ranking
-import ./proofs/top_price_is_accepted
+import ./proofs/higher_net_is_better {
+  greater_worth_stays, is_a_raise, more_is_better_to_have, nets_no_more,
+}
+import ./proofs/higher_price_is_accepted { higher_offers_are_accepted_too, is_one_sided }
+import ./proofs/top_price_is_accepted { some_price_is_worth_accepting }
+import ./proofs/which_offer_stays { better_to_accept_stays }
 import ./sale as sales { Buyer, Offer, Sale, Thresholds }
 import ./standing { Contender, Standing }
 import ./threshold { Gap, Threshold }
@@ -99,14 +102,12 @@ fn Plan.find_rivals(self) -> List<Offer?> {
   offers = richest_offers(@sale)
   prove every offer in @sale.offers {
     every richest in offers {
-      if consequences.is_a_raise(@sale, offer, richest) {
+      if is_a_raise(@sale, offer, richest) {
         defined.waiting(@sale, 0, offer) <= defined.waiting(@sale, 0, richest)
       }
     }
   } by {
-    if consequences.is_a_raise(@sale, offer, richest) {
-      ranking.more_is_better_to_have(@sale, 0, offer, richest)
-    }
+    if is_a_raise(@sale, offer, richest) { more_is_better_to_have(@sale, 0, offer, richest) }
   }
 
   kept = @offer_to_keep(offers)
@@ -119,14 +120,14 @@ fn Plan.find_rivals(self) -> List<Offer?> {
 fn richest_offers(sale: Sale) -> List<Offer> {
   claim every richest in result { sale.offers.has(richest) }
   claim every offer in sale.offers {
-    any richest in result { consequences.is_a_raise(sale, offer, richest) }
+    any richest in result { is_a_raise(sale, offer, richest) }
   }
 
   var by_buyer = Map<Size, Offer>()
   for at, offer in sale.offers {
     invariant every buyer, found in by_buyer { found.buyer == buyer and sale.offers.has(found) }
     invariant every past in sale.offers[..at] {
-      by_buyer.get(past.buyer) is some(found) and ranking.nets_no_more(sale, past, found)
+      by_buyer.get(past.buyer) is some(found) and nets_no_more(sale, past, found)
     }
 
     edit richest = by_buyer.get_or_insert(offer.buyer, offer)
@@ -197,7 +198,7 @@ pub fn Plan.threshold(self, week: Size, buyer: Size) -> Threshold? {
   require week <= @sale.last_week()
   claim defined.is_threshold(@sale, week, buyer, result)
   claim if @sale.buyers.size == 1 and buyer == sales.usual { result is not none } by {
-    top_price_is_accepted.some_price_is_worth_accepting(@sale, week)
+    some_price_is_worth_accepting(@sale, week)
   }
 
   target = @sale.target()
@@ -206,7 +207,7 @@ pub fn Plan.threshold(self, week: Size, buyer: Size) -> Threshold? {
     prove every price: Amount {
       price < target or defined.is_worth_accepting(@sale, week, Offer { price, buyer })
     } by {
-      consequences.higher_offers_are_accepted_too(@sale, week, buyer, target, price)
+      higher_offers_are_accepted_too(@sale, week, buyer, target, price)
     }
 
     return Threshold { lowest }
@@ -221,7 +222,7 @@ pub fn Plan.threshold(self, week: Size, buyer: Size) -> Threshold? {
 // The lowest price that's accepted, in a range that all pays one rate of commission. It has to be
 // searched for, since an offer that may return changes what waiting is worth.
 fn Plan.lowest_accepted(self, week: Size, buyer: Size, least: Amount, most: Amount) -> Amount? {
-  proved require consequences.is_one_sided(@sale, least, most)
+  proved require is_one_sided(@sale, least, most)
   claim if result is some(lowest) { least <= lowest <= most }
   claim every price: Amount {
     if least <= price <= most {
@@ -249,11 +250,11 @@ fn Plan.lowest_accepted(self, week: Size, buyer: Size, least: Amount, most: Amou
       defined.is_worth_accepting(@sale, week, Offer { price, buyer }) == (price >= high)
     }
   } by {
-    consequences.higher_offers_are_accepted_too(@sale, week, buyer, high, price)
+    higher_offers_are_accepted_too(@sale, week, buyer, high, price)
 
     // If a lower price were worth accepting, the one just below `low` would be too.
     if low > least {
-      consequences.higher_offers_are_accepted_too(@sale, week, buyer, price, low - 0.01)
+      higher_offers_are_accepted_too(@sale, week, buyer, price, low - 0.01)
     }
   }
 
@@ -263,7 +264,7 @@ fn Plan.lowest_accepted(self, week: Size, buyer: Size, least: Amount, most: Amou
 // Some price in the range that's accepted, if any is. A slow or risky buyer may have to beat every
 // other price, and by any amount.
 fn Plan.acceptable_price(self, week: Size, buyer: Size, least: Amount, most: Amount) -> Amount? {
-  proved require consequences.is_one_sided(@sale, least, most)
+  proved require is_one_sided(@sale, least, most)
   claim if result is some(price) {
     least <= price <= most and defined.is_worth_accepting(@sale, week, Offer { price, buyer })
   } else {
@@ -281,7 +282,7 @@ fn Plan.acceptable_price(self, week: Size, buyer: Size, least: Amount, most: Amo
           not defined.is_worth_accepting(@sale, week, Offer { price: lower, buyer })
         }
       } by {
-        consequences.higher_offers_are_accepted_too(@sale, week, buyer, lower, price)
+        higher_offers_are_accepted_too(@sale, week, buyer, lower, price)
       }
 
       return none
@@ -331,7 +332,7 @@ pub fn Plan.weakest_first(self, week: Size, offers: [Offer]) -> List<Offer> {
       one.outranks(other) == defined.outranks(@sale, week, one.standing.offer, other.standing.offer)
     }
   } by {
-    ranking.better_to_accept_stays(@sale, week, one.standing.offer, other.standing.offer)
+    better_to_accept_stays(@sale, week, one.standing.offer, other.standing.offer)
   }
 
   entries.map(entry => entry.standing.offer)
@@ -430,7 +431,7 @@ fn Plan.earlier_stage(self, week: Size) -> Stage {
           defined.best(@sale, week + 1, offer.outcome),
         )
     } by {
-      ranking.greater_worth_stays(@sale, week + 1, returned, offer.outcome)
+      greater_worth_stays(@sale, week + 1, returned, offer.outcome)
     }
 
     worth = @best(week + 1, offer.outcome)

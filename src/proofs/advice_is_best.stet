@@ -5,8 +5,11 @@ import ../definitions/worth {
   is_ranking, is_worth_accepting, outranks, waiting,
 }
 import ../sale as sales { Offer, Sale }
-import ./consequences
-import ./ranking
+import ./higher_net_is_better {
+  higher_nets_are_accepted_too, is_a_raise, more_is_better_to_accept, more_is_better_to_have,
+  nets_no_more,
+}
+import ./late_offers_add_nothing { first_is_in_time }
 
 // What Figures.new claims of the list of today's offers, and of the one that's kept open.
 pub spec fn are_weighed(sale: Sale, ranked: [Offer], kept: Offer) -> Bool {
@@ -42,17 +45,15 @@ pub proof fn advice_follows_thresholds(sale: Sale, ranked: [Offer], kept: Offer)
     if is_worth_accepting(sale, 0, offer) { is_worth_accepting(sale, 0, ranked[0]) }
   }
 
-  ranking.first_is_in_time(sale, ranked)
+  first_is_in_time(sale, ranked)
   no_offer_beats_a_column(sale, ranked, kept)
   prove every offer in sale.offers {
     if is_worth_accepting(sale, 0, offer) { beats_waiting(sale, 0, ranked[0], kept) }
   } by {
     // A threshold leaves out its own buyer's offers. But one that nets more is worth accepting too,
     // and one that doesn't is no better to keep.
-    consequences.higher_nets_are_accepted_too(sale, 0, offer, kept)
-    if consequences.is_a_raise(sale, kept, offer) {
-      ranking.more_is_better_to_have(sale, 0, kept, offer)
-    }
+    higher_nets_are_accepted_too(sale, 0, offer, kept)
+    if is_a_raise(sale, kept, offer) { more_is_better_to_have(sale, 0, kept, offer) }
   }
 }
 
@@ -65,9 +66,9 @@ pub proof fn no_choice_beats_the_advice(sale: Sale, ranked: [Offer], kept: Offer
 
   claim worth_of_advice(sale, ranked[0], kept) >= max(refusing(sale, offer), refusing(sale, none))
 
-  ranking.first_is_in_time(sale, ranked)
+  first_is_in_time(sale, ranked)
   no_offer_beats_a_column(sale, ranked, kept)
-  ranking.more_is_better_to_have(sale, 0, none, offer)
+  more_is_better_to_have(sale, 0, none, offer)
 }
 
 // The verdict is the one that would be given about the offer that stays, if they met as in a later
@@ -77,7 +78,7 @@ pub proof fn verdict_is_as_in_later_weeks(sale: Sale, ranked: [Offer], kept: Off
   require every offer in sale.offers { not outranks(sale, 0, offer, stays) }
   claim beats_waiting(sale, 0, ranked[0], kept) == beats_waiting(sale, 0, stays, stays)
 
-  ranking.first_is_in_time(sale, ranked)
+  first_is_in_time(sale, ranked)
   no_offer_beats_a_column(sale, ranked, kept)
   prove refusing(sale, stays) <= refusing(sale, kept)
   prove not outranks(sale, 0, ranked[0], stays) and not outranks(sale, 0, kept, stays)
@@ -95,10 +96,8 @@ pub proof fn first_is_usually_kept(sale: Sale, ranked: [Offer], kept: Offer) {
 
   if kept.buyer == ranked[0].buyer {
     no_offer_beats_a_column(sale, ranked, kept)
-    if ranking.nets_no_more(sale, ranked[0], kept) {
-      ranking.more_is_better_to_accept(sale, 0, ranked[0], kept)
-    }
+    if nets_no_more(sale, ranked[0], kept) { more_is_better_to_accept(sale, 0, ranked[0], kept) }
 
-    ranking.more_is_better_to_have(sale, 0, kept, ranked[0])
+    more_is_better_to_have(sale, 0, kept, ranked[0])
   }
 }

@@ -2,7 +2,7 @@
 // None of this runs.
 import ../definitions/following { Course, are_odds_of, average_of }
 import ../definitions/worth {
-  are_thresholds, hits, last_lost_week, last_week, net_of_deal, on_the_table, terms,
+  are_thresholds, hits, last_lost_week, last_week, net_of_deal, on_the_table, terms, waiting,
 }
 import ../forecast { Choice, Ending }
 import ../odds { Odds, weight_for }
@@ -70,6 +70,13 @@ proof fn facing_is_best(course: Course, week: Int, returned: Offer?, count: Int)
     )
     waiting_is_best(course, week, offer)
     if offer is some(held) { accepting_is_best(course, week, held) }
+  }
+}
+
+// Unless the agent gives it a chance of returning, a refused offer is as good as no offer.
+pub proof fn refused_offers_are_gone(sale: Sale, week: Int, refused: Offer) {
+  claim if sale.weeks.get(week) is some(next) and hits(next.return_chance) == 0 {
+    waiting(sale, week, refused) == waiting(sale, week, none)
   }
 }
 

@@ -316,7 +316,7 @@ proof fn places_are_ranks(sale: Sale, week: Int, order: [Offer], ranks: Map<Posi
     }
   } by {
     // No two offers tie, so one that's later in the order outranks an earlier one.
-    ranking.just_one_stays(sale, week, one, other)
+    just_one_stays(sale, week, one, other)
   }
 }
 

@@ -2,13 +2,16 @@
 // exactly once. None of this runs.
 import ../definitions/following { Course, are_odds_of, average_of }
 import ../definitions/worth {
-  commission_on, costs_by, is_in_time, last_lost_week, last_week, on_the_table, terms,
+  after_commission, commission_on, costs_by, is_in_time, last_lost_week, last_week, on_the_table,
+  terms,
 }
 import ../forecast { Choice, Ending }
+import ../money { Amount }
 import ../odds { Odds, weight_for }
 import ../sale as sales { Offer, Sale, Thresholds }
 
-// Today's offer is in time, and so is the one that's kept open, as ranking.stet shows.
+// Today's offer is in time, and so is the one that's kept open, as
+// late_offers_add_nothing.stet shows.
 pub proof fn no_sale_closes_late(
   endings: Odds<Ending>,
   sale: Sale,
@@ -47,6 +50,10 @@ pub proof fn commission_is_paid_once(
     accepting_never_ends_so(course, offer, 0, offer)
     prove weight_for(endings.branches, ending) == average_of(endings, :chance_of(ending))
   }
+}
+
+pub proof fn no_contract_costs_nothing(sale: Sale, price: Amount) {
+  claim if sale.commission is none { after_commission(sale, price) == price.units }
 }
 
 pub spec fn is_of_one_sale(sale: Sale, stays: Offer, ending: Ending) -> Bool {

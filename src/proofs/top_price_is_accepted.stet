@@ -4,16 +4,16 @@
 // Waiting can at best lead to accepting that price later. That's never worth more than accepting it
 // now, since costs only grow, and a later collapse leaves fewer weeks to find another buyer.
 import ../definitions/worth {
-  accepting, after_commission, best, collapse_total, facing, gamble, growth, hits,
-  is_worth_accepting, last_week, misses, net_of_deal, on_the_table, out_of, restarting, scale,
-  terms, waiting,
+  accepting, after_commission, best, collapse_total, facing, growth, hits, is_worth_accepting,
+  last_week, misses, net_of_deal, on_the_table, out_of, restarting, scale, terms, waiting,
 }
-import ../fraction { Chance }
 import ../money { Amount }
 import ../odds { weight_of }
 import ../sale as sales { Offer, Sale, nothing_beats }
-import ./consequences { lower_prices_net_no_more, scaling_keeps_order }
-import ./ranking { greater_worth_stays, more_is_better_to_accept }
+import ./arithmetic { gambles_keep_order, growth_splits, scaling_keeps_order }
+import ./higher_net_is_better { greater_worth_stays, more_is_better_to_accept }
+import ./higher_price_is_accepted { lower_prices_net_no_more }
+import ./late_offers_add_nothing { late_offers_add_nothing }
 
 pub proof fn is_always_worth_accepting(sale: Sale, week: Int, top: Offer) {
   require is_unbeatable(sale, top), 0 <= week <= last_week(sale)
@@ -26,7 +26,7 @@ pub proof fn is_always_worth_accepting(sale: Sale, week: Int, top: Offer) {
   prove every other in sale.offers {
     other.buyer == top.buyer or best(sale, 0, other) == best(sale, 0, none)
   } by {
-    if other.buyer != top.buyer { ranking.late_offers_add_nothing(sale, 0, other) }
+    if other.buyer != top.buyer { late_offers_add_nothing(sale, 0, other) }
   }
 }
 
@@ -139,11 +139,6 @@ proof fn sooner_is_better_to_accept(sale: Sale, week: Int, offer: Offer) {
   )
 }
 
-proof fn gambles_keep_order(chance: Chance, step: Int, later: (Int, Int), now: (Int, Int)) {
-  require step * later.0 <= now.0, step * later.1 <= now.1
-  claim step * gamble(chance, later.0, later.1) <= gamble(chance, now.0, now.1)
-}
-
 proof fn sooner_is_better_to_restart(sale: Sale, week: Int, lost_weeks: Size) {
   require 0 <= week < last_week(sale)
   claim growth(sale, week, week + 1) * restarting(sale, week + 1, lost_weeks)
@@ -160,14 +155,6 @@ proof fn sooner_is_better_to_restart(sale: Sale, week: Int, lost_weeks: Size) {
       waiting(sale, back, none),
     )
   }
-}
-
-proof fn growth_splits(sale: Sale, first: Int, middle: Int, last: Int) {
-  require 0 <= first <= middle <= last <= sale.weeks.size
-  decreases middle - first
-  claim growth(sale, first, last) == growth(sale, first, middle) * growth(sale, middle, last)
-
-  if first < middle { growth_splits(sale, first + 1, middle, last) }
 }
 
 // The owner could always refuse whatever the extra week brings.
