@@ -7,8 +7,8 @@ import ./money { Amount, Money }
 import ./odds { Odds, one_if, weight_for, weighted }
 import ./plan as plans { Plan }
 import ./proofs/advice_is_best { advice_follows_thresholds, no_offer_beats_a_column }
-import ./proofs/assurances
 import ./proofs/late_offers_add_nothing { first_is_in_time, kept_is_in_time }
+import ./proofs/odds_average_the_worth { endings_average_the_worth }
 import ./sale as sales { Offer, Sale, Thresholds }
 
 pub data Figures {
@@ -195,7 +195,7 @@ fn outlook(
     :wait => plan.worth_of_waiting(0, offer)
   }
 
-  proof assurances.endings_average_the_worth(endings, plan.sale, thresholds, offer, today)
+  proof endings_average_the_worth(endings, plan.sale, thresholds, offer, today)
   Outlook {
     average: Money.units(average.rounded_share(1)),
     sells: endings.chance_that(ending => ending.is_sold),

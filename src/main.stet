@@ -9,8 +9,11 @@ import ./plan { Plan }
 import ./report
 
 // No code relies on these proofs. They're imported so that they count among the program's claims.
+import ./proofs/commission_is_paid_once
 import ./proofs/more_offers_never_hurt
+import ./proofs/no_sale_closes_late
 import ./proofs/no_worse_than_fallback
+import ./proofs/refused_offers_are_gone
 
 // Works out the lowest house offer worth accepting each week. FILE describes the sale:
 //
