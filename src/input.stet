@@ -9,7 +9,8 @@ import ./sale { Buyer, Offer, Sale, Week }
 // `line` is none if the mistake isn't in any one line.
 pub data Mistake { line: Int? = none, message: Text }
 
-// The spec gives no limit, but the work grows far faster than the weeks do. See NOTES.md.
+// The spec gives no limit, but the work grows far faster than the weeks do. Without this, a
+// year or a price that's typed as the deadline would use up the machine's time or memory.
 const max_deadline = 520
 
 // The buyer whom the `closing:`, `collapse:` and `lost:` lines describe.

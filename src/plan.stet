@@ -3,7 +3,7 @@
 // All the worths of one week share a denominator, so only their numerators are kept. worth.stet
 // defines them.
 import big { Integer }
-import ./definitions/worth as defined
+import ./definitions/worth
 import ./fraction { Chance, Fraction }
 import ./ladder { Ladder }
 import ./money { Amount, Money }
@@ -41,31 +41,31 @@ pub type Plan {
   // For each buyer, the best of the other buyers' offers to keep open today, if there are any.
   rivals: List<Offer?> = [],
 }
-  claim every at, stage in @stages { is_right(@sale, defined.last_week(@sale) - at, stage) }
-  claim every key, worth in @known_worths { worth.value() == defined.best(@sale, key.0, key.1) }
+  claim every at, stage in @stages { is_right(@sale, worth.last_week(@sale) - at, stage) }
+  claim every key, known in @known_worths { known.value() == worth.best(@sale, key.0, key.1) }
   claim every buyer, rival in @rivals { is_rival(@sale, buyer, rival) }
 
 spec fn is_rival(sale: Sale, buyer: Int, rival: Offer?) -> Bool {
   kept = rival else return every offer in sale.offers { offer.buyer == buyer }
   sale.offers.has(kept) and kept.buyer != buyer and every offer in sale.offers {
-    offer.buyer == buyer or defined.waiting(sale, 0, offer) <= defined.waiting(sale, 0, kept)
+    offer.buyer == buyer or worth.waiting(sale, 0, offer) <= worth.waiting(sale, 0, kept)
   }
 }
 
 spec fn is_right(sale: Sale, week: Int, stage: Stage) -> Bool {
-  last = defined.last_week(sale)
+  last = worth.last_week(sale)
   0 <= week <= last
-    and stage.scale.value() == defined.scale(sale, week)
-    and stage.empty_handed.value() == defined.waiting(sale, week, none)
+    and stage.scale.value() == worth.scale(sale, week)
+    and stage.empty_handed.value() == worth.waiting(sale, week, none)
     and stage.restarts.size == sale.buyers.size
     and every at, restart in stage.restarts {
-      restart.value() == defined.restarting(sale, week, sale.buyers[at].lost_weeks)
+      restart.value() == worth.restarting(sale, week, sale.buyers[at].lost_weeks)
     }
     and if week < last {
       offers = sale.weeks[week].offers.branches
-      stage.next_average.value() == defined.facing(sale, week + 1, none, offers.size)
+      stage.next_average.value() == worth.facing(sale, week + 1, none, offers.size)
         and match stage.next_offers {
-          none => defined.hits(sale.weeks[week].return_chance) == 0
+          none => worth.hits(sale.weeks[week].return_chance) == 0
           some(worths) => are_new_worths(sale, week + 1, worths.rungs, offers.size)
         }
     } else {
@@ -76,15 +76,15 @@ spec fn is_right(sale: Sale, week: Int, stage: Stage) -> Bool {
 // Whether these can stand for a week's new offers, whichever offer returns to meet them.
 spec fn are_new_worths(sale: Sale, week: Int, worths: [Branch<Integer>], count: Int) -> Bool {
   every returned: Offer {
-    defined.facing(sale, week, returned, count)
-      == weighted(worths, worth => max(defined.best(sale, week, returned), worth.value()))
+    worth.facing(sale, week, returned, count)
+      == weighted(worths, fresh => max(worth.best(sale, week, returned), fresh.value()))
   }
 }
 
 pub fn Plan.new(take sale: Sale) -> Plan {
   // Every other claim about a plan is in terms of its own copy of the sale.
   claim result.sale == old sale
-  claim result.stages.size == defined.last_week(result.sale) + 1
+  claim result.stages.size == worth.last_week(result.sale) + 1
 
   var plan = Plan { stages: [last_stage(sale)], sale }
   for week in reverse 0..plan.sale.last_week() {
@@ -99,15 +99,15 @@ pub fn Plan.new(take sale: Sale) -> Plan {
 fn Plan.find_rivals(self) -> List<Offer?> {
   claim every buyer, rival in result { is_rival(@sale, buyer, rival) }
 
-  offers = richest_offers(@sale)
+  offers = highest_net_per_buyer(@sale)
   prove every offer in @sale.offers {
-    every richest in offers {
-      if is_a_raise(@sale, offer, richest) {
-        defined.waiting(@sale, 0, offer) <= defined.waiting(@sale, 0, richest)
+    every top in offers {
+      if is_a_raise(@sale, offer, top) {
+        worth.waiting(@sale, 0, offer) <= worth.waiting(@sale, 0, top)
       }
     }
   } by {
-    if is_a_raise(@sale, offer, richest) { more_is_better_to_have(@sale, 0, offer, richest) }
+    if is_a_raise(@sale, offer, top) { more_is_better_to_have(@sale, 0, offer, top) }
   }
 
   kept = @offer_to_keep(offers)
@@ -117,10 +117,10 @@ fn Plan.find_rivals(self) -> List<Offer?> {
 }
 
 // Each buyer's offer in hand that nets most. None of their others is better to keep open.
-fn richest_offers(sale: Sale) -> List<Offer> {
-  claim every richest in result { sale.offers.has(richest) }
+fn highest_net_per_buyer(sale: Sale) -> List<Offer> {
+  claim every top in result { sale.offers.has(top) }
   claim every offer in sale.offers {
-    any richest in result { is_a_raise(sale, offer, richest) }
+    any top in result { is_a_raise(sale, offer, top) }
   }
 
   var by_buyer = Map<Size, Offer>()
@@ -130,8 +130,8 @@ fn richest_offers(sale: Sale) -> List<Offer> {
       by_buyer.get(past.buyer) is some(found) and nets_no_more(sale, past, found)
     }
 
-    edit richest = by_buyer.get_or_insert(offer.buyer, offer)
-    if sale.after_commission(offer.price) > sale.after_commission(richest.price) { richest = offer }
+    edit top = by_buyer.get_or_insert(offer.buyer, offer)
+    if sale.after_commission(offer.price) > sale.after_commission(top.price) { top = offer }
   }
 
   by_buyer.values()
@@ -140,19 +140,19 @@ fn richest_offers(sale: Sale) -> List<Offer> {
 // The one of these offers to keep open, if the owner waits today.
 pub fn Plan.offer_to_keep(self, offers: [Offer]) -> Offer {
   require not offers.is_empty()
-  claim defined.is_best_to_keep(@sale, offers, result)
+  claim worth.is_best_to_keep(@sale, offers, result)
   claim offers.has(result) and every offer in offers {
-    defined.waiting(@sale, 0, offer) <= defined.waiting(@sale, 0, result)
+    worth.waiting(@sale, 0, offer) <= worth.waiting(@sale, 0, result)
   }
 
   var best: Size = 0, most = @waiting(0, offers[0])
   for at in 1..offers.size {
-    invariant best < at and most.value() == defined.waiting(@sale, 0, offers[best])
+    invariant best < at and most.value() == worth.waiting(@sale, 0, offers[best])
 
-    worth = @waiting(0, offers[at])
-    if worth.compare(most) > 0 {
+    waiting = @waiting(0, offers[at])
+    if waiting.compare(most) > 0 {
       best = at
-      most = worth
+      most = waiting
     }
   }
 
@@ -175,7 +175,7 @@ fn Plan.remember_worths(edit self, week: Size) {
 }
 
 pub fn Plan.accepts(self, week: Size, offer: Offer) -> Bool {
-  claim result == defined.is_worth_accepting(@sale, week, offer)
+  claim result == worth.is_worth_accepting(@sale, week, offer)
 
   if week == 0 and @rivals[offer.buyer] is some(rival) and not @beats_waiting(0, offer, rival) {
     return false
@@ -185,7 +185,7 @@ pub fn Plan.accepts(self, week: Size, offer: Offer) -> Bool {
 }
 
 fn Plan.beats_waiting(self, week: Size, offer: Offer, kept: Offer) -> Bool {
-  claim result == defined.beats_waiting(@sale, week, offer, kept)
+  claim result == worth.beats_waiting(@sale, week, offer, kept)
 
   if not @sale.is_in_time(week, offer) { return false }
   waiting = @waiting(week, kept).mul(@sale.collapse_total)
@@ -196,7 +196,7 @@ fn Plan.beats_waiting(self, week: Size, offer: Offer, kept: Offer) -> Bool {
 // target may net less than one that doesn't, so each side of the target is searched separately.
 pub fn Plan.threshold(self, week: Size, buyer: Size) -> Threshold? {
   require week <= @sale.last_week()
-  claim defined.is_threshold(@sale, week, buyer, result)
+  claim worth.is_threshold(@sale, week, buyer, result)
   claim if @sale.buyers.size == 1 and buyer == sales.usual { result is not none } by {
     some_price_is_worth_accepting(@sale, week)
   }
@@ -205,7 +205,7 @@ pub fn Plan.threshold(self, week: Size, buyer: Size) -> Threshold? {
   below = if target > 0 { @lowest_accepted(week, buyer, 0, target - 0.01) } else { none }
   if below is some(lowest) and @accepts(week, Offer { price: target, buyer }) {
     prove every price: Amount {
-      price < target or defined.is_worth_accepting(@sale, week, Offer { price, buyer })
+      price < target or worth.is_worth_accepting(@sale, week, Offer { price, buyer })
     } by {
       higher_offers_are_accepted_too(@sale, week, buyer, target, price)
     }
@@ -226,7 +226,7 @@ fn Plan.lowest_accepted(self, week: Size, buyer: Size, least: Amount, most: Amou
   claim if result is some(lowest) { least <= lowest <= most }
   claim every price: Amount {
     if least <= price <= most {
-      defined.is_worth_accepting(@sale, week, Offer { price, buyer })
+      worth.is_worth_accepting(@sale, week, Offer { price, buyer })
         == (result is some(lowest) and price >= lowest)
     }
   }
@@ -235,11 +235,11 @@ fn Plan.lowest_accepted(self, week: Size, buyer: Size, least: Amount, most: Amou
   while low < high {
     // The threshold is at most `high`.
     invariant least <= low <= high <= most
-    invariant defined.is_worth_accepting(@sale, week, Offer { price: high, buyer })
+    invariant worth.is_worth_accepting(@sale, week, Offer { price: high, buyer })
 
     // The price just below `low` isn't worth accepting, so no lower one is.
     invariant low == least
-      or not defined.is_worth_accepting(@sale, week, Offer { price: low - 0.01, buyer })
+      or not worth.is_worth_accepting(@sale, week, Offer { price: low - 0.01, buyer })
 
     middle = Money.units(low.units + (high.units - low.units) / 2)
     if @accepts(week, Offer { price: middle, buyer }) { high = middle } else { low = middle + 0.01 }
@@ -247,7 +247,7 @@ fn Plan.lowest_accepted(self, week: Size, buyer: Size, least: Amount, most: Amou
 
   prove every price: Amount {
     if least <= price <= most {
-      defined.is_worth_accepting(@sale, week, Offer { price, buyer }) == (price >= high)
+      worth.is_worth_accepting(@sale, week, Offer { price, buyer }) == (price >= high)
     }
   } by {
     higher_offers_are_accepted_too(@sale, week, buyer, high, price)
@@ -266,11 +266,10 @@ fn Plan.lowest_accepted(self, week: Size, buyer: Size, least: Amount, most: Amou
 fn Plan.acceptable_price(self, week: Size, buyer: Size, least: Amount, most: Amount) -> Amount? {
   proved require is_one_sided(@sale, least, most)
   claim if result is some(price) {
-    least <= price <= most and defined.is_worth_accepting(@sale, week, Offer { price, buyer })
+    least <= price <= most and worth.is_worth_accepting(@sale, week, Offer { price, buyer })
   } else {
     every price: Amount {
-      not (least <= price <= most
-        and defined.is_worth_accepting(@sale, week, Offer { price, buyer }))
+      not (least <= price <= most and worth.is_worth_accepting(@sale, week, Offer { price, buyer }))
     }
   }
 
@@ -279,7 +278,7 @@ fn Plan.acceptable_price(self, week: Size, buyer: Size, least: Amount, most: Amo
     if price == most {
       prove every lower: Amount {
         if least <= lower <= most {
-          not defined.is_worth_accepting(@sale, week, Offer { price: lower, buyer })
+          not worth.is_worth_accepting(@sale, week, Offer { price: lower, buyer })
         }
       } by {
         higher_offers_are_accepted_too(@sale, week, buyer, lower, price)
@@ -296,7 +295,7 @@ fn Plan.acceptable_price(self, week: Size, buyer: Size, least: Amount, most: Amo
 
 // A row for each week, from today to the last in which an offer can be accepted.
 pub fn Plan.thresholds(self) -> List<Thresholds> {
-  claim defined.are_thresholds(@sale, result)
+  claim worth.are_thresholds(@sale, result)
 
   List.filled_by(@sale.last_week() + 1, week => {
     List.filled_by(@sale.buyers.size, buyer => @threshold(week, buyer))
@@ -305,7 +304,7 @@ pub fn Plan.thresholds(self) -> List<Thresholds> {
 
 // Today's offers, starting with the one that's worth most to accept.
 pub fn Plan.ranked_offers(self) -> List<Offer> {
-  claim defined.is_ranking(@sale, result)
+  claim worth.is_ranking(@sale, result)
 
   var standings = @sale.offers.map(offer => @standing(0, offer))
   prove standings.map(entry => entry.offer) == @sale.offers
@@ -317,7 +316,7 @@ pub fn Plan.ranked_offers(self) -> List<Offer> {
 // Sorts offers that meet in this week, so that of any two it's the later that stays.
 pub fn Plan.weakest_first(self, week: Size, offers: [Offer]) -> List<Offer> {
   claim is_permutation(result, offers)
-  claim result.sorted((one, other) => defined.outranks(@sale, week, other, one))
+  claim result.sorted((one, other) => worth.outranks(@sale, week, other, one))
 
   // On the same terms, an offer that's better to accept is never worth less. So no worth is needed.
   var entries = offers.map(offer => Contender {
@@ -329,7 +328,7 @@ pub fn Plan.weakest_first(self, week: Size, offers: [Offer]) -> List<Offer> {
   entries.sort_with((one, other) => other.outranks(one))
   prove every one in entries {
     every other in entries {
-      one.outranks(other) == defined.outranks(@sale, week, one.standing.offer, other.standing.offer)
+      one.outranks(other) == worth.outranks(@sale, week, one.standing.offer, other.standing.offer)
     }
   } by {
     better_to_accept_stays(@sale, week, one.standing.offer, other.standing.offer)
@@ -349,16 +348,16 @@ fn Plan.standing(self, week: Size, offer: Offer) -> Standing {
 }
 
 pub fn Plan.worth_of_accepting(self, week: Size, offer: Offer) -> Fraction {
-  claim result.numerator.value() == defined.accepting(@sale, week, offer)
-  claim result.denominator.value() == defined.scale(@sale, week) * defined.collapse_total(@sale)
+  claim result.numerator.value() == worth.accepting(@sale, week, offer)
+  claim result.denominator.value() == worth.scale(@sale, week) * worth.collapse_total(@sale)
 
   denominator = @stage(week).scale.mul(@sale.collapse_total)
   Fraction { numerator: @accepting(week, offer), denominator }
 }
 
 pub fn Plan.worth_of_waiting(self, week: Size, refused: Offer) -> Fraction {
-  claim result.numerator.value() == defined.waiting(@sale, week, refused)
-  claim result.denominator.value() == defined.scale(@sale, week)
+  claim result.numerator.value() == worth.waiting(@sale, week, refused)
+  claim result.denominator.value() == worth.scale(@sale, week)
 
   Fraction { numerator: @waiting(week, refused), denominator: @stage(week).scale }
 }
@@ -370,7 +369,7 @@ fn Plan.stage(self, week: Size) -> read Stage {
 }
 
 fn Plan.accepting(self, week: Size, offer: Offer) -> Integer {
-  claim result.value() == defined.accepting(@sale, week, offer)
+  claim result.value() == worth.accepting(@sale, week, offer)
 
   stage = @stage(week)
   closed = stage.scale.mul_int(@sale.net_of_deal(week, offer).units)
@@ -378,7 +377,7 @@ fn Plan.accepting(self, week: Size, offer: Offer) -> Integer {
 }
 
 fn Plan.waiting(self, week: Size, refused: Offer) -> Integer {
-  claim result.value() == defined.waiting(@sale, week, refused)
+  claim result.value() == worth.waiting(@sale, week, refused)
 
   stage = @stage(week)
   next_offers = stage.next_offers else return stage.empty_handed
@@ -388,11 +387,11 @@ fn Plan.waiting(self, week: Size, refused: Offer) -> Integer {
 
 // The worth of having this offer on the table, and making the better choice about it.
 fn Plan.best(self, week: Size, offer: Offer?) -> Integer {
-  claim result.value() == defined.best(@sale, week, offer)
+  claim result.value() == worth.best(@sale, week, offer)
 
   rescale = @sale.collapse_total
   held = offer else return @stage(week).empty_handed.mul(rescale)
-  if @known_worths.get((week, held)) is some(worth) { return worth }
+  if @known_worths.get((week, held)) is some(known) { return known }
   waiting = @waiting(week, held).mul(rescale)
   if not @sale.is_in_time(week, held) { return waiting }
   accepting = @accepting(week, held)
@@ -401,7 +400,7 @@ fn Plan.best(self, week: Size, offer: Offer?) -> Integer {
 
 // After the last week's choice, all that's left is the fallback.
 fn last_stage(sale: Sale) -> Stage {
-  claim is_right(sale, defined.last_week(sale), result)
+  claim is_right(sale, worth.last_week(sale), result)
 
   fallback = Integer.from_int(sale.net_of_fallback().units)
   Stage {
@@ -421,22 +420,19 @@ fn Plan.earlier_stage(self, week: Size) -> Stage {
   next = @sale.week_after(week)
   var worths = List<Branch<Integer>>(), next_average = Integer.from_int(0)
   for at, offer in next.offers.branches {
-    invariant next_average.value() == defined.facing(@sale, week + 1, none, at)
+    invariant next_average.value() == worth.facing(@sale, week + 1, none, at)
     invariant are_new_worths(@sale, week + 1, worths, at)
 
     prove every returned: Offer {
-      defined.best(@sale, week + 1, defined.on_the_table(@sale, week + 1, returned, offer.outcome))
-        == max(
-          defined.best(@sale, week + 1, returned),
-          defined.best(@sale, week + 1, offer.outcome),
-        )
+      worth.best(@sale, week + 1, worth.on_the_table(@sale, week + 1, returned, offer.outcome))
+        == max(worth.best(@sale, week + 1, returned), worth.best(@sale, week + 1, offer.outcome))
     } by {
       greater_worth_stays(@sale, week + 1, returned, offer.outcome)
     }
 
-    worth = @best(week + 1, offer.outcome)
-    next_average = next_average.add(offer.weight.mul(worth))
-    worths.push(Branch { outcome: worth, weight: offer.weight })
+    best = @best(week + 1, offer.outcome)
+    next_average = next_average.add(offer.weight.mul(best))
+    worths.push(Branch { outcome: best, weight: offer.weight })
   }
 
   next_offers: Ladder? = if next.return_chance.numerator.is_zero() { none } else { Ladder(worths) }
@@ -444,7 +440,7 @@ fn Plan.earlier_stage(self, week: Size) -> Stage {
   var restarts = List<Integer>()
   for at, buyer in @sale.buyers {
     invariant restarts.size == at and every done, restart in restarts {
-      restart.value() == defined.restarting(@sale, week, @sale.buyers[done].lost_weeks)
+      restart.value() == worth.restarting(@sale, week, @sale.buyers[done].lost_weeks)
     }
 
     restarts.push(@restarting(week, buyer, empty_handed))
@@ -457,8 +453,8 @@ fn Plan.earlier_stage(self, week: Size) -> Stage {
 // This week's own stage isn't in the plan yet, so it needs the worth of waiting `empty_handed`.
 fn Plan.restarting(self, week: Size, buyer: Buyer, empty_handed: Integer) -> Integer {
   proved require week < @sale.last_week()
-  proved require empty_handed.value() == defined.waiting(@sale, week, none)
-  claim result.value() == defined.restarting(@sale, week, buyer.lost_weeks)
+  proved require empty_handed.value() == worth.waiting(@sale, week, none)
+  claim result.value() == worth.restarting(@sale, week, buyer.lost_weeks)
 
   back = @sale.last_lost_week(week, buyer)
   if back == week { empty_handed } else { growth(@sale, week, back).mul(@stage(back).empty_handed) }
@@ -466,11 +462,11 @@ fn Plan.restarting(self, week: Size, buyer: Buyer, empty_handed: Integer) -> Int
 
 // How many times larger one week's scale is than a later week's.
 fn growth(sale: Sale, earlier: Size, later: Size) -> Integer {
-  claim result.value() == defined.growth(sale, earlier, later)
+  claim result.value() == worth.growth(sale, earlier, later)
 
   var product = Integer.from_int(1)
   for week in reverse earlier..later {
-    invariant product.value() == defined.growth(sale, week, later)
+    invariant product.value() == worth.growth(sale, week, later)
 
     next = sale.week_after(week)
     gambles = next.return_chance.denominator.mul(next.offers.total).mul(sale.collapse_total)
@@ -482,7 +478,7 @@ fn growth(sale: Sale, earlier: Size, later: Size) -> Integer {
 
 // The average of two worths, times the chance's denominator.
 fn gamble(chance: Chance, if_so: Integer, if_not: Integer) -> Integer {
-  claim result.value() == defined.gamble(chance, if_so.value(), if_not.value())
+  claim result.value() == worth.gamble(chance, if_so.value(), if_not.value())
 
   if chance.numerator.is_zero() { return chance.denominator.mul(if_not) }
   chance.numerator.mul(if_so).add(chance.denominator.sub(chance.numerator).mul(if_not))

@@ -1,6 +1,6 @@
 // Decides which of two offers is better to accept, and which stays when they meet.
 import big { Integer }
-import ./definitions/worth as defined
+import ./definitions/worth
 import ./sale as sales { Offer, Sale }
 
 // What an offer is ranked by in one week. Each Integer is a numerator, over the same denominator
@@ -14,10 +14,10 @@ pub data Standing {
 }
 
 pub spec fn Standing.is_right(self, sale: Sale, week: Int) -> Bool {
-  @risk.value() == defined.hits(defined.terms(sale, @offer).collapse_chance)
-    and (@accepting is not none) == defined.is_in_time(sale, week, @offer)
-    and if @accepting is some(worth) {
-      worth.value() == defined.accepting(sale, week, @offer)
+  @risk.value() == worth.hits(worth.terms(sale, @offer).collapse_chance)
+    and (@accepting is not none) == worth.is_in_time(sale, week, @offer)
+    and if @accepting is some(accepting) {
+      accepting.value() == worth.accepting(sale, week, @offer)
     } else {
       true
     }
@@ -43,8 +43,7 @@ pub data Contender { worth: Integer?, standing: Standing }
 
 pub spec fn Contender.is_right(self, sale: Sale, week: Int) -> Bool {
   @standing.is_right(sale, week) and match @worth {
-    some(worth) =>
-      sale.buyers.size > 1 and worth.value() == defined.best(sale, week, @standing.offer)
+    some(best) => sale.buyers.size > 1 and best.value() == worth.best(sale, week, @standing.offer)
     none => sale.buyers.size == 1 and @standing.offer.buyer == sales.usual
   }
 }

@@ -24,16 +24,17 @@ pub spec fn average_of(endings: Odds<Ending>, measure: Measure) -> Int {
   weighted(endings.branches, ending => score(measure, ending.net.units, ending.is_sold))
 }
 
-// Whether these are the odds of this choice about today's offer, and then following the thresholds.
+// Whether these are the odds of today's choice, and then of following the thresholds. `chosen` is
+// the offer that's accepted today, or the one that's kept open.
 pub spec fn are_odds_of(
   endings: Odds<Ending>,
   sale: Sale,
   thresholds: [Thresholds],
-  offer: Offer,
+  chosen: Offer,
   today: Choice,
 ) -> Bool {
   endings.total.value() == denominator(sale, today) and every measure: Measure {
-    average_of(endings, measure) == Course { sale, thresholds, measure }.choosing(offer, today)
+    average_of(endings, measure) == Course { sale, thresholds, measure }.choosing(chosen, today)
   }
 }
 
@@ -47,10 +48,10 @@ pub spec fn denominator(sale: Sale, today: Choice) -> Int {
 // Each of its methods gives the measure's average, from some point in the sale on.
 pub spec data Course { sale: Sale, thresholds: [Thresholds], measure: Measure }
 
-pub spec fn Course.choosing(self, offer: Offer, today: Choice) -> Int {
+pub spec fn Course.choosing(self, chosen: Offer, today: Choice) -> Int {
   match today {
-    :accept => @accepting(0, offer)
-    :wait => @waiting(0, offer)
+    :accept => @accepting(0, chosen)
+    :wait => @waiting(0, chosen)
   }
 }
 

@@ -45,7 +45,7 @@ proof fn facing_is_no_worse_than_fallback(sale: Sale, week: Int, returned: Offer
     facing_is_no_worse_than_fallback(sale, week, returned, count - 1)
     offers = sale.weeks[week - 1].offers.branches
     offer = offers[count - 1]
-    highest = on_the_table(sale, week, returned, offer.outcome)
-    advice_is_no_worse_than_fallback(sale, week, highest)
+    stays = on_the_table(sale, week, returned, offer.outcome)
+    advice_is_no_worse_than_fallback(sale, week, stays)
   }
 }

@@ -1,5 +1,5 @@
-// Why Odds.after_challenge needn't go through every pair of a holder and a challenger. None of this
-// runs.
+// Proves that Odds.after_challenge needn't go through every pair of a holder and a challenger. None
+// of this runs.
 import ../odds { Branch, displaces, one_if, weight_of, weighted, winner }
 import ./chances_give_averages { weighs_last }
 

@@ -1,5 +1,5 @@
-// Why a price that nothing can beat, after commission, is always worth accepting if there's only
-// one buyer, so that every week then has a threshold. None of this runs.
+// Proves that a price that nothing can beat, after commission, is always worth accepting if there's
+// only one buyer, so that every week then has a threshold. None of this runs.
 //
 // Waiting can at best lead to accepting that price later. That's never worth more than accepting it
 // now, since costs only grow, and a later collapse leaves fewer weeks to find another buyer.
@@ -54,7 +54,7 @@ pub proof fn highest_is_unbeatable(sale: Sale, top: Offer) {
 }
 
 // Of all the prices that can be written, it's the last on one side of the target that nets most.
-pub spec fn richest_offer(sale: Sale) -> Offer {
+pub spec fn best_possible_offer(sale: Sale) -> Offer {
   below: Amount = if sale.target() > 0 { sale.target() - 0.01 } else { 0 }
   is_better = after_commission(sale, below) > after_commission(sale, money.max_amount)
   Offer { price: if is_better { below } else { money.max_amount }, buyer: sales.usual }
@@ -62,11 +62,11 @@ pub spec fn richest_offer(sale: Sale) -> Offer {
 
 pub proof fn some_price_is_worth_accepting(sale: Sale, week: Int) {
   require sale.buyers.size == 1, 0 <= week <= last_week(sale)
-  claim is_worth_accepting(sale, week, richest_offer(sale))
+  claim is_worth_accepting(sale, week, best_possible_offer(sale))
 
   lower_prices_net_no_more(sale, money.max_amount)
   if sale.target() > 0 { lower_prices_net_no_more(sale, sale.target() - 0.01) }
-  is_always_worth_accepting(sale, week, richest_offer(sale))
+  is_always_worth_accepting(sale, week, best_possible_offer(sale))
 }
 
 proof fn nothing_is_better(sale: Sale, week: Int, offer: Offer?, top: Offer) {
@@ -114,8 +114,8 @@ proof fn facing_is_no_better(sale: Sale, week: Int, returned: Offer?, top: Offer
   if count > 0 {
     facing_is_no_better(sale, week, returned, top, count - 1)
     offer = sale.weeks[week - 1].offers.branches[count - 1]
-    highest = on_the_table(sale, week, returned, offer.outcome)
-    nothing_is_better(sale, week, highest, top)
+    stays = on_the_table(sale, week, returned, offer.outcome)
+    nothing_is_better(sale, week, stays, top)
   }
 }
 
