@@ -174,7 +174,7 @@ Today's offers:
 - The advice is worth at least as much as accepting any one that's in time, or refusing them all.
 - Another offer in hand never makes the advice worth less. This is proved for an offer from a buyer
   who's already described, but not for one that needs a new `buyer:` line.
-- Their order changes neither their ranking nor which prices are worth accepting.
+- Their order changes neither their listing nor which prices are worth accepting.
 
 The odds:
 - Each final outcome has the chance that comes of making today's choice, and then following the

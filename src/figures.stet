@@ -43,7 +43,7 @@ pub data Outlook {
 }
 
 pub fn Figures.new(plan: Plan) -> Figures {
-  claim worth.is_ranking(plan.sale, result.offers)
+  claim worth.is_listed_best_first(plan.sale, result.offers)
   claim result.averages.size == result.offers.size and every at, average in result.averages {
     is_average_if_accepted(average, plan.sale, result.offers[at])
   }
@@ -91,7 +91,7 @@ pub fn Figures.new(plan: Plan) -> Figures {
   }
 
   sale = plan.sale
-  offers = plan.ranked_offers()
+  offers = plan.listed_offers()
   proof first_is_in_time(sale, offers)  // So accepting it is always a choice.
   offer = offers[0]
   kept = plan.offer_to_keep(offers)

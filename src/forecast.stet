@@ -98,7 +98,7 @@ fn ranks_of(plan: Plan, week: Size, offers: [Offer]) -> Map<Position, Size> {
   claim result.has(:on_market(none)) and every offer in offers { result.has(:on_market(offer)) }
   claim are_ranks(plan.sale, week, result)
 
-  order = plan.weakest_first(week, offers)
+  order = plan.lowest_rank_first(week, offers)
   var ranks = Map<Position, Size>()
   ranks[:on_market(none)] = 0
   for at, offer in order {

@@ -186,14 +186,14 @@ fn SmallSale.weigh(self, week: Int, offer: Bid) -> Weighed {
 }
 
 // Today's offers go by what accepting is worth, so the first part of each rank is left out.
-fn SmallSale.ranked_offers(self) -> List<Bid> {
+fn SmallSale.listed_offers(self) -> List<Bid> {
   ranks = @offers().map(offer => (@weigh(0, offer).rank, offer))
   ranks.sorted_by(ranked => ranked.0[1..]).reversed().map(ranked => ranked.1)
 }
 
 // Of those that make waiting worth most, the one that's listed first.
 fn SmallSale.kept(self) -> Bid {
-  @ranked_offers().sorted_by(offer => -worth(@wait(0, offer)))[0]
+  @listed_offers().sorted_by(offer => -worth(@wait(0, offer)))[0]
 }
 
 // Today, the offer replaces its own buyer's, and any of the others could be kept open instead.
@@ -271,8 +271,8 @@ test "today's offers are listed as in the model, and the same one is kept open" 
   for price in 0..=40 {
     sale.offer.price = price
     plan = plan_for(sale.description())
-    offers = plan.ranked_offers()
-    expect offers.map(offer => as_bid(offer)) == sale.ranked_offers()
+    offers = plan.listed_offers()
+    expect offers.map(offer => as_bid(offer)) == sale.listed_offers()
     expect as_bid(plan.offer_to_keep(offers)) == sale.kept()
   }
 }
@@ -281,8 +281,8 @@ fn as_bid(offer: Offer) -> Bid { Bid { price: offer.price.units, buyer: offer.bu
 
 test "the endings are the model's" (sale: SmallSale, today: forecast.Choice) {
   plan = plan_for(sale.description())
-  endings = forecast.endings(plan, plan.thresholds(), plan.ranked_offers()[0], today)
-  offer = sale.ranked_offers()[0]
+  endings = forecast.endings(plan, plan.thresholds(), plan.listed_offers()[0], today)
+  offer = sale.listed_offers()[0]
   futures = if today is :accept { sale.accept(0, offer) } else { sale.wait(0, offer) }
   var expected = Map<(Int, Bool), Int>()
   for future in futures {
@@ -362,7 +362,7 @@ fn SmallSale.threshold_table(self, thresholds: [Thresholds]) -> Text {
 
 // The lines of the report, without their padding. The thresholds have a test of their own, above.
 fn SmallSale.report(self, thresholds: [Thresholds]) -> List<Text> {
-  offers = @ranked_offers()
+  offers = @listed_offers()
   offer = offers[0]
   accepted = @accept(0, offer)
   kept = @kept()

@@ -303,8 +303,8 @@ pub fn Plan.thresholds(self) -> List<Thresholds> {
 }
 
 // Today's offers, starting with the one that's worth most to accept.
-pub fn Plan.ranked_offers(self) -> List<Offer> {
-  claim worth.is_ranking(@sale, result)
+pub fn Plan.listed_offers(self) -> List<Offer> {
+  claim worth.is_listed_best_first(@sale, result)
 
   var standings = @sale.offers.map(offer => @standing(0, offer))
   prove standings.map(entry => entry.offer) == @sale.offers
@@ -314,7 +314,7 @@ pub fn Plan.ranked_offers(self) -> List<Offer> {
 }
 
 // Sorts offers that meet in this week, so that of any two it's the later that stays.
-pub fn Plan.weakest_first(self, week: Size, offers: [Offer]) -> List<Offer> {
+pub fn Plan.lowest_rank_first(self, week: Size, offers: [Offer]) -> List<Offer> {
   claim is_permutation(result, offers)
   claim result.sorted((one, other) => worth.outranks(@sale, week, other, one))
 

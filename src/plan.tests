@@ -105,7 +105,7 @@ test "a slow buyer has to make up for the costs, even if nobody else would pay a
 
 // The offer that stays, when one may have returned and a new one may have come.
 fn Plan.on_the_table(self, week: Size, returned: Offer?, fresh: Offer?) -> Offer? {
-  @weakest_first(week, [returned, fresh].filter_map(offer => offer)).last()
+  @lowest_rank_first(week, [returned, fresh].filter_map(offer => offer)).last()
 }
 
 test "of one buyer's offers, the higher is the one on the table" {

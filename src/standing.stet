@@ -3,8 +3,8 @@ import big { Integer }
 import ./definitions/worth
 import ./sale as sales { Offer, Sale }
 
-// What an offer is ranked by in one week. Each Integer is a numerator, over the same denominator
-// for all of that week's offers.
+// What makes an offer better to accept in one week. Each Integer is a numerator, over the same
+// denominator for all of that week's offers.
 pub data Standing {
   offer: Offer,
   // The worth of accepting it, or none if it's too late.

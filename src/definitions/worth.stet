@@ -3,6 +3,10 @@
 // A worth is the average of the net proceeds in cents, if every later choice is the best one. Each
 // is given as a numerator. Waiting is over `scale(sale, week)`. Accepting has one more gamble in
 // it, so it's over that times `collapse_total(sale)`, and so is `best`.
+//
+// Offers have two orders. Today's are *listed* by what accepting is worth (`is_better_to_accept`).
+// Those that meet in a later week are *ranked* by the better of accepting and waiting (`outranks`),
+// and the higher rank stays.
 import ../commission
 import ../fraction { Chance }
 import ../money { Amount }
@@ -115,11 +119,19 @@ pub spec fn on_the_table(sale: Sale, week: Int, returned: Offer?, fresh: Offer?)
   if fresh is some(later) and outranks(sale, week, later, earlier) { fresh } else { returned }
 }
 
+// Whether `one` stays when it meets `other`.
+pub spec fn outranks(sale: Sale, week: Int, one: Offer, other: Offer) -> Bool {
+  decreases (weeks_left(sale, week), 4)
+
+  more_worth = best(sale, week, one) - best(sale, week, other)
+  if more_worth != 0 { more_worth > 0 } else { is_better_to_accept(sale, week, one, other) }
+}
+
 // Whether these are today's offers, with none after one that's worse to accept.
-pub spec fn is_ranking(sale: Sale, ranked: [Offer]) -> Bool {
-  is_permutation(ranked, sale.offers) and every later in 0..ranked.size {
+pub spec fn is_listed_best_first(sale: Sale, listed: [Offer]) -> Bool {
+  is_permutation(listed, sale.offers) and every later in 0..listed.size {
     every earlier in 0..later {
-      not is_better_to_accept(sale, 0, ranked[later], ranked[earlier])
+      not is_better_to_accept(sale, 0, listed[later], listed[earlier])
     }
   }
 }
@@ -132,14 +144,6 @@ pub spec fn is_best_to_keep(sale: Sale, offers: [Offer], kept: Offer) -> Bool {
       if other < at { lead > 0 } else { lead >= 0 }
     }
   }
-}
-
-// Whether `one` stays when it meets `other`.
-pub spec fn outranks(sale: Sale, week: Int, one: Offer, other: Offer) -> Bool {
-  decreases (weeks_left(sale, week), 4)
-
-  more_worth = best(sale, week, one) - best(sale, week, other)
-  if more_worth != 0 { more_worth > 0 } else { is_better_to_accept(sale, week, one, other) }
 }
 
 // An offer that's too late comes last, and only two that are the same can tie.

@@ -1,6 +1,8 @@
 // Proves that an offer that's too late to close is as good as none, and is never today's offer or
 // the one to keep open. None of this runs.
-import ../definitions/worth { best, facing, is_best_to_keep, is_in_time, is_ranking, last_week }
+import ../definitions/worth {
+  best, facing, is_best_to_keep, is_in_time, is_listed_best_first, last_week,
+}
 import ../sale as sales { Offer, Sale }
 import ./higher_net_is_better { greater_worth_stays, more_is_better_to_have }
 
@@ -29,19 +31,19 @@ proof fn late_returns_add_nothing(sale: Sale, week: Int, late: Offer, count: Int
 }
 
 // Today's offer can always be accepted, since one of those in hand can.
-pub proof fn first_is_in_time(sale: Sale, ranked: [Offer]) {
-  require is_ranking(sale, ranked)
-  claim ranked.size > 0 and is_in_time(sale, 0, ranked[0])
+pub proof fn first_is_in_time(sale: Sale, listed: [Offer]) {
+  require is_listed_best_first(sale, listed)
+  claim listed.size > 0 and is_in_time(sale, 0, listed[0])
 }
 
 // The owner is never told to keep open an offer that's already too late.
-pub proof fn kept_is_in_time(sale: Sale, ranked: [Offer], kept: Offer) {
-  require is_ranking(sale, ranked), is_best_to_keep(sale, ranked, kept)
+pub proof fn kept_is_in_time(sale: Sale, listed: [Offer], kept: Offer) {
+  require is_listed_best_first(sale, listed), is_best_to_keep(sale, listed, kept)
   claim is_in_time(sale, 0, kept)
 
-  first_is_in_time(sale, ranked)
+  first_is_in_time(sale, listed)
   if not is_in_time(sale, 0, kept) {
     late_offers_add_nothing(sale, 0, kept)
-    more_is_better_to_have(sale, 0, none, ranked[0])
+    more_is_better_to_have(sale, 0, none, listed[0])
   }
 }

@@ -1,48 +1,50 @@
 // Proves that another offer in hand never makes the advice worth less, and that the order of the
 // `offer:` lines changes no choice. None of this runs.
 import ../definitions/worth {
-  accepting, best, collapse_total, facing, growth, is_better_to_accept, is_ranking,
+  accepting, best, collapse_total, facing, growth, is_better_to_accept, is_listed_best_first,
   is_worth_accepting, last_lost_week, last_week, on_the_table, outranks, scale, terms, waiting,
 }
 import ../sale as sales { Offer, Sale }
 import ./advice_is_best { are_weighed, no_choice_beats_the_advice, worth_of_advice }
 
-// Each sale comes with its ranked offers, and the one that's kept open.
+// Each sale comes with its listed offers, and the one that's kept open.
 pub proof fn another_offer_never_hurts(
   fewer: Sale,
-  ranked: [Offer],
+  listed: [Offer],
   kept: Offer,
   more: Sale,
-  reranked: [Offer],
+  relisted: [Offer],
   now_kept: Offer,
 ) {
   require differ_only_in_offers(fewer, more)
-  require are_weighed(fewer, ranked, kept), are_weighed(more, reranked, now_kept)
+  require are_weighed(fewer, listed, kept), are_weighed(more, relisted, now_kept)
   require every offer in fewer.offers { more.offers.has(offer) }
-  claim worth_of_advice(more, reranked[0], now_kept) >= worth_of_advice(fewer, ranked[0], kept)
+  claim worth_of_advice(more, relisted[0], now_kept) >= worth_of_advice(fewer, listed[0], kept)
   claim scale(more, 0) == scale(fewer, 0)
 
-  no_choice_beats_the_advice(more, reranked, now_kept, ranked[0])
-  no_choice_beats_the_advice(more, reranked, now_kept, kept)
-  same_accepting(fewer, more, 0, ranked[0])
+  no_choice_beats_the_advice(more, relisted, now_kept, listed[0])
+  no_choice_beats_the_advice(more, relisted, now_kept, kept)
+  same_accepting(fewer, more, 0, listed[0])
   same_waiting(fewer, more, 0, kept)
   same_growth(fewer, more, 0, last_week(fewer))
 }
 
-pub proof fn order_changes_no_ranking(one: Sale, ranked: [Offer], other: Sale, reranked: [Offer]) {
-  require differ_only_in_offers(one, other), is_ranking(one, ranked), is_ranking(other, reranked)
+pub proof fn any_order_is_listed_alike(one: Sale, listed: [Offer], other: Sale, relisted: [Offer]) {
+  require differ_only_in_offers(one, other),
+    is_listed_best_first(one, listed),
+    is_listed_best_first(other, relisted)
   require is_permutation(one.offers, other.offers)
-  claim ranked == reranked
+  claim listed == relisted
 
-  prove every at in 1..reranked.size {
-    is_better_to_accept(one, 0, reranked[at - 1], reranked[at]) or reranked[at - 1] == reranked[at]
+  prove every at in 1..relisted.size {
+    is_better_to_accept(one, 0, relisted[at - 1], relisted[at]) or relisted[at - 1] == relisted[at]
   } by {
-    same_rank(one, other, 0, reranked[at], reranked[at - 1])
+    same_rank(one, other, 0, relisted[at], relisted[at - 1])
   }
 
   permutation_sorted(
-    ranked,
-    reranked,
+    listed,
+    relisted,
     (first, second) => is_better_to_accept(one, 0, first, second),
   )
 }
