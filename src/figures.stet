@@ -10,6 +10,7 @@ import ./proofs/advice_is_best { advice_follows_thresholds, no_offer_beats_a_col
 import ./proofs/late_offers_add_nothing { first_is_in_time, kept_is_in_time }
 import ./proofs/odds_average_the_worth { endings_average_the_worth }
 import ./sale as sales { Offer, Sale, Thresholds }
+import ./threshold_search { find_thresholds }
 
 pub data Figures {
   // The offers in hand. The first is worth most to accept, and is the one called today's offer.
@@ -98,7 +99,7 @@ pub fn Figures.new(plan: Plan) -> Figures {
   proof kept_is_in_time(sale, offers, kept)
   proof no_offer_beats_a_column(sale, offers, kept)
   proof advice_follows_thresholds(sale, offers, kept)
-  thresholds = plan.thresholds()
+  thresholds = find_thresholds(plan)
 
   // Without this step, the claim about any offer in hand takes a long search.
   prove every other in sale.offers {
@@ -118,7 +119,7 @@ pub fn Figures.new(plan: Plan) -> Figures {
     averages: offers.map(other => average_if_accepted(plan, other)),
     offers,
     kept,
-    advice: if plan.accepts(0, offer) { :accept } else { :wait },
+    advice: if plan.beats_waiting(0, offer, kept) { :accept } else { :wait },
     thresholds,
     benchmark,
     commission: sale.commission_on(offer.price),

@@ -1,8 +1,9 @@
 import ./helpers { plan_for, two_weeks, usual }
+import ./threshold_search { find_thresholds }
 
 fn listed(description: Str, today: Choice) -> Text {
   plan = plan_for(description)
-  all = endings(plan, plan.thresholds(), plan.sale.offers[0], today)
+  all = endings(plan, find_thresholds(plan), plan.sale.offers[0], today)
   all.branches
     .sorted_by(branch => branch.outcome.net)
     .map(branch => {
@@ -72,7 +73,7 @@ test "over a year, the endings average exactly what the plan says that the choic
     (Choice.accept, plan.worth_of_accepting(0, usual(300_000))),
     (Choice.wait, plan.worth_of_waiting(0, usual(300_000))),
   )
-  all = endings(plan, plan.thresholds(), plan.sale.offers[0], today)
+  all = endings(plan, find_thresholds(plan), plan.sale.offers[0], today)
   expect all.average(ending => ending.net.units).exact() == worth.exact()
   expect all.chance_that(_ => true).exact() == "1"
 }

@@ -5,6 +5,7 @@ import ./helpers { plan_for }
 import ./money { Money }
 import ./report
 import ./sale as sales { Offer, Thresholds }
+import ./threshold_search { find_thresholds }
 
 type Sixths = Int where 0 <= it <= 6
 type FewSixths = Int where 0 <= it <= 3
@@ -216,7 +217,7 @@ fn exact(parts: Int) -> Text {
 test "the worths and the thresholds are the model's" (drawn: SmallSale) {
   sale = each(drawn, drawn.contested())
   plan = plan_for(sale.description())
-  thresholds = plan.thresholds()
+  thresholds = find_thresholds(plan)
   expect thresholds.size == sale.open_weeks + 1
   for week, row in thresholds {
     expect row.size == sale.buyers().size
@@ -249,7 +250,7 @@ test "a threshold admits just the model's prices, on both sides of a target" (
 ) {
   commission = SmallCommission { rate: 1, second: (4, target) }
   sale = SmallSale { ..each(drawn, drawn.contested()), commission }
-  for week, row in plan_for(sale.description()).thresholds() {
+  for week, row in find_thresholds(plan_for(sale.description())) {
     for buyer, threshold in row {
       var edges: List<Int> = [target]
       if threshold?.lowest is some(lowest) and lowest > 0 { edges.push(lowest.units) }
@@ -281,7 +282,7 @@ fn as_bid(offer: Offer) -> Bid { Bid { price: offer.price.units, buyer: offer.bu
 
 test "the endings are the model's" (sale: SmallSale, today: forecast.Choice) {
   plan = plan_for(sale.description())
-  endings = forecast.endings(plan, plan.thresholds(), plan.listed_offers()[0], today)
+  endings = forecast.endings(plan, find_thresholds(plan), plan.listed_offers()[0], today)
   offer = sale.listed_offers()[0]
   futures = if today is :accept { sale.accept(0, offer) } else { sale.wait(0, offer) }
   var expected = Map<(Int, Bool), Int>()
@@ -421,7 +422,7 @@ fn unpadded(text: Str) -> List<Text> {
 test "every figure in the report is the model's" (drawn: SmallSale) {
   sale = each(drawn, drawn.contested())
   plan = plan_for(sale.description())
-  expect unpadded(report.write(plan, is_exact: true)) == sale.report(plan.thresholds())
+  expect unpadded(report.write(plan, is_exact: true)) == sale.report(find_thresholds(plan))
 }
 
 test "the order of the offer lines changes nothing" (drawn: SmallSale, extra: SmallOffer) {

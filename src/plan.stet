@@ -6,17 +6,14 @@ import big { Integer }
 import ./definitions/worth
 import ./fraction { Chance, Fraction }
 import ./ladder { Ladder }
-import ./money { Amount, Money }
+import ./money { Amount }
 import ./odds { Branch, weighted }
 import ./proofs/higher_net_is_better {
   greater_worth_stays, is_a_raise, more_is_better_to_have, nets_no_more,
 }
-import ./proofs/higher_price_is_accepted { higher_offers_are_accepted_too, is_one_sided }
-import ./proofs/top_price_is_accepted { some_price_is_worth_accepting }
 import ./proofs/which_offer_stays { better_to_accept_stays }
-import ./sale as sales { Buyer, Offer, Sale, Thresholds }
+import ./sale as sales { Buyer, Offer, Sale }
 import ./standing { Contender, Standing }
-import ./threshold { Gap, Threshold }
 
 // What's worked out once for each week.
 type Stage {
@@ -38,14 +35,11 @@ pub type Plan {
   stages: List<Stage>,
   // Some offers' worths, by week. This is only for speed.
   known_worths: Map<(Size, Offer), Integer> = Map(),
-  // For each buyer, the best of the other buyers' offers to keep open today, if there are any.
-  rivals: List<Offer?> = [],
 }
   claim every at, stage in @stages { is_right(@sale, worth.last_week(@sale) - at, stage) }
   claim every key, known in @known_worths { known.value() == worth.best(@sale, key.0, key.1) }
-  claim every buyer, rival in @rivals { is_rival(@sale, buyer, rival) }
 
-spec fn is_rival(sale: Sale, buyer: Int, rival: Offer?) -> Bool {
+pub spec fn is_rival(sale: Sale, buyer: Int, rival: Offer?) -> Bool {
   kept = rival else return every offer in sale.offers { offer.buyer == buyer }
   sale.offers.has(kept) and kept.buyer != buyer and every offer in sale.offers {
     offer.buyer == buyer or worth.waiting(sale, 0, offer) <= worth.waiting(sale, 0, kept)
@@ -92,11 +86,10 @@ pub fn Plan.new(take sale: Sale) -> Plan {
     plan.stages.push(plan.earlier_stage(week))
   }
 
-  plan.rivals = plan.find_rivals()
   plan
 }
 
-fn Plan.find_rivals(self) -> List<Offer?> {
+pub fn Plan.find_rivals(self) -> List<Offer?> {
   claim every buyer, rival in result { is_rival(@sale, buyer, rival) }
 
   offers = highest_net_per_buyer(@sale)
@@ -174,132 +167,12 @@ fn Plan.remember_worths(edit self, week: Size) {
   for offer in offers { @known_worths[(week, offer)] = @best(week, offer) }
 }
 
-pub fn Plan.accepts(self, week: Size, offer: Offer) -> Bool {
-  claim result == worth.is_worth_accepting(@sale, week, offer)
-
-  if week == 0 and @rivals[offer.buyer] is some(rival) and not @beats_waiting(0, offer, rival) {
-    return false
-  }
-
-  @beats_waiting(week, offer, offer)
-}
-
-fn Plan.beats_waiting(self, week: Size, offer: Offer, kept: Offer) -> Bool {
+pub fn Plan.beats_waiting(self, week: Size, offer: Offer, kept: Offer) -> Bool {
   claim result == worth.beats_waiting(@sale, week, offer, kept)
 
   if not @sale.is_in_time(week, offer) { return false }
   waiting = @waiting(week, kept).mul(@sale.collapse_total)
   @accepting(week, offer).compare(waiting) >= 0
-}
-
-// The prices that are accepted from this buyer in this week. A price that reaches the commission's
-// target may net less than one that doesn't, so each side of the target is searched separately.
-pub fn Plan.threshold(self, week: Size, buyer: Size) -> Threshold? {
-  require week <= @sale.last_week()
-  claim worth.is_threshold(@sale, week, buyer, result)
-  claim if @sale.buyers.size == 1 and buyer == sales.usual { result is not none } by {
-    some_price_is_worth_accepting(@sale, week)
-  }
-
-  target = @sale.target()
-  below = if target > 0 { @lowest_accepted(week, buyer, 0, target - 0.01) } else { none }
-  if below is some(lowest) and @accepts(week, Offer { price: target, buyer }) {
-    prove every price: Amount {
-      price < target or worth.is_worth_accepting(@sale, week, Offer { price, buyer })
-    } by {
-      higher_offers_are_accepted_too(@sale, week, buyer, target, price)
-    }
-
-    return Threshold { lowest }
-  }
-
-  above = @lowest_accepted(week, buyer, target, money.max_amount)
-  lowest = below else return Threshold { lowest: try above }
-  last = if above is some(price) { price - 0.01 } else { money.max_amount }
-  Threshold { lowest, gap: Gap { first: target, last } }
-}
-
-// The lowest price that's accepted, in a range that all pays one rate of commission. It has to be
-// searched for, since an offer that may return changes what waiting is worth.
-fn Plan.lowest_accepted(self, week: Size, buyer: Size, least: Amount, most: Amount) -> Amount? {
-  proved require is_one_sided(@sale, least, most)
-  claim if result is some(lowest) { least <= lowest <= most }
-  claim every price: Amount {
-    if least <= price <= most {
-      worth.is_worth_accepting(@sale, week, Offer { price, buyer })
-        == (result is some(lowest) and price >= lowest)
-    }
-  }
-
-  var low = least, high = try @acceptable_price(week, buyer, least, most)
-  while low < high {
-    // The threshold is at most `high`.
-    invariant least <= low <= high <= most
-    invariant worth.is_worth_accepting(@sale, week, Offer { price: high, buyer })
-
-    // The price just below `low` isn't worth accepting, so no lower one is.
-    invariant low == least
-      or not worth.is_worth_accepting(@sale, week, Offer { price: low - 0.01, buyer })
-
-    middle = Money.units(low.units + (high.units - low.units) / 2)
-    if @accepts(week, Offer { price: middle, buyer }) { high = middle } else { low = middle + 0.01 }
-  }
-
-  prove every price: Amount {
-    if least <= price <= most {
-      worth.is_worth_accepting(@sale, week, Offer { price, buyer }) == (price >= high)
-    }
-  } by {
-    higher_offers_are_accepted_too(@sale, week, buyer, high, price)
-
-    // If a lower price were worth accepting, the one just below `low` would be too.
-    if low > least {
-      higher_offers_are_accepted_too(@sale, week, buyer, price, low - 0.01)
-    }
-  }
-
-  high
-}
-
-// Some price in the range that's accepted, if any is. A slow or risky buyer may have to beat every
-// other price, and by any amount.
-fn Plan.acceptable_price(self, week: Size, buyer: Size, least: Amount, most: Amount) -> Amount? {
-  proved require is_one_sided(@sale, least, most)
-  claim if result is some(price) {
-    least <= price <= most and worth.is_worth_accepting(@sale, week, Offer { price, buyer })
-  } else {
-    every price: Amount {
-      not (least <= price <= most and worth.is_worth_accepting(@sale, week, Offer { price, buyer }))
-    }
-  }
-
-  var price = max(@sale.top_price(), 0.01).clamp(least, most)
-  while not @accepts(week, Offer { price, buyer }) {
-    if price == most {
-      prove every lower: Amount {
-        if least <= lower <= most {
-          not worth.is_worth_accepting(@sale, week, Offer { price: lower, buyer })
-        }
-      } by {
-        higher_offers_are_accepted_too(@sale, week, buyer, lower, price)
-      }
-
-      return none
-    }
-
-    price = min(price.checked_add(price) else most, most)
-  }
-
-  price
-}
-
-// A row for each week, from today to the last in which an offer can be accepted.
-pub fn Plan.thresholds(self) -> List<Thresholds> {
-  claim worth.are_thresholds(@sale, result)
-
-  List.filled_by(@sale.last_week() + 1, week => {
-    List.filled_by(@sale.buyers.size, buyer => @threshold(week, buyer))
-  })
 }
 
 // Today's offers, starting with the one that's worth most to accept.
