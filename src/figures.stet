@@ -11,6 +11,7 @@ import ./proofs/late_offers_add_nothing { first_is_in_time, kept_is_in_time }
 import ./proofs/odds_average_the_worth { endings_average_the_worth }
 import ./sale as sales { Offer, Sale, Thresholds }
 import ./threshold_search { find_thresholds }
+import ./todays_offers { listed_offers, offer_to_keep }
 
 pub data Figures {
   // The offers in hand. The first is worth most to accept, and is the one called today's offer.
@@ -92,10 +93,10 @@ pub fn Figures.new(plan: Plan) -> Figures {
   }
 
   sale = plan.sale
-  offers = plan.listed_offers()
+  offers = listed_offers(plan)
   proof first_is_in_time(sale, offers)  // So accepting it is always a choice.
   offer = offers[0]
-  kept = plan.offer_to_keep(offers)
+  kept = offer_to_keep(plan, offers)
   proof kept_is_in_time(sale, offers, kept)
   proof no_offer_beats_a_column(sale, offers, kept)
   proof advice_follows_thresholds(sale, offers, kept)

@@ -6,6 +6,7 @@ import ./money { Money }
 import ./report
 import ./sale as sales { Offer, Thresholds }
 import ./threshold_search { find_thresholds }
+import ./todays_offers { listed_offers, offer_to_keep }
 
 type Sixths = Int where 0 <= it <= 6
 type FewSixths = Int where 0 <= it <= 3
@@ -272,9 +273,9 @@ test "today's offers are listed as in the model, and the same one is kept open" 
   for price in 0..=40 {
     sale.offer.price = price
     plan = plan_for(sale.description())
-    offers = plan.listed_offers()
+    offers = listed_offers(plan)
     expect offers.map(offer => as_bid(offer)) == sale.listed_offers()
-    expect as_bid(plan.offer_to_keep(offers)) == sale.kept()
+    expect as_bid(offer_to_keep(plan, offers)) == sale.kept()
   }
 }
 
@@ -282,7 +283,7 @@ fn as_bid(offer: Offer) -> Bid { Bid { price: offer.price.units, buyer: offer.bu
 
 test "the endings are the model's" (sale: SmallSale, today: forecast.Choice) {
   plan = plan_for(sale.description())
-  endings = forecast.endings(plan, find_thresholds(plan), plan.listed_offers()[0], today)
+  endings = forecast.endings(plan, find_thresholds(plan), listed_offers(plan)[0], today)
   offer = sale.listed_offers()[0]
   futures = if today is :accept { sale.accept(0, offer) } else { sale.wait(0, offer) }
   var expected = Map<(Int, Bool), Int>()

@@ -8,9 +8,7 @@ import ./fraction { Chance, Fraction }
 import ./ladder { Ladder }
 import ./money { Amount }
 import ./odds { Branch, weighted }
-import ./proofs/higher_net_is_better {
-  greater_worth_stays, is_a_raise, more_is_better_to_have, nets_no_more,
-}
+import ./proofs/higher_net_is_better { greater_worth_stays }
 import ./proofs/which_offer_stays { better_to_accept_stays }
 import ./sale as sales { Buyer, Offer, Sale }
 import ./standing { Contender, Standing }
@@ -38,13 +36,6 @@ pub type Plan {
 }
   claim every at, stage in @stages { is_right(@sale, worth.last_week(@sale) - at, stage) }
   claim every key, known in @known_worths { known.value() == worth.best(@sale, key.0, key.1) }
-
-pub spec fn is_rival(sale: Sale, buyer: Int, rival: Offer?) -> Bool {
-  kept = rival else return every offer in sale.offers { offer.buyer == buyer }
-  sale.offers.has(kept) and kept.buyer != buyer and every offer in sale.offers {
-    offer.buyer == buyer or worth.waiting(sale, 0, offer) <= worth.waiting(sale, 0, kept)
-  }
-}
 
 spec fn is_right(sale: Sale, week: Int, stage: Stage) -> Bool {
   last = worth.last_week(sale)
@@ -89,69 +80,6 @@ pub fn Plan.new(take sale: Sale) -> Plan {
   plan
 }
 
-pub fn Plan.find_rivals(self) -> List<Offer?> {
-  claim every buyer, rival in result { is_rival(@sale, buyer, rival) }
-
-  offers = highest_net_per_buyer(@sale)
-  prove every offer in @sale.offers {
-    every top in offers {
-      if is_a_raise(@sale, offer, top) {
-        worth.waiting(@sale, 0, offer) <= worth.waiting(@sale, 0, top)
-      }
-    }
-  } by {
-    if is_a_raise(@sale, offer, top) { more_is_better_to_have(@sale, 0, offer, top) }
-  }
-
-  kept = @offer_to_keep(offers)
-  others = offers.filter(offer => offer.buyer != kept.buyer)
-  runner_up: Offer? = if others.is_empty() { none } else { @offer_to_keep(others) }
-  List.filled_by(@sale.buyers.size, buyer => if buyer == kept.buyer { runner_up } else { kept })
-}
-
-// Each buyer's offer in hand that nets most. None of their others is better to keep open.
-fn highest_net_per_buyer(sale: Sale) -> List<Offer> {
-  claim every top in result { sale.offers.has(top) }
-  claim every offer in sale.offers {
-    any top in result { is_a_raise(sale, offer, top) }
-  }
-
-  var by_buyer = Map<Size, Offer>()
-  for at, offer in sale.offers {
-    invariant every buyer, found in by_buyer { found.buyer == buyer and sale.offers.has(found) }
-    invariant every past in sale.offers[..at] {
-      by_buyer.get(past.buyer) is some(found) and nets_no_more(sale, past, found)
-    }
-
-    edit top = by_buyer.get_or_insert(offer.buyer, offer)
-    if sale.after_commission(offer.price) > sale.after_commission(top.price) { top = offer }
-  }
-
-  by_buyer.values()
-}
-
-// The one of these offers to keep open, if the owner waits today.
-pub fn Plan.offer_to_keep(self, offers: [Offer]) -> Offer {
-  require not offers.is_empty()
-  claim worth.is_best_to_keep(@sale, offers, result)
-  claim offers.has(result) and every offer in offers {
-    worth.waiting(@sale, 0, offer) <= worth.waiting(@sale, 0, result)
-  }
-
-  var best: Size = 0, most = @waiting(0, offers[0])
-  for at in 1..offers.size {
-    invariant best < at and most.value() == worth.waiting(@sale, 0, offers[best])
-
-    waiting = @waiting(0, offers[at])
-    if waiting.compare(most) > 0 {
-      best = at
-      most = waiting
-    }
-  }
-
-  offers[best]
-}
-
 // Finding a worth from scratch takes a pass through all the later weeks. Different buyers' offers
 // are compared by worth whenever they meet, and most of a week's new offers could also have
 // returned.
@@ -173,17 +101,6 @@ pub fn Plan.beats_waiting(self, week: Size, offer: Offer, kept: Offer) -> Bool {
   if not @sale.is_in_time(week, offer) { return false }
   waiting = @waiting(week, kept).mul(@sale.collapse_total)
   @accepting(week, offer).compare(waiting) >= 0
-}
-
-// Today's offers, starting with the one that's worth most to accept.
-pub fn Plan.listed_offers(self) -> List<Offer> {
-  claim worth.is_listed_best_first(@sale, result)
-
-  var standings = @sale.offers.map(offer => @standing(0, offer))
-  prove standings.map(entry => entry.offer) == @sale.offers
-  standings.sort_with((one, other) => one.is_better_to_accept(other))
-  prove every entry in standings { entry.is_right(@sale, 0) }
-  standings.map(entry => entry.offer)
 }
 
 // Sorts offers that meet in this week, so that of any two it's the later that stays.
@@ -210,7 +127,7 @@ pub fn Plan.lowest_rank_first(self, week: Size, offers: [Offer]) -> List<Offer> 
   entries.map(entry => entry.standing.offer)
 }
 
-fn Plan.standing(self, week: Size, offer: Offer) -> Standing {
+pub fn Plan.standing(self, week: Size, offer: Offer) -> Standing {
   claim result.offer == offer and offer.buyer < @sale.buyers.size and result.is_right(@sale, week)
 
   Standing {
@@ -249,7 +166,7 @@ fn Plan.accepting(self, week: Size, offer: Offer) -> Integer {
   gamble(@sale.buyer_of(offer).collapse_chance, stage.restarts[offer.buyer], closed)
 }
 
-fn Plan.waiting(self, week: Size, refused: Offer) -> Integer {
+pub fn Plan.waiting(self, week: Size, refused: Offer) -> Integer {
   claim result.value() == worth.waiting(@sale, week, refused)
 
   stage = @stage(week)

@@ -1,11 +1,12 @@
 // Searches for the prices that are worth accepting, from each buyer in each week.
 import ./definitions/worth
 import ./money { Amount, Money }
-import ./plan as plans { Plan, is_rival }
+import ./plan as plans { Plan }
 import ./proofs/higher_price_is_accepted { higher_offers_are_accepted_too, is_one_sided }
 import ./proofs/top_price_is_accepted { some_price_is_worth_accepting }
 import ./sale as sales { Offer, Thresholds }
 import ./threshold { Gap, Threshold }
+import ./todays_offers { find_rivals, is_rival }
 
 // A row for each week, from today to the last in which an offer can be accepted.
 pub fn find_thresholds(plan: Plan) -> List<Thresholds> {
@@ -19,12 +20,12 @@ pub fn find_thresholds(plan: Plan) -> List<Thresholds> {
 
 type Search {
   plan: read Plan,
-  // For each buyer, the best of the other buyers' offers to keep open today, if there are any.
+  // Today, a buyer's price also has to beat waiting with that buyer's rival kept open.
   rivals: List<Offer?>,
 }
   claim every buyer, rival in @rivals { is_rival(@plan.sale, buyer, rival) }
 
-fn Search.new(plan: Plan) -> Search { Search { plan, rivals: plan.find_rivals() } }
+fn Search.new(plan: Plan) -> Search { Search { plan, rivals: find_rivals(plan) } }
 
 // The prices that are accepted from this buyer in this week. A price that reaches the commission's
 // target may net less than one that doesn't, so each side of the target is searched separately.
