@@ -4,6 +4,7 @@
 import ./definitions/following { Course, Measure }
 import ./definitions/worth { collapse_total, growth, hits, last_week, misses, out_of, scale, terms }
 import ./fraction { Chance }
+import ./meeting { lowest_rank_first }
 import ./money { Money }
 import ./odds { Odds, one_if, weight_for, weighted }
 import ./plan as plans { Plan }
@@ -86,8 +87,8 @@ fn after_new_offers(
   }
 
   challengers = offers.map(fresh => Position.on_market(fresh))
-  meeting = Set.of(offers.branches.filter_map(branch => branch.outcome) + returned)
-  ranks = ranks_of(plan, week, meeting.keys())
+  contenders = Set.of(offers.branches.filter_map(branch => branch.outcome) + returned)
+  ranks = ranks_of(plan, week, contenders.keys())
   met = positions.after_challenge(challengers, ranks)
   proof higher_ranks_stay(plan.sale, week, positions, offers, challengers, ranks, met)
   met
@@ -98,7 +99,7 @@ fn ranks_of(plan: Plan, week: Size, offers: [Offer]) -> Map<Position, Size> {
   claim result.has(:on_market(none)) and every offer in offers { result.has(:on_market(offer)) }
   claim are_ranks(plan.sale, week, result)
 
-  order = plan.lowest_rank_first(week, offers)
+  order = lowest_rank_first(plan, week, offers)
   var ranks = Map<Position, Size>()
   ranks[:on_market(none)] = 0
   for at, offer in order {

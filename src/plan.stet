@@ -1,7 +1,7 @@
 // Works backward from the deadline, to find what accepting and waiting are worth in each week.
 //
-// All the worths of one week share a denominator, so only their numerators are kept. worth.stet
-// defines them.
+// All the worths of one week share a denominator, so only their numerators are kept.
+// definitions/worth.stet defines them.
 import big { Integer }
 import ./definitions/worth
 import ./fraction { Chance, Fraction }
@@ -9,9 +9,7 @@ import ./ladder { Ladder }
 import ./money { Amount }
 import ./odds { Branch, weighted }
 import ./proofs/higher_net_is_better { greater_worth_stays }
-import ./proofs/which_offer_stays { better_to_accept_stays }
 import ./sale as sales { Buyer, Offer, Sale }
-import ./standing { Contender, Standing }
 
 // What's worked out once for each week.
 type Stage {
@@ -80,114 +78,6 @@ pub fn Plan.new(take sale: Sale) -> Plan {
   plan
 }
 
-// Finding a worth from scratch takes a pass through all the later weeks. Different buyers' offers
-// are compared by worth whenever they meet, and most of a week's new offers could also have
-// returned.
-fn Plan.remember_worths(edit self, week: Size) {
-  current = @sale.week_after(week - 1)
-  if current.return_chance.numerator.is_zero() { return }
-  offers = if @sale.buyers.size > 1 {
-    @sale.possible_offers(week).keys()
-  } else {
-    current.new_offers()
-  }
-
-  for offer in offers { @known_worths[(week, offer)] = @best(week, offer) }
-}
-
-pub fn Plan.beats_waiting(self, week: Size, offer: Offer, kept: Offer) -> Bool {
-  claim result == worth.beats_waiting(@sale, week, offer, kept)
-
-  if not @sale.is_in_time(week, offer) { return false }
-  waiting = @waiting(week, kept).mul(@sale.collapse_total)
-  @accepting(week, offer).compare(waiting) >= 0
-}
-
-// Sorts offers that meet in this week, so that of any two it's the later that stays.
-pub fn Plan.lowest_rank_first(self, week: Size, offers: [Offer]) -> List<Offer> {
-  claim is_permutation(result, offers)
-  claim result.sorted((one, other) => worth.outranks(@sale, week, other, one))
-
-  // On the same terms, an offer that's better to accept is never worth less. So no worth is needed.
-  var entries = offers.map(offer => Contender {
-    worth: if @sale.buyers.size > 1 { @best(week, offer) } else { none },
-    standing: @standing(week, offer),
-  })
-
-  prove entries.map(entry => entry.standing.offer) == offers
-  entries.sort_with((one, other) => other.outranks(one))
-  prove every one in entries {
-    every other in entries {
-      one.outranks(other) == worth.outranks(@sale, week, one.standing.offer, other.standing.offer)
-    }
-  } by {
-    better_to_accept_stays(@sale, week, one.standing.offer, other.standing.offer)
-  }
-
-  entries.map(entry => entry.standing.offer)
-}
-
-pub fn Plan.standing(self, week: Size, offer: Offer) -> Standing {
-  claim result.offer == offer and offer.buyer < @sale.buyers.size and result.is_right(@sale, week)
-
-  Standing {
-    offer,
-    accepting: if @sale.is_in_time(week, offer) { @accepting(week, offer) } else { none },
-    risk: @sale.buyer_of(offer).collapse_chance.numerator,
-  }
-}
-
-pub fn Plan.worth_of_accepting(self, week: Size, offer: Offer) -> Fraction {
-  claim result.numerator.value() == worth.accepting(@sale, week, offer)
-  claim result.denominator.value() == worth.scale(@sale, week) * worth.collapse_total(@sale)
-
-  denominator = @stage(week).scale.mul(@sale.collapse_total)
-  Fraction { numerator: @accepting(week, offer), denominator }
-}
-
-pub fn Plan.worth_of_waiting(self, week: Size, refused: Offer) -> Fraction {
-  claim result.numerator.value() == worth.waiting(@sale, week, refused)
-  claim result.denominator.value() == worth.scale(@sale, week)
-
-  Fraction { numerator: @waiting(week, refused), denominator: @stage(week).scale }
-}
-
-fn Plan.stage(self, week: Size) -> read Stage {
-  claim is_right(@sale, week, result)
-
-  @stages[@sale.last_week() - week]
-}
-
-fn Plan.accepting(self, week: Size, offer: Offer) -> Integer {
-  claim result.value() == worth.accepting(@sale, week, offer)
-
-  stage = @stage(week)
-  closed = stage.scale.mul_int(@sale.net_of_deal(week, offer).units)
-  gamble(@sale.buyer_of(offer).collapse_chance, stage.restarts[offer.buyer], closed)
-}
-
-pub fn Plan.waiting(self, week: Size, refused: Offer) -> Integer {
-  claim result.value() == worth.waiting(@sale, week, refused)
-
-  stage = @stage(week)
-  next_offers = stage.next_offers else return stage.empty_handed
-  returned = next_offers.average_at_least(@best(week + 1, refused))
-  gamble(@sale.week_after(week).return_chance, returned, stage.next_average)
-}
-
-// The worth of having this offer on the table, and making the better choice about it.
-fn Plan.best(self, week: Size, offer: Offer?) -> Integer {
-  claim result.value() == worth.best(@sale, week, offer)
-
-  rescale = @sale.collapse_total
-  held = offer else return @stage(week).empty_handed.mul(rescale)
-  if @known_worths.get((week, held)) is some(known) { return known }
-  waiting = @waiting(week, held).mul(rescale)
-  if not @sale.is_in_time(week, held) { return waiting }
-  accepting = @accepting(week, held)
-  if accepting.compare(waiting) >= 0 { accepting } else { waiting }
-}
-
 // After the last week's choice, all that's left is the fallback.
 fn last_stage(sale: Sale) -> Stage {
   claim is_right(sale, worth.last_week(sale), result)
@@ -248,6 +138,79 @@ fn Plan.restarting(self, week: Size, buyer: Buyer, empty_handed: Integer) -> Int
 
   back = @sale.last_lost_week(week, buyer)
   if back == week { empty_handed } else { growth(@sale, week, back).mul(@stage(back).empty_handed) }
+}
+
+// Finding a worth from scratch takes a pass through all the later weeks. So if offers can return,
+// this keeps those that will be asked for again: the new offers', and any that ranking needs.
+fn Plan.remember_worths(edit self, week: Size) {
+  current = @sale.week_after(week - 1)
+  if current.return_chance.numerator.is_zero() { return }
+  offers = if @sale.ranks_need_worths() {
+    @sale.possible_offers(week).keys()
+  } else {
+    current.new_offers()
+  }
+
+  for offer in offers { @known_worths[(week, offer)] = @best(week, offer) }
+}
+
+pub fn Plan.beats_waiting(self, week: Size, offer: Offer, kept: Offer) -> Bool {
+  claim result == worth.beats_waiting(@sale, week, offer, kept)
+
+  if not @sale.is_in_time(week, offer) { return false }
+  waiting = @waiting(week, kept).mul(@sale.collapse_total)
+  @accepting(week, offer).compare(waiting) >= 0
+}
+
+pub fn Plan.worth_of_accepting(self, week: Size, offer: Offer) -> Fraction {
+  claim result.numerator.value() == worth.accepting(@sale, week, offer)
+  claim result.denominator.value() == worth.scale(@sale, week) * worth.collapse_total(@sale)
+
+  denominator = @stage(week).scale.mul(@sale.collapse_total)
+  Fraction { numerator: @accepting(week, offer), denominator }
+}
+
+pub fn Plan.worth_of_waiting(self, week: Size, refused: Offer) -> Fraction {
+  claim result.numerator.value() == worth.waiting(@sale, week, refused)
+  claim result.denominator.value() == worth.scale(@sale, week)
+
+  Fraction { numerator: @waiting(week, refused), denominator: @stage(week).scale }
+}
+
+fn Plan.stage(self, week: Size) -> read Stage {
+  claim is_right(@sale, week, result)
+
+  @stages[@sale.last_week() - week]
+}
+
+pub fn Plan.accepting(self, week: Size, offer: Offer) -> Integer {
+  claim result.value() == worth.accepting(@sale, week, offer)
+
+  stage = @stage(week)
+  closed = stage.scale.mul_int(@sale.net_of_deal(week, offer).units)
+  gamble(@sale.buyer_of(offer).collapse_chance, stage.restarts[offer.buyer], closed)
+}
+
+pub fn Plan.waiting(self, week: Size, refused: Offer) -> Integer {
+  claim result.value() == worth.waiting(@sale, week, refused)
+
+  stage = @stage(week)
+  next_offers = stage.next_offers else return stage.empty_handed
+  returned = next_offers.average_at_least(@best(week + 1, refused))
+  gamble(@sale.week_after(week).return_chance, returned, stage.next_average)
+}
+
+// The worth of having this offer on the table, and making the better choice about it.
+pub fn Plan.best(self, week: Size, offer: Offer?) -> Integer {
+  claim result.value() == worth.best(@sale, week, offer)
+
+  rescale = @sale.collapse_total
+  held = offer else return @stage(week).empty_handed.mul(rescale)
+  if @known_worths.get((week, held)) is some(known) { return known }
+  waiting = @waiting(week, held).mul(rescale)
+  if not @sale.is_in_time(week, held) { return waiting }
+  accepting = @accepting(week, held)
+  if accepting.compare(waiting) >= 0 { accepting } else { waiting }
 }
 
 // How many times larger one week's scale is than a later week's.

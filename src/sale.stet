@@ -109,6 +109,11 @@ pub fn can_close(buyers: [Buyer], offer: Offer, weeks_left: Int) -> Bool {
   buyers.get(offer.buyer) is some(buyer) and buyer.closing_weeks <= weeks_left
 }
 
+// False if the sale can take the shortcut for one buyer. Of one buyer's offers, the one that's
+// better to accept always stays (proofs/which_offer_stays.stet). So `lowest_rank_first` doesn't ask
+// what each is worth, and `Plan.remember_worths` needn't keep the worths of earlier weeks' offers.
+pub fn Sale.ranks_need_worths(self) -> Bool { @buyers.size > 1 }
+
 // The price at which the rate of commission changes, or 0 if it never does.
 pub fn Sale.target(self) -> Amount { @commission?.target else 0 }
 

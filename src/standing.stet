@@ -1,6 +1,8 @@
-// Decides which of two offers is better to accept, and which stays when they meet.
+// Orders offers by which is better to accept. Today's are listed in this order, and it breaks the
+// ties in meeting.stet.
 import big { Integer }
 import ./definitions/worth
+import ./plan as plans { Plan }
 import ./sale as sales { Offer, Sale }
 
 // What makes an offer better to accept in one week. Each Integer is a numerator, over the same
@@ -23,6 +25,18 @@ pub spec fn Standing.is_right(self, sale: Sale, week: Int) -> Bool {
     }
 }
 
+pub fn Standing.new(plan: Plan, week: Size, offer: Offer) -> Standing {
+  claim result.offer == offer
+    and offer.buyer < plan.sale.buyers.size
+    and result.is_right(plan.sale, week)
+
+  Standing {
+    offer,
+    accepting: if plan.sale.is_in_time(week, offer) { plan.accepting(week, offer) } else { none },
+    risk: plan.sale.buyer_of(offer).collapse_chance.numerator,
+  }
+}
+
 pub fn Standing.is_better_to_accept(self, other: Standing) -> Bool {
   by_accepting = match (@accepting, other.accepting) {
     (some(mine), some(theirs)) => mine.compare(theirs)
@@ -38,21 +52,14 @@ pub fn Standing.is_better_to_accept(self, other: Standing) -> Bool {
   @offer.buyer < other.offer.buyer
 }
 
-// An offer that meets others. Its worth is none if they're all from one buyer.
-pub data Contender { worth: Integer?, standing: Standing }
+pub fn best_to_accept_first(plan: Plan, week: Size, offers: [Offer]) -> List<Offer> {
+  claim is_permutation(result, offers)
+  claim result.sorted((one, other) => worth.is_better_to_accept(plan.sale, week, one, other))
+  claim every offer in result { offer.buyer < plan.sale.buyers.size }
 
-pub spec fn Contender.is_right(self, sale: Sale, week: Int) -> Bool {
-  @standing.is_right(sale, week) and match @worth {
-    some(best) => sale.buyers.size > 1 and best.value() == worth.best(sale, week, @standing.offer)
-    none => sale.buyers.size == 1 and @standing.offer.buyer == sales.usual
-  }
-}
-
-pub fn Contender.outranks(self, other: Contender) -> Bool {
-  if @worth is some(mine) and other.worth is some(theirs) {
-    by_worth = mine.compare(theirs)
-    if by_worth != 0 { return by_worth > 0 }
-  }
-
-  @standing.is_better_to_accept(other.standing)
+  var standings = offers.map(offer => Standing(plan, week, offer))
+  prove standings.map(entry => entry.offer) == offers
+  standings.sort_with((one, other) => one.is_better_to_accept(other))
+  prove every entry in standings { entry.is_right(plan.sale, week) }
+  standings.map(entry => entry.offer)
 }

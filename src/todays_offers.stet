@@ -3,16 +3,13 @@ import ./definitions/worth
 import ./plan as plans { Plan }
 import ./proofs/higher_net_is_better { is_a_raise, more_is_better_to_have, nets_no_more }
 import ./sale as sales { Offer, Sale }
+import ./standing { best_to_accept_first }
 
 // Today's offers, starting with the one that's worth most to accept.
 pub fn listed_offers(plan: Plan) -> List<Offer> {
   claim worth.is_listed_best_first(plan.sale, result)
 
-  var standings = plan.sale.offers.map(offer => plan.standing(0, offer))
-  prove standings.map(entry => entry.offer) == plan.sale.offers
-  standings.sort_with((one, other) => one.is_better_to_accept(other))
-  prove every entry in standings { entry.is_right(plan.sale, 0) }
-  standings.map(entry => entry.offer)
+  best_to_accept_first(plan, 0, plan.sale.offers)
 }
 
 // The one of these offers to keep open, if the owner waits today.
