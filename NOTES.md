@@ -23,8 +23,7 @@
    100%.
 
 ## Other rules that a user would notice
-- "Worth" is the average of the net proceeds, with no interest and no allowance for dislike of risk.
-- Net proceeds allow for carrying costs and commission, but not for tax.
+- What a choice is worth makes no allowance for interest, tax on the sale or dislike of risk.
 - A commission's target may be 0, and every price then pays the second rate.
 - A tie that goes to "the higher price" goes by what the buyer pays, even if that nets less.
 - If two of today's offers are worth the same to accept, which is better to keep open doesn't count
@@ -33,7 +32,7 @@
 - An offer can be refused and return many times. It's gone for good once it fails to return, meets
   an offer that outranks it, or becomes a deal that collapses.
 - The fallback doesn't count as "selling by the deadline".
-- A threshold is a whole number of cents, and 0.00 means that any offer is worth accepting.
+- A threshold of 0.00 means that any offer is worth accepting.
 - Amounts stop at 92,233,720,368,547,758.07. A threshold that would be more is shown as `-`, and a
   gap that runs that far is shown with no "or from".
 - `usual` is always a listed buyer, even with no offer and no `closing:` line. So it has a column of
