@@ -1,6 +1,5 @@
 // Works forward from today's choice, to find the chance of every way that the sale can end.
-// definitions/following.stet defines those chances, and proofs/forecast_is_right.stet has the
-// proof.
+// definitions/following.stet defines those chances, and proofs/forecast_is_right.stet proves them.
 import ./definitions/following { Course, Measure }
 import ./definitions/worth { collapse_total, growth, hits, last_week, misses, out_of, scale, terms }
 import ./fraction { Chance }

@@ -6,7 +6,6 @@ import big { Integer }
 import ./definitions/worth
 import ./fraction { Chance, Fraction }
 import ./ladder { Ladder }
-import ./money { Amount }
 import ./odds { Branch, weighted }
 import ./proofs/higher_net_is_better { greater_worth_stays }
 import ./sale as sales { Buyer, Offer, Sale }

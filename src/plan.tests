@@ -1,4 +1,5 @@
 import ./helpers { plan_for, two_weeks, usual }
+import ./money { Amount }
 
 // The worths of accepting and of waiting, in cents.
 fn Plan.worths(self, week: Size, price: Amount) -> Text {

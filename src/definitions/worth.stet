@@ -1,4 +1,4 @@
-// Defines what accepting and waiting are worth, for the claims in plan.stet. None of this runs.
+// Defines what accepting and waiting are worth, for the program's claims. None of this runs.
 //
 // A worth is the average of the net proceeds in cents, if every later choice is the best one. Each
 // is given as a numerator. Waiting is over `scale(sale, week)`. Accepting has one more gamble in

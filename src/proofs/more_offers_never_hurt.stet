@@ -7,7 +7,7 @@ import ../definitions/worth {
 import ../sale as sales { Offer, Sale }
 import ./advice_is_best { are_weighed, no_choice_beats_the_advice, worth_of_advice }
 
-// Each sale comes with its listed offers, and the one that's kept open.
+// Each sale comes with its list of offers, and the one that's kept open.
 pub proof fn another_offer_never_hurts(
   fewer: Sale,
   listed: [Offer],
