@@ -8,7 +8,7 @@ import ../money { Amount }
 import ../odds { Odds, weight_for }
 import ../sale as sales { Offer, Sale, Thresholds }
 import ./endings_are_possible { each_ending_is_possible }
-import ./no_sale_closes_late { is_of_timely_deal, no_sale_closes_late }
+import ./no_sale_closes_late { is_of_timely_deal }
 
 // An outcome nets one price, less the commission on that price and the costs. Nothing else comes
 // off it, whatever collapsed on the way.
@@ -25,7 +25,6 @@ pub proof fn commission_is_paid_once(
   claim is_of_one_sale(sale, chosen, ending)
 
   each_ending_is_possible(endings, sale, thresholds, chosen, today, ending)
-  no_sale_closes_late(endings, sale, thresholds, chosen, today, ending)
 }
 
 pub spec fn is_of_one_sale(sale: Sale, chosen: Offer, ending: Ending) -> Bool {
