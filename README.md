@@ -96,9 +96,9 @@ required, and `#` begins a comment.
 | `commission: 1.5%` | The share of the price that the agent is paid | Nothing |
 | `buyer: cash, closing 2 weeks, collapse 3%, lost 1 week` | A buyer, or a kind of buyer, with other terms | There's only `usual` |
 
-`chance`, `cost` and `returns` can be repeated, and apply to every week unless they end with `in
-week 3` or `in weeks 1-4`. Chances and costs add up where they overlap, and `returns` lines can't
-overlap. So `returns: 100% in weeks 1-2` keeps the best offer open for two more weeks.
+`chance`, `cost` and `returns` can be repeated, and apply to every week unless they end with
+`in week 3` or `in weeks 1-4`. Chances and costs add up where they overlap, and `returns` lines
+can't overlap. So `returns: 100% in weeks 1-2` keeps the best offer open for two more weeks.
 
 `returns` covers every refused offer, so it can't stand for one buyer's promise to wait. The advice
 would suppose that any new buyer will wait too.
